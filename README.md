@@ -1,0 +1,4 @@
+# gridlines
+
+Chooses ranges for several value axes on one plot together, so that their round ticks land on
+common gridlines and their zeros line up.
