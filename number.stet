@@ -1,0 +1,65 @@
+// Exact decimals. A tick such as 0.3 has no exact float, so all the arithmetic is done on these.
+import big { Integer }
+import decimal
+
+// The number `units` / 10^`places`. It prints with all of its places, so 250 and 2 print as 2.50.
+pub data Number { units: Integer, places: Size }
+
+pub Number is Shown {
+  fn text(self) -> Text {
+    sign = if @units.negative { "-" } else { "" }
+    digits = @units.magnitude.decimal().pad_start(@places + 1, '0')
+    point = digits.size - @places
+    if @places == 0 { "{sign}{digits}" } else { "{sign}{digits[..point]}.{digits[point..]}" }
+  }
+}
+
+// Returns the nearest float, or none if the number is too large for one.
+pub fn Number.to_float(self) -> F64? { @units.divide_to_float(power_of_ten(@places)) }
+
+// The number `digits` * 10^`exponent`.
+pub data Scientific { digits: Int, exponent: Int }
+
+// Returns the shortest decimal that reads back as `value`, which is the one that a person wrote.
+// Its digits don't end in 0, unless it's zero.
+pub fn scientific(value: F64) -> Scientific {
+  require value.is_finite()
+
+  if value == 0.0 { return Scientific { digits: 0, exponent: 0 } }
+  text = "{value}"
+  written = decimal.split(text) else panic("a finite float prints as a decimal")
+  (significant, exponent) = written.significant()
+  digits = significant.to_int() else panic("a float prints with at most 17 digits")
+  Scientific { digits: if written.is_negative { -digits } else { digits }, exponent }
+}
+
+pub fn Scientific.number(self) -> Number {
+  claim (result.units.value() > 0) == (@digits > 0)
+
+  Number { units: power_of_ten(max(@exponent, 0)).mul_int(@digits), places: max(-@exponent, 0) }
+}
+
+// Returns the number that a float prints as, so 0.1 is exactly one tenth.
+pub fn exact(value: F64) -> Number {
+  require value.is_finite()
+
+  scientific(value).number()
+}
+
+fn power_of_ten(exponent: Size) -> Integer {
+  claim result.value() == big.power(10, exponent)
+
+  Integer.from_int(10).pow(exponent)
+}
+
+// The rest of this file defines what the package's claims say about numbers.
+
+pub spec fn Number.denominator(self) -> Int { big.power(10, @places) }
+
+pub spec fn Number.is_at_most(self, other: Number) -> Bool {
+  @units.value() * other.denominator() <= other.units.value() * @denominator()
+}
+
+pub spec fn Number.equals(self, other: Number) -> Bool {
+  @units.value() * other.denominator() == other.units.value() * @denominator()
+}

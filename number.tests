@@ -1,0 +1,23 @@
+test "a float is read as the decimal that it prints as" {
+  expect "{exact(0.1)}" == "0.1"
+  expect "{exact(0.1 + 0.2)}" == "0.30000000000000004"
+  expect "{exact(-0.025)}" == "-0.025"
+  expect "{exact(1200.0)}" == "1200"
+  expect "{exact(1e23)}" == "1" + "0".repeat(23)
+  expect "{exact(5e-324)}" == "0." + "0".repeat(323) + "5"
+}
+
+expect "{exact(-0.0)}" == "0"
+expect scientific(-1200.0) == Scientific { digits: -12, exponent: 2 }
+
+test "a number prints with all of its places" {
+  expect "{Number { units: Integer.from_int(250), places: 2 }}" == "2.50"
+  expect "{Number { units: Integer.from_int(0), places: 1 }}" == "0.0"
+}
+
+test "any finite float comes back unchanged" (bits: u64) {
+  value = F64.from_bits(bits)
+  if value.is_finite() { expect exact(value).to_float() == value }
+}
+
+expect Scientific { digits: 2, exponent: 308 }.number().to_float() is none
