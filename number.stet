@@ -17,12 +17,42 @@ pub Number is Shown {
 // Returns the nearest float, or none if the number is too large for one.
 pub fn Number.to_float(self) -> F64? { @units.divide_to_float(power_of_ten(@places)) }
 
+internal fn Number.minus(self, other: Number) -> Number {
+  quotient = @over(other)
+  Number { units: quotient.top.sub(quotient.bottom), places: @places + other.places }
+}
+
+internal fn Number.times(self, other: Number) -> Number {
+  Number { units: @units.mul(other.units), places: @places + other.places }
+}
+
+// Returns the power of ten that the first digit stands for, such as 2 for 350. For zero it's 0.
+internal fn Number.magnitude(self) -> Int {
+  if @units.is_zero() { 0 } else { @units.magnitude.decimal().size - 1 - @places }
+}
+
+// Returns how many whole steps there are from zero to this number, rounded as `rounding` says.
+internal fn Number.in_steps(self, step: Number, rounding: Round) -> Integer {
+  quotient = @over(step)
+  quotient.top.div_rounded(quotient.bottom, rounding) else panic("a step isn't zero")
+}
+
+// An exact quotient, which isn't kept in its lowest terms.
+internal data Fraction { top: Integer, bottom: Integer }
+
+internal fn Number.over(self, divisor: Number) -> Fraction {
+  Fraction {
+    top: @units.mul(power_of_ten(divisor.places)),
+    bottom: divisor.units.mul(power_of_ten(@places)),
+  }
+}
+
 // The number `digits` * 10^`exponent`.
-pub data Scientific { digits: Int, exponent: Int }
+internal data Scientific { digits: Int, exponent: Int }
 
 // Returns the shortest decimal that reads back as `value`, which is the one that a person wrote.
 // Its digits don't end in 0, unless it's zero.
-pub fn scientific(value: F64) -> Scientific {
+internal fn scientific(value: F64) -> Scientific {
   require value.is_finite()
 
   if value == 0.0 { return Scientific { digits: 0, exponent: 0 } }
@@ -33,14 +63,14 @@ pub fn scientific(value: F64) -> Scientific {
   Scientific { digits: if written.is_negative { -digits } else { digits }, exponent }
 }
 
-pub fn Scientific.number(self) -> Number {
+internal fn Scientific.number(self) -> Number {
   claim (result.units.value() > 0) == (@digits > 0)
 
   Number { units: power_of_ten(max(@exponent, 0)).mul_int(@digits), places: max(-@exponent, 0) }
 }
 
 // Returns the number that a float prints as, so 0.1 is exactly one tenth.
-pub fn exact(value: F64) -> Number {
+internal fn exact(value: F64) -> Number {
   require value.is_finite()
 
   scientific(value).number()

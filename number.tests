@@ -21,3 +21,13 @@ test "any finite float comes back unchanged" (bits: u64) {
 }
 
 expect Scientific { digits: 2, exponent: 308 }.number().to_float() is none
+
+expect exact(0.3).minus(exact(0.1)).to_float() == 0.2
+expect "{exact(1.5).times(exact(-0.3))}" == "-0.45"
+expect [350.0, -1.0, 0.0, 0.09].map(value => exact(value).magnitude()) == [2, 0, 0, -2]
+
+test "steps are counted exactly, on both sides of zero" {
+  expect exact(0.3).in_steps(exact(0.1), :floor).to_int() == 3
+  expect exact(-0.25).in_steps(exact(0.1), :floor).to_int() == -3
+  expect exact(-0.25).in_steps(exact(0.1), :ceiling).to_int() == -2
+}
