@@ -1,0 +1,96 @@
+// Fits one axis to a given set of gridlines.
+import big { Integer }
+import ./number { Fraction, Number, exact }
+import ./request { Axis }
+import ./steps { Step }
+
+// The gridlines that the axes share. There's one more of them than there are intervals.
+pub data Grid { intervals: Size }
+
+// The ticks of one axis.
+pub data Scale {
+  step: Number,
+  // One for each gridline, from the bottom of the plot to its top. Each has the step's places.
+  ticks: List<Number>,
+  // The share of the plot's height that the data uses, from 0 to 1.
+  share: F64,
+}
+
+// An axis's values as exact decimals.
+pub data Series { low: Number, high: Number }
+
+pub fn Series.of(axis: Axis) -> Series { Series { low: exact(axis.low), high: exact(axis.high) } }
+
+// The fewest ticks that hold a series, for one step.
+pub data Fit {
+  step: Step,
+  // The lowest tick is this many steps from zero.
+  first: Integer,
+  intervals: Size,
+  // The height of the data, in steps.
+  data_height: Fraction,
+}
+
+// Returns none if the series needs more than `max_intervals` of this step.
+fn Series.fit(self, step: Step, max_intervals: Int) -> Fit? {
+  first = @low.in_steps(step.size, :floor)
+  last = @high.in_steps(step.size, :ceiling)
+  intervals = try last.sub(first).to_int()
+  if intervals > max_intervals { return none }
+  Fit { step, first, intervals, data_height: @high.minus(@low).over(step.size) }
+}
+
+// Returns how many of `spare` intervals look best below the data. That's half of them, unless it
+// would take an axis across zero for no reason.
+fn Fit.best_spare_below(self, spare: Size) -> Int {
+  half = spare / 2
+  if not @first.negative {
+    if @first.to_int() is some(above_zero) { return min(half, above_zero) }
+  } else if @first.add_int(@intervals).to_int() is some(last) and last <= 0 {
+    return max(half, spare + last)
+  }
+
+  half
+}
+
+// A series, and its fits from best to worst. Working these out once leaves only small whole numbers
+// to compare for each grid.
+pub type Options { pub readonly series: Series, pub readonly fits: List<Fit> }
+
+pub fn Options.new(axis: Axis, max_intervals: Int) -> Options {
+  series = Series.of(axis)
+  fits = steps.worth_trying(axis, max_intervals).filter_map(step => series.fit(step, max_intervals))
+  Options { series, fits }
+}
+
+// Which of the fits an axis uses, and how many intervals are added below it.
+pub data Placement { fit_index: Size, spare_below: Size }
+
+// Places the best fit that can go on this grid, if any can.
+pub fn Options.place(self, grid: Grid) -> Placement? {
+  for fit_index, fit in @fits {
+    if @spare_below(fit, grid) is some(spare_below) { return Placement { fit_index, spare_below } }
+  }
+
+  none
+}
+
+fn Options.spare_below(self, fit: Fit, grid: Grid) -> Size? {
+  spare = try Size.of(grid.intervals - fit.intervals)
+  fit.best_spare_below(spare)
+}
+
+// Returns the axis's ticks on a grid where it has a place.
+pub fn Options.scale(self, grid: Grid) -> Scale {
+  placement = @place(grid) else panic("the grid was chosen to suit every axis")
+  fit = @fits[placement.fit_index]
+  step = fit.step.size
+  first = fit.first.sub_int(placement.spare_below)
+  ticks = List.filled_by(grid.intervals + 1, row => {
+    Number { units: step.units.mul(first.add_int(row)), places: step.places }
+  })
+
+  share = fit.data_height.top.divide_to_float(fit.data_height.bottom.mul_int(grid.intervals))
+    else panic("a share is from 0 to 1")
+  Scale { step, ticks, share }
+}
