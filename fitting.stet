@@ -90,7 +90,6 @@ pub fn Options.scale(self, grid: Grid) -> Scale {
     Number { units: step.units.mul(first.add_int(row)), places: step.places }
   })
 
-  share = fit.data_height.top.divide_to_float(fit.data_height.bottom.mul_int(grid.intervals))
-    else panic("a share is from 0 to 1")
+  share = fit.data_height.divided_by(grid.intervals).to_float() else panic("a share is at most 1")
   Scale { step, ticks, share }
 }

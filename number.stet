@@ -47,6 +47,29 @@ internal fn Number.over(self, divisor: Number) -> Fraction {
   }
 }
 
+internal fn Fraction.whole(n: Int) -> Fraction {
+  Fraction { top: Integer.from_int(n), bottom: Integer.from_int(1) }
+}
+
+internal fn Fraction.plus(self, other: Fraction) -> Fraction {
+  Fraction {
+    top: @top.mul(other.bottom).add(other.top.mul(@bottom)),
+    bottom: @bottom.mul(other.bottom),
+  }
+}
+
+internal fn Fraction.divided_by(self, n: Int) -> Fraction {
+  Fraction { top: @top, bottom: @bottom.mul_int(n) }
+}
+
+// Returns -1, 0 or 1 as this is less than, equal to or more than `other`. Both bottoms have to be
+// positive.
+internal fn Fraction.compare(self, other: Fraction) -> Int {
+  @top.mul(other.bottom).compare(other.top.mul(@bottom))
+}
+
+internal fn Fraction.to_float(self) -> F64? { @top.divide_to_float(@bottom) }
+
 // The number `digits` * 10^`exponent`.
 internal data Scientific { digits: Int, exponent: Int }
 

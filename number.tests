@@ -31,3 +31,9 @@ test "steps are counted exactly, on both sides of zero" {
   expect exact(-0.25).in_steps(exact(0.1), :floor).to_int() == -3
   expect exact(-0.25).in_steps(exact(0.1), :ceiling).to_int() == -2
 }
+
+test "fractions add and compare exactly" {
+  third = exact(0.1).over(exact(0.3))
+  expect third.plus(third).plus(third).compare(Fraction.whole(1)) == 0
+  expect third.compare(Fraction.whole(1).divided_by(4)) == 1
+}

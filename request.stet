@@ -1,4 +1,5 @@
 // What the caller asks for, and the ways in which that can be refused.
+import ./number { exact }
 
 // One value axis. Each float stands for the decimal that it prints as, so 0.1 is exactly one tenth.
 pub data Axis {
@@ -6,4 +7,89 @@ pub data Axis {
   low: F64,
   // The highest value in the series.
   high: F64,
+  // The height of one tick's label, in the same unit as the plot's height.
+  label_height: F64,
+}
+
+// The area that the axes share.
+pub data Plot {
+  // The distance from the lowest gridline to the highest, in any unit.
+  height: F64,
+  // Gridlines are at least this many of the tallest label apart. At 1, labels may touch.
+  label_spacing: F64 = 2.0,
+  // The most ticks on an axis, however many labels would fit. The time grows with its square.
+  max_ticks: Int = 100,
+}
+
+// Something that the caller fixed, and that may stand in the way.
+pub type Limit = height | max_ticks
+
+pub Limit is Shown {
+  fn text(self) -> Text {
+    match self {
+      :height => "the plot's height"
+      :max_ticks => "max_ticks"
+    }
+  }
+}
+
+// Why there's no layout. A number is an axis's position in the list, from 0.
+pub type Problem =
+  | no_axes
+  | bad_height
+  | bad_label_spacing
+  | bad_label_height(Size)
+  | not_finite(Size)
+  | low_above_high(Size)
+  | no_layout(List<Limit>)
+
+pub Problem is Shown {
+  fn text(self) -> Text {
+    match self {
+      :no_axes => "there are no axes"
+      :bad_height => "the plot's height has to be finite and above 0"
+      :bad_label_spacing => "label_spacing has to be finite and at least 1"
+      :bad_label_height(axis) => "axis {axis}'s label height has to be finite and at least 0"
+      :not_finite(axis) => "axis {axis} has a value that isn't finite"
+      :low_above_high(axis) => "axis {axis}'s low is above its high"
+      :no_layout(limits) =>
+        "no ticks are possible, because of {limits.map(limit => "{limit}").join(" and ")}"
+    }
+  }
+}
+
+pub fn check(plot: Plot, axes: [Axis]) fails Problem {
+  if not (plot.height.is_finite() and plot.height > 0.0) { fail :bad_height }
+  if not (plot.label_spacing.is_finite() and plot.label_spacing >= 1.0) { fail :bad_label_spacing }
+  if axes.is_empty() { fail :no_axes }
+  for index, axis in axes {
+    if not (axis.label_height.is_finite() and axis.label_height >= 0.0) {
+      fail :bad_label_height(index)
+    }
+
+    if not (axis.low.is_finite() and axis.high.is_finite()) { fail :not_finite(index) }
+    if axis.low > axis.high { fail :low_above_high(index) }
+  }
+}
+
+// How many intervals the plot has room for, and the limits that rule out one more.
+pub data Room { max_intervals: Int, limits: List<Limit> }
+
+pub fn room(plot: Plot, axes: [Axis]) -> Room {
+  by_ticks = if plot.max_ticks > 0 { plot.max_ticks - 1 } else { 0 }
+  var room = Room { max_intervals: by_ticks, limits: [:max_ticks] }
+  for axis in axes {
+    by_labels = intervals_for_labels(plot, axis) else continue
+    if by_labels < room.max_intervals { room = Room { max_intervals: by_labels, limits: [] } }
+    if by_labels == room.max_intervals { room.limits.push_unique(:height) }
+  }
+
+  room
+}
+
+// Returns none if the labels set no limit that an Int could reach.
+fn intervals_for_labels(plot: Plot, axis: Axis) -> Int? {
+  pitch = exact(axis.label_height).times(exact(plot.label_spacing))
+  if pitch.units.is_zero() { return none }
+  exact(plot.height).in_steps(pitch, :floor).to_int()
 }

@@ -1,0 +1,71 @@
+import ./samples { room_for, spanning }
+
+fn ticks(chosen: Layout) -> List<Text> {
+  chosen.scales.map(scale => scale.ticks.map(tick => "{tick}").join(" "))
+}
+
+test "two axes get the same number of round ticks" {
+  chosen = layout(room_for(6), [spanning(0.0, 230.0), spanning(981.0, 1027.0)])
+  expect ticks(chosen) == ["0 50 100 150 200 250", "980 990 1000 1010 1020 1030"]
+  expect chosen.tick_count == 6
+  expect chosen.scales.map(scale => scale.share) == [0.92, 0.92]
+  expect chosen.scales.map(scale => "{scale.step}") == ["50", "10"]
+}
+
+test "the tallest label decides how many ticks fit" {
+  tall = Axis { ..spanning(0.0, 1.0), label_height: 20.0 }
+  expect layout(room_for(10), [spanning(0.0, 100.0)]).tick_count == 11
+  expect layout(room_for(10), [spanning(0.0, 100.0), tall]).tick_count == 6
+  expect layout(Plot { height: 199.9 }, [spanning(0.0, 100.0)]).tick_count == 6
+  expect layout(Plot { height: 100.0, label_spacing: 1.0 }, [spanning(0.0, 100.0)]).tick_count == 11
+}
+
+test "heights are exact, although 0.3 / 0.1 is below 3 in floats" {
+  plot = Plot { height: 0.3, label_spacing: 1.0 }
+  expect ticks(layout(plot, [Axis { low: 0.0, high: 3.0, label_height: 0.1 }])) == ["0 1 2 3"]
+}
+
+test "max_ticks limits an axis whose labels take little or no room" {
+  bare = Axis { ..spanning(0.0, 100.0), label_height: each(0.0, 1e-300) }
+  expect layout(Plot { height: 1.0, max_ticks: 6 }, [bare]).tick_count == 6
+}
+
+test "a plot with too little room names what's too small" {
+  axes = [spanning(-1.0, 1.0)]
+  expect layout(Plot { height: each(19.0, 39.0) }, axes) fails :no_layout([:height])
+  few = each(Int.min_value(), 0, 1, 2)
+  expect layout(Plot { height: 99.0, max_ticks: few }, axes) fails :no_layout([:max_ticks])
+  expect layout(Plot { height: 20.0, max_ticks: 2 }, axes) fails :no_layout([:max_ticks, :height])
+}
+
+test "a series with one value uses no height, and still gets ticks" {
+  chosen = layout(room_for(4), [spanning(5.0, 5.0), spanning(0.0, 0.0)])
+  expect ticks(chosen) == ["3 4 5 6 7", "0 1 2 3 4"]
+  expect chosen.scales.map(scale => scale.share) == [0.0, 0.0]
+}
+
+test "floats that are next to each other get ticks that differ" {
+  chosen = layout(room_for(2), [spanning(0.3, 0.1 + 0.2)])
+  expect ticks(chosen) == ["0.30000000000000000 0.30000000000000002 0.30000000000000004"]
+}
+
+test "the largest and smallest floats can share a plot" {
+  chosen = layout(room_for(8), [spanning(-F64.max_value(), F64.max_value()), spanning(0.0, 4e-323)])
+  expect chosen.scales.map(scale => scale.step.to_float()) == [some(5e307), some(5e-324)]
+  expect "{chosen.scales[0].ticks[8]}" == "2" + "0".repeat(308)
+}
+
+test "bad input is refused, with its axis" {
+  good = spanning(0.0, 1.0)
+  odd = each(0.0 / 0.0, F64.infinity(), -F64.infinity())
+  expect layout(room_for(5), []) fails :no_axes
+  expect layout(Plot { height: each(odd, 0.0, -1.0) }, [good]) fails :bad_height
+  expect layout(Plot { height: 9.0, label_spacing: each(odd, 0.9) }, [
+    good,
+  ]) fails :bad_label_spacing
+  bad_label = Axis { ..good, label_height: each(odd, -1.0) }
+  expect layout(room_for(5), [good, bad_label]) fails :bad_label_height(1)
+  expect layout(room_for(5), [good, spanning(odd, 1.0)]) fails :not_finite(1)
+  expect layout(room_for(5), [spanning(0.0, odd)]) fails :not_finite(0)
+  expect layout(room_for(5), [good, spanning(2.0, 1.0)]) fails :low_above_high(1)
+}

@@ -1,0 +1,50 @@
+// Finds the grid that suits all the axes best.
+import ./fitting { Grid, Options }
+import ./number { Fraction }
+
+// What decides between two grids, with what matters most first.
+data Score {
+  // The axes' shares of the height, added up. It's exact, so that a tie is always seen as one.
+  height_used: Fraction,
+  // The digits in all the steps, by which 5 is better than 2.5.
+  digit_count: Int,
+  intervals: Size,
+}
+
+fn Score.beats(self, other: Score) -> Bool {
+  by_height = @height_used.compare(other.height_used)
+  if by_height != 0 { return by_height > 0 }
+  (@digit_count, -@intervals) < (other.digit_count, -other.intervals)
+}
+
+fn suits_all(axes: [Options], grid: Grid) -> Bool {
+  axes.all(options => options.place(grid) is not none)
+}
+
+fn score(axes: [Options], grid: Grid) -> Score {
+  var data_height = Fraction.whole(0), digit_count = 0
+  for options in axes {
+    placement = options.place(grid) else panic("only a grid that suits every axis is scored")
+    fit = options.fits[placement.fit_index]
+    data_height = data_height.plus(fit.data_height)
+    digit_count += fit.step.digit_count
+  }
+
+  height_used = data_height.divided_by(grid.intervals)
+  Score { height_used, digit_count, intervals: grid.intervals }
+}
+
+// Tries every grid. Once the grid is given, the axes don't affect each other, so each can take its
+// own best fit.
+pub fn best_grid(axes: [Options], max_intervals: Int) -> Grid? {
+  var best: (Grid, Score)? = none
+  for intervals in 1..=max_intervals {
+    grid = Grid { intervals }
+    if not suits_all(axes, grid) { continue }
+    next = score(axes, grid)
+    if best is some((_, so_far)) and not next.beats(so_far) { continue }
+    best = (grid, next)
+  }
+
+  best.map(((grid, _)) => grid)
+}
