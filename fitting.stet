@@ -5,7 +5,11 @@ import ./request { Axis }
 import ./steps { Step }
 
 // The gridlines that the axes share. There's one more of them than there are intervals.
-pub data Grid { intervals: Size }
+pub data Grid {
+  intervals: Size,
+  // The gridline that level values go on, where 0 is the lowest.
+  level_row: Size = 0,
+}
 
 // The ticks of one axis.
 pub data Scale {
@@ -17,9 +21,11 @@ pub data Scale {
 }
 
 // An axis's values as exact decimals.
-pub data Series { low: Number, high: Number }
+pub data Series { low: Number, high: Number, level: Number? }
 
-pub fn Series.of(axis: Axis) -> Series { Series { low: exact(axis.low), high: exact(axis.high) } }
+pub fn Series.of(axis: Axis) -> Series {
+  Series { low: exact(axis.low), high: exact(axis.high), level: axis.level.map(exact) }
+}
 
 // The fewest ticks that hold a series, for one step.
 pub data Fit {
@@ -27,22 +33,37 @@ pub data Fit {
   // The lowest tick is this many steps from zero.
   first: Integer,
   intervals: Size,
+  // Which tick is the level value, if there is one.
+  level_row: Size?,
   // The height of the data, in steps.
   data_height: Fraction,
 }
 
-// Returns none if the series needs more than `max_intervals` of this step.
+// Returns none if the series needs more than `max_intervals` of this step, or if a value that has
+// to be a tick isn't a multiple of it.
 fn Series.fit(self, step: Step, max_intervals: Int) -> Fit? {
-  first = @low.in_steps(step.size, :floor)
-  last = @high.in_steps(step.size, :ceiling)
-  intervals = try last.sub(first).to_int()
-  if intervals > max_intervals { return none }
-  Fit { step, first, intervals, data_height: @high.minus(@low).over(step.size) }
+  var first = @low.in_steps(step.size, :floor), last = @high.in_steps(step.size, :ceiling)
+
+  var level_row: Size? = none
+  if @level is some(level) {
+    at = try level.in_exact_steps(step.size)
+    if at.compare(first) < 0 { first = at }
+    if at.compare(last) > 0 { last = at }
+    level_row = try count_up_to(at.sub(first), max_intervals)
+  }
+
+  intervals = try count_up_to(last.sub(first), max_intervals)
+  Fit { step, first, intervals, level_row, data_height: @high.minus(@low).over(step.size) }
+}
+
+fn count_up_to(count: Integer, limit: Int) -> Size? {
+  n = try count.to_int()
+  if n <= limit { Size.of(n) } else { none }
 }
 
 // Returns how many of `spare` intervals look best below the data. That's half of them, unless it
 // would take an axis across zero for no reason.
-fn Fit.best_spare_below(self, spare: Size) -> Int {
+pub fn Fit.best_spare_below(self, spare: Size) -> Int {
   half = spare / 2
   if not @first.negative {
     if @first.to_int() is some(above_zero) { return min(half, above_zero) }
@@ -77,7 +98,9 @@ pub fn Options.place(self, grid: Grid) -> Placement? {
 
 fn Options.spare_below(self, fit: Fit, grid: Grid) -> Size? {
   spare = try Size.of(grid.intervals - fit.intervals)
-  fit.best_spare_below(spare)
+  level_row = fit.level_row else return fit.best_spare_below(spare)
+  below = grid.level_row - level_row
+  if 0 <= below <= spare { below } else { none }
 }
 
 // Returns the axis's ticks on a grid where it has a place.

@@ -5,7 +5,7 @@ pub module
 
 import ./fitting { Options }
 import ./number
-import ./request
+import ./request { Room }
 import ./search
 
 pub type Axis = request.Axis
@@ -15,19 +15,42 @@ pub type Problem = request.Problem
 pub type Number = number.Number
 pub type Scale = fitting.Scale
 
+// What became of the values that were to be level.
+pub type Level =
+  | not_requested
+  // They're all on this gridline, where 0 is the lowest.
+  | on_gridline(Size)
+  // These limits keep them apart, so the layout is the best one that ignores them.
+  | prevented_by(List<Limit>)
+
 // The ticks for a whole plot.
 pub data Layout {
   // How many gridlines there are, evenly spaced from the bottom of the plot to its top.
   tick_count: Size,
   // One for each axis, in the order that they were given.
   scales: List<Scale>,
+  level: Level,
 }
 
 // Chooses the ticks of all the axes together, wasting as little of the plot's height as it can.
 export fn layout(plot: Plot, axes: [Axis]) -> Layout fails Problem {
   request.check(plot, axes)
   room = request.room(plot, axes)
+  if best_layout(axes, room) is some(best) { return best }
+
+  apart = axes.map(axis => Axis { ..axis, level: none })
+  fallback = best_layout(apart, room) else fail :no_layout(room.limits)
+  Layout { ..fallback, level: :prevented_by(room.limits) }
+}
+
+// Returns the best layout that gives the axes all that they ask for.
+fn best_layout(axes: [Axis], room: Room) -> Layout? {
   options = axes.map(axis => Options(axis, room.max_intervals))
-  grid = search.best_grid(options, room.max_intervals) else fail :no_layout(room.limits)
-  Layout { tick_count: grid.intervals + 1, scales: options.map(each => each.scale(grid)) }
+  grid = try search.best_grid(options, room.max_intervals)
+  has_level = axes.any(axis => axis.level is not none)
+  Layout {
+    tick_count: grid.intervals + 1,
+    scales: options.map(each => each.scale(grid)),
+    level: if has_level { :on_gridline(grid.level_row) } else { :not_requested },
+  }
 }

@@ -1,4 +1,4 @@
-import ./samples { room_for, spanning }
+import ./samples { room_for, spanning, with_zero }
 
 fn ticks(chosen: Layout) -> List<Text> {
   chosen.scales.map(scale => scale.ticks.map(tick => "{tick}").join(" "))
@@ -7,7 +7,7 @@ fn ticks(chosen: Layout) -> List<Text> {
 test "two axes get the same number of round ticks" {
   chosen = layout(room_for(6), [spanning(0.0, 230.0), spanning(981.0, 1027.0)])
   expect ticks(chosen) == ["0 50 100 150 200 250", "980 990 1000 1010 1020 1030"]
-  expect chosen.tick_count == 6
+  expect chosen.tick_count == 6 and chosen.level == :not_requested
   expect chosen.scales.map(scale => scale.share) == [0.92, 0.92]
   expect chosen.scales.map(scale => "{scale.step}") == ["50", "10"]
 }
@@ -67,5 +67,43 @@ test "bad input is refused, with its axis" {
   expect layout(room_for(5), [good, bad_label]) fails :bad_label_height(1)
   expect layout(room_for(5), [good, spanning(odd, 1.0)]) fails :not_finite(1)
   expect layout(room_for(5), [spanning(0.0, odd)]) fails :not_finite(0)
+  expect layout(room_for(5), [Axis { ..good, level: odd }]) fails :not_finite(0)
   expect layout(room_for(5), [good, spanning(2.0, 1.0)]) fails :low_above_high(1)
+}
+
+test "zeros share a gridline" {
+  chosen = layout(room_for(6), [with_zero(12.0, 190.0), with_zero(-8.5, 19.0)])
+  expect ticks(chosen) == ["-100 -50 0 50 100 150 200", "-10 -5 0 5 10 15 20"]
+  expect chosen.level == :on_gridline(2)
+}
+
+test "an axis that asks for no level value is placed freely" {
+  chosen = layout(room_for(4), [with_zero(-1.0, 3.0), spanning(1000.0, 1040.0)])
+  expect ticks(chosen) == ["-1 0 1 2 3", "1000 1010 1020 1030 1040"]
+}
+
+test "level values needn't be zero, or inside the data" {
+  index = Axis { ..spanning(105.0, 129.0), level: 100.0 }
+  chosen = layout(room_for(4), [index, with_zero(-2.0, 5.0)])
+  expect ticks(chosen) == ["90 100 110 120 130", "-2 0 2 4 6"]
+  expect chosen.level == :on_gridline(1)
+}
+
+test "spare intervals go on the side of zero that has the data" {
+  // It takes three of these to outweigh the last axis, which would rather have 3 or 6 intervals.
+  sevens = List.filled(3, spanning(0.0, 7.0))
+  expect ticks(layout(room_for(7), sevens + [with_zero(0.0, 5.9)]))[3] == "0 1 2 3 4 5 6 7"
+  expect ticks(layout(room_for(7), sevens + [with_zero(-5.9, 0.0)]))[3] == "-7 -6 -5 -4 -3 -2 -1 0"
+}
+
+test "a single value can be level" {
+  flat = Axis { ..spanning(36.6, 36.6), level: 36.6 }
+  chosen = layout(room_for(2), [flat, with_zero(-1.0, 1.0)])
+  expect ticks(chosen) == ["36.5 36.6 36.7", "-1 0 1"]
+}
+
+test "if the plot is too short to level the zeros, the layout says so" {
+  chosen = layout(room_for(1), [with_zero(0.0, 5.0), with_zero(-5.0, 0.0)])
+  expect ticks(chosen) == ["0 5", "-5 0"]
+  expect chosen.level == :prevented_by([:height])
 }

@@ -37,6 +37,13 @@ internal fn Number.in_steps(self, step: Number, rounding: Round) -> Integer {
   quotient.top.div_rounded(quotient.bottom, rounding) else panic("a step isn't zero")
 }
 
+// Returns how many steps there are from zero to this number, or none if that isn't whole.
+internal fn Number.in_exact_steps(self, step: Number) -> Integer? {
+  quotient = @over(step)
+  division = quotient.top.div_rem_floor(quotient.bottom) else panic("a step isn't zero")
+  if division.remainder.is_zero() { division.quotient } else { none }
+}
+
 // An exact quotient, which isn't kept in its lowest terms.
 internal data Fraction { top: Integer, bottom: Integer }
 

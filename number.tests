@@ -30,6 +30,8 @@ test "steps are counted exactly, on both sides of zero" {
   expect exact(0.3).in_steps(exact(0.1), :floor).to_int() == 3
   expect exact(-0.25).in_steps(exact(0.1), :floor).to_int() == -3
   expect exact(-0.25).in_steps(exact(0.1), :ceiling).to_int() == -2
+  expect exact(-0.3).in_exact_steps(exact(0.1))?.to_int() == -3
+  expect exact(-0.25).in_exact_steps(exact(0.1)) is none
 }
 
 test "fractions add and compare exactly" {

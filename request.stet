@@ -9,7 +9,16 @@ pub data Axis {
   high: F64,
   // The height of one tick's label, in the same unit as the plot's height.
   label_height: F64,
+  // A value, usually 0, that goes on the same gridline as the other axes' level values. The axis
+  // reaches it even if the data doesn't.
+  level: F64? = none,
 }
+
+// The values that have to be ticks.
+internal fn Axis.anchors(self) -> List<F64> { [@level].filter_map(value => value) }
+
+// The values that the ticks have to span.
+internal fn Axis.values(self) -> List<F64> { @anchors() + [@low, @high] }
 
 // The area that the axes share.
 pub data Plot {
@@ -67,7 +76,7 @@ pub fn check(plot: Plot, axes: [Axis]) fails Problem {
       fail :bad_label_height(index)
     }
 
-    if not (axis.low.is_finite() and axis.high.is_finite()) { fail :not_finite(index) }
+    if not axis.values().all(value => value.is_finite()) { fail :not_finite(index) }
     if axis.low > axis.high { fail :low_above_high(index) }
   }
 }

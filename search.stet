@@ -9,12 +9,14 @@ data Score {
   // The digits in all the steps, by which 5 is better than 2.5.
   digit_count: Int,
   intervals: Size,
+  // How many intervals the axes are moved from where they'd look best, to meet the level gridline.
+  shift: Int,
 }
 
 fn Score.beats(self, other: Score) -> Bool {
   by_height = @height_used.compare(other.height_used)
   if by_height != 0 { return by_height > 0 }
-  (@digit_count, -@intervals) < (other.digit_count, -other.intervals)
+  (@digit_count, -@intervals, @shift) < (other.digit_count, -other.intervals, other.shift)
 }
 
 fn suits_all(axes: [Options], grid: Grid) -> Bool {
@@ -22,28 +24,33 @@ fn suits_all(axes: [Options], grid: Grid) -> Bool {
 }
 
 fn score(axes: [Options], grid: Grid) -> Score {
-  var data_height = Fraction.whole(0), digit_count = 0
+  var data_height = Fraction.whole(0), digit_count = 0, shift = 0
   for options in axes {
     placement = options.place(grid) else panic("only a grid that suits every axis is scored")
     fit = options.fits[placement.fit_index]
     data_height = data_height.plus(fit.data_height)
     digit_count += fit.step.digit_count
+    shift += (placement.spare_below - fit.best_spare_below(grid.intervals - fit.intervals)).abs()
   }
 
   height_used = data_height.divided_by(grid.intervals)
-  Score { height_used, digit_count, intervals: grid.intervals }
+  Score { height_used, digit_count, intervals: grid.intervals, shift }
 }
 
 // Tries every grid. Once the grid is given, the axes don't affect each other, so each can take its
 // own best fit.
 pub fn best_grid(axes: [Options], max_intervals: Int) -> Grid? {
+  has_level = axes.any(options => options.series.level is not none)
   var best: (Grid, Score)? = none
   for intervals in 1..=max_intervals {
-    grid = Grid { intervals }
-    if not suits_all(axes, grid) { continue }
-    next = score(axes, grid)
-    if best is some((_, so_far)) and not next.beats(so_far) { continue }
-    best = (grid, next)
+    top_row = if has_level { intervals } else { 0 }
+    for level_row in 0..=top_row {
+      grid = Grid { intervals, level_row }
+      if not suits_all(axes, grid) { continue }
+      next = score(axes, grid)
+      if best is some((_, so_far)) and not next.beats(so_far) { continue }
+      best = (grid, next)
+    }
   }
 
   best.map(((grid, _)) => grid)
