@@ -21,10 +21,22 @@ pub data Scale {
 }
 
 // An axis's values as exact decimals.
-pub data Series { low: Number, high: Number, level: Number? }
+pub data Series {
+  low: Number,
+  high: Number,
+  level: Number?,
+  fixed_min: Number?,
+  fixed_max: Number?,
+}
 
 pub fn Series.of(axis: Axis) -> Series {
-  Series { low: exact(axis.low), high: exact(axis.high), level: axis.level.map(exact) }
+  Series {
+    low: exact(axis.low),
+    high: exact(axis.high),
+    level: axis.level.map(exact),
+    fixed_min: axis.fixed_min.map(exact),
+    fixed_max: axis.fixed_max.map(exact),
+  }
 }
 
 // The fewest ticks that hold a series, for one step.
@@ -39,20 +51,34 @@ pub data Fit {
   data_height: Fraction,
 }
 
-// Returns none if the series needs more than `max_intervals` of this step, or if a value that has
-// to be a tick isn't a multiple of it.
+// Returns none if the series needs more than `max_intervals` of this step, if a value that has to
+// be a tick isn't a multiple of it, or if a fixed end would cut something off.
 fn Series.fit(self, step: Step, max_intervals: Int) -> Fit? {
   var first = @low.in_steps(step.size, :floor), last = @high.in_steps(step.size, :ceiling)
 
-  var level_row: Size? = none
+  var level_at: Integer? = none
   if @level is some(level) {
     at = try level.in_exact_steps(step.size)
     if at.compare(first) < 0 { first = at }
     if at.compare(last) > 0 { last = at }
-    level_row = try count_up_to(at.sub(first), max_intervals)
+    level_at = at
+  }
+
+  if @fixed_min is some(fixed_min) {
+    at = try fixed_min.in_exact_steps(step.size)
+    if at.compare(first) > 0 { return none }
+    first = at
+  }
+
+  if @fixed_max is some(fixed_max) {
+    at = try fixed_max.in_exact_steps(step.size)
+    if at.compare(last) < 0 { return none }
+    last = at
   }
 
   intervals = try count_up_to(last.sub(first), max_intervals)
+  var level_row: Size? = none
+  if level_at is some(at) { level_row = try count_up_to(at.sub(first), intervals) }
   Fit { step, first, intervals, level_row, data_height: @high.minus(@low).over(step.size) }
 }
 
@@ -98,9 +124,20 @@ pub fn Options.place(self, grid: Grid) -> Placement? {
 
 fn Options.spare_below(self, fit: Fit, grid: Grid) -> Size? {
   spare = try Size.of(grid.intervals - fit.intervals)
-  level_row = fit.level_row else return fit.best_spare_below(spare)
-  below = grid.level_row - level_row
-  if 0 <= below <= spare { below } else { none }
+
+  // Nothing can be added beyond a fixed end.
+  least = if @series.fixed_max is none { 0 } else { spare }
+  most = if @series.fixed_min is none { spare } else { 0 }
+
+  below = if fit.level_row is some(row) {
+    grid.level_row - row
+  } else if least < most {
+    fit.best_spare_below(spare)
+  } else {
+    least
+  }
+
+  if least <= below <= most { below } else { none }
 }
 
 // Returns the axis's ticks on a grid where it has a place.

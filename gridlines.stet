@@ -3,6 +3,7 @@
 
 pub module
 
+import ./blame
 import ./fitting { Options }
 import ./number
 import ./request { Room }
@@ -39,8 +40,8 @@ export fn layout(plot: Plot, axes: [Axis]) -> Layout fails Problem {
   if best_layout(axes, room) is some(best) { return best }
 
   apart = axes.map(axis => Axis { ..axis, level: none })
-  fallback = best_layout(apart, room) else fail :no_layout(room.limits)
-  Layout { ..fallback, level: :prevented_by(room.limits) }
+  fallback = best_layout(apart, room) else fail :no_layout(blame.limits_in_the_way(apart, room))
+  Layout { ..fallback, level: :prevented_by(blame.limits_in_the_way(axes, room)) }
 }
 
 // Returns the best layout that gives the axes all that they ask for.

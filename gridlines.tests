@@ -68,6 +68,8 @@ test "bad input is refused, with its axis" {
   expect layout(room_for(5), [good, spanning(odd, 1.0)]) fails :not_finite(1)
   expect layout(room_for(5), [spanning(0.0, odd)]) fails :not_finite(0)
   expect layout(room_for(5), [Axis { ..good, level: odd }]) fails :not_finite(0)
+  expect layout(room_for(5), [Axis { ..good, fixed_min: odd }]) fails :not_finite(0)
+  expect layout(room_for(5), [Axis { ..good, fixed_max: odd }]) fails :not_finite(0)
   expect layout(room_for(5), [good, spanning(2.0, 1.0)]) fails :low_above_high(1)
 }
 
@@ -106,4 +108,58 @@ test "if the plot is too short to level the zeros, the layout says so" {
   chosen = layout(room_for(1), [with_zero(0.0, 5.0), with_zero(-5.0, 0.0)])
   expect ticks(chosen) == ["0 5", "-5 0"]
   expect chosen.level == :prevented_by([:height])
+}
+
+test "a fixed end is the first or last tick" {
+  humidity = Axis { ..spanning(41.0, 83.0), fixed_min: 0.0, fixed_max: 100.0 }
+  depth = Axis { ..spanning(-33.0, -12.0), fixed_max: -10.0 }
+  expect ticks(layout(room_for(8), [humidity, depth]))
+    == ["0 20 40 60 80 100", "-35 -30 -25 -20 -15 -10"]
+}
+
+test "a fixed end that keeps the zeros apart is named, and still holds" {
+  rain = Axis { ..with_zero(12.0, 190.0), fixed_min: 0.0 }
+  temperature = Axis { ..with_zero(-8.5, 29.0), fixed_max: 30.0 }
+  chosen = layout(room_for(6), [temperature, rain])
+  expect chosen.level == :prevented_by([:fixed_min(1)])
+  expect ticks(chosen) == ["-10 0 10 20 30", "0 50 100 150 200"]
+}
+
+test "every end that has to be freed is named" {
+  rain = Axis { ..with_zero(12.0, 190.0), fixed_min: 0.0 }
+  chosen = layout(room_for(6), [rain, with_zero(-8.5, 29.0), rain])
+  expect chosen.level == :prevented_by([:fixed_min(0), :fixed_min(2)])
+}
+
+test "of two ends that only clash with each other, the later is named" {
+  rain = Axis { ..with_zero(12.0, 190.0), fixed_min: 0.0 }
+  temperature = Axis { ..with_zero(3.0, 29.0), fixed_min: -10.0 }
+  expect layout(room_for(6), [rain, temperature]).level == :prevented_by([:fixed_min(1)])
+  expect layout(room_for(6), [temperature, rain]).level == :prevented_by([:fixed_min(1)])
+}
+
+test "an end that leaves out its own level value is named" {
+  pressure = Axis { ..with_zero(981.0, 1027.0), fixed_min: 980.0 }
+  expect layout(room_for(6), [pressure]).level == :prevented_by([:fixed_min(0)])
+}
+
+test "data is never cut off to keep a fixed end" {
+  axis = spanning(-1.0, 101.0)
+  plot = room_for(20)
+  expect layout(plot, [Axis { ..axis, fixed_min: 0.0 }]) fails :no_layout([:fixed_min(0)])
+  expect layout(plot, [Axis { ..axis, fixed_max: 100.0 }]) fails :no_layout([:fixed_max(0)])
+  expect layout(plot, [Axis { ..axis, fixed_min: 200.0, fixed_max: -200.0 }]) fails :no_layout([
+    :fixed_min(0),
+    :fixed_max(0),
+  ])
+}
+
+test "an axis can't be fixed to a single point" {
+  point = Axis { ..spanning(5.0, 5.0), fixed_min: 5.0, fixed_max: 5.0 }
+  expect layout(room_for(6), [point]) fails :no_layout([:fixed_max(0)])
+}
+
+test "a refusal reads as a sentence" {
+  expect "{Problem.no_layout([:fixed_min(0), :fixed_max(2)])}"
+    == "no ticks are possible, because of axis 0's fixed_min and axis 2's fixed_max"
 }

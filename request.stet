@@ -12,10 +12,16 @@ pub data Axis {
   // A value, usually 0, that goes on the same gridline as the other axes' level values. The axis
   // reaches it even if the data doesn't.
   level: F64? = none,
+  // If it's given, the lowest tick is exactly this.
+  fixed_min: F64? = none,
+  // If it's given, the highest tick is exactly this.
+  fixed_max: F64? = none,
 }
 
 // The values that have to be ticks.
-internal fn Axis.anchors(self) -> List<F64> { [@level].filter_map(value => value) }
+internal fn Axis.anchors(self) -> List<F64> {
+  [@level, @fixed_min, @fixed_max].filter_map(value => value)
+}
 
 // The values that the ticks have to span.
 internal fn Axis.values(self) -> List<F64> { @anchors() + [@low, @high] }
@@ -30,12 +36,15 @@ pub data Plot {
   max_ticks: Int = 100,
 }
 
-// Something that the caller fixed, and that may stand in the way.
-pub type Limit = height | max_ticks
+// Something that the caller fixed, and that may stand in the way. A number is an axis's position in
+// the list, from 0.
+pub type Limit = fixed_min(Size) | fixed_max(Size) | height | max_ticks
 
 pub Limit is Shown {
   fn text(self) -> Text {
     match self {
+      :fixed_min(axis) => "axis {axis}'s fixed_min"
+      :fixed_max(axis) => "axis {axis}'s fixed_max"
       :height => "the plot's height"
       :max_ticks => "max_ticks"
     }

@@ -37,14 +37,28 @@ fn score(axes: [Options], grid: Grid) -> Score {
   Score { height_used, digit_count, intervals: grid.intervals, shift }
 }
 
+// The highest gridline that's worth trying for level values.
+fn top_row(axes: [Options], intervals: Size) -> Size {
+  if axes.any(options => options.series.level is not none) { intervals } else { 0 }
+}
+
+// Whether `best_grid` would find a grid. This is quicker, since it scores none.
+pub fn has_grid(axes: [Options], max_intervals: Int) -> Bool {
+  for intervals in 1..=max_intervals {
+    for level_row in 0..=top_row(axes, intervals) {
+      if suits_all(axes, Grid { intervals, level_row }) { return true }
+    }
+  }
+
+  false
+}
+
 // Tries every grid. Once the grid is given, the axes don't affect each other, so each can take its
 // own best fit.
 pub fn best_grid(axes: [Options], max_intervals: Int) -> Grid? {
-  has_level = axes.any(options => options.series.level is not none)
   var best: (Grid, Score)? = none
   for intervals in 1..=max_intervals {
-    top_row = if has_level { intervals } else { 0 }
-    for level_row in 0..=top_row {
+    for level_row in 0..=top_row(axes, intervals) {
       grid = Grid { intervals, level_row }
       if not suits_all(axes, grid) { continue }
       next = score(axes, grid)
