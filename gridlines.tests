@@ -163,3 +163,35 @@ test "a refusal reads as a sentence" {
   expect "{Problem.no_layout([:fixed_min(0), :fixed_max(2)])}"
     == "no ticks are possible, because of axis 0's fixed_min and axis 2's fixed_max"
 }
+
+fn fixed(low: F64, high: F64) -> Axis {
+  Axis { ..spanning(low, high), fixed_min: low, fixed_max: high }
+}
+
+test "fixed ends that no round step fits get a step with as few digits as can be" {
+  expect ticks(layout(room_for(8), [fixed(0.0, 360.0), fixed(0.0, 100.0)]))
+    == ["0 90 180 270 360", "0 25 50 75 100"]
+  expect ticks(layout(room_for(4), [fixed(0.0, 1024.0)])) == ["0 256 512 768 1024"]
+
+  // A step that divides 3 is too small to reach 97.
+  expect layout(room_for(8), [fixed(3.0, 97.0)]) fails :no_layout([:fixed_min(0)])
+}
+
+test "0 °C can be level with 32 °F" {
+  fahrenheit = Axis { ..spanning(18.0, 61.0), level: 32.0 }
+  expect ticks(layout(room_for(6), [with_zero(-7.8, 16.1), fahrenheit]))
+    == ["-10 -5 0 5 10 15 20", "16 24 32 40 48 56 64"]
+}
+
+test "a round step is used if one fits, even where another would waste less" {
+  axis = Axis { ..spanning(0.0, 118.0), level: 60.0 }
+  expect ticks(layout(room_for(8), [axis])) == ["0 20 40 60 80 100 120"]
+  low = Axis { ..spanning(30.0, 90.0), level: 60.0 }
+  expect ticks(layout(room_for(4), [low])) == ["20 40 60 80 100"]
+}
+
+test "a level value that's too near zero for any step is prevented by the room" {
+  axis = Axis { ..spanning(0.0, 100.0), level: 0.001 }
+  expect layout(room_for(8), [axis]).level == :prevented_by([:height])
+  expect layout(Plot { height: 1e6 }, [axis]).level == :prevented_by([:max_ticks])
+}

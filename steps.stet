@@ -5,9 +5,18 @@ import ./request { Axis }
 // A round step is 1, 2, 2.5 or 5 times a power of ten.
 const round_digits = [1, 2, 25, 5]
 
-pub data Step { size: Number, digit_count: Int }
+// Any other step has up to three digits, which is enough to divide 0 to 1024 in eight.
+const largest_digits = 999
 
-// Returns the steps from best to worst. A smaller step is better, since it wastes less height.
+pub data Step {
+  size: Number,
+  digit_count: Int,
+  // It's 0 for a round step, and otherwise the count of digits.
+  roughness: Int,
+}
+
+// Returns the steps from best to worst. That's the roundest first, and then the smallest, since it
+// wastes the least height.
 pub fn worth_trying(axis: Axis, max_intervals: Int) -> List<Step> {
   values = axis.values().sorted()
   (low, high) = (values[0], values[values.size - 1])
@@ -24,18 +33,46 @@ pub fn worth_trying(axis: Axis, max_intervals: Int) -> List<Step> {
   finest = exact(high).minus(exact(low)).magnitude() - digit_count(max_intervals)
   coarsest = exact(max(low.abs(), high.abs())).magnitude() + 1
 
+  choices = digit_choices(axis)
   var steps = List<Step>()
   for magnitude in finest..=coarsest {
-    for digits in round_digits { steps.push(step(digits, magnitude)) }
+    for digits in choices { steps.push(step(digits, magnitude)) }
   }
 
+  steps.sort_by(each => each.roughness)
   steps
+}
+
+// Returns the digits that a step may have, in the order of their size within a power of ten.
+// Every step divides zero, but a value such as 360 or 32 may need one that isn't round.
+fn digit_choices(axis: Axis) -> List<Int> {
+  anchors = axis.anchors().filter(value => value != 0.0).map(scientific)
+  var choices = copy round_digits[..]
+  if anchors.is_empty() { return choices }
+
+  for digits in 1..=largest_digits {
+    if digits % 10 != 0 and anchors.all(anchor => could_divide(digits, anchor)) {
+      choices.push_unique(digits)
+    }
+  }
+
+  choices.sorted_by(digits => digits * 10.pow(3 - digit_count(digits)))
+}
+
+// Whether the value is a multiple of `digits` times some power of ten. Nine more zeros give it all
+// the twos and fives that three digits can ask for.
+fn could_divide(digits: Int, value: Scientific) -> Bool {
+  value.digits % digits * 1_000_000_000 % digits == 0
 }
 
 // Returns the step with these digits, the first of which stands for 10^`magnitude`.
 fn step(digits: Int, magnitude: Int) -> Step {
   count = digit_count(digits)
-  Step { size: Scientific { digits, exponent: magnitude + 1 - count }.number(), digit_count: count }
+  Step {
+    size: Scientific { digits, exponent: magnitude + 1 - count }.number(),
+    digit_count: count,
+    roughness: if round_digits.has(digits) { 0 } else { count },
+  }
 }
 
 fn digit_count(whole: Int) -> Int { "{whole}".size }

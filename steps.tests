@@ -13,3 +13,9 @@ test "a single value gets one step, of about its own size" {
   expect listed(spanning(1.0 / 3.0, 1.0 / 3.0), 9) == "0.1"
   expect listed(spanning(0.0, 0.0), 9) == "1"
 }
+
+test "other digits are only tried if they could divide a value that has to be a tick" {
+  expect digit_choices(Axis { ..spanning(0.0, 7.0), fixed_min: 0.0 }) == [1, 2, 25, 5]
+  choices = digit_choices(Axis { ..spanning(0.0, 7.0), fixed_max: 7.0 })
+  expect choices.has(7) and choices.has(35) and choices.has(512) and not choices.has(3)
+}
