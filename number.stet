@@ -15,7 +15,7 @@ pub Number is Shown {
 }
 
 // Returns the nearest float, or none if the number is too large for one.
-pub fn Number.to_float(self) -> F64? { @units.divide_to_float(power_of_ten(@places)) }
+export fn Number.to_float(self) -> F64? { @units.divide_to_float(power_of_ten(@places)) }
 
 internal fn Number.minus(self, other: Number) -> Number {
   quotient = @over(other)

@@ -1,0 +1,65 @@
+"""Calls the built package, and checks its printed ticks with Python's own exact fractions."""
+import math
+import random
+import struct
+import sys
+import unittest
+from fractions import Fraction
+
+from stet_gridlines import Axis, Level, Limit, Plot, Problem, layout
+
+
+def exact(value):
+    return Fraction(repr(value))
+
+
+def any_float(rng):
+    while True:
+        [value] = struct.unpack("d", rng.randbytes(8))
+        if math.isfinite(value):
+            return value
+
+
+def any_axis(rng):
+    a = any_float(rng)
+    b = rng.choice([a, math.nextafter(a, 0), a * rng.uniform(-1, 1), any_float(rng)])
+    return Axis(min(a, b), max(a, b), rng.uniform(8, 20), level=rng.choice([None, 0.0]))
+
+
+class Layouts(unittest.TestCase):
+    def check_rules(self, plot, axes):
+        chosen = layout(plot, axes)
+        pitch = exact(plot.height) / (chosen.tick_count - 1)
+        self.assertEqual(len(chosen.scales), len(axes))
+        for axis, scale in zip(axes, chosen.scales):
+            step = Fraction(scale.step.text())
+            ticks = [Fraction(tick.text()) for tick in scale.ticks]
+            low, high = exact(axis.low), exact(axis.high)
+            self.assertEqual(ticks, [ticks[0] + row * step for row in range(chosen.tick_count)])
+            self.assertEqual(ticks[0] % step, 0)
+            self.assertTrue(ticks[0] <= low and high <= ticks[-1])
+            self.assertEqual(scale.share, float((high - low) / (ticks[-1] - ticks[0])))
+            self.assertGreaterEqual(pitch, exact(axis.label_height) * exact(plot.label_spacing))
+            if axis.level is not None:
+                self.assertEqual(ticks[chosen.level._0], exact(axis.level))
+
+    def test_floats_of_every_size(self):
+        rng = random.Random(1)
+        for _ in range(1000):
+            axes = [any_axis(rng) for _ in range(rng.randint(1, 4))]
+            self.check_rules(Plot(rng.uniform(80, 600)), axes)
+
+    def test_many_axes_with_the_widest_range_and_the_most_ticks(self):
+        widest = Axis(-sys.float_info.max, sys.float_info.max, 1, level=0)
+        lopsided = Axis(-5e-324, sys.float_info.max, 1, level=0)
+        self.check_rules(Plot(1e6), [widest, lopsided] * 10)
+
+    def test_a_limit_is_named(self):
+        rain = Axis(41, 143, 13, level=0, fixed_min=0)
+        chosen = layout(Plot(260), [rain, Axis(-9.4, 27.6, 13, level=0)])
+        self.assertEqual(chosen.level, Level.prevented_by([Limit.fixed_min(0)]))
+        self.assertEqual(chosen.scales[0].ticks[0].to_float(), 0)
+
+    def test_a_problem_is_an_exception(self):
+        with self.assertRaisesRegex(Problem, "axis 0's low is above its high"):
+            layout(Plot(260), [Axis(2, 1, 13)])
