@@ -54,6 +54,8 @@ pub data Fit {
 // Returns none if the series needs more than `max_intervals` of this step, if a value that has to
 // be a tick isn't a multiple of it, or if a fixed end would cut something off.
 fn Series.fit(self, step: Step, max_intervals: Int) -> Fit? {
+  claim if result is some(fit) { @is_held_by(fit) }
+
   var first = @low.in_steps(step.size, :floor), last = @high.in_steps(step.size, :ceiling)
 
   var level_at: Integer? = none
@@ -103,8 +105,11 @@ pub fn Fit.best_spare_below(self, spare: Size) -> Int {
 // A series, and its fits from best to worst. Working these out once leaves only small whole numbers
 // to compare for each grid.
 pub type Options { pub readonly series: Series, pub readonly fits: List<Fit> }
+  claim every fit in @fits { @series.is_held_by(fit) }
 
 pub fn Options.new(axis: Axis, max_intervals: Int) -> Options {
+  claim result.series == Series.of(axis)
+
   series = Series.of(axis)
   fits = steps.worth_trying(axis, max_intervals).filter_map(step => series.fit(step, max_intervals))
   Options { series, fits }
@@ -115,6 +120,10 @@ pub data Placement { fit_index: Size, spare_below: Size }
 
 // Places the best fit that can go on this grid, if any can.
 pub fn Options.place(self, grid: Grid) -> Placement? {
+  claim if result is some(at) {
+    at.fit_index < @fits.size and @series.can_add_below(@fits[at.fit_index], grid, at.spare_below)
+  }
+
   for fit_index, fit in @fits {
     if @spare_below(fit, grid) is some(spare_below) { return Placement { fit_index, spare_below } }
   }
@@ -123,6 +132,8 @@ pub fn Options.place(self, grid: Grid) -> Placement? {
 }
 
 fn Options.spare_below(self, fit: Fit, grid: Grid) -> Size? {
+  claim if result is some(below) { @series.can_add_below(fit, grid, below) }
+
   spare = try Size.of(grid.intervals - fit.intervals)
 
   // Nothing can be added beyond a fixed end.
@@ -142,14 +153,75 @@ fn Options.spare_below(self, fit: Fit, grid: Grid) -> Size? {
 
 // Returns the axis's ticks on a grid where it has a place.
 pub fn Options.scale(self, grid: Grid) -> Scale {
+  claim result.ticks.size == grid.intervals + 1 and result.counts_in_steps()
+  claim result.holds(@series.low, @series.high)
+  claim if @series.level is some(level) { result.has_tick(grid.level_row, level) }
+  claim if @series.fixed_min is some(end) { result.has_tick(0, end) }
+  claim if @series.fixed_max is some(end) { result.has_tick(grid.intervals, end) }
+
   placement = @place(grid) else panic("the grid was chosen to suit every axis")
   fit = @fits[placement.fit_index]
   step = fit.step.size
   first = fit.first.sub_int(placement.spare_below)
-  ticks = List.filled_by(grid.intervals + 1, row => {
-    Number { units: step.units.mul(first.add_int(row)), places: step.places }
-  })
+  ticks = multiples(step, first, grid.intervals)
+
+  spec (bottom, top) = (first.value(), first.value() + grid.intervals)
+  proof number.more_steps_leave_less(@series.low, step, bottom, fit.first.value())
+  proof number.more_steps_leave_less(@series.high, step, fit.first.value() + fit.intervals, top)
+  proof number.excess_gives_order(@series.low, ticks[0], bottom, step)
+  proof number.excess_gives_order(@series.high, ticks[grid.intervals], top, step)
 
   share = fit.data_height.divided_by(grid.intervals).to_float() else panic("a share is at most 1")
   Scale { step, ticks, share }
+}
+
+fn multiples(step: Number, first: Integer, intervals: Size) -> List<Number> {
+  claim result.size == intervals + 1
+  claim every row, tick in result { tick.is_multiple(first.value() + row, step) }
+
+  List.filled_by(intervals + 1, row => {
+    Number { units: step.units.mul(first.add_int(row)), places: step.places }
+  })
+}
+
+// The rest of this file defines the terms that the claims use.
+
+// The ticks are multiples of the step, and rise by one step each.
+pub spec fn Scale.counts_in_steps(self) -> Bool {
+  step = @step.units.value()
+  step > 0
+    and (every tick in @ticks {
+      tick.places == @step.places and tick.units.value() % step == 0
+    })
+    and every row in 1..@ticks.size {
+      @ticks[row].units.value() == @ticks[row - 1].units.value() + step
+    }
+}
+
+pub spec fn Scale.holds(self, low: Number, high: Number) -> Bool {
+  @ticks.size > 0 and @ticks[0].is_at_most(low) and high.is_at_most(@ticks[@ticks.size - 1])
+}
+
+pub spec fn Scale.has_tick(self, row: Int, value: Number) -> Bool {
+  0 <= row < @ticks.size and @ticks[row].equals(value)
+}
+
+spec fn Series.is_held_by(self, fit: Fit) -> Bool {
+  (step, first, last) = (fit.step.size, fit.first.value(), fit.first.value() + fit.intervals)
+  @low.excess_over(first, step) >= 0
+    and @high.excess_over(last, step) <= 0
+    and (if @fixed_min is some(end) { end.excess_over(first, step) == 0 })
+    and (if @fixed_max is some(end) { end.excess_over(last, step) == 0 })
+    and if @level is some(level) {
+      fit.level_row is some(row)
+        and row <= fit.intervals
+        and level.excess_over(first + row, step) == 0
+    }
+}
+
+spec fn Series.can_add_below(self, fit: Fit, grid: Grid, below: Int) -> Bool {
+  below + fit.intervals <= grid.intervals
+    and (if @fixed_min is not none { below == 0 })
+    and (if @fixed_max is not none { below + fit.intervals == grid.intervals })
+    and if fit.level_row is some(row) { below + row == grid.level_row }
 }

@@ -17,6 +17,12 @@ pub Number is Shown {
 // Returns the nearest float, or none if the number is too large for one.
 export fn Number.to_float(self) -> F64? { @units.divide_to_float(power_of_ten(@places)) }
 
+internal fn Number.is_positive(self) -> Bool {
+  claim result == (@units.value() > 0)
+
+  not @units.negative and not @units.is_zero()
+}
+
 internal fn Number.minus(self, other: Number) -> Number {
   quotient = @over(other)
   Number { units: quotient.top.sub(quotient.bottom), places: @places + other.places }
@@ -33,12 +39,19 @@ internal fn Number.magnitude(self) -> Int {
 
 // Returns how many whole steps there are from zero to this number, rounded as `rounding` says.
 internal fn Number.in_steps(self, step: Number, rounding: Round) -> Integer {
+  require step.is_positive()
+  claim if rounding == :floor { @excess_over(result.value(), step) >= 0 }
+  claim if rounding == :ceiling { @excess_over(result.value(), step) <= 0 }
+
   quotient = @over(step)
   quotient.top.div_rounded(quotient.bottom, rounding) else panic("a step isn't zero")
 }
 
 // Returns how many steps there are from zero to this number, or none if that isn't whole.
 internal fn Number.in_exact_steps(self, step: Number) -> Integer? {
+  require step.is_positive()
+  claim if result is some(count) { @excess_over(count.value(), step) == 0 }
+
   quotient = @over(step)
   division = quotient.top.div_rem_floor(quotient.bottom) else panic("a step isn't zero")
   if division.remainder.is_zero() { division.quotient } else { none }
@@ -122,4 +135,26 @@ pub spec fn Number.is_at_most(self, other: Number) -> Bool {
 
 pub spec fn Number.equals(self, other: Number) -> Bool {
   @units.value() * other.denominator() == other.units.value() * @denominator()
+}
+
+// It has the sign of this number minus `count` steps.
+internal spec fn Number.excess_over(self, count: Int, step: Number) -> Int {
+  @units.value() * step.denominator() - count * (step.units.value() * @denominator())
+}
+
+internal proof fn more_steps_leave_less(value: Number, step: Number, fewer: Int, more: Int) {
+  require step.units.value() > 0, fewer <= more
+  claim value.excess_over(more, step) <= value.excess_over(fewer, step)
+}
+
+// Whether this is `count` steps, written with the step's places.
+internal spec fn Number.is_multiple(self, count: Int, step: Number) -> Bool {
+  @places == step.places and @units.value() == count * step.units.value()
+}
+
+internal proof fn excess_gives_order(value: Number, tick: Number, count: Int, step: Number) {
+  require tick.is_multiple(count, step)
+  claim tick.is_at_most(value) == (value.excess_over(count, step) >= 0)
+  claim value.is_at_most(tick) == (value.excess_over(count, step) <= 0)
+  claim tick.equals(value) == (value.excess_over(count, step) == 0)
 }

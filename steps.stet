@@ -8,12 +8,13 @@ const round_digits = [1, 2, 25, 5]
 // Any other step has up to three digits, which is enough to divide 0 to 1024 in eight.
 const largest_digits = 999
 
-pub data Step {
-  size: Number,
-  digit_count: Int,
+pub type Step {
+  pub readonly size: Number,
+  pub readonly digit_count: Int,
   // It's 0 for a round step, and otherwise the count of digits.
-  roughness: Int,
+  pub readonly roughness: Int,
 }
+  claim @size.units.value() > 0
 
 // Returns the steps from best to worst. That's the roundest first, and then the smallest, since it
 // wastes the least height.
@@ -67,6 +68,8 @@ fn could_divide(digits: Int, value: Scientific) -> Bool {
 
 // Returns the step with these digits, the first of which stands for 10^`magnitude`.
 fn step(digits: Int, magnitude: Int) -> Step {
+  require digits > 0
+
   count = digit_count(digits)
   Step {
     size: Scientific { digits, exponent: magnitude + 1 - count }.number(),
