@@ -153,6 +153,7 @@ fn Options.spare_below(self, fit: Fit, grid: Grid) -> Size? {
 
 // Returns the axis's ticks on a grid where it has a place.
 pub fn Options.scale(self, grid: Grid) -> Scale {
+  proved require @place(grid) is not none
   claim result.ticks.size == grid.intervals + 1 and result.counts_in_steps()
   claim result.holds(@series.low, @series.high)
   claim if @series.level is some(level) { result.has_tick(grid.level_row, level) }

@@ -5,7 +5,7 @@ pub module
 
 import ./blame
 import ./fitting { Options }
-import ./number
+import ./number { exact }
 import ./request { Room }
 import ./search
 
@@ -35,6 +35,44 @@ pub data Layout {
 
 // Chooses the ticks of all the axes together, wasting as little of the plot's height as it can.
 export fn layout(plot: Plot, axes: [Axis]) -> Layout fails Problem {
+  claim if succeeds {
+    result.scales.size == axes.size and 2 <= result.tick_count <= plot.max_ticks
+  }
+
+  claim if succeeds {
+    every index, axis in axes {
+      scale = result.scales[index]
+      scale.ticks.size == result.tick_count
+        and scale.counts_in_steps()
+        and scale.holds(exact(axis.low), exact(axis.high))
+        and (if axis.fixed_min is some(end) { scale.has_tick(0, exact(end)) })
+        and if axis.fixed_max is some(end) { scale.has_tick(result.tick_count - 1, exact(end)) }
+    }
+  }
+
+  claim if succeeds {
+    every index, axis in axes {
+      if axis.level is some(level) {
+        match result.level {
+          :on_gridline(row) => result.scales[index].has_tick(row, exact(level))
+          :prevented_by(_) => true
+          :not_requested => false
+        }
+      }
+    }
+  }
+
+  claim if succeeds {
+    every axis in axes {
+      request.has_room(
+        exact(plot.height),
+        result.tick_count - 1,
+        exact(axis.label_height),
+        exact(plot.label_spacing),
+      )
+    }
+  }
+
   request.check(plot, axes)
   room = request.room(plot, axes)
   if best_layout(axes, room) is some(best) { return best }

@@ -29,6 +29,10 @@ internal fn Number.minus(self, other: Number) -> Number {
 }
 
 internal fn Number.times(self, other: Number) -> Number {
+  claim result.units.value() == @units.value() * other.units.value()
+  claim result.denominator() == @denominator() * other.denominator()
+
+  proof big.exponents_add(10, @places, other.places)
   Number { units: @units.mul(other.units), places: @places + other.places }
 }
 
@@ -42,6 +46,7 @@ internal fn Number.in_steps(self, step: Number, rounding: Round) -> Integer {
   require step.is_positive()
   claim if rounding == :floor { @excess_over(result.value(), step) >= 0 }
   claim if rounding == :ceiling { @excess_over(result.value(), step) <= 0 }
+  claim if @is_positive() { result.value() >= 0 }
 
   quotient = @over(step)
   quotient.top.div_rounded(quotient.bottom, rounding) else panic("a step isn't zero")

@@ -1,5 +1,5 @@
 // What the caller asks for, and the ways in which that can be refused.
-import ./number { exact }
+import ./number { Number, exact }
 
 // One value axis. Each float stands for the decimal that it prints as, so 0.1 is exactly one tenth.
 pub data Axis {
@@ -94,10 +94,18 @@ pub fn check(plot: Plot, axes: [Axis]) fails Problem {
 pub data Room { max_intervals: Int, limits: List<Limit> }
 
 pub fn room(plot: Plot, axes: [Axis]) -> Room {
+  claim result.max_intervals == 0 or result.max_intervals < plot.max_ticks
+  claim every axis in axes {
+    every intervals in 1..=result.max_intervals {
+      has_room(exact(plot.height), intervals, exact(axis.label_height), exact(plot.label_spacing))
+    }
+  }
+
+  (height, spacing) = (exact(plot.height), exact(plot.label_spacing))
   by_ticks = if plot.max_ticks > 0 { plot.max_ticks - 1 } else { 0 }
   var room = Room { max_intervals: by_ticks, limits: [:max_ticks] }
   for axis in axes {
-    by_labels = intervals_for_labels(plot, axis) else continue
+    by_labels = intervals_for_labels(height, exact(axis.label_height), spacing) else continue
     if by_labels < room.max_intervals { room = Room { max_intervals: by_labels, limits: [] } }
     if by_labels == room.max_intervals { room.limits.push_unique(:height) }
   }
@@ -106,8 +114,25 @@ pub fn room(plot: Plot, axes: [Axis]) -> Room {
 }
 
 // Returns none if the labels set no limit that an Int could reach.
-fn intervals_for_labels(plot: Plot, axis: Axis) -> Int? {
-  pitch = exact(axis.label_height).times(exact(plot.label_spacing))
+fn intervals_for_labels(height: Number, label: Number, spacing: Number) -> Int? {
+  require height.is_positive()
+  claim every intervals in 1..=(result else Int.max_value()) {
+    has_room(height, intervals, label, spacing)
+  }
+
+  pitch = label.times(spacing)
   if pitch.units.is_zero() { return none }
-  exact(plot.height).in_steps(pitch, :floor).to_int()
+  most = height.in_steps(pitch, :floor)
+  prove every intervals in 1..=most.value() { has_room(height, intervals, label, spacing) } by {
+    number.more_steps_leave_less(height, pitch, intervals, most.value())
+    prove height.excess_over(intervals, pitch) >= 0
+  }
+
+  most.to_int()
+}
+
+// Whether `intervals` * `label` * `spacing` is at most `height`.
+pub spec fn has_room(height: Number, intervals: Int, label: Number, spacing: Number) -> Bool {
+  intervals * label.units.value() * spacing.units.value() * height.denominator()
+    <= height.units.value() * label.denominator() * spacing.denominator()
 }

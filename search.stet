@@ -60,6 +60,10 @@ pub fn has_grid(axes: [Options], max_intervals: Int) -> Bool {
 // Tries every grid. Once the grid is given, the axes don't affect each other, so each can take its
 // own best fit.
 pub fn best_grid(axes: [Options], max_intervals: Int) -> Grid? {
+  claim if result is some(grid) {
+    1 <= grid.intervals <= max_intervals and suits_all(axes, grid)
+  }
+
   var best: (Grid, Score)? = none
   for intervals in 1..=max_intervals {
     for level_row in 0..=top_row(axes, intervals) {
