@@ -166,9 +166,12 @@ pub fn Options.scale(self, grid: Grid) -> Scale {
   first = fit.first.sub_int(placement.spare_below)
   ticks = multiples(step, first, grid.intervals)
 
+  // The fit holds the data, and the spare intervals only move each end further from it.
   spec (bottom, top) = (first.value(), first.value() + grid.intervals)
   proof number.more_steps_leave_less(@series.low, step, bottom, fit.first.value())
   proof number.more_steps_leave_less(@series.high, step, fit.first.value() + fit.intervals, top)
+
+  // Those facts count steps, and the claims compare the data with the end ticks themselves.
   proof number.excess_gives_order(@series.low, ticks[0], bottom, step)
   proof number.excess_gives_order(@series.high, ticks[grid.intervals], top, step)
 

@@ -123,10 +123,7 @@ fn intervals_for_labels(height: Number, label: Number, spacing: Number) -> Int? 
   pitch = label.times(spacing)
   if pitch.units.is_zero() { return none }
   most = height.in_steps(pitch, :floor)
-  prove every intervals in 1..=most.value() { has_room(height, intervals, label, spacing) } by {
-    number.more_steps_leave_less(height, pitch, intervals, most.value())
-    prove height.excess_over(intervals, pitch) >= 0
-  }
+  prove every intervals in 1..=most.value() { has_room(height, intervals, label, spacing) }
 
   most.to_int()
 }
