@@ -1,4 +1,100 @@
 # gridlines
 
 Chooses ranges for several value axes on one plot together, so that their round ticks land on
-common gridlines and their zeros line up.
+common gridlines and their zeros line up. It weighs tick counts, steps and offsets for all the axes
+at once, and returns exact decimal ticks and the share of the height that each series uses.
+
+Add it to a Stet program with `stet add PATH/TO/gridlines charts/gridlines`.
+
+```stet
+import charts/gridlines { Axis, Plot }
+
+fn main() {
+  rain = Axis { low: 41.0, high: 143.0, label_height: 13.0, level: 0.0 }
+  temperature = Axis { low: -9.4, high: 27.6, label_height: 13.0, level: 0.0 }
+  chosen = gridlines.layout(Plot { height: 260.0 }, [rain, temperature])
+
+  for scale in chosen.scales {
+    Console.print("{scale.ticks}, using {scale.share.to_fixed(2)} of the height")
+  }
+
+  match chosen.level {
+    :on_gridline(row) => Console.print("the zeros are on gridline {row}")
+    :prevented_by(limits) => Console.print("the zeros are kept apart by {limits}")
+    :not_requested => {}
+  }
+}
+```
+```text
+[-50, 0, 50, 100, 150], using 0.51 of the height
+[-10, 0, 10, 20, 30], using 0.93 of the height
+the zeros are on gridline 1
+```
+
+Give `rain` a `fixed_min: 0.0`, and the last line is `the zeros are kept apart by [axis 0's
+fixed_min]`. demo/main.stet is a whole program that prints this chart as SVG.
+
+For Python, `stet build --lib python gridlines.stet -o dist/python` writes a wheel:
+
+```python
+from stet_gridlines import Axis, Plot, layout
+
+chosen = layout(Plot(260), [Axis(41, 143, 13, level=0), Axis(-9.4, 27.6, 13, level=0)])
+print([tick.text() for tick in chosen.scales[1].ticks])  # ['-10', '0', '10', '20', '30']
+```
+
+## What you give it
+
+Each float stands for the decimal that it prints as, so 0.1 is exactly one tenth.
+
+| Field | Meaning |
+|-|-|
+| `Axis.low`, `high` | The range of the series. |
+| `Axis.label_height` | The height of one label, in the plot's unit. |
+| `Axis.level` | Optional. A value, usually 0, to put on the same gridline as the other axes' level values. The axis reaches it even if the data doesn't. |
+| `Axis.fixed_min`, `fixed_max` | Optional. The lowest or highest tick is exactly this. |
+| `Plot.height` | The distance from the lowest gridline to the highest. |
+| `Plot.label_spacing` | Gridlines are at least this many of the tallest label apart. The default is 2, and at 1 labels may touch. |
+| `Plot.max_ticks` | The most ticks on an axis. The default is 100, and the time grows with the square of the count that fits. |
+
+## What you get
+
+A `Layout` has the `tick_count`, a `Scale` for each axis, and `level`. A `Scale` has its `step`, its
+`ticks` from bottom to top, and its `share`. A tick prints exactly, with the same places as the rest
+of its axis, and `to_float()` gives its nearest float.
+
+If the level values can't share a gridline, you get the best layout that ignores them, and `level`
+names the limits in the way. Those are fixed ends that would allow it if you freed them all. If
+freeing every end wouldn't help, they're the plot's `height` or `max_ticks`.
+
+`layout` fails with a `Problem` on bad input, such as a NaN. It fails with `no_layout`, which names
+limits in the same way, if there are no ticks even without the level values. That happens if a fixed
+end would cut off data, for example.
+
+## How it chooses
+
+A round step is 1, 2, 2.5 or 5 times a power of ten. Steps are all round if they can be. But every
+tick is a multiple of its step, so an axis that's fixed at 360, or level at 32, may get a step such
+as 90 or 8. That has as few digits as possible, and at most three.
+
+Among layouts that are equally round, the one that wastes the least height wins, added up over the
+axes. Two axes on a 400-pixel plot take about 0.1 ms, and ten axes with room for 100 ticks about 8 ms.
+
+## What's proved
+
+In every layout that's returned:
+
+- Every axis has the same number of ticks, from 2 to `max_ticks`.
+- Each tick is an exact multiple of its axis's step, and one step above the tick before it.
+- Every axis contains all of its data, and a fixed end is its first or last tick.
+- If `level` names a gridline, every level value is the tick on that gridline. If you gave a level
+  value, `level` is never `not_requested`.
+- The gridlines leave the room that you asked for between labels.
+
+These are about exact decimals. Reading your floats as decimals, and printing the ticks, are only
+tested.
+
+Also only tested, against a model that tries every step and offset: that a layout is found and its
+values are level whenever that's possible, that the named limits are the right ones, that steps are
+as round and waste as small as they can be, and the `share`. That no input causes a panic is tested
+on floats of every size.
