@@ -195,3 +195,71 @@ test "a level value that's too near zero for any step is prevented by the room" 
   expect layout(room_for(8), [axis]).level == :prevented_by([:height])
   expect layout(Plot { height: 1e6 }, [axis]).level == :prevented_by([:max_ticks])
 }
+
+// A series as a weather chart has it, with labels 12 high and its zero level with the others.
+fn weather(low: F64, high: F64) -> Axis { Axis { low, high, label_height: 12.0, level: 0.0 } }
+
+fn ranges(chosen: Layout) -> List<Text> {
+  chosen.scales.map(scale => {
+    "{scale.ticks[0]} to {scale.ticks[chosen.tick_count - 1]} by {scale.step}"
+  })
+}
+
+fn shares(chosen: Layout) -> List<F64> { chosen.scales.map(scale => scale.share) }
+
+test "a winter's rain isn't flattened to make room for its temperature" {
+  chosen = layout(Plot { height: 400.0 }, [weather(12.0, 58.0), weather(-28.5, 1.2)])
+  expect ranges(chosen) == ["-60 to 60 by 10", "-30 to 30 by 5"]
+  expect chosen.tick_count == 13 and chosen.level == :on_gridline(6)
+}
+
+test "series on opposite sides of zero get half of the height each" {
+  chosen = layout(Plot { height: 240.0 }, [weather(0.0, 100.0), weather(-40.0, 0.0)])
+  expect ranges(chosen) == ["-100 to 100 by 50", "-40 to 40 by 20"]
+  expect chosen.tick_count == 5 and chosen.level == :on_gridline(2)
+  expect shares(chosen) == [0.5, 0.5]
+}
+
+test "two series above zero don't flatten one below it" {
+  axes = [weather(0.0, 940.0), weather(0.0, 57.0), weather(-37.0, -4.0)]
+  chosen = layout(Plot { height: 300.0 }, axes)
+  expect ranges(chosen) == ["-800 to 1200 by 200", "-40 to 60 by 10", "-40 to 60 by 10"]
+  expect chosen.tick_count == 11 and chosen.level == :on_gridline(4)
+  expect shares(chosen) == [0.47, 0.57, 0.33]
+}
+
+test "a series with one value is left out of the product of shares" {
+  axes = [weather(0.0, 95.0), weather(-42.0, -3.0), weather(7.0, 7.0)]
+  chosen = layout(Plot { height: 400.0 }, axes)
+  expect ranges(chosen) == ["-180 to 100 by 20", "-45 to 25 by 5", "-18 to 10 by 2"]
+  expect chosen.tick_count == 15 and chosen.level == :on_gridline(9)
+  expect shares(chosen)[2] == 0.0
+  expect ticks(layout(Plot { height: 400.0 }, axes[..2])) == ticks(chosen)[..2]
+}
+
+test "the product of shares also chooses a layout without level values" {
+  axes = [weather(0.0, 25.0), weather(0.0, 324.0)].map(axis => Axis { ..axis, level: none })
+  chosen = layout(Plot { height: 240.0 }, axes)
+  expect ranges(chosen) == ["0 to 35 by 5", "0 to 350 by 50"]
+  expect chosen.tick_count == 8
+}
+
+test "no series pays for one that's small on any axis" {
+  chosen = layout(Plot { height: 300.0 }, [weather(0.0, 70.0), weather(981.0, 1027.0)])
+  expect ranges(chosen) == ["0 to 70 by 10", "0 to 1400 by 200"]
+  expect chosen.tick_count == 8
+}
+
+test "steps of 5 and 5 tie with 2.5 and 10, and win by having fewer digits" {
+  chosen = layout(Plot { height: 192.0 }, [weather(0.0, 12.0), weather(-20.0, 7.0)])
+  expect ranges(chosen) == ["-20 to 15 by 5", "-20 to 15 by 5"]
+  expect chosen.level == :on_gridline(4)
+}
+
+test "a whole year's rain and temperature share five gridlines" {
+  axes =
+    [weather(41.0, 143.0), weather(-9.4, 27.6)].map(axis => Axis { ..axis, label_height: 13.0 })
+  chosen = layout(Plot { height: 260.0 }, axes)
+  expect ranges(chosen) == ["-50 to 150 by 50", "-10 to 30 by 10"]
+  expect chosen.tick_count == 5
+}
