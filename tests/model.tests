@@ -1,5 +1,6 @@
 // Compares the package with a slow model that tries every step and every offset. The model counts
-// in ten-thousandths, in plain Ints, and uses none of the package's code.
+// in whole ten-thousandths, and uses none of the package's code.
+import big { Integer }
 import decimal
 import gridlines { Axis, Layout, Limit, Plot }
 import random
@@ -21,10 +22,16 @@ fn is_granted(wish: Wish, bottom: Int, step: Int, intervals: Int, row: Int) -> B
   bottom % step == 0 and bottom <= wish.low() and wish.high() <= top
 }
 
-fn roughness(step: Int) -> Int {
+fn digits_of(step: Int) -> Int {
   var digits = step
   while digits % 10 == 0 { digits /= 10 }
-  if [1, 2, 25, 5].has(digits) { 0 } else { "{digits}".size }
+  digits
+}
+
+fn digit_count(step: Int) -> Int { "{digits_of(step)}".size }
+
+fn roughness(step: Int) -> Int {
+  if [1, 2, 25, 5].has(digits_of(step)) { 0 } else { digit_count(step) }
 }
 
 // Every step from 0.01 to 9990 that the axis is allowed.
@@ -42,42 +49,63 @@ fn allowed_steps(wish: Wish) -> List<Int> {
   steps
 }
 
-// Roughness, and then the share of the height that's wasted. Less is better.
-data Cost { roughness: Int = 0, waste: F64 = 0.0 }
+// What a layout is judged by. The product of its shares is `used` / `available`.
+data Merit { roughness: Int, used: Integer, available: Integer, digit_count: Int, intervals: Int }
 
-fn Cost.plus(self, wish: Wish, step: Int, intervals: Int) -> Cost {
-  share = F64(wish.high() - wish.low()) / F64(step * intervals)
-  Cost { roughness: @roughness + roughness(step), waste: @waste + 1.0 - share }
+fn merit(wishes: [Wish], steps: [Int], intervals: Int) -> Merit {
+  var used = Integer.from_int(1), available = Integer.from_int(1)
+  for index, wish in wishes {
+    if wish.a == wish.b { continue }
+    used = used.mul_int(wish.high() - wish.low())
+    available = available.mul_int(steps[index] * intervals)
+  }
+
+  Merit {
+    roughness: steps.sum(roughness),
+    used,
+    available,
+    digit_count: steps.sum(digit_count),
+    intervals,
+  }
 }
 
-fn least(costs: [Cost]) -> Cost? { costs.min_by(cost => (cost.roughness, cost.waste)) }
+fn Merit.is_better_than(self, other: Merit) -> Bool {
+  by_product = @used.mul(other.available).compare(other.used.mul(@available))
+  (@roughness, -by_product, @digit_count, -@intervals)
+    < (other.roughness, 0, other.digit_count, -other.intervals)
+}
 
-fn least_cost(wishes: [Wish], max_intervals: Int) -> Cost? {
-  steps = wishes.map(allowed_steps)
-  var totals = List<Cost>()
-  for intervals in 1..=max_intervals {
-    for row in 0..=intervals {
-      var total: Cost? = Cost {}
-      for index, wish in wishes {
-        so_far = total else break
-        var choices = List<Cost>()
-        for step in steps[index] {
-          for down in 0..=intervals {
-            bottom = (wish.low().floor_div(step) - down) * step
-            if is_granted(wish, bottom, step, intervals, row) {
-              choices.push(so_far.plus(wish, step, intervals))
-            }
-          }
-        }
-
-        total = least(choices)
-      }
-
-      if total is some(cost) { totals.push(cost) }
+// Returns the smallest of the roundest steps that give an axis all that it asks for.
+fn best_step(wish: Wish, steps: [Int], intervals: Int, row: Int) -> Int? {
+  var granted = List<Int>()
+  for step in steps {
+    for down in 0..=intervals {
+      bottom = (wish.low().floor_div(step) - down) * step
+      if is_granted(wish, bottom, step, intervals, row) { granted.push_unique(step) }
     }
   }
 
-  least(totals)
+  granted.min_by(step => (roughness(step), step))
+}
+
+fn best_merit(wishes: [Wish], max_intervals: Int) -> Merit? {
+  allowed = wishes.map(allowed_steps)
+  var best: Merit? = none
+  for intervals in 1..=max_intervals {
+    for row in 0..=intervals {
+      var steps = List<Int>()
+      for index, wish in wishes {
+        steps.push(best_step(wish, allowed[index], intervals, row) else break)
+      }
+
+      if steps.size < wishes.size { continue }
+      next = merit(wishes, steps, intervals)
+      if best is some(so_far) and not next.is_better_than(so_far) { continue }
+      best = next
+    }
+  }
+
+  best
 }
 
 fn freed(wishes: [Wish], limits: [Limit]) -> List<Wish> {
@@ -95,15 +123,15 @@ fn freed(wishes: [Wish], limits: [Limit]) -> List<Wish> {
 
 // The named ends are enough to explain why there's no layout, and each of them is needed.
 fn expect_to_blame(limits: [Limit], wishes: [Wish], max_intervals: Int) {
-  expect least_cost(wishes, max_intervals) is none
-  if least_cost(wishes.map(wish => Wish { ..wish, min: none, max: none }), max_intervals) is none {
+  expect best_merit(wishes, max_intervals) is none
+  if best_merit(wishes.map(wish => Wish { ..wish, min: none, max: none }), max_intervals) is none {
     expect limits == [Limit.height]
     return
   }
 
-  expect least_cost(freed(wishes, limits), max_intervals) is not none
+  expect best_merit(freed(wishes, limits), max_intervals) is not none
   for kept in limits {
-    expect least_cost(freed(wishes, limits.filter(other => other != kept)), max_intervals) is none
+    expect best_merit(freed(wishes, limits.filter(other => other != kept)), max_intervals) is none
   }
 }
 
@@ -128,7 +156,7 @@ fn expect_best(chosen: Layout, wishes: [Wish], max_intervals: Int, exponent: Int
   row = if chosen.level is :on_gridline(at) { at } else { 0 }
   expect 1 <= intervals <= max_intervals and row <= intervals and chosen.scales.size == wishes.size
 
-  var cost = Cost {}
+  var steps = List<Int>()
   for index, wish in wishes {
     scale = chosen.scales[index]
 
@@ -144,21 +172,18 @@ fn expect_best(chosen: Layout, wishes: [Wish], max_intervals: Int, exponent: Int
     expect ticks == List.filled_by(intervals + 1, at => ticks[0] + at * step)
     expect is_granted(wish, ticks[0], step, intervals, row)
     expect scale.share == F64(wish.high() - wish.low()) / F64(step * intervals)
-    cost = cost.plus(wish, step, intervals)
+    steps.push(step)
   }
 
-  best = least_cost(wishes, max_intervals) else panic("the model found no layout")
-  expect cost.roughness == best.roughness
-
-  // The model adds floats, so it's only off by rounding.
-  expect (cost.waste - best.waste).abs() < 1e-14
+  best = best_merit(wishes, max_intervals) else panic("the model found no layout")
+  expect merit(wishes, steps, intervals) == best
 }
 
 type Outcome = leveled | unleveled | prevented | refused
 
 fn compare(wishes: [Wish], max_intervals: Int, exponent: Int) -> Outcome {
   apart = wishes.map(wish => Wish { ..wish, level: none })
-  plot = Plot { height: F64(2 * max_intervals + 1) }
+  plot = Plot { height: F64(2 * max_intervals + 1), max_ticks: Int.max_value() }
   chosen = gridlines.layout(plot, wishes.map(wish => to_axis(wish, exponent))) catch problem {
     :no_layout(limits) = problem else panic("good input was refused: {problem}")
     expect_to_blame(limits, apart, max_intervals)
@@ -215,6 +240,49 @@ test "likely plots of up to four axes agree with the model" {
   }
 
   for outcome in Outcome.all { expect (seen.get(outcome) else 0) >= 10 }
+}
+
+// Whole values keep the best step within the model's list, for up to 199 intervals.
+fn whole_wish(edit rng: random.Rng) -> Wish {
+  a = 10 * (rng.below(81) - 40)
+  b = if rng.below(5) == 0 { a } else { 10 * (rng.below(81) - 40) }
+  Wish { a, b, level: if rng.below(4) == 0 { none } else { 0 }, min: none, max: none }
+}
+
+test "tall plots agree with the model" {
+  set_time_limit(120s)
+  room = each(16, 25, 40, 64, 99, 130)
+  var rng = random.new(u64(room))
+
+  // The model's time grows with the cube of the room, so a taller plot is drawn less often.
+  for _ in 0..(40_000 / (room * room)) {
+    var wishes = List<Wish>()
+    for _ in 0..2 + rng.below(3) { wishes.push(whole_wish(edit rng)) }
+    _ = compare(wishes, room, 0)
+  }
+}
+
+type Reach = Int where 1 <= it <= 1_000_000
+type Roomy = Int where 2 <= it <= 99
+
+// This doesn't use the model, or say how layouts are weighed. With zero in the middle, each series
+// could have over a quarter of the height, so nothing calls for making one a sliver.
+test "neither of two series on opposite sides of zero is flattened" (
+  above: Reach,
+  below: Reach,
+  room: Roomy,
+  third: Tenths?,
+) {
+  var axes = [(0, above), (-below, 0)].map(((low, high)) => {
+    Axis { low: F64(low), high: F64(high), label_height: 1.0, level: 0.0 }
+  })
+
+  if third is some(a) {
+    axes.push(to_axis(Wish { a, b: a, level: 0, min: none, max: none }, 0))
+  }
+
+  scales = gridlines.layout(Plot { height: F64(2 * room) }, axes).scales
+  expect scales[0].share > 1.0 / 16.0 and scales[1].share > 1.0 / 16.0
 }
 
 // Takes any two floats as a range, or returns none if one isn't finite.
