@@ -1,13 +1,7 @@
 # Notes
 
 ## Open questions
-- **What is a "fixed limit"?** It's taken to be an end of an axis that the caller fixes, so that the
-  first or last tick is exactly that value. The room for ticks counts as one too.
-- **May there be several sets of level values?** For now each axis has at most one level value, and
-  they all share one gridline.
-- **Whose waste counts?** The total over all axes, and not that of the worst one.
-- **What if no round step divides a value that has to be a tick,** such as 360 or 32 °F? The value
-  wins, and that axis gets a step that isn't round.
+None.
 
 ## Rules that must always hold
 1. Every axis has the same number of ticks, evenly spaced, so they all share the gridlines.
@@ -16,15 +10,20 @@
 4. The values that I asked to be level are on one gridline, or I'm told which limit prevents it.
 5. An end that I fixed stays where I put it.
 6. My labels never overlap, if I draw each one centered on its gridline.
-7. No layout with steps as round wastes less height.
+7. No layout with steps as round has a larger product of shares, however many ticks the plot has
+   room for.
+8. A series with one value never makes the package stop caring how much height the others use.
 
 ## Other rules
-- Between layouts that waste the same height, the one with fewer digits in its steps wins (5 before
-  2.5), then the one with more ticks, and then the one whose data is nearest the middle.
+- A "fixed limit" is an end of an axis that the caller fixes, or the room for ticks.
+- An axis has one level value at most, and they all share one gridline.
+- Between layouts with the same product of shares, the one with fewer digits in its steps wins (5
+  before 2.5), then the one with more ticks, and then the one whose data is nearest the middle.
 - Spare intervals are split above and below the data, with an odd one above. They don't take an axis
   across zero, unless a level value or a fixed end needs that.
-- A series with one value has a share of 0. If the axis spans nothing else, its step is the place of
-  the value's first digit, or of its last if the value is level or fixed, and 1 for zero.
+- A series with one value takes the smallest of the roundest steps that fit the gridlines, like any
+  other, even if that's 2.5 where 5 would do. If the axis spans nothing else, its step is the place
+  of the value's first digit, or of its last if the value is level or fixed, and 1 for zero.
 - If any level value is prevented, they're all ignored, even those that could have been level.
 - Of two fixed ends that only clash with each other, the later one is named.
 - A label height of 0 means that the axis has no labels.

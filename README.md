@@ -77,8 +77,15 @@ A round step is 1, 2, 2.5 or 5 times a power of ten. Steps are all round if they
 tick is a multiple of its step, so an axis that's fixed at 360, or level at 32, may get a step such
 as 90 or 8. That has as few digits as possible, and at most three.
 
-Among layouts that are equally round, the one that wastes the least height wins, added up over the
-axes. Two axes on a 400-pixel plot take about 0.1 ms, and ten axes with room for 100 ticks about 8 ms.
+Among layouts that are equally round, it multiplies the series' shares of the height together, and
+the largest product wins. So halving one series' share is as bad as halving another's, however small
+that share is, and two series that get 50% each beat 20% and 80%. Products are compared exactly. The
+same measure is used with level values, without them, and when they're prevented.
+
+A series with one value is left out of the product. It still gets its ticks, its level value and a
+share of 0. If every series has one value, all equally round layouts tie.
+
+Two axes on a 400-pixel plot take about 0.1 ms, and ten axes with room for 100 ticks about 6 ms.
 
 ## What's proved
 
@@ -96,5 +103,5 @@ tested.
 
 Also only tested, against a model that tries every step and offset: that a layout is found and its
 values are level whenever that's possible, that the named limits are the right ones, that steps are
-as round and waste as small as they can be, and the `share`. That no input causes a panic is tested
-on floats of every size.
+as round and the product of shares as large as they can be, and the `share`. The model is run on
+plots with room for up to 131 ticks. That no input causes a panic is tested on floats of every size.

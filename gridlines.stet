@@ -33,7 +33,8 @@ pub data Layout {
   level: Level,
 }
 
-// Chooses the ticks of all the axes together, wasting as little of the plot's height as it can.
+// Chooses the ticks of all the axes together. Of the layouts with the roundest steps, it returns
+// the one with the largest product of the series' shares, leaving out any series with one value.
 export fn layout(plot: Plot, axes: [Axis]) -> Layout fails Problem {
   claim if succeeds {
     result.scales.size == axes.size and 2 <= result.tick_count <= plot.max_ticks

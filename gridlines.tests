@@ -263,3 +263,23 @@ test "a whole year's rain and temperature share five gridlines" {
   expect ranges(chosen) == ["-50 to 150 by 50", "-10 to 30 by 10"]
   expect chosen.tick_count == 5
 }
+
+test "the product of shares also chooses a layout whose level values are prevented" {
+  axes = [weather(0.0, 25.0), Axis { ..weather(0.0, 324.0), level: 0.001 }]
+  chosen = layout(Plot { height: 240.0 }, axes)
+  expect chosen.level == :prevented_by([:height])
+  expect ranges(chosen) == ["0 to 35 by 5", "0 to 350 by 50"]
+}
+
+test "a product of shares that's too small for a float still chooses the layout" {
+  // Each share is under 1e-15, and is largest with 11 intervals. A tie would go to more ticks.
+  slivers = List.filled(30, with_zero(1e15, 1e15 + 1.0))
+  expect layout(room_for(16), slivers).tick_count == 12
+}
+
+test "if every series has one value, digits and then the tick count decide" {
+  expect ticks(layout(room_for(4), [with_zero(7.0, 7.0)])) == ["0 2 4 6 8"]
+
+  // With zero at the bottom, the smallest step that reaches 7 would be 2.5.
+  expect ticks(layout(room_for(3), [with_zero(7.0, 7.0)])) == ["-5 0 5 10"]
+}

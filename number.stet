@@ -76,11 +76,10 @@ internal fn Fraction.whole(n: Int) -> Fraction {
   Fraction { top: Integer.from_int(n), bottom: Integer.from_int(1) }
 }
 
-internal fn Fraction.plus(self, other: Fraction) -> Fraction {
-  Fraction {
-    top: @top.mul(other.bottom).add(other.top.mul(@bottom)),
-    bottom: @bottom.mul(other.bottom),
-  }
+internal fn Fraction.is_zero(self) -> Bool { @top.is_zero() }
+
+internal fn Fraction.times(self, other: Fraction) -> Fraction {
+  Fraction { top: @top.mul(other.top), bottom: @bottom.mul(other.bottom) }
 }
 
 internal fn Fraction.divided_by(self, n: Int) -> Fraction {

@@ -34,8 +34,8 @@ test "steps are counted exactly, on both sides of zero" {
   expect exact(-0.25).in_exact_steps(exact(0.1)) is none
 }
 
-test "fractions add and compare exactly" {
+test "fractions multiply and compare exactly" {
   third = exact(0.1).over(exact(0.3))
-  expect third.plus(third).plus(third).compare(Fraction.whole(1)) == 0
+  expect third.times(third).times(Fraction.whole(9)).compare(Fraction.whole(1)) == 0
   expect third.compare(Fraction.whole(1).divided_by(4)) == 1
 }

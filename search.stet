@@ -6,8 +6,9 @@ import ./number { Fraction }
 data Score {
   // How far the steps are from round, added up.
   roughness: Int,
-  // The axes' shares of the height, added up. It's exact, so that a tie is always seen as one.
-  height_used: Fraction,
+  // The series' shares of the height, multiplied, so that halving any one of them is as bad as
+  // halving another. It's exact, so that a tie is always seen as one.
+  share_product: Fraction,
   // The digits in all the steps, by which 5 is better than 2.5.
   digit_count: Int,
   intervals: Size,
@@ -17,8 +18,8 @@ data Score {
 
 fn Score.beats(self, other: Score) -> Bool {
   if @roughness != other.roughness { return @roughness < other.roughness }
-  by_height = @height_used.compare(other.height_used)
-  if by_height != 0 { return by_height > 0 }
+  by_shares = @share_product.compare(other.share_product)
+  if by_shares != 0 { return by_shares > 0 }
   (@digit_count, -@intervals, @shift) < (other.digit_count, -other.intervals, other.shift)
 }
 
@@ -27,18 +28,22 @@ fn suits_all(axes: [Options], grid: Grid) -> Bool {
 }
 
 fn score(axes: [Options], grid: Grid) -> Score {
-  var data_height = Fraction.whole(0), roughness = 0, digit_count = 0, shift = 0
+  var share_product = Fraction.whole(1), roughness = 0, digit_count = 0, shift = 0
   for options in axes {
     placement = options.place(grid) else panic("only a grid that suits every axis is scored")
     fit = options.fits[placement.fit_index]
-    data_height = data_height.plus(fit.data_height)
+
+    // A series with one value has a share of 0 on every grid, which would make them all tie.
+    if not fit.data_height.is_zero() {
+      share_product = share_product.times(fit.data_height.divided_by(grid.intervals))
+    }
+
     roughness += fit.step.roughness
     digit_count += fit.step.digit_count
     shift += (placement.spare_below - fit.best_spare_below(grid.intervals - fit.intervals)).abs()
   }
 
-  height_used = data_height.divided_by(grid.intervals)
-  Score { roughness, height_used, digit_count, intervals: grid.intervals, shift }
+  Score { roughness, share_product, digit_count, intervals: grid.intervals, shift }
 }
 
 // The highest gridline that's worth trying for level values.
