@@ -283,3 +283,48 @@ test "if every series has one value, digits and then the tick count decide" {
   // With zero at the bottom, the smallest step that reaches 7 would be 2.5.
   expect ticks(layout(room_for(3), [with_zero(7.0, 7.0)])) == ["-5 0 5 10"]
 }
+
+test "an end that needs 16 intervals isn't named on a plot that has room for them" {
+  wide = Axis { ..weather(-9.0, 140.0), fixed_min: -10.0, fixed_max: 150.0 }
+  rain = Axis { ..weather(0.0, 50.0), fixed_min: 0.0 }
+  expect layout(Plot { height: 600.0 }, [wide, rain]).level == :prevented_by([:fixed_min(1)])
+}
+
+fn tall(intervals: Int) -> Plot { Plot { ..room_for(intervals), max_ticks: Int.max_value() } }
+
+test "which ends are named turns on the last interval of a tall plot" {
+  needed = each(14, 17, 64, 100, 101, 257)
+
+  // No step above 1 divides -1.
+  wide = Axis { ..fixed(-1.0, F64(needed - 1)), level: 0.0 }
+  expect layout(tall(needed), [wide]).level == :on_gridline(1)
+
+  rain = Axis { ..with_zero(0.0, 50.0), fixed_min: 0.0 }
+  expect layout(tall(needed), [wide, rain]).level == :prevented_by([:fixed_min(1)])
+  expect layout(tall(needed - 1), [wide, rain]) fails :no_layout([:fixed_min(0)])
+
+  cut_off = Axis { ..spanning(0.0, 50.0), fixed_max: 40.0 }
+  expect layout(tall(needed), [wide, cut_off]) fails :no_layout([:fixed_max(1)])
+}
+
+test "a tall plot's height is only named if freeing the ends wouldn't help" {
+  needed = each(14, 17, 64, 100, 101, 257)
+  index = Axis { ..spanning(0.0, F64(needed)), level: 1.0 }
+  rain = Axis { ..with_zero(0.0, 50.0), fixed_min: 0.0 }
+  expect layout(tall(needed), [index, rain]).level == :prevented_by([:fixed_min(1)])
+  expect layout(tall(needed - 1), [index, rain]).level == :prevented_by([:height])
+}
+
+test "room for hundreds of ticks allows a step that's finer than a hundredth of the data" {
+  axis = Axis { low: 0.0, high: 100.5, label_height: 12.0 }
+  expect ranges(layout(Plot { height: 20000.0, max_ticks: 1000 }, [axis]))
+    == ["0.0 to 100.5 by 0.5"]
+}
+
+test "a lone series gets the whole height if that takes every interval there's room for" {
+  // Neither 2 nor 5 divides these, so no larger round step ends on the data.
+  intervals = each(9, 11, 99, 101, 999, 1001, 9999, 10_001, 100_001)
+  step = each(0.5, 1.0, 2.0, 2.5)
+  chosen = layout(tall(intervals), [spanning(0.0, F64(intervals) * step)])
+  expect shares(chosen) == [1.0] and chosen.tick_count == intervals + 1
+}

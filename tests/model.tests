@@ -133,6 +133,16 @@ fn expect_to_blame(limits: [Limit], wishes: [Wish], max_intervals: Int) {
   for kept in limits {
     expect best_merit(freed(wishes, limits.filter(other => other != kept)), max_intervals) is none
   }
+
+  // Of ends that clash, the later is named, so freeing those after it wouldn't let it stay.
+  var ends = List<Limit>()
+  for index in 0..wishes.size { ends.extend([:fixed_min(index), :fixed_max(index)]) }
+  expect limits == ends.filter(end => limits.has(end))
+  for at, end in ends {
+    if limits.find(end) is some(named) {
+      expect best_merit(freed(wishes, limits[..named] + ends[at + 1..]), max_intervals) is none
+    }
+  }
 }
 
 // A plot's values are all multiplied by 10^`exponent`, which shouldn't change its layout.
@@ -260,6 +270,31 @@ test "tall plots agree with the model" {
     for _ in 0..2 + rng.below(3) { wishes.push(whole_wish(edit rng)) }
     _ = compare(wishes, room, 0)
   }
+}
+
+// Whole ends seldom have a large common divisor, so these often need most of a tall plot's room.
+fn awkward_wish(edit rng: random.Rng) -> Wish {
+  (a, b) = (-10 * rng.below(8), 10 * rng.below(41))
+  Wish {
+    a,
+    b,
+    level: if rng.below(4) == 0 { 10 * rng.below(3) } else { 0 },
+    min: if rng.below(2) == 0 { a } else { none },
+    max: if rng.below(2) == 0 { b } else { none },
+  }
+}
+
+test "tall plots with fixed ends agree with the model" {
+  set_time_limit(120s)
+  room = each(15, 22, 33)
+  var rng = random.new(u64(room)), seen = Set<Outcome>()
+  for _ in 0..20 {
+    var wishes = List<Wish>()
+    for _ in 0..2 + rng.below(2) { wishes.push(awkward_wish(edit rng)) }
+    seen.add(compare(wishes, room, 0))
+  }
+
+  expect seen == Set.of([Outcome.leveled, :prevented, :refused])
 }
 
 type Reach = Int where 1 <= it <= 1_000_000
