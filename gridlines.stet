@@ -36,6 +36,12 @@ pub data Layout {
 // Chooses the ticks of all the axes together. Of the layouts with the roundest steps, it returns
 // the one with the largest product of the series' shares, leaving out any series with one value.
 export fn layout(plot: Plot, axes: [Axis]) -> Layout fails Problem {
+  // Bad input is refused for a mistake that it has, and other input only if there's no layout.
+  claim (succeeds or fails :no_layout(_)) == request.is_valid(plot, axes)
+  claim if fails problem {
+    problem is :no_layout(_) or request.is_mistake_in(problem, plot, axes)
+  }
+
   claim if succeeds {
     result.scales.size == axes.size and 2 <= result.tick_count <= plot.max_ticks
   }

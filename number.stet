@@ -46,6 +46,8 @@ internal fn Number.in_steps(self, step: Number, rounding: Round) -> Integer {
   require step.is_positive()
   claim if rounding == :floor { @excess_over(result.value(), step) >= 0 }
   claim if rounding == :ceiling { @excess_over(result.value(), step) <= 0 }
+  claim if rounding == :floor { @excess_over(result.value() + 1, step) < 0 }
+  claim if rounding == :ceiling { @excess_over(result.value() - 1, step) > 0 }
   claim if @is_positive() { result.value() >= 0 }
 
   quotient = @over(step)

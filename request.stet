@@ -77,6 +77,9 @@ pub Problem is Shown {
 }
 
 pub fn check(plot: Plot, axes: [Axis]) fails Problem {
+  claim succeeds == is_valid(plot, axes)
+  claim if fails problem { is_mistake_in(problem, plot, axes) }
+
   if not (plot.height.is_finite() and plot.height > 0.0) { fail :bad_height }
   if not (plot.label_spacing.is_finite() and plot.label_spacing >= 1.0) { fail :bad_label_spacing }
   if axes.is_empty() { fail :no_axes }
@@ -101,6 +104,19 @@ pub fn room(plot: Plot, axes: [Axis]) -> Room {
     }
   }
 
+  // There's no room for one more interval, and the limits are just those that say so.
+  claim result.max_intervals >= 0 and not result.limits.is_empty()
+  claim every limit in result.limits { limit is :height | :max_ticks }
+  claim result.limits.has(:max_ticks) == (result.max_intervals + 2 > plot.max_ticks)
+  claim result.limits.has(:height) == any axis in axes {
+    not has_room(
+      exact(plot.height),
+      result.max_intervals + 1,
+      exact(axis.label_height),
+      exact(plot.label_spacing),
+    )
+  }
+
   (height, spacing) = (exact(plot.height), exact(plot.label_spacing))
   by_ticks = if plot.max_ticks > 0 { plot.max_ticks - 1 } else { 0 }
   var room = Room { max_intervals: by_ticks, limits: [:max_ticks] }
@@ -120,12 +136,52 @@ fn intervals_for_labels(height: Number, label: Number, spacing: Number) -> Int? 
     has_room(height, intervals, label, spacing)
   }
 
+  claim if result is some(most) { most >= 0 and not has_room(height, most + 1, label, spacing) }
+
   pitch = label.times(spacing)
   if pitch.units.is_zero() { return none }
   most = height.in_steps(pitch, :floor)
   prove every intervals in 1..=most.value() { has_room(height, intervals, label, spacing) }
 
   most.to_int()
+}
+
+// The rest of this file defines the terms that the claims use.
+
+pub spec fn is_valid(plot: Plot, axes: [Axis]) -> Bool {
+  plot.height.is_finite()
+    and plot.height > 0.0
+    and plot.label_spacing.is_finite()
+    and plot.label_spacing >= 1.0
+    and axes.size > 0
+    and every axis in axes {
+      axis.label_height.is_finite()
+        and axis.label_height >= 0.0
+        and axis.is_finite()
+        and axis.low <= axis.high
+    }
+}
+
+pub spec fn Axis.is_finite(self) -> Bool {
+  @low.is_finite()
+    and @high.is_finite()
+    and (if @level is some(value) { value.is_finite() })
+    and (if @fixed_min is some(value) { value.is_finite() })
+    and if @fixed_max is some(value) { value.is_finite() }
+}
+
+// Whether the input really has the mistake that `problem` describes.
+pub spec fn is_mistake_in(problem: Problem, plot: Plot, axes: [Axis]) -> Bool {
+  match problem {
+    :no_axes => axes.size == 0
+    :bad_height => not plot.height.is_finite() or plot.height <= 0.0
+    :bad_label_spacing => not plot.label_spacing.is_finite() or plot.label_spacing < 1.0
+    :bad_label_height(index) => axes.get(index) is some(axis)
+      and (not axis.label_height.is_finite() or axis.label_height < 0.0)
+    :not_finite(index) => axes.get(index) is some(axis) and not axis.is_finite()
+    :low_above_high(index) => axes.get(index) is some(axis) and axis.low > axis.high
+    :no_layout(_) => false
+  }
 }
 
 // Whether `intervals` * `label` * `spacing` is at most `height`.
