@@ -1,13 +1,14 @@
 // Works out which limits stand in the way of a layout.
 import ./fitting { Options }
-import ./request { Axis, Limit, Room }
+import ./request { Limit, Room }
 import ./search
+import ./series { Series }
 
 // For axes that have no layout, returns fixed ends that would allow one if they were all freed, and
 // none that could stay. If freeing every end wouldn't help, it returns the limits on the room,
 // since enough ticks would then always do.
-pub fn limits_in_the_way(axes: [Axis], room: Room) -> List<Limit> {
-  var kept = axes.map(axis => Axis { ..axis, fixed_min: none, fixed_max: none })
+pub fn limits_in_the_way(axes: [Series], room: Room) -> List<Limit> {
+  var kept = axes.map(axis => Series { ..axis, fixed_min: none, fixed_max: none })
   var options = kept.map(axis => Options(axis, room.max_intervals))
   if not search.has_grid(options, room.max_intervals) { return room.limits }
 
@@ -15,7 +16,7 @@ pub fn limits_in_the_way(axes: [Axis], room: Room) -> List<Limit> {
   var limits = List<Limit>()
   for index, axis in axes {
     if axis.fixed_min is not none {
-      next = Axis { ..kept[index], fixed_min: axis.fixed_min }
+      next = Series { ..kept[index], fixed_min: axis.fixed_min }
       if swap_in(edit options, index, next, room) {
         kept[index] = next
       } else {
@@ -24,7 +25,7 @@ pub fn limits_in_the_way(axes: [Axis], room: Room) -> List<Limit> {
     }
 
     if axis.fixed_max is not none {
-      next = Axis { ..kept[index], fixed_max: axis.fixed_max }
+      next = Series { ..kept[index], fixed_max: axis.fixed_max }
       if not swap_in(edit options, index, next, room) { limits.push(:fixed_max(index)) }
     }
   }
@@ -33,7 +34,7 @@ pub fn limits_in_the_way(axes: [Axis], room: Room) -> List<Limit> {
 }
 
 // Puts `axis` at `index`, unless that would leave no layout. Returns whether it did.
-fn swap_in(edit options: List<Options>, index: Size, axis: Axis, room: Room) -> Bool {
+fn swap_in(edit options: List<Options>, index: Size, axis: Series, room: Room) -> Bool {
   before = replace(edit options[index], Options(axis, room.max_intervals))
   if search.has_grid(options, room.max_intervals) { return true }
   options[index] = before

@@ -1,7 +1,7 @@
 // Fits one axis to a given set of gridlines.
 import big { Integer }
-import ./number { Fraction, Number, exact }
-import ./request { Axis }
+import ./number { Fraction, Number }
+import ./series { Series }
 import ./steps { Step }
 
 // The gridlines that the axes share. There's one more of them than there are intervals.
@@ -20,25 +20,6 @@ pub data Scale {
   share: F64,
 }
 
-// An axis's values as exact decimals.
-pub data Series {
-  low: Number,
-  high: Number,
-  level: Number?,
-  fixed_min: Number?,
-  fixed_max: Number?,
-}
-
-pub fn Series.of(axis: Axis) -> Series {
-  Series {
-    low: exact(axis.low),
-    high: exact(axis.high),
-    level: axis.level.map(exact),
-    fixed_min: axis.fixed_min.map(exact),
-    fixed_max: axis.fixed_max.map(exact),
-  }
-}
-
 // The fewest ticks that hold a series, for one step.
 pub data Fit {
   step: Step,
@@ -53,26 +34,27 @@ pub data Fit {
 
 // Returns none if the series needs more than `max_intervals` of this step, if a value that has to
 // be a tick isn't a multiple of it, or if a fixed end would cut something off.
-fn Series.fit(self, step: Step, max_intervals: Int) -> Fit? {
-  claim if result is some(fit) { @is_held_by(fit) }
+fn Fit.of(series: Series, step: Step, max_intervals: Int) -> Fit? {
+  claim if result is some(fit) { is_held_by(series, fit) }
 
-  var first = @low.in_steps(step.size, :floor), last = @high.in_steps(step.size, :ceiling)
+  var first = series.low.in_steps(step.size, :floor)
+  var last = series.high.in_steps(step.size, :ceiling)
 
   var level_at: Integer? = none
-  if @level is some(level) {
+  if series.level is some(level) {
     at = try level.in_exact_steps(step.size)
     if at.compare(first) < 0 { first = at }
     if at.compare(last) > 0 { last = at }
     level_at = at
   }
 
-  if @fixed_min is some(fixed_min) {
+  if series.fixed_min is some(fixed_min) {
     at = try fixed_min.in_exact_steps(step.size)
     if at.compare(first) > 0 { return none }
     first = at
   }
 
-  if @fixed_max is some(fixed_max) {
+  if series.fixed_max is some(fixed_max) {
     at = try fixed_max.in_exact_steps(step.size)
     if at.compare(last) < 0 { return none }
     last = at
@@ -81,7 +63,13 @@ fn Series.fit(self, step: Step, max_intervals: Int) -> Fit? {
   intervals = try count_up_to(last.sub(first), max_intervals)
   var level_row: Size? = none
   if level_at is some(at) { level_row = try count_up_to(at.sub(first), intervals) }
-  Fit { step, first, intervals, level_row, data_height: @high.minus(@low).over(step.size) }
+  Fit {
+    step,
+    first,
+    intervals,
+    level_row,
+    data_height: series.high.minus(series.low).over(step.size),
+  }
 }
 
 fn count_up_to(count: Integer, limit: Int) -> Size? {
@@ -105,13 +93,13 @@ pub fn Fit.best_spare_below(self, spare: Size) -> Int {
 // A series, and its fits from best to worst. Working these out once leaves only small whole numbers
 // to compare for each grid.
 pub type Options { pub readonly series: Series, pub readonly fits: List<Fit> }
-  claim every fit in @fits { @series.is_held_by(fit) }
+  claim every fit in @fits { is_held_by(@series, fit) }
 
-pub fn Options.new(axis: Axis, max_intervals: Int) -> Options {
-  claim result.series == Series.of(axis)
+pub fn Options.new(series: Series, max_intervals: Int) -> Options {
+  claim result.series == series
 
-  series = Series.of(axis)
-  fits = steps.worth_trying(axis, max_intervals).filter_map(step => series.fit(step, max_intervals))
+  fits = steps.worth_trying(series, max_intervals)
+    .filter_map(step => Fit.of(series, step, max_intervals))
   Options { series, fits }
 }
 
@@ -121,7 +109,7 @@ pub data Placement { fit_index: Size, spare_below: Size }
 // Places the best fit that can go on this grid, if any can.
 pub fn Options.place(self, grid: Grid) -> Placement? {
   claim if result is some(at) {
-    at.fit_index < @fits.size and @series.can_add_below(@fits[at.fit_index], grid, at.spare_below)
+    at.fit_index < @fits.size and can_add_below(@series, @fits[at.fit_index], grid, at.spare_below)
   }
 
   for fit_index, fit in @fits {
@@ -132,7 +120,7 @@ pub fn Options.place(self, grid: Grid) -> Placement? {
 }
 
 fn Options.spare_below(self, fit: Fit, grid: Grid) -> Size? {
-  claim if result is some(below) { @series.can_add_below(fit, grid, below) }
+  claim if result is some(below) { can_add_below(@series, fit, grid, below) }
 
   spare = try Size.of(grid.intervals - fit.intervals)
 
@@ -210,22 +198,22 @@ pub spec fn Scale.has_tick(self, row: Int, value: Number) -> Bool {
   0 <= row < @ticks.size and @ticks[row].equals(value)
 }
 
-spec fn Series.is_held_by(self, fit: Fit) -> Bool {
+spec fn is_held_by(series: Series, fit: Fit) -> Bool {
   (step, first, last) = (fit.step.size, fit.first.value(), fit.first.value() + fit.intervals)
-  @low.excess_over(first, step) >= 0
-    and @high.excess_over(last, step) <= 0
-    and (if @fixed_min is some(end) { end.excess_over(first, step) == 0 })
-    and (if @fixed_max is some(end) { end.excess_over(last, step) == 0 })
-    and if @level is some(level) {
+  series.low.excess_over(first, step) >= 0
+    and series.high.excess_over(last, step) <= 0
+    and (if series.fixed_min is some(end) { end.excess_over(first, step) == 0 })
+    and (if series.fixed_max is some(end) { end.excess_over(last, step) == 0 })
+    and if series.level is some(level) {
       fit.level_row is some(row)
         and row <= fit.intervals
         and level.excess_over(first + row, step) == 0
     }
 }
 
-spec fn Series.can_add_below(self, fit: Fit, grid: Grid, below: Int) -> Bool {
+spec fn can_add_below(series: Series, fit: Fit, grid: Grid, below: Int) -> Bool {
   below + fit.intervals <= grid.intervals
-    and (if @fixed_min is not none { below == 0 })
-    and (if @fixed_max is not none { below + fit.intervals == grid.intervals })
+    and (if series.fixed_min is not none { below == 0 })
+    and (if series.fixed_max is not none { below + fit.intervals == grid.intervals })
     and if fit.level_row is some(row) { below + row == grid.level_row }
 }

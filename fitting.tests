@@ -1,14 +1,15 @@
+import ./request { Axis }
 import ./samples { spanning }
 
 fn ticks_on(grid: Grid, axis: Axis) -> Text {
-  Options(axis, 20).scale(grid).ticks.map(tick => "{tick}").join(" ")
+  Options(Series.of(axis), 20).scale(grid).ticks.map(tick => "{tick}").join(" ")
 }
 
 test "an axis takes the smallest step that holds its data" {
   axis = spanning(3.0, 97.0)
   expect ticks_on(Grid { intervals: 4 }, axis) == "0 25 50 75 100"
   expect ticks_on(Grid { intervals: 5 }, axis) == "0 20 40 60 80 100"
-  expect Options(axis, 20).scale(Grid { intervals: 5 }).share == 0.94
+  expect Options(Series.of(axis), 20).scale(Grid { intervals: 5 }).share == 0.94
 }
 
 test "ticks are exact, and all have the step's places" {
@@ -26,5 +27,5 @@ test "spare intervals are shared out, but don't take an axis across zero" {
 test "one interval holds data around a round number, but not around zero" {
   grid = Grid { intervals: 1 }
   expect ticks_on(grid, spanning(999.9, 1000.1)) == "0 2000"
-  expect Options(spanning(-1.0, 1.0), 20).place(grid) is none
+  expect Options(Series.of(spanning(-1.0, 1.0)), 20).place(grid) is none
 }

@@ -8,6 +8,7 @@ import ./fitting { Options }
 import ./number { exact }
 import ./request { Room }
 import ./search
+import ./series { Series }
 
 pub type Axis = request.Axis
 pub type Plot = request.Plot
@@ -82,15 +83,16 @@ export fn layout(plot: Plot, axes: [Axis]) -> Layout fails Problem {
 
   request.check(plot, axes)
   room = request.room(plot, axes)
-  if best_layout(axes, room) is some(best) { return best }
+  wanted = Series.of_each(axes)
+  if best_layout(wanted, room) is some(best) { return best }
 
-  apart = axes.map(axis => Axis { ..axis, level: none })
+  apart = wanted.map(axis => Series { ..axis, level: none })
   fallback = best_layout(apart, room) else fail :no_layout(blame.limits_in_the_way(apart, room))
-  Layout { ..fallback, level: :prevented_by(blame.limits_in_the_way(axes, room)) }
+  Layout { ..fallback, level: :prevented_by(blame.limits_in_the_way(wanted, room)) }
 }
 
 // Returns the best layout that gives the axes all that they ask for.
-fn best_layout(axes: [Axis], room: Room) -> Layout? {
+fn best_layout(axes: [Series], room: Room) -> Layout? {
   options = axes.map(axis => Options(axis, room.max_intervals))
   grid = try search.best_grid(options, room.max_intervals)
   has_level = axes.any(axis => axis.level is not none)

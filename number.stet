@@ -101,7 +101,7 @@ internal data Scientific { digits: Int, exponent: Int }
 
 // Returns the shortest decimal that reads back as `value`, which is the one that a person wrote.
 // Its digits don't end in 0, unless it's zero.
-internal fn scientific(value: F64) -> Scientific {
+fn scientific(value: F64) -> Scientific {
   require value.is_finite()
 
   if value == 0.0 { return Scientific { digits: 0, exponent: 0 } }
@@ -116,6 +116,21 @@ internal fn Scientific.number(self) -> Number {
   claim (result.units.value() > 0) == (@digits > 0)
 
   Number { units: power_of_ten(max(@exponent, 0)).mul_int(@digits), places: max(-@exponent, 0) }
+}
+
+// Undoes `Scientific.number`, for a number that was read from a float.
+internal fn Number.significant(self) -> Scientific {
+  if @units.is_zero() { return Scientific { digits: 0, exponent: 0 } }
+  var digits = @units, exponent = -@places
+  while digits.div_rem_floor(Integer.from_int(10)) is some(tens) and tens.remainder.is_zero() {
+    digits = tens.quotient
+    exponent += 1
+  }
+
+  Scientific {
+    digits: digits.to_int() else panic("a float prints with at most 17 digits"),
+    exponent,
+  }
 }
 
 // Returns the number that a float prints as, so 0.1 is exactly one tenth.

@@ -20,6 +20,10 @@ test "any finite float comes back unchanged" (bits: u64) {
   if value.is_finite() { expect exact(value).to_float() == value }
 }
 
+test "a float's digits come back from its number" (value: F64) {
+  if value.is_finite() { expect exact(value).significant() == scientific(value) }
+}
+
 expect Scientific { digits: 2, exponent: 308 }.number().to_float() is none
 
 expect exact(0.3).minus(exact(0.1)).to_float() == 0.2

@@ -18,13 +18,9 @@ pub data Axis {
   fixed_max: F64? = none,
 }
 
-// The values that have to be ticks.
-internal fn Axis.anchors(self) -> List<F64> {
-  [@level, @fixed_min, @fixed_max].filter_map(value => value)
+fn Axis.values(self) -> List<F64> {
+  [@level, @fixed_min, @fixed_max].filter_map(value => value) + [@low, @high]
 }
-
-// The values that the ticks have to span.
-internal fn Axis.values(self) -> List<F64> { @anchors() + [@low, @high] }
 
 // The area that the axes share.
 pub data Plot {

@@ -1,7 +1,8 @@
 import ./samples { spanning }
+import ./series { Series }
 
 fn best_intervals(ranges: [(F64, F64)], max_intervals: Int) -> Int? {
-  axes = ranges.map(((low, high)) => Options(spanning(low, high), max_intervals))
+  axes = ranges.map(((low, high)) => Options(Series.of(spanning(low, high)), max_intervals))
   best_grid(axes, max_intervals).map(grid => grid.intervals)
 }
 

@@ -1,6 +1,6 @@
 // Lists the steps that are worth trying on an axis.
-import ./number { Number, Scientific, exact, scientific }
-import ./request { Axis }
+import ./number { Number, Scientific }
+import ./series { Series }
 
 // A round step is 1, 2, 2.5 or 5 times a power of ten.
 const round_digits = [1, 2, 25, 5]
@@ -18,23 +18,17 @@ pub type Step {
 
 // Returns the steps from best to worst. That's the roundest first, and then the smallest, since it
 // wastes the least height.
-pub fn worth_trying(axis: Axis, max_intervals: Int) -> List<Step> {
-  values = axis.values().sorted()
-  (low, high) = (values[0], values[values.size - 1])
-
-  // A single value fits steps that are ever smaller, so it gets one of about its own size. If it
-  // has to be a tick, that's the place of its last digit.
-  if low == high {
-    is_anchor = not axis.anchors().is_empty()
-    return [step(1, if is_anchor { scientific(low).exponent } else { exact(low).magnitude() })]
-  }
+pub fn worth_trying(series: Series, max_intervals: Int) -> List<Step> {
+  values = series.values()
+  spread =
+    largest_magnitude(values.map(value => value.minus(series.low))) else return [only_step(series)]
 
   // Anything finer would need too many intervals. Once a step is larger than every value, a still
   // larger one needs just as many.
-  finest = exact(high).minus(exact(low)).magnitude() - digit_count(max_intervals)
-  coarsest = exact(max(low.abs(), high.abs())).magnitude() + 1
+  finest = spread - digit_count(max_intervals)
+  coarsest = (largest_magnitude(values) else panic("values that differ aren't all zero")) + 1
 
-  choices = digit_choices(axis)
+  choices = digit_choices(series)
   var steps = List<Step>()
   for magnitude in finest..=coarsest {
     for digits in choices { steps.push(step(digits, magnitude)) }
@@ -44,12 +38,31 @@ pub fn worth_trying(axis: Axis, max_intervals: Int) -> List<Step> {
   steps
 }
 
+// A single value fits steps that are ever smaller, so it gets one of about its own size. If it has
+// to be a tick, that's the place of its last digit.
+fn only_step(series: Series) -> Step {
+  is_anchor = not series.anchors().is_empty()
+  step(1, if is_anchor { series.low.significant().exponent } else { series.low.magnitude() })
+}
+
+// Returns none if the numbers are all zero.
+fn largest_magnitude(numbers: [Number]) -> Int? {
+  var largest: Int? = none
+  for each in numbers {
+    if each.units.is_zero() { continue }
+    magnitude = each.magnitude()
+    largest = max(magnitude, largest else magnitude)
+  }
+
+  largest
+}
+
 // Returns the digits that a step may have, in the order of their size within a power of ten.
 // Every step divides zero, but a value such as 360 or 32 may need one that isn't round.
-fn digit_choices(axis: Axis) -> List<Int> {
-  anchors = axis.anchors().filter(value => value != 0.0).map(scientific)
+fn digit_choices(series: Series) -> List<Int> {
+  anchors = series.anchors().map(value => value.significant())
   var choices = copy round_digits[..]
-  if anchors.is_empty() { return choices }
+  if anchors.all(anchor => anchor.digits == 0) { return choices }
 
   for digits in 1..=largest_digits {
     if digits % 10 != 0 and anchors.all(anchor => could_divide(digits, anchor)) {

@@ -1,7 +1,8 @@
+import ./request { Axis }
 import ./samples { spanning }
 
 fn listed(axis: Axis, max_intervals: Int) -> Text {
-  worth_trying(axis, max_intervals).map(step => "{step.size}").join(" ")
+  worth_trying(Series.of(axis), max_intervals).map(step => "{step.size}").join(" ")
 }
 
 test "the steps run from too fine to larger than every value" {
@@ -15,7 +16,7 @@ test "a single value gets one step, of about its own size" {
 }
 
 test "other digits are only tried if they could divide a value that has to be a tick" {
-  expect digit_choices(Axis { ..spanning(0.0, 7.0), fixed_min: 0.0 }) == [1, 2, 25, 5]
-  choices = digit_choices(Axis { ..spanning(0.0, 7.0), fixed_max: 7.0 })
+  expect digit_choices(Series.of(Axis { ..spanning(0.0, 7.0), fixed_min: 0.0 })) == [1, 2, 25, 5]
+  choices = digit_choices(Series.of(Axis { ..spanning(0.0, 7.0), fixed_max: 7.0 }))
   expect choices.has(7) and choices.has(35) and choices.has(512) and not choices.has(3)
 }
