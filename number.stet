@@ -2,6 +2,8 @@
 import big { Integer }
 import decimal
 
+part proofs/number
+
 // The number `units` / 10^`places`. It prints with all of its places, so 250 and 2 print as 2.50.
 pub data Number { units: Integer, places: Size }
 
@@ -114,6 +116,11 @@ fn scientific(value: F64) -> Scientific {
 
 internal fn Scientific.number(self) -> Number {
   claim (result.units.value() > 0) == (@digits > 0)
+  claim if @digits % 10 != 0 {
+    result.digits() == @digits and result.exponent() == @exponent
+  } by {
+    digits_are_unique(result, @digits, max(@exponent, 0))
+  }
 
   Number { units: power_of_ten(max(@exponent, 0)).mul_int(@digits), places: max(-@exponent, 0) }
 }
@@ -156,6 +163,26 @@ pub spec fn Number.is_at_most(self, other: Number) -> Bool {
 
 pub spec fn Number.equals(self, other: Number) -> Bool {
   @units.value() * other.denominator() == other.units.value() * @denominator()
+}
+
+// The digits without the zeros at their end, such as 25 for 2500 or for 0.250.
+pub spec fn Number.digits(self) -> Int { without_zeros(@units.value()) }
+
+// The power of ten that the last of those digits stands for.
+internal spec fn Number.exponent(self) -> Int { zero_count(@units.value()) - @places }
+
+spec fn without_zeros(whole: Int) -> Int {
+  decreases max(whole, -whole)
+  claim (result > 0) == (whole > 0) and (whole == 0 or result % 10 != 0)
+
+  if whole != 0 and whole % 10 == 0 { without_zeros(whole / 10) } else { whole }
+}
+
+spec fn zero_count(whole: Int) -> Int {
+  decreases max(whole, -whole)
+  claim result >= 0 and whole == without_zeros(whole) * big.power(10, result)
+
+  if whole != 0 and whole % 10 == 0 { zero_count(whole / 10) + 1 } else { 0 }
 }
 
 // It has the sign of this number minus `count` steps.

@@ -1,6 +1,10 @@
 // Lists the steps that are worth trying on an axis.
+import big
 import ./number { Number, Scientific }
+import ./rules
 import ./series { Series }
+
+part proofs/steps
 
 // A round step is 1, 2, 2.5 or 5 times a power of ten.
 const round_digits = [1, 2, 25, 5]
@@ -15,10 +19,15 @@ pub type Step {
   pub readonly roughness: Int,
 }
   claim @size.units.value() > 0
+  claim rules.is_step(@size) and @roughness == rules.roughness(@size)
 
 // Returns the steps from best to worst. That's the roundest first, and then the smallest, since it
 // wastes the least height.
 pub fn worth_trying(series: Series, max_intervals: Int) -> List<Step> {
+  claim every later in 0..result.size {
+    every earlier in 0..later { rules.is_as_good(result[earlier].size, result[later].size) }
+  }
+
   values = series.values()
   spread =
     largest_magnitude(values.map(value => value.minus(series.low))) else return [only_step(series)]
@@ -31,10 +40,28 @@ pub fn worth_trying(series: Series, max_intervals: Int) -> List<Step> {
   choices = digit_choices(series)
   var steps = List<Step>()
   for magnitude in finest..=coarsest {
-    for digits in choices { steps.push(step(digits, magnitude)) }
+    invariant is_rising(steps)
+    invariant every each in steps { rank(each.size) <= 1000 * magnitude }
+
+    for at, digits in choices {
+      invariant is_rising(steps)
+      invariant every each in steps {
+        rank(each.size) <= 1000 * magnitude + if at == 0 { 0 } else { padded(choices[at - 1]) }
+      }
+
+      steps.push(step(digits, magnitude))
+    }
   }
 
   steps.sort_by(each => each.roughness)
+  prove every later in 0..steps.size {
+    every earlier in 0..later {
+      steps[earlier].roughness < steps[later].roughness
+        or (steps[earlier].roughness == steps[later].roughness
+          and rank(steps[earlier].size) <= rank(steps[later].size))
+    }
+  }
+
   steps
 }
 
@@ -60,6 +87,9 @@ fn largest_magnitude(numbers: [Number]) -> Int? {
 // Returns the digits that a step may have, in the order of their size within a power of ten.
 // Every step divides zero, but a value such as 360 or 32 may need one that isn't round.
 fn digit_choices(series: Series) -> List<Int> {
+  claim every digits in result { 1 <= digits <= 999 and digits % 10 != 0 }
+  claim every at in 1..result.size { padded(result[at - 1]) <= padded(result[at]) }
+
   anchors = series.anchors().map(value => value.significant())
   var choices = copy round_digits[..]
   if anchors.all(anchor => anchor.digits == 0) { return choices }
@@ -70,7 +100,13 @@ fn digit_choices(series: Series) -> List<Int> {
     }
   }
 
-  choices.sorted_by(digits => digits * 10.pow(3 - digit_count(digits)))
+  choices.sorted_by(pad_to_three)
+}
+
+fn pad_to_three(digits: Int) -> Int {
+  claim if 1 <= digits <= 999 { result == padded(digits) }
+
+  digits * 10.pow(3 - digit_count(digits))
 }
 
 // Whether the value is a multiple of `digits` times some power of ten. Nine more zeros give it all
@@ -82,6 +118,8 @@ fn could_divide(digits: Int, value: Scientific) -> Bool {
 // Returns the step with these digits, the first of which stands for 10^`magnitude`.
 fn step(digits: Int, magnitude: Int) -> Step {
   require digits > 0
+  proved require digits <= 999 and digits % 10 != 0
+  claim result.size.digits() == digits and magnitude_of(result.size) == magnitude
 
   count = digit_count(digits)
   Step {
@@ -91,4 +129,8 @@ fn step(digits: Int, magnitude: Int) -> Step {
   }
 }
 
-fn digit_count(whole: Int) -> Int { "{whole}".size }
+fn digit_count(whole: Int) -> Int {
+  claim if 0 <= whole <= 999 { result == width(whole) }
+
+  "{whole}".size
+}
