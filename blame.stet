@@ -8,7 +8,7 @@ import ./series { Series }
 // none that could stay. If freeing every end wouldn't help, it returns the limits on the room,
 // since enough ticks would then always do.
 pub fn limits_in_the_way(axes: [Series], room: Room) -> List<Limit> {
-  var kept = axes.map(axis => Series { ..axis, fixed_min: none, fixed_max: none })
+  var kept = axes.map(axis => axis.with_ends(none, none))
   var options = kept.map(axis => Options(axis, room.max_intervals))
   if not search.has_grid(options, room.max_intervals) { return room.limits }
 
@@ -16,7 +16,7 @@ pub fn limits_in_the_way(axes: [Series], room: Room) -> List<Limit> {
   var limits = List<Limit>()
   for index, axis in axes {
     if axis.fixed_min is not none {
-      next = Series { ..kept[index], fixed_min: axis.fixed_min }
+      next = axis.with_ends(axis.fixed_min, none)
       if swap_in(edit options, index, next, room) {
         kept[index] = next
       } else {
@@ -25,7 +25,7 @@ pub fn limits_in_the_way(axes: [Series], room: Room) -> List<Limit> {
     }
 
     if axis.fixed_max is not none {
-      next = Series { ..kept[index], fixed_max: axis.fixed_max }
+      next = axis.with_ends(kept[index].fixed_min, axis.fixed_max)
       if not swap_in(edit options, index, next, room) { limits.push(:fixed_max(index)) }
     }
   }

@@ -86,7 +86,7 @@ export fn layout(plot: Plot, axes: [Axis]) -> Layout fails Problem {
   wanted = Series.of_each(axes)
   if best_layout(wanted, room) is some(best) { return best }
 
-  apart = wanted.map(axis => Series { ..axis, level: none })
+  apart = wanted.map(axis => axis.without_level())
   fallback = best_layout(apart, room) else fail :no_layout(blame.limits_in_the_way(apart, room))
   Layout { ..fallback, level: :prevented_by(blame.limits_in_the_way(wanted, room)) }
 }

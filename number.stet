@@ -26,6 +26,8 @@ internal fn Number.is_positive(self) -> Bool {
 }
 
 internal fn Number.minus(self, other: Number) -> Number {
+  claim result.units.value() == @gap_above(other) and result.places == @places + other.places
+
   quotient = @over(other)
   Number { units: quotient.top.sub(quotient.bottom), places: @places + other.places }
 }
@@ -40,6 +42,9 @@ internal fn Number.times(self, other: Number) -> Number {
 
 // Returns the power of ten that the first digit stands for, such as 2 for 350. For zero it's 0.
 internal fn Number.magnitude(self) -> Int {
+  claim @is_below_power(result + 1) and (@units.value() == 0 or not @is_below_power(result))
+
+  proof digit_count_gives_size(@units.magnitude.value())
   if @units.is_zero() { 0 } else { @units.magnitude.decimal().size - 1 - @places }
 }
 
@@ -127,9 +132,14 @@ internal fn Scientific.number(self) -> Number {
 
 // Undoes `Scientific.number`, for a number that was read from a float.
 internal fn Number.significant(self) -> Scientific {
+  claim result.digits == @digits() and (result.digits == 0 or result.exponent == @exponent())
+
   if @units.is_zero() { return Scientific { digits: 0, exponent: 0 } }
   var digits = @units, exponent = -@places
   while digits.div_rem_floor(Integer.from_int(10)) is some(tens) and tens.remainder.is_zero() {
+    invariant digits.value() != 0 and without_zeros(digits.value()) == @digits()
+    invariant exponent + zero_count(digits.value()) == @exponent()
+
     digits = tens.quotient
     exponent += 1
   }
@@ -163,6 +173,23 @@ pub spec fn Number.is_at_most(self, other: Number) -> Bool {
 
 pub spec fn Number.equals(self, other: Number) -> Bool {
   @units.value() * other.denominator() == other.units.value() * @denominator()
+}
+
+// This number minus another, times both of their denominators.
+internal spec fn Number.gap_above(self, other: Number) -> Int {
+  @units.value() * other.denominator() - other.units.value() * @denominator()
+}
+
+// Whether this is less than 10^`exponent` away from another number.
+internal spec fn Number.is_near(self, other: Number, exponent: Int) -> Bool {
+  limit = big.power(10, exponent + @places + other.places)
+  -limit < @gap_above(other) < limit
+}
+
+// Whether this is nearer to zero than 10^`exponent` is.
+internal spec fn Number.is_below_power(self, exponent: Int) -> Bool {
+  limit = big.power(10, exponent + @places)
+  -limit < @units.value() < limit
 }
 
 // The digits without the zeros at their end, such as 25 for 2500 or for 0.250.

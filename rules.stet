@@ -1,6 +1,8 @@
 // Defines which layouts are possible and which are better, for the claims. None of this is built,
 // and it uses nothing of the search that it judges.
+import ./fitting { Grid }
 import ./number { Number }
+import ./series { Series }
 
 // A step is positive, and has at most three digits.
 pub spec fn is_step(step: Number) -> Bool { 1 <= step.digits() <= 999 }
@@ -19,4 +21,37 @@ pub spec fn roughness(step: Number) -> Int {
 pub spec fn is_as_good(step: Number, other: Number) -> Bool {
   roughness(step) < roughness(other)
     or (roughness(step) == roughness(other) and step.is_at_most(other))
+}
+
+// Whether ticks that begin `first` steps from zero give a series all that it asks for.
+pub spec fn grants(series: Series, step: Number, first: Int, grid: Grid) -> Bool {
+  last = first + grid.intervals
+  series.low.excess_over(first, step) >= 0
+    and series.high.excess_over(last, step) <= 0
+    and (if series.fixed_min is some(end) { end.excess_over(first, step) == 0 })
+    and (if series.fixed_max is some(end) { end.excess_over(last, step) == 0 })
+    and if series.level is some(level) { level.excess_over(first + grid.level_row, step) == 0 }
+}
+
+// A count of steps, which may be too large for an Int.
+pub spec data Offset { steps: Int }
+
+// Whether a series could go on a grid with this step.
+pub spec fn can_use(series: Series, step: Number, grid: Grid) -> Bool {
+  is_step(step) and any first: Offset { grants(series, step, first.steps, grid) }
+}
+
+pub proof fn usable_from(series: Series, step: Number, first: Offset, grid: Grid) {
+  require is_step(step), grants(series, step, first.steps, grid)
+  claim can_use(series, step, grid)
+}
+
+pub spec fn is_within(grid: Grid, max_intervals: Int) -> Bool {
+  1 <= grid.intervals <= max_intervals and grid.level_row <= grid.intervals
+}
+
+// For a series with one value, which has no share, only roundness counts.
+pub spec fn serves_as_well(series: Series, step: Number, other: Number) -> Bool {
+  is_as_good(step, other)
+    or (series.high.equals(series.low) and roughness(step) <= roughness(other))
 }

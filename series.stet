@@ -2,18 +2,21 @@
 import ./number { Number, exact }
 import ./request { Axis }
 
-pub data Series {
-  low: Number,
-  high: Number,
-  level: Number?,
-  fixed_min: Number?,
-  fixed_max: Number?,
+pub type Series {
+  pub readonly low: Number,
+  pub readonly high: Number,
+  pub readonly level: Number?,
+  pub readonly fixed_min: Number?,
+  pub readonly fixed_max: Number?,
 }
+  claim @low.is_at_most(@high)
 
 pub fn Series.of(axis: Axis) -> Series {
+  (low, high) = (exact(axis.low), exact(axis.high))
+  if low.minus(high).is_positive() { panic("floats that are in order print in order") }
   Series {
-    low: exact(axis.low),
-    high: exact(axis.high),
+    low,
+    high,
     level: axis.level.map(exact),
     fixed_min: axis.fixed_min.map(exact),
     fixed_max: axis.fixed_max.map(exact),
@@ -27,10 +30,36 @@ pub fn Series.of_each(axes: [Axis]) -> List<Series> {
   axes.map(Series.of)
 }
 
+pub fn Series.without_level(self) -> Series { Series { ..self, level: none } }
+
+pub fn Series.with_ends(self, fixed_min: Number?, fixed_max: Number?) -> Series {
+  Series { ..self, fixed_min, fixed_max }
+}
+
 // The values that have to be ticks.
 pub fn Series.anchors(self) -> List<Number> {
+  claim every value: Number { result.has(value) == @is_anchor(value) }
+
   [@level, @fixed_min, @fixed_max].filter_map(value => value)
 }
 
 // The values that the ticks have to span.
-pub fn Series.values(self) -> List<Number> { @anchors() + [@low, @high] }
+pub fn Series.values(self) -> List<Number> {
+  claim every value: Number { result.has(value) == @is_value(value) }
+
+  @anchors() + [@low, @high]
+}
+
+// The rest of this file defines the terms that the claims use.
+
+pub spec fn Series.has_anchor(self) -> Bool {
+  @level is not none or @fixed_min is not none or @fixed_max is not none
+}
+
+pub spec fn Series.is_anchor(self, value: Number) -> Bool {
+  @level == value or @fixed_min == value or @fixed_max == value
+}
+
+pub spec fn Series.is_value(self, value: Number) -> Bool {
+  @is_anchor(value) or @low == value or @high == value
+}

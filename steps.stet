@@ -1,7 +1,8 @@
 // Lists the steps that are worth trying on an axis.
 import big
 import ./number { Number, Scientific }
-import ./rules
+import ./fitting { Grid }
+import ./rules { Offset }
 import ./series { Series }
 
 part proofs/steps
@@ -28,6 +29,8 @@ pub fn worth_trying(series: Series, max_intervals: Int) -> List<Step> {
     every earlier in 0..later { rules.is_as_good(result[earlier].size, result[later].size) }
   }
 
+  claim leaves_none_out(result, series, max_intervals)
+
   values = series.values()
   spread =
     largest_magnitude(values.map(value => value.minus(series.low))) else return [only_step(series)]
@@ -37,17 +40,27 @@ pub fn worth_trying(series: Series, max_intervals: Int) -> List<Step> {
   finest = spread - digit_count(max_intervals)
   coarsest = (largest_magnitude(values) else panic("values that differ aren't all zero")) + 1
 
+  prove is_too_fine(finest - 1, series, max_intervals) by {
+    finer_needs_more_room(series, spread, spread - finest, max_intervals)
+  }
+
+  proof spread_is_limited(series, spread, coarsest)
+
   choices = digit_choices(series)
   var steps = List<Step>()
-  for magnitude in finest..=coarsest {
+  for magnitude in finest..coarsest + 1 {
     invariant is_rising(steps)
     invariant every each in steps { rank(each.size) <= 1000 * magnitude }
+    invariant lists_all(steps, choices, finest, magnitude - 1)
 
     for at, digits in choices {
       invariant is_rising(steps)
       invariant every each in steps {
         rank(each.size) <= 1000 * magnitude + if at == 0 { 0 } else { padded(choices[at - 1]) }
       }
+
+      invariant lists_all(steps, choices, finest, magnitude - 1)
+      invariant every done in choices[..at] { lists(steps, done, magnitude) }
 
       steps.push(step(digits, magnitude))
     }
@@ -62,18 +75,33 @@ pub fn worth_trying(series: Series, max_intervals: Int) -> List<Step> {
     }
   }
 
+  proof listing_is_enough(steps, series, choices, finest, coarsest, max_intervals)
   steps
 }
 
 // A single value fits steps that are ever smaller, so it gets one of about its own size. If it has
 // to be a tick, that's the place of its last digit.
 fn only_step(series: Series) -> Step {
+  proved require has_one_value(series)
+  claim result.roughness == 0
+  claim every rival: Rival {
+    if rival.suits(series) { rules.can_use(series, result.size, rival.grid) }
+  } by {
+    one_value_fits(series, result.size, rival)
+  }
+
   is_anchor = not series.anchors().is_empty()
   step(1, if is_anchor { series.low.significant().exponent } else { series.low.magnitude() })
 }
 
 // Returns none if the numbers are all zero.
 fn largest_magnitude(numbers: [Number]) -> Int? {
+  claim match result {
+    none => every each in numbers { each.units.value() == 0 }
+    some(largest) => (every each in numbers { each.is_below_power(largest + 1) })
+      and any each in numbers { not each.is_below_power(largest) }
+  }
+
   var largest: Int? = none
   for each in numbers {
     if each.units.is_zero() { continue }
@@ -89,12 +117,21 @@ fn largest_magnitude(numbers: [Number]) -> Int? {
 fn digit_choices(series: Series) -> List<Int> {
   claim every digits in result { 1 <= digits <= 999 and digits % 10 != 0 }
   claim every at in 1..result.size { padded(result[at - 1]) <= padded(result[at]) }
+  claim has_all_digits(result, series)
 
   anchors = series.anchors().map(value => value.significant())
   var choices = copy round_digits[..]
   if anchors.all(anchor => anchor.digits == 0) { return choices }
 
-  for digits in 1..=largest_digits {
+  prove every anchor in anchors {
+    any value: Number { series.is_anchor(value) and value.digits() == anchor.digits }
+  }
+
+  for digits in 1..largest_digits + 1 {
+    invariant every tried in 1..digits {
+      if tried % 10 != 0 and may_divide_anchors(tried, series) { choices.has(tried) }
+    }
+
     if digits % 10 != 0 and anchors.all(anchor => could_divide(digits, anchor)) {
       choices.push_unique(digits)
     }
@@ -112,6 +149,10 @@ fn pad_to_three(digits: Int) -> Int {
 // Whether the value is a multiple of `digits` times some power of ten. Nine more zeros give it all
 // the twos and fives that three digits can ask for.
 fn could_divide(digits: Int, value: Scientific) -> Bool {
+  claim if digits > 0 and value.digits * big.power(10, 9) % digits == 0 { result } by {
+    remainder_is_enough(value.digits, digits)
+  }
+
   value.digits % digits * 1_000_000_000 % digits == 0
 }
 
@@ -131,6 +172,36 @@ fn step(digits: Int, magnitude: Int) -> Step {
 
 fn digit_count(whole: Int) -> Int {
   claim if 0 <= whole <= 999 { result == width(whole) }
+  claim result >= 0 and whole < big.power(10, result) by {
+    number.digit_count_gives_size(max(whole, 0))
+  }
 
   "{whole}".size
+}
+
+// The rest of this file defines the terms that the claims use.
+
+// Any ticks that an axis could have, whether or not they're tried.
+pub spec data Rival { step: Number, first: Int, grid: Grid }
+
+pub spec fn Rival.suits(self, series: Series) -> Bool {
+  rules.is_step(@step)
+    and rules.is_within(@grid, @grid.intervals)
+    and rules.grants(series, @step, @first, @grid)
+}
+
+// Whatever step a series could use on a grid, one of these serves it as well there.
+pub spec fn leaves_none_out(steps: [Step], series: Series, max_intervals: Int) -> Bool {
+  every rival: Rival {
+    if rival.suits(series) and rival.grid.intervals <= max_intervals {
+      can_match(steps, series, rival)
+    }
+  }
+}
+
+pub spec fn can_match(steps: [Step], series: Series, rival: Rival) -> Bool {
+  any each in steps {
+    rules.can_use(series, each.size, rival.grid)
+      and rules.serves_as_well(series, each.size, rival.step)
+  }
 }

@@ -1,4 +1,4 @@
-// Shows that the steps are listed in order.
+// Shows that the steps are listed in order, and that none that's left out could do better.
 part of steps
 
 spec fn width(digits: Int) -> Int {
@@ -49,4 +49,376 @@ proof fn scaled_up(size: Number, places: Int) {
   big.exponents_add(10, zeros, places)
   big.exponents_add(10, zeros + places, width(size.digits()) - 1)
   cases size.digits() < 10, size.digits() < 100
+}
+
+spec fn lists(steps: [Step], digits: Int, magnitude: Int) -> Bool {
+  any each in steps {
+    each.size.digits() == digits and magnitude_of(each.size) == magnitude
+  }
+}
+
+spec fn lists_all(steps: [Step], choices: [Int], finest: Int, coarsest: Int) -> Bool {
+  every magnitude in finest..=coarsest {
+    every digits in choices { lists(steps, digits, magnitude) }
+  }
+}
+
+// No step of this magnitude or less spans the series.
+spec fn is_too_fine(magnitude: Int, series: Series, max_intervals: Int) -> Bool {
+  every rival: Rival {
+    if rival.suits(series) and rival.grid.intervals <= max_intervals {
+      magnitude_of(rival.step) > magnitude
+    }
+  }
+}
+
+spec fn is_above_all(magnitude: Int, series: Series) -> Bool {
+  every value: Number {
+    if series.is_value(value) { value.is_below_power(magnitude) }
+  }
+}
+
+spec fn has_one_value(series: Series) -> Bool {
+  every value: Number {
+    if series.is_value(value) { value.equals(series.low) }
+  }
+}
+
+spec fn only_zero_is_anchored(series: Series) -> Bool {
+  every value: Number {
+    if series.is_anchor(value) { value.units.value() == 0 }
+  }
+}
+
+spec fn may_divide_anchors(digits: Int, series: Series) -> Bool {
+  digits > 0 and every value: Number {
+    if series.is_anchor(value) { value.digits() * big.power(10, 9) % digits == 0 }
+  }
+}
+
+spec fn has_all_digits(choices: [Int], series: Series) -> Bool {
+  choices.has(1)
+    and choices.has(2)
+    and choices.has(25)
+    and choices.has(5)
+    and (only_zero_is_anchored(series) or every digits in 1..=999 {
+      if digits % 10 != 0 and may_divide_anchors(digits, series) { choices.has(digits) }
+    })
+}
+
+proof fn listing_is_enough(
+  steps: [Step],
+  series: Series,
+  choices: [Int],
+  finest: Int,
+  coarsest: Int,
+  max_intervals: Int,
+) {
+  require is_too_fine(finest - 1, series, max_intervals), is_above_all(coarsest, series)
+  require has_all_digits(choices, series), lists_all(steps, choices, finest, coarsest)
+  require finest <= coarsest
+  claim leaves_none_out(steps, series, max_intervals)
+
+  prove every rival: Rival {
+    if rival.suits(series) and rival.grid.intervals <= max_intervals {
+      can_match(steps, series, rival)
+    }
+  } by {
+    other = rival.step
+    step_divides_anchors(series, rival)
+    if magnitude_of(other) <= coarsest and choices.has(other.digits()) {
+      prove lists(steps, other.digits(), magnitude_of(other))
+      if steps.first_where(
+        each => each.size.digits() == other.digits()
+          and magnitude_of(each.size) == magnitude_of(other)
+      ) is some(same) {
+        same_step_serves(series, same.size, rival)
+      }
+    } else {
+      prove lists(steps, 1, coarsest)
+      if steps.first_where(each => each.size.digits() == 1 and magnitude_of(each.size) == coarsest)
+          is some(large) {
+        large_step_serves(series, large.size, rival)
+      }
+    }
+  }
+}
+
+proof fn magnitude_gives_size(size: Number) {
+  require rules.is_step(size)
+  claim size.is_below_power(magnitude_of(size) + 1) and not size.is_below_power(magnitude_of(size))
+
+  scaled_up(size, 0)
+}
+
+proof fn same_step_serves(series: Series, size: Number, rival: Rival) {
+  require rival.suits(series)
+  require size.digits() == rival.step.digits(), magnitude_of(size) == magnitude_of(rival.step)
+  claim rules.can_use(series, size, rival.grid) and rules.is_as_good(size, rival.step)
+
+  Rival { step: other, first, grid } = rival
+  last = first + grid.intervals
+  rank_gives_order(size, other)
+  rank_gives_order(other, size)
+  number.equal_steps_count_alike(series.low, first, size, other)
+  number.equal_steps_count_alike(series.high, last, size, other)
+  if series.fixed_min is some(end) { number.equal_steps_count_alike(end, first, size, other) }
+  if series.fixed_max is some(end) { number.equal_steps_count_alike(end, last, size, other) }
+  if series.level is some(level) {
+    number.equal_steps_count_alike(level, first + grid.level_row, size, other)
+  }
+
+  rules.usable_from(series, size, Offset { steps: first }, grid)
+}
+
+// A power of ten that's above every value can stand in for a still larger step. If zero is the only
+// value that has to be a tick, it can also stand in for any step that isn't round.
+proof fn large_step_serves(series: Series, size: Number, rival: Rival) {
+  require rival.suits(series), size.digits() == 1, is_above_all(magnitude_of(size), series)
+  require magnitude_of(rival.step) > magnitude_of(size)
+    or (only_zero_is_anchored(series) and rules.roughness(rival.step) > 0)
+  claim rules.can_use(series, size, rival.grid) and rules.is_as_good(size, rival.step)
+
+  Rival { step: other, first, grid } = rival
+  magnitude = magnitude_of(size)
+  magnitude_gives_size(size)
+  magnitude_gives_size(other)
+  if magnitude_of(other) > magnitude {
+    rank_gives_order(size, other)
+    only_signs_matter(series, other, first, grid, magnitude)
+  } else {
+    signs_follow(series, other, first, grid)
+  }
+
+  // The ticks slide until they reach zero.
+  moved = max(min(first, 0), -grid.intervals)
+  only_signs_matter(series, size, moved, grid, magnitude)
+  rules.usable_from(series, size, Offset { steps: moved }, grid)
+}
+
+// Whether the data is on the same side of zero as some ticks, and each anchor is their zero.
+spec fn signs_allow(series: Series, first: Int, grid: Grid) -> Bool {
+  last = first + grid.intervals
+  (first < 0 or series.low.units.value() >= 0)
+    and (last > 0 or series.high.units.value() <= 0)
+    and (if series.fixed_min is some(end) { end.units.value() == 0 and first == 0 })
+    and (if series.fixed_max is some(end) { end.units.value() == 0 and last == 0 })
+    and if series.level is some(level) { level.units.value() == 0 and first + grid.level_row == 0 }
+}
+
+proof fn signs_follow(series: Series, size: Number, first: Int, grid: Grid) {
+  require size.units.value() > 0,
+    only_zero_is_anchored(series),
+    rules.grants(series, size, first, grid)
+  claim signs_allow(series, first, grid)
+}
+
+proof fn only_signs_matter(series: Series, size: Number, first: Int, grid: Grid, magnitude: Int) {
+  require size.units.value() > 0,
+    is_above_all(magnitude, series),
+    not size.is_below_power(magnitude)
+  claim rules.grants(series, size, first, grid)
+    == (-grid.intervals <= first <= 0 and signs_allow(series, first, grid))
+
+  last = first + grid.intervals
+  number.within_one_step(series.low, first, size, magnitude)
+  number.within_one_step(series.high, last, size, magnitude)
+  if series.fixed_min is some(end) { number.within_one_step(end, first, size, magnitude) }
+  if series.fixed_max is some(end) { number.within_one_step(end, last, size, magnitude) }
+  if series.level is some(level) {
+    number.within_one_step(level, first + grid.level_row, size, magnitude)
+  }
+}
+
+// Some value is at least 10^`spread` from the lowest in the series.
+spec fn is_spread_over(series: Series, spread: Int) -> Bool {
+  any value: Number {
+    series.is_value(value) and not value.is_near(series.low, spread)
+  }
+}
+
+proof fn spread_is_limited(series: Series, spread: Int, coarsest: Int) {
+  require is_spread_over(series, spread), is_above_all(coarsest, series)
+  claim spread <= coarsest
+
+  if spread > coarsest {
+    prove every value: Number {
+      if series.is_value(value) { value.is_near(series.low, spread) }
+    } by {
+      number.small_values_are_near(value, series.low, coarsest, spread)
+    }
+  }
+}
+
+proof fn finer_needs_more_room(series: Series, spread: Int, count_digits: Int, max_intervals: Int) {
+  require is_spread_over(series, spread),
+    count_digits >= 0,
+    max_intervals < big.power(10, count_digits)
+  claim is_too_fine(spread - count_digits - 1, series, max_intervals)
+
+  prove every rival: Rival {
+    if rival.suits(series) and rival.grid.intervals <= max_intervals {
+      magnitude_of(rival.step) >= spread - count_digits
+    }
+  } by {
+    Rival { step: size, first, grid } = rival
+    (last, above) = (first + grid.intervals, spread - count_digits)
+    magnitude_gives_size(size)
+    prove size.is_below_power(above)
+    prove every value: Number {
+      if series.is_value(value) { value.is_near(series.low, spread) }
+    } by {
+      ticks_span_values(series, rival, value)
+      ticks_span_values(series, rival, series.low)
+      number.within_the_ends(value, series.low, first, last, size, above, count_digits)
+      number.within_the_ends(series.low, value, first, last, size, above, count_digits)
+    }
+  }
+}
+
+proof fn ticks_span_values(series: Series, rival: Rival, value: Number) {
+  require rival.suits(series), series.is_value(value)
+  claim value.excess_over(rival.first, rival.step) >= 0
+  claim value.excess_over(rival.first + rival.grid.intervals, rival.step) <= 0
+
+  Rival { step: size, first, grid } = rival
+  number.larger_value_has_more(series.low, series.high, first, size)
+  number.larger_value_has_more(series.low, series.high, first + grid.intervals, size)
+  number.more_steps_leave_less(value, size, first, first + grid.level_row)
+  number.more_steps_leave_less(value, size, first + grid.level_row, first + grid.intervals)
+}
+
+proof fn step_divides_anchors(series: Series, rival: Rival) {
+  require rival.suits(series)
+  claim may_divide_anchors(rival.step.digits(), series)
+
+  Rival { step: size, first, grid } = rival
+  if series.fixed_min is some(end) { step_divides_tick(end, first, size) }
+  if series.fixed_max is some(end) { step_divides_tick(end, first + grid.intervals, size) }
+  if series.level is some(level) { step_divides_tick(level, first + grid.level_row, size) }
+}
+
+proof fn step_divides_tick(tick: Number, count: Int, size: Number) {
+  require rules.is_step(size), tick.excess_over(count, size) == 0
+  claim tick.digits() * big.power(10, 9) % size.digits() == 0
+
+  zeros = tick.exponent() + tick.places
+  big.exponents_add(10, zeros, size.places)
+  quotient = count * big.power(10, size.exponent() + size.places) * tick.denominator()
+  nine_zeros_are_enough(tick.digits(), zeros + size.places, quotient, size.digits())
+}
+
+proof fn nine_zeros_are_enough(whole: Int, zeros: Int, quotient: Int, digits: Int) {
+  require 1 <= digits <= 999, zeros >= 0, whole * big.power(10, zeros) == quotient * digits
+  decreases zeros
+  claim whole * big.power(10, 9) % digits == 0
+
+  if zeros <= 9 {
+    big.exponents_add(10, zeros, 9 - zeros)
+    multiple_has_no_remainder(whole * big.power(10, 9), quotient * big.power(10, 9 - zeros), digits)
+  } else {
+    big.exponents_add(10, zeros - 10, 10)
+    rest = whole * big.power(10, zeros - 10)
+    factor_is_in_quotient(2, 10, rest * big.power(5, 10), quotient, digits)
+    factor_is_in_quotient(5, 10, rest * big.power(2, 10), quotient, digits)
+    nine_zeros_are_enough(whole, zeros - 1, quotient / 10, digits)
+  }
+}
+
+proof fn factor_is_in_quotient(prime: Int, times: Int, rest: Int, quotient: Int, divisor: Int) {
+  require prime == 2 or prime == 5, 0 < divisor < big.power(prime, times)
+  require rest * big.power(prime, times) == quotient * divisor
+  decreases divisor
+  claim quotient % prime == 0
+
+  prime_divides_a_factor(prime, rest * big.power(prime, times - 1), quotient, divisor)
+  if divisor % prime == 0 {
+    factor_is_in_quotient(prime, times - 1, rest, quotient, divisor / prime)
+  }
+}
+
+proof fn prime_divides_a_factor(prime: Int, rest: Int, a: Int, b: Int) {
+  require prime == 2 or prime == 5, b > 0, rest * prime == a * b
+  claim a % prime == 0 or b % prime == 0
+
+  prove a % prime * (b % prime) == prime * (rest - a / prime * b - a % prime * (b / prime))
+
+  cases prime == 2, b % prime
+}
+
+proof fn multiple_has_no_remainder(whole: Int, quotient: Int, divisor: Int) {
+  require divisor > 0, whole == quotient * divisor
+  claim whole % divisor == 0
+}
+
+proof fn remainder_is_enough(whole: Int, digits: Int) {
+  require digits > 0, whole * big.power(10, 9) % digits == 0
+  claim whole % digits * big.power(10, 9) % digits == 0
+
+  billion = big.power(10, 9)
+  multiple_has_no_remainder(
+    whole % digits * billion,
+    whole * billion / digits - whole / digits * billion,
+    digits,
+  )
+}
+
+proof fn one_value_fits(series: Series, size: Number, rival: Rival) {
+  require has_one_value(series), rival.suits(series), size.digits() == 1
+  require series.low.digits() == 0
+    or size.exponent() == series.low.exponent()
+    or not series.has_anchor()
+  claim rules.can_use(series, size, rival.grid)
+
+  Rival { step: other, first, grid } = rival
+  value = series.low
+  if series.has_anchor() {
+    // The value stays on the gridline where the rival has it.
+    row = if series.fixed_min is not none {
+      0
+    } else if series.fixed_max is not none {
+      grid.intervals
+    } else {
+      grid.level_row
+    }
+
+    prove value.excess_over(value.digits(), size) == 0 by {
+      big.exponents_add(10, value.exponent() + value.places, size.places)
+      big.exponents_add(10, size.exponent() + size.places, value.places)
+    }
+
+    one_value_decides(series, other, first, grid)
+    one_value_decides(series, size, value.digits() - row, grid)
+    prove value.excess_over(first + row, other) == 0
+    number.count_is_unique(value, other, first + row, first + grid.intervals)
+    number.count_is_unique(value, other, first + row, first + grid.level_row)
+    number.count_is_unique(value, size, value.digits(), value.digits() - row)
+    number.count_is_unique(value, size, value.digits(), value.digits() - row + grid.intervals)
+    rules.usable_from(series, size, Offset { steps: value.digits() - row }, grid)
+  } else {
+    below =
+      (value.units.value() * size.denominator()).floor_div(size.units.value() * value.denominator())
+    one_value_decides(series, size, below, grid)
+    number.more_steps_leave_less(value, size, below + 1, below + grid.intervals)
+    rules.usable_from(series, size, Offset { steps: below }, grid)
+  }
+}
+
+proof fn one_value_decides(series: Series, size: Number, first: Int, grid: Grid) {
+  require has_one_value(series)
+
+  (value, last) = (series.low, first + grid.intervals)
+  claim rules.grants(series, size, first, grid)
+    == (value.excess_over(first, size) >= 0
+      and value.excess_over(last, size) <= 0
+      and (series.fixed_min is none or value.excess_over(first, size) == 0)
+      and (series.fixed_max is none or value.excess_over(last, size) == 0)
+      and (series.level is none or value.excess_over(first + grid.level_row, size) == 0))
+
+  number.equal_values_count_alike(series.high, value, last, size)
+  if series.fixed_min is some(end) { number.equal_values_count_alike(end, value, first, size) }
+  if series.fixed_max is some(end) { number.equal_values_count_alike(end, value, last, size) }
+  if series.level is some(level) {
+    number.equal_values_count_alike(level, value, first + grid.level_row, size)
+  }
 }
