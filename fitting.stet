@@ -1,8 +1,11 @@
 // Fits one axis to a given set of gridlines.
 import big { Integer }
-import ./number { Fraction, Number }
+import ./number { Fraction, Number, Offset }
+import ./rules
 import ./series { Series }
-import ./steps { Step }
+import ./steps { Rival, Step }
+
+part proofs/fitting
 
 // The gridlines that the axes share. There's one more of them than there are intervals.
 pub data Grid {
@@ -35,10 +38,24 @@ pub data Fit {
 // Returns none if the series needs more than `max_intervals` of this step, if a value that has to
 // be a tick isn't a multiple of it, or if a fixed end would cut something off.
 fn Fit.of(series: Series, step: Step, max_intervals: Int) -> Fit? {
-  claim if result is some(fit) { is_held_by(series, fit) }
+  claim if result is some(fit) { is_held_by(series, fit) and fit.step == step }
+  claim every grid: Grid {
+    if rules.is_within(grid, max_intervals) and rules.can_use(series, step.size, grid) {
+      result is some(fit) and goes_on(series, fit, grid)
+    }
+  } by {
+    prove every offset: Offset {
+      if rules.grants(series, step.size, offset.steps, grid) {
+        result is some(fit)
+          and offset.steps <= fit.first.value()
+          and can_add_below(series, fit, grid, fit.first.value() - offset.steps)
+      }
+    }
+  }
 
   var first = series.low.in_steps(step.size, :floor)
   var last = series.high.in_steps(step.size, :ceiling)
+  proof number.larger_value_has_more(series.low, series.high, first.value(), step.size)
 
   var level_at: Integer? = none
   if series.level is some(level) {
@@ -80,6 +97,8 @@ fn count_up_to(count: Integer, limit: Int) -> Size? {
 // Returns how many of `spare` intervals look best below the data. That's half of them, unless it
 // would take an axis across zero for no reason.
 pub fn Fit.best_spare_below(self, spare: Size) -> Int {
+  claim 0 <= result <= spare
+
   half = spare / 2
   if not @first.negative {
     if @first.to_int() is some(above_zero) { return min(half, above_zero) }
@@ -92,15 +111,32 @@ pub fn Fit.best_spare_below(self, spare: Size) -> Int {
 
 // A series, and its fits from best to worst. Working these out once leaves only small whole numbers
 // to compare for each grid.
-pub type Options { pub readonly series: Series, pub readonly fits: List<Fit> }
+pub type Options {
+  pub readonly series: Series,
+  pub readonly max_intervals: Int,
+  pub readonly fits: List<Fit>,
+}
   claim every fit in @fits { is_held_by(@series, fit) }
+  claim is_in_order(@fits) and matches_every_rival(@fits, @series, @max_intervals)
 
 pub fn Options.new(series: Series, max_intervals: Int) -> Options {
-  claim result.series == series
+  claim result.series == series and result.max_intervals == max_intervals
 
-  fits = steps.worth_trying(series, max_intervals)
-    .filter_map(step => Fit.of(series, step, max_intervals))
-  Options { series, fits }
+  tried = steps.worth_trying(series, max_intervals)
+  var fits = List<Fit>()
+  for at, step in tried {
+    invariant is_in_order(fits)
+    invariant every fit in fits { is_held_by(series, fit) }
+    invariant every fit in fits {
+      every later in at..tried.size { rules.is_as_good(fit.step.size, tried[later].size) }
+    }
+
+    invariant every done in tried[..at] { has_fit_for(done.size, fits, series, max_intervals) }
+
+    if Fit.of(series, step, max_intervals) is some(fit) { fits.push(fit) }
+  }
+
+  Options { series, max_intervals, fits }
 }
 
 // Which of the fits an axis uses, and how many intervals are added below it.
@@ -112,6 +148,8 @@ pub fn Options.place(self, grid: Grid) -> Placement? {
     at.fit_index < @fits.size and can_add_below(@series, @fits[at.fit_index], grid, at.spare_below)
   }
 
+  claim result?.fit_index == @best_on(grid)
+
   for fit_index, fit in @fits {
     if @spare_below(fit, grid) is some(spare_below) { return Placement { fit_index, spare_below } }
   }
@@ -121,6 +159,7 @@ pub fn Options.place(self, grid: Grid) -> Placement? {
 
 fn Options.spare_below(self, fit: Fit, grid: Grid) -> Size? {
   claim if result is some(below) { can_add_below(@series, fit, grid, below) }
+  claim (result is not none) == goes_on(@series, fit, grid)
 
   spare = try Size.of(grid.intervals - fit.intervals)
 
@@ -204,6 +243,7 @@ spec fn is_held_by(series: Series, fit: Fit) -> Bool {
     and series.high.excess_over(last, step) <= 0
     and (if series.fixed_min is some(end) { end.excess_over(first, step) == 0 })
     and (if series.fixed_max is some(end) { end.excess_over(last, step) == 0 })
+    and (fit.level_row is none) == (series.level is none)
     and if series.level is some(level) {
       fit.level_row is some(row)
         and row <= fit.intervals
@@ -216,4 +256,31 @@ spec fn can_add_below(series: Series, fit: Fit, grid: Grid, below: Int) -> Bool 
     and (if series.fixed_min is not none { below == 0 })
     and (if series.fixed_max is not none { below + fit.intervals == grid.intervals })
     and if fit.level_row is some(row) { below + row == grid.level_row }
+}
+
+spec fn goes_on(series: Series, fit: Fit, grid: Grid) -> Bool {
+  any below in 0..=grid.intervals { can_add_below(series, fit, grid, below) }
+}
+
+// The position of the first fit that can go on a grid.
+pub spec fn Options.best_on(self, grid: Grid) -> Int? {
+  @fits.find_where(fit => goes_on(@series, fit, grid))
+}
+
+spec fn is_in_order(fits: [Fit]) -> Bool {
+  every later in 0..fits.size {
+    every earlier in 0..later {
+      rules.is_as_good(fits[earlier].step.size, fits[later].step.size)
+    }
+  }
+}
+
+spec fn matches_every_rival(fits: [Fit], series: Series, max_intervals: Int) -> Bool {
+  every rival: Rival {
+    if rival.suits(series) and rival.grid.intervals <= max_intervals {
+      any fit in fits {
+        goes_on(series, fit, rival.grid) and rules.serves_as_well(series, fit.step.size, rival.step)
+      }
+    }
+  }
 }

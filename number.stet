@@ -65,9 +65,12 @@ internal fn Number.in_steps(self, step: Number, rounding: Round) -> Integer {
 internal fn Number.in_exact_steps(self, step: Number) -> Integer? {
   require step.is_positive()
   claim if result is some(count) { @excess_over(count.value(), step) == 0 }
+  claim if result is none { not @is_whole_in(step) }
 
   quotient = @over(step)
   division = quotient.top.div_rem_floor(quotient.bottom) else panic("a step isn't zero")
+  prove @excess_over(division.quotient.value(), step) == division.remainder.value()
+  prove @excess_over(division.quotient.value() + 1, step) < 0
   if division.remainder.is_zero() { division.quotient } else { none }
 }
 
@@ -175,6 +178,10 @@ pub spec fn Number.equals(self, other: Number) -> Bool {
   @units.value() * other.denominator() == other.units.value() * @denominator()
 }
 
+internal spec fn Number.is_whole_in(self, step: Number) -> Bool {
+  any count: Offset { @excess_over(count.steps, step) == 0 }
+}
+
 // This number minus another, times both of their denominators.
 internal spec fn Number.gap_above(self, other: Number) -> Int {
   @units.value() * other.denominator() - other.units.value() * @denominator()
@@ -191,6 +198,9 @@ internal spec fn Number.is_below_power(self, exponent: Int) -> Bool {
   limit = big.power(10, exponent + @places)
   -limit < @units.value() < limit
 }
+
+// A count of steps, which may be too large for an Int.
+pub spec data Offset { steps: Int }
 
 // The digits without the zeros at their end, such as 25 for 2500 or for 0.250.
 pub spec fn Number.digits(self) -> Int { without_zeros(@units.value()) }
@@ -219,7 +229,12 @@ internal spec fn Number.excess_over(self, count: Int, step: Number) -> Int {
 
 internal proof fn more_steps_leave_less(value: Number, step: Number, fewer: Int, more: Int) {
   require step.units.value() > 0, fewer <= more
+
+  about value.excess_over(fewer, step), value.excess_over(more, step)
   claim value.excess_over(more, step) <= value.excess_over(fewer, step)
+  claim if fewer < more {
+    value.excess_over(more, step) < value.excess_over(fewer, step)
+  }
 }
 
 // Whether this is `count` steps, written with the step's places.

@@ -1,7 +1,7 @@
 // Defines which layouts are possible and which are better, for the claims. None of this is built,
 // and it uses nothing of the search that it judges.
 import ./fitting { Grid }
-import ./number { Number }
+import ./number { Number, Offset }
 import ./series { Series }
 
 // A step is positive, and has at most three digits.
@@ -33,9 +33,6 @@ pub spec fn grants(series: Series, step: Number, first: Int, grid: Grid) -> Bool
     and if series.level is some(level) { level.excess_over(first + grid.level_row, step) == 0 }
 }
 
-// A count of steps, which may be too large for an Int.
-pub spec data Offset { steps: Int }
-
 // Whether a series could go on a grid with this step.
 pub spec fn can_use(series: Series, step: Number, grid: Grid) -> Bool {
   is_step(step) and any first: Offset { grants(series, step, first.steps, grid) }
@@ -54,4 +51,15 @@ pub spec fn is_within(grid: Grid, max_intervals: Int) -> Bool {
 pub spec fn serves_as_well(series: Series, step: Number, other: Number) -> Bool {
   is_as_good(step, other)
     or (series.high.equals(series.low) and roughness(step) <= roughness(other))
+}
+
+pub spec fn can_go_on(series: Series, grid: Grid) -> Bool {
+  any step: Number { can_use(series, step, grid) }
+}
+
+// Whether any layout gives every axis all that it asks for.
+pub spec fn is_possible(axes: [Series], max_intervals: Int) -> Bool {
+  any grid: Grid {
+    is_within(grid, max_intervals) and every series in axes { can_go_on(series, grid) }
+  }
 }

@@ -1,8 +1,8 @@
 // Lists the steps that are worth trying on an axis.
 import big
-import ./number { Number, Scientific }
+import ./number { Number, Offset, Scientific }
 import ./fitting { Grid }
-import ./rules { Offset }
+import ./rules
 import ./series { Series }
 
 part proofs/steps

@@ -1,0 +1,78 @@
+// Shows that an axis is placed on a grid whenever it could be, and with its best step.
+part of fitting
+
+pub proof fn best_fit_is_best(options: Options, grid: Grid) {
+  require rules.is_within(grid, options.max_intervals)
+
+  series = options.series
+  claim (options.best_on(grid) is not none) == rules.can_go_on(series, grid)
+  claim if options.best_on(grid) is some(index) {
+    every other: Number {
+      if rules.can_use(series, other, grid) {
+        rules.serves_as_well(series, options.fits[index].step.size, other)
+      }
+    }
+  }
+
+  prove every fit in options.fits {
+    if goes_on(series, fit, grid) { rules.can_use(series, fit.step.size, grid) }
+  } by {
+    fit_is_usable(series, fit, grid)
+  }
+
+  prove every other: Number {
+    every first: Offset {
+      if rules.is_step(other) and rules.grants(series, other, first.steps, grid) {
+        options.best_on(grid) is some(index)
+          and rules.serves_as_well(series, options.fits[index].step.size, other)
+      }
+    }
+  } by {
+    rival_is_matched(options, Rival { step: other, first: first.steps, grid })
+  }
+}
+
+proof fn rival_is_matched(options: Options, rival: Rival) {
+  require rival.suits(options.series), rival.grid.intervals <= options.max_intervals
+  claim options.best_on(rival.grid) is some(index)
+    and rules.serves_as_well(options.series, options.fits[index].step.size, rival.step)
+
+  if options.best_on(rival.grid) is some(index) {
+    best = options.fits[index].step.size
+    prove every fit in options.fits {
+      if best.is_at_most(fit.step.size) and fit.step.size.is_at_most(rival.step) {
+        best.is_at_most(rival.step)
+      }
+    } by {
+      number.order_is_transitive(best, fit.step.size, rival.step)
+    }
+  }
+}
+
+proof fn fit_is_usable(series: Series, fit: Fit, grid: Grid) {
+  require is_held_by(series, fit), goes_on(series, fit, grid)
+  claim rules.can_use(series, fit.step.size, grid)
+
+  (step, first) = (fit.step.size, fit.first.value())
+  prove every below in 0..=grid.intervals {
+    if can_add_below(series, fit, grid, below) { rules.can_use(series, step, grid) }
+  } by {
+    number.more_steps_leave_less(series.low, step, first - below, first)
+    number.more_steps_leave_less(
+      series.high,
+      step,
+      first + fit.intervals,
+      first - below + grid.intervals,
+    )
+    rules.usable_from(series, step, Offset { steps: first - below }, grid)
+  }
+}
+
+// Wherever a series could use this step, a fit has it and goes there.
+spec fn has_fit_for(step: Number, fits: [Fit], series: Series, max_intervals: Int) -> Bool {
+  every grid: Grid {
+    if rules.is_within(grid, max_intervals) and rules.can_use(series, step, grid) {
+      any fit in fits { fit.step.size == step and goes_on(series, fit, grid) }
+    }
+  }
+}
