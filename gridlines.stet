@@ -7,6 +7,7 @@ import ./blame
 import ./fitting { Options }
 import ./number { exact }
 import ./request { Room }
+import ./rules
 import ./search
 import ./series { Series }
 
@@ -37,6 +38,9 @@ pub data Layout {
 // Chooses the ticks of all the axes together. Of the layouts with the roundest steps, it returns
 // the one with the largest product of the series' shares, leaving out any series with one value.
 export fn layout(plot: Plot, axes: [Axis]) -> Layout fails Problem {
+  spec asked = Series.of_each(axes)
+  spec space = request.room(plot, axes)
+
   // Bad input is refused for a mistake that it has, and other input only if there's no layout.
   claim (succeeds or fails :no_layout(_)) == request.is_valid(plot, axes)
   claim if fails problem {
@@ -81,9 +85,19 @@ export fn layout(plot: Plot, axes: [Axis]) -> Layout fails Problem {
     }
   }
 
+  // There's a layout if any is possible, and its values are level if they can be.
+  claim if request.is_valid(plot, axes) {
+    succeeds == rules.is_possible(rules.without_levels(asked), space.max_intervals)
+  }
+
+  claim if succeeds {
+    (result.level is not :prevented_by(_)) == rules.is_possible(asked, space.max_intervals)
+  }
+
   request.check(plot, axes)
   room = request.room(plot, axes)
   wanted = Series.of_each(axes)
+  proof rules.levels_never_help(wanted, room.max_intervals)
   if best_layout(wanted, room) is some(best) { return best }
 
   apart = wanted.map(axis => axis.without_level())
@@ -93,7 +107,10 @@ export fn layout(plot: Plot, axes: [Axis]) -> Layout fails Problem {
 
 // Returns the best layout that gives the axes all that they ask for.
 fn best_layout(axes: [Series], room: Room) -> Layout? {
+  claim (result is not none) == rules.is_possible(axes, room.max_intervals)
+
   options = axes.map(axis => Options(axis, room.max_intervals))
+  proof search.candidates_are_enough(options, axes, room.max_intervals)
   grid = try search.best_grid(options, room.max_intervals)
   has_level = axes.any(axis => axis.level is not none)
   Layout {

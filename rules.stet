@@ -4,6 +4,8 @@ import ./fitting { Grid }
 import ./number { Number, Offset }
 import ./series { Series }
 
+part proofs/rules
+
 // A step is positive, and has at most three digits.
 pub spec fn is_step(step: Number) -> Bool { 1 <= step.digits() <= 999 }
 
@@ -38,11 +40,6 @@ pub spec fn can_use(series: Series, step: Number, grid: Grid) -> Bool {
   is_step(step) and any first: Offset { grants(series, step, first.steps, grid) }
 }
 
-pub proof fn usable_from(series: Series, step: Number, first: Offset, grid: Grid) {
-  require is_step(step), grants(series, step, first.steps, grid)
-  claim can_use(series, step, grid)
-}
-
 pub spec fn is_within(grid: Grid, max_intervals: Int) -> Bool {
   1 <= grid.intervals <= max_intervals and grid.level_row <= grid.intervals
 }
@@ -63,3 +60,5 @@ pub spec fn is_possible(axes: [Series], max_intervals: Int) -> Bool {
     is_within(grid, max_intervals) and every series in axes { can_go_on(series, grid) }
   }
 }
+
+pub spec fn without_levels(axes: [Series]) -> [Series] { axes.map(axis => axis.without_level()) }

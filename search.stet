@@ -1,6 +1,10 @@
 // Finds the grid that suits all the axes best.
 import ./fitting { Grid, Options }
-import ./number { Fraction }
+import ./number { Fraction, Number, Offset }
+import ./rules
+import ./series { Series }
+
+part proofs/search
 
 // What decides between two grids, with what matters most first.
 data Score {
@@ -24,6 +28,8 @@ fn Score.beats(self, other: Score) -> Bool {
 }
 
 fn suits_all(axes: [Options], grid: Grid) -> Bool {
+  claim result == all_go_on(axes, grid)
+
   axes.all(options => options.place(grid) is not none)
 }
 
@@ -48,13 +54,25 @@ fn score(axes: [Options], grid: Grid) -> Score {
 
 // The highest gridline that's worth trying for level values.
 fn top_row(axes: [Options], intervals: Size) -> Size {
+  claim result == if has_level(axes) { intervals } else { 0 }
+
   if axes.any(options => options.series.level is not none) { intervals } else { 0 }
 }
 
 // Whether `best_grid` would find a grid. This is quicker, since it scores none.
 pub fn has_grid(axes: [Options], max_intervals: Int) -> Bool {
+  claim result == any grid: Grid { is_candidate(axes, grid, max_intervals) }
+
   for intervals in 1..=max_intervals {
+    invariant every grid: Grid {
+      if is_candidate(axes, grid, max_intervals) { grid.intervals >= intervals }
+    }
+
     for level_row in 0..=top_row(axes, intervals) {
+      invariant every grid: Grid {
+        if is_candidate(axes, grid, max_intervals) { not comes_before(grid, intervals, level_row) }
+      }
+
       if suits_all(axes, Grid { intervals, level_row }) { return true }
     }
   }
@@ -69,9 +87,28 @@ pub fn best_grid(axes: [Options], max_intervals: Int) -> Grid? {
     1 <= grid.intervals <= max_intervals and suits_all(axes, grid)
   }
 
+  claim if result is some(grid) { is_candidate(axes, grid, max_intervals) }
+  claim every other: Grid {
+    if is_candidate(axes, other, max_intervals) { result is not none }
+  }
+
   var best: (Grid, Score)? = none
   for intervals in 1..=max_intervals {
+    invariant if best is some((grid, _)) { is_candidate(axes, grid, max_intervals) }
+    invariant every other: Grid {
+      if is_candidate(axes, other, max_intervals) and comes_before(other, intervals, 0) {
+        best is not none
+      }
+    }
+
     for level_row in 0..=top_row(axes, intervals) {
+      invariant if best is some((grid, _)) { is_candidate(axes, grid, max_intervals) }
+      invariant every other: Grid {
+        if is_candidate(axes, other, max_intervals) and comes_before(other, intervals, level_row) {
+          best is not none
+        }
+      }
+
       grid = Grid { intervals, level_row }
       if not suits_all(axes, grid) { continue }
       next = score(axes, grid)
@@ -81,4 +118,31 @@ pub fn best_grid(axes: [Options], max_intervals: Int) -> Grid? {
   }
 
   best.map(((grid, _)) => grid)
+}
+
+// The rest of this file defines the terms that the claims use.
+
+pub spec fn all_go_on(axes: [Options], grid: Grid) -> Bool {
+  every options in axes { options.best_on(grid) is not none }
+}
+
+pub spec fn has_level(axes: [Options]) -> Bool {
+  any options in axes { options.series.level is not none }
+}
+
+// Whether a grid is one that the search has to weigh.
+pub spec fn is_candidate(axes: [Options], grid: Grid, max_intervals: Int) -> Bool {
+  rules.is_within(grid, max_intervals)
+    and (grid.level_row == 0 or has_level(axes))
+    and all_go_on(axes, grid)
+}
+
+spec fn comes_before(grid: Grid, intervals: Int, level_row: Int) -> Bool {
+  grid.intervals < intervals or (grid.intervals == intervals and grid.level_row < level_row)
+}
+
+pub spec fn are_options_for(options: [Options], axes: [Series], max_intervals: Int) -> Bool {
+  options.size == axes.size and every index, each in options {
+    each.series == axes[index] and each.max_intervals == max_intervals
+  }
 }

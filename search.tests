@@ -1,5 +1,4 @@
 import ./samples { spanning }
-import ./series { Series }
 
 fn best_intervals(ranges: [(F64, F64)], max_intervals: Int) -> Int? {
   axes = ranges.map(((low, high)) => Options(Series.of(spanning(low, high)), max_intervals))

@@ -30,9 +30,17 @@ pub fn Series.of_each(axes: [Axis]) -> List<Series> {
   axes.map(Series.of)
 }
 
-pub fn Series.without_level(self) -> Series { Series { ..self, level: none } }
+pub fn Series.without_level(self) -> Series {
+  claim result.level is none and result.low == @low and result.high == @high
+  claim result.fixed_min == @fixed_min and result.fixed_max == @fixed_max
+
+  Series { ..self, level: none }
+}
 
 pub fn Series.with_ends(self, fixed_min: Number?, fixed_max: Number?) -> Series {
+  claim result.level == @level and result.low == @low and result.high == @high
+  claim result.fixed_min == fixed_min and result.fixed_max == fixed_max
+
   Series { ..self, fixed_min, fixed_max }
 }
 
