@@ -1,41 +1,60 @@
 // Works out which limits stand in the way of a layout.
 import ./fitting { Options }
 import ./request { Limit, Room }
+import ./rules
 import ./search
 import ./series { Series }
+
+part proofs/blame
 
 // For axes that have no layout, returns fixed ends that would allow one if they were all freed, and
 // none that could stay. If freeing every end wouldn't help, it returns the limits on the room,
 // since enough ticks would then always do.
 pub fn limits_in_the_way(axes: [Series], room: Room) -> List<Limit> {
-  var kept = axes.map(axis => axis.with_ends(none, none))
-  var options = kept.map(axis => Options(axis, room.max_intervals))
+  proved require not rules.is_possible(axes, room.max_intervals) and room.limits.size > 0
+  claim rules.are_to_blame(result, axes, room)
+
+  var options = axes.map(axis => Options(axis.with_ends(none, none), room.max_intervals))
+  prove series_of(options) == rules.without_ends(axes)
+  proof search.candidates_are_enough(options, series_of(options), room.max_intervals)
   if not search.has_grid(options, room.max_intervals) { return room.limits }
 
   // Each end is put back in turn, and stays if there's still a layout.
   var limits = List<Limit>()
   for index, axis in axes {
+    invariant every each in options { each.max_intervals == room.max_intervals }
+    invariant has_tried(2 * index, series_of(options), limits, axes, room)
+
+    proof min_is_tried(index, series_of(options), limits, axes, room)
     if axis.fixed_min is not none {
       next = axis.with_ends(axis.fixed_min, none)
-      if swap_in(edit options, index, next, room) {
-        kept[index] = next
-      } else {
-        limits.push(:fixed_min(index))
-      }
+      if not swap_in(edit options, index, next, room) { limits.push(:fixed_min(index)) }
     }
 
+    prove has_tried(2 * index + 1, series_of(options), limits, axes, room)
+    proof max_is_tried(index, series_of(options), limits, axes, room)
+
     if axis.fixed_max is not none {
-      next = axis.with_ends(kept[index].fixed_min, axis.fixed_max)
+      next = axis.with_ends(options[index].series.fixed_min, axis.fixed_max)
       if not swap_in(edit options, index, next, room) { limits.push(:fixed_max(index)) }
     }
   }
 
+  proof trying_all_finds_the_blame(series_of(options), limits, axes, room)
   limits
 }
 
 // Puts `axis` at `index`, unless that would leave no layout. Returns whether it did.
 fn swap_in(edit options: List<Options>, index: Size, axis: Series, room: Room) -> Bool {
+  proved require index < options.size
+    and every each in options { each.max_intervals == room.max_intervals }
+  spec swapped = series_of(old options).with_item_at(index, axis)
+  claim result == rules.is_possible(swapped, room.max_intervals)
+  claim series_of(options) == if result { swapped } else { series_of(old options) }
+  claim every each in options { each.max_intervals == room.max_intervals }
+
   before = replace(edit options[index], Options(axis, room.max_intervals))
+  proof search.candidates_are_enough(options, swapped, room.max_intervals)
   if search.has_grid(options, room.max_intervals) { return true }
   options[index] = before
   false

@@ -94,6 +94,15 @@ export fn layout(plot: Plot, axes: [Axis]) -> Layout fails Problem {
     (result.level is not :prevented_by(_)) == rules.is_possible(asked, space.max_intervals)
   }
 
+  // Otherwise, the limits that are named are the ones in the way.
+  claim if succeeds and result.level is :prevented_by(limits) {
+    rules.are_to_blame(limits, asked, space)
+  }
+
+  claim if fails :no_layout(limits) {
+    rules.are_to_blame(limits, rules.without_levels(asked), space)
+  }
+
   request.check(plot, axes)
   room = request.room(plot, axes)
   wanted = Series.of_each(axes)

@@ -2,6 +2,7 @@
 // and it uses nothing of the search that it judges.
 import ./fitting { Grid }
 import ./number { Number, Offset }
+import ./request { Limit, Room }
 import ./series { Series }
 
 part proofs/rules
@@ -62,3 +63,39 @@ pub spec fn is_possible(axes: [Series], max_intervals: Int) -> Bool {
 }
 
 pub spec fn without_levels(axes: [Series]) -> [Series] { axes.map(axis => axis.without_level()) }
+
+pub spec fn without_ends(axes: [Series]) -> [Series] {
+  axes.map(axis => axis.with_ends(none, none))
+}
+
+pub spec fn names_min(limits: [Limit], index: Int) -> Bool {
+  any limit in limits { limit is :fixed_min(axis) and axis == index }
+}
+
+pub spec fn names_max(limits: [Limit], index: Int) -> Bool {
+  any limit in limits { limit is :fixed_max(axis) and axis == index }
+}
+
+// The axes without the ends that these limits name.
+pub spec fn freed(axes: [Series], limits: [Limit]) -> [Series] {
+  range_list(0, axes.size).map(index => {
+    axis = axes[index]
+    axis.with_ends(
+      if names_min(limits, index) { none } else { axis.fixed_min },
+      if names_max(limits, index) { none } else { axis.fixed_max },
+    )
+  })
+}
+
+// Freeing all of these ends would allow a layout, and freeing all but any one of them wouldn't. If
+// freeing every end wouldn't help, they're the limits on the room.
+pub spec fn are_to_blame(limits: [Limit], axes: [Series], room: Room) -> Bool {
+  limits.size > 0
+    and if is_possible(without_ends(axes), room.max_intervals) {
+      is_possible(freed(axes, limits), room.max_intervals) and every at in 0..limits.size {
+        not is_possible(freed(axes, limits.without(at)), room.max_intervals)
+      }
+    } else {
+      limits == room.limits
+    }
+}

@@ -15,8 +15,12 @@ pub spec fn asks_no_more(series: Series, other: Series) -> Bool {
     and (series.fixed_max is none or series.fixed_max == other.fixed_max)
 }
 
+pub spec fn all_ask_no_more(less: [Series], more: [Series]) -> Bool {
+  less.size == more.size and every index, series in less { asks_no_more(series, more[index]) }
+}
+
 pub proof fn asking_less_never_hurts(less: [Series], more: [Series], max_intervals: Int) {
-  require less.size == more.size, every index, series in less { asks_no_more(series, more[index]) }
+  require all_ask_no_more(less, more)
   claim if is_possible(more, max_intervals) { is_possible(less, max_intervals) }
 
   prove every grid: Grid {
