@@ -2,7 +2,7 @@
 import ./fitting { Options }
 import ./request { Limit, Room }
 import ./rules
-import ./search
+import ./search { series_of }
 import ./series { Series }
 
 part proofs/blame

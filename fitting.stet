@@ -39,6 +39,7 @@ pub data Fit {
 // be a tick isn't a multiple of it, or if a fixed end would cut something off.
 fn Fit.of(series: Series, step: Step, max_intervals: Int) -> Fit? {
   claim if result is some(fit) { is_held_by(series, fit) and fit.step == step }
+  claim if result is some(fit) { has_height_of(fit, series) }
   claim every grid: Grid {
     if rules.is_within(grid, max_intervals) and rules.can_use(series, step.size, grid) {
       result is some(fit) and goes_on(series, fit, grid)
@@ -116,7 +117,7 @@ pub type Options {
   pub readonly max_intervals: Int,
   pub readonly fits: List<Fit>,
 }
-  claim every fit in @fits { is_held_by(@series, fit) }
+  claim every fit in @fits { is_held_by(@series, fit) and has_height_of(fit, @series) }
   claim is_in_order(@fits) and matches_every_rival(@fits, @series, @max_intervals)
 
 pub fn Options.new(series: Series, max_intervals: Int) -> Options {
@@ -126,7 +127,7 @@ pub fn Options.new(series: Series, max_intervals: Int) -> Options {
   var fits = List<Fit>()
   for at, step in tried {
     invariant is_in_order(fits)
-    invariant every fit in fits { is_held_by(series, fit) }
+    invariant every fit in fits { is_held_by(series, fit) and has_height_of(fit, series) }
     invariant every fit in fits {
       every later in at..tried.size { rules.is_as_good(fit.step.size, tried[later].size) }
     }
@@ -182,6 +183,7 @@ fn Options.spare_below(self, fit: Fit, grid: Grid) -> Size? {
 pub fn Options.scale(self, grid: Grid) -> Scale {
   proved require @place(grid) is not none
   claim result.ticks.size == grid.intervals + 1 and result.counts_in_steps()
+  claim @best_on(grid) is not none and result.step == @step_on(grid)
   claim result.holds(@series.low, @series.high)
   claim if @series.level is some(level) { result.has_tick(grid.level_row, level) }
   claim if @series.fixed_min is some(end) { result.has_tick(0, end) }
@@ -251,6 +253,14 @@ spec fn is_held_by(series: Series, fit: Fit) -> Bool {
     }
 }
 
+spec fn has_height_of(fit: Fit, series: Series) -> Bool {
+  opaque
+  (step, height) = (fit.step.size, fit.data_height)
+  height.top.value() == series.high.gap_above(series.low) * step.denominator()
+    and height.bottom.value()
+      == step.units.value() * (series.high.denominator() * series.low.denominator())
+}
+
 spec fn can_add_below(series: Series, fit: Fit, grid: Grid, below: Int) -> Bool {
   below + fit.intervals <= grid.intervals
     and (if series.fixed_min is not none { below == 0 })
@@ -265,6 +275,13 @@ spec fn goes_on(series: Series, fit: Fit, grid: Grid) -> Bool {
 // The position of the first fit that can go on a grid.
 pub spec fn Options.best_on(self, grid: Grid) -> Int? {
   @fits.find_where(fit => goes_on(@series, fit, grid))
+}
+
+pub spec fn Options.step_on(self, grid: Grid) -> Number {
+  require @best_on(grid) is not none
+  claim result.units.value() > 0 and rules.is_step(result)
+
+  @fits[@best_on(grid) else never].step.size
 }
 
 spec fn is_in_order(fits: [Fit]) -> Bool {

@@ -103,6 +103,12 @@ export fn layout(plot: Plot, axes: [Axis]) -> Layout fails Problem {
     rules.are_to_blame(limits, rules.without_levels(asked), space)
   }
 
+  // No layout has rounder steps, or steps as round and a larger product of shares.
+  claim if succeeds {
+    granted = if result.level is :prevented_by(_) { rules.without_levels(asked) } else { asked }
+    rules.is_best(granted, result.steps(), result.tick_count - 1, space.max_intervals)
+  }
+
   request.check(plot, axes)
   room = request.room(plot, axes)
   wanted = Series.of_each(axes)
@@ -117,14 +123,22 @@ export fn layout(plot: Plot, axes: [Axis]) -> Layout fails Problem {
 // Returns the best layout that gives the axes all that they ask for.
 fn best_layout(axes: [Series], room: Room) -> Layout? {
   claim (result is not none) == rules.is_possible(axes, room.max_intervals)
+  claim if result is some(best) {
+    rules.is_best(axes, best.steps(), best.tick_count - 1, room.max_intervals)
+  }
 
   options = axes.map(axis => Options(axis, room.max_intervals))
   proof search.candidates_are_enough(options, axes, room.max_intervals)
   grid = try search.best_grid(options, room.max_intervals)
+  scales = options.map(each => each.scale(grid))
+  proof search.best_candidate_is_best(options, axes, grid, room.max_intervals)
+  prove scales.map(scale => scale.step) == search.steps_on(options, grid)
   has_level = axes.any(axis => axis.level is not none)
   Layout {
     tick_count: grid.intervals + 1,
-    scales: options.map(each => each.scale(grid)),
+    scales,
     level: if has_level { :on_gridline(grid.level_row) } else { :not_requested },
   }
 }
+
+spec fn Layout.steps(self) -> [Number] { @scales.map(scale => scale.step) }

@@ -27,7 +27,9 @@ internal fn Number.is_positive(self) -> Bool {
 
 internal fn Number.minus(self, other: Number) -> Number {
   claim result.units.value() == @gap_above(other) and result.places == @places + other.places
+  claim result.denominator() == @denominator() * other.denominator()
 
+  proof big.exponents_add(10, @places, other.places)
   quotient = @over(other)
   Number { units: quotient.top.sub(quotient.bottom), places: @places + other.places }
 }

@@ -99,3 +99,54 @@ pub spec fn are_to_blame(limits: [Limit], axes: [Series], room: Room) -> Bool {
       limits == room.limits
     }
 }
+
+// What a layout is judged by. The product of its shares is `used` / `available`.
+pub spec data Merit { roughness: Int = 0, used: Int = 1, available: Int = 1 }
+
+// One axis's share is its data's height over its own. A series with one value is left out.
+pub spec fn axis_merit(series: Series, step: Number, intervals: Int) -> Merit {
+  if series.high.equals(series.low) { return Merit { roughness: roughness(step) } }
+  Merit {
+    roughness: roughness(step),
+    used: series.high.gap_above(series.low) * step.denominator(),
+    available: step.units.value() * (series.high.denominator() * series.low.denominator())
+      * intervals,
+  }
+}
+
+pub spec fn Merit.joined(self, other: Merit) -> Merit {
+  Merit {
+    roughness: @roughness + other.roughness,
+    used: @used * other.used,
+    available: @available * other.available,
+  }
+}
+
+pub spec fn merit(axes: [Series], steps: [Number], intervals: Int) -> Merit {
+  if axes.size == 0 or steps.size != axes.size { return Merit {} }
+  last = axes.size - 1
+  merit(axes[..last], steps[..last], intervals)
+    .joined(axis_merit(axes[last], steps[last], intervals))
+}
+
+// Whether this has rounder steps, or else steps as round and a product that's no smaller.
+pub spec fn Merit.is_as_good(self, other: Merit) -> Bool {
+  @roughness < other.roughness
+    or (@roughness == other.roughness and @used * other.available >= other.used * @available)
+}
+
+// Whether these steps give every axis all that it asks for on this grid.
+pub spec fn all_can_use(axes: [Series], steps: [Number], grid: Grid) -> Bool {
+  steps.size == axes.size and every index, series in axes { can_use(series, steps[index], grid) }
+}
+
+// Whether no possible layout is better than one with these steps and intervals.
+pub spec fn is_best(axes: [Series], steps: [Number], intervals: Int, max_intervals: Int) -> Bool {
+  (every step in steps { is_step(step) }) and every grid: Grid {
+    every others: List<Number> {
+      if is_within(grid, max_intervals) and all_can_use(axes, others, grid) {
+        merit(axes, steps, intervals).is_as_good(merit(axes, others, grid.intervals))
+      }
+    }
+  }
+}

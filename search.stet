@@ -1,7 +1,7 @@
 // Finds the grid that suits all the axes best.
 import ./fitting { Grid, Options }
 import ./number { Fraction, Number, Offset }
-import ./rules
+import ./rules { Merit }
 import ./series { Series }
 
 part proofs/search
@@ -21,6 +21,8 @@ data Score {
 }
 
 fn Score.beats(self, other: Score) -> Bool {
+  claim if result { @merit().is_as_good(other.merit()) } else { other.merit().is_as_good(@merit()) }
+
   if @roughness != other.roughness { return @roughness < other.roughness }
   by_shares = @share_product.compare(other.share_product)
   if by_shares != 0 { return by_shares > 0 }
@@ -34,10 +36,21 @@ fn suits_all(axes: [Options], grid: Grid) -> Bool {
 }
 
 fn score(axes: [Options], grid: Grid) -> Score {
+  proved require all_go_on(axes, grid)
+  claim result.merit() == merit_on(axes, grid)
+
+  spec (asked, chosen) = (series_of(axes), steps_on(axes, grid))
   var share_product = Fraction.whole(1), roughness = 0, digit_count = 0, shift = 0
-  for options in axes {
+  for at, options in axes {
+    invariant rules.merit(asked[..at], chosen[..at], grid.intervals) == Merit {
+      roughness,
+      used: share_product.top.value(),
+      available: share_product.bottom.value(),
+    }
+
     placement = options.place(grid) else panic("only a grid that suits every axis is scored")
     fit = options.fits[placement.fit_index]
+    prove fit.step.size == chosen[at]
 
     // A series with one value has a share of 0 on every grid, which would make them all tie.
     if not fit.data_height.is_zero() {
@@ -89,30 +102,29 @@ pub fn best_grid(axes: [Options], max_intervals: Int) -> Grid? {
 
   claim if result is some(grid) { is_candidate(axes, grid, max_intervals) }
   claim every other: Grid {
-    if is_candidate(axes, other, max_intervals) { result is not none }
+    if is_candidate(axes, other, max_intervals) {
+      result is some(grid) and merit_on(axes, grid).is_as_good(merit_on(axes, other))
+    }
   }
 
   var best: (Grid, Score)? = none
   for intervals in 1..=max_intervals {
-    invariant if best is some((grid, _)) { is_candidate(axes, grid, max_intervals) }
-    invariant every other: Grid {
-      if is_candidate(axes, other, max_intervals) and comes_before(other, intervals, 0) {
-        best is not none
-      }
+    invariant leads(best.map(((grid, _)) => grid), axes, max_intervals, intervals, 0)
+    invariant if best is some((grid, so_far)) {
+      all_go_on(axes, grid) and so_far.merit() == merit_on(axes, grid)
     }
 
     for level_row in 0..=top_row(axes, intervals) {
-      invariant if best is some((grid, _)) { is_candidate(axes, grid, max_intervals) }
-      invariant every other: Grid {
-        if is_candidate(axes, other, max_intervals) and comes_before(other, intervals, level_row) {
-          best is not none
-        }
+      invariant leads(best.map(((grid, _)) => grid), axes, max_intervals, intervals, level_row)
+      invariant if best is some((grid, so_far)) {
+        all_go_on(axes, grid) and so_far.merit() == merit_on(axes, grid)
       }
 
       grid = Grid { intervals, level_row }
       if not suits_all(axes, grid) { continue }
       next = score(axes, grid)
       if best is some((_, so_far)) and not next.beats(so_far) { continue }
+      proof if best is some((leader, _)) { overtaking(axes, grid, leader) }
       best = (grid, next)
     }
   }
@@ -137,8 +149,26 @@ pub spec fn is_candidate(axes: [Options], grid: Grid, max_intervals: Int) -> Boo
     and all_go_on(axes, grid)
 }
 
-spec fn comes_before(grid: Grid, intervals: Int, level_row: Int) -> Bool {
-  grid.intervals < intervals or (grid.intervals == intervals and grid.level_row < level_row)
+pub spec fn series_of(axes: [Options]) -> [Series] { axes.map(options => options.series) }
+
+pub spec fn steps_on(axes: [Options], grid: Grid) -> [Number] {
+  require all_go_on(axes, grid)
+
+  axes.map(options => options.step_on(grid))
+}
+
+pub spec fn merit_on(axes: [Options], grid: Grid) -> Merit {
+  require all_go_on(axes, grid)
+
+  rules.merit(series_of(axes), steps_on(axes, grid), grid.intervals)
+}
+
+spec fn Score.merit(self) -> Merit {
+  Merit {
+    roughness: @roughness,
+    used: @share_product.top.value(),
+    available: @share_product.bottom.value(),
+  }
 }
 
 pub spec fn are_options_for(options: [Options], axes: [Series], max_intervals: Int) -> Bool {

@@ -1,8 +1,6 @@
 // Shows that the ends which are named are enough, and that each of them is needed.
 part of blame
 
-spec fn series_of(options: [Options]) -> [Series] { options.map(each => each.series) }
-
 // What's known once `count` ends have been put back or named. Each axis has two, its minimum first.
 spec fn has_tried(count: Int, kept: [Series], limits: [Limit], axes: [Series], room: Room) -> Bool {
   opaque

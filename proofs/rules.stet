@@ -35,3 +35,80 @@ pub proof fn levels_never_help(axes: [Series], max_intervals: Int) {
 
   asking_less_never_hurts(without_levels(axes), axes, max_intervals)
 }
+
+pub spec fn Merit.is_positive(self) -> Bool { @used > 0 and @available > 0 }
+
+pub proof fn merit_is_positive(axes: [Series], steps: [Number], intervals: Int) {
+  require intervals > 0, every step in steps { step.units.value() > 0 }
+  claim merit(axes, steps, intervals).is_positive()
+
+  if axes.size > 0 and steps.size == axes.size {
+    last = axes.size - 1
+    merit_is_positive(axes[..last], steps[..last], intervals)
+    prove axis_merit(axes[last], steps[last], intervals).is_positive()
+  }
+}
+
+pub proof fn as_good_is_transitive(a: Merit, b: Merit, c: Merit) {
+  require a.is_positive(), b.is_positive(), c.is_positive()
+  claim if a.is_as_good(b) and b.is_as_good(c) { a.is_as_good(c) }
+}
+
+proof fn joining_keeps_order(a: Merit, b: Merit, worse_a: Merit, worse_b: Merit) {
+  require a.is_positive(), b.is_positive(), worse_a.is_positive(), worse_b.is_positive()
+  require a.is_as_good(worse_a), b.is_as_good(worse_b)
+  claim a.joined(b).is_as_good(worse_a.joined(worse_b))
+
+  product_grows(
+    worse_a.used * a.available,
+    worse_b.used * b.available,
+    a.used * worse_a.available,
+    b.used * worse_b.available,
+  )
+}
+
+proof fn better_step_has_more_merit(series: Series, step: Number, other: Number, intervals: Int) {
+  require intervals > 0,
+    step.units.value() > 0,
+    other.units.value() > 0,
+    serves_as_well(series, step, other)
+
+  (ours, theirs) = (axis_merit(series, step, intervals), axis_merit(series, other, intervals))
+  claim ours.is_positive() and theirs.is_positive() and ours.is_as_good(theirs)
+
+  factor = series.high.gap_above(series.low)
+    * (series.high.denominator() * series.low.denominator()) * intervals
+  scaling_keeps_order(
+    step.units.value() * other.denominator(),
+    other.units.value() * step.denominator(),
+    factor,
+  )
+}
+
+// On one grid the axes don't affect each other, so the best layout has each one's best step.
+pub proof fn better_steps_have_more_merit(
+  axes: [Series],
+  steps: [Number],
+  others: [Number],
+  intervals: Int,
+) {
+  require intervals > 0, steps.size == axes.size, others.size == axes.size
+  require every step in steps { step.units.value() > 0 }
+  require every step in others { step.units.value() > 0 }
+  require every index, series in axes { serves_as_well(series, steps[index], others[index]) }
+  claim merit(axes, steps, intervals).is_as_good(merit(axes, others, intervals))
+
+  if axes.size > 0 {
+    last = axes.size - 1
+    better_steps_have_more_merit(axes[..last], steps[..last], others[..last], intervals)
+    better_step_has_more_merit(axes[last], steps[last], others[last], intervals)
+    merit_is_positive(axes[..last], steps[..last], intervals)
+    merit_is_positive(axes[..last], others[..last], intervals)
+    joining_keeps_order(
+      merit(axes[..last], steps[..last], intervals),
+      axis_merit(axes[last], steps[last], intervals),
+      merit(axes[..last], others[..last], intervals),
+      axis_merit(axes[last], others[last], intervals),
+    )
+  }
+}

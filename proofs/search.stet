@@ -40,3 +40,104 @@ proof fn fits_decide(options: [Options], axes: [Series], grid: Grid, max_interva
     fitting.best_fit_is_best(each, grid)
   }
 }
+
+spec fn comes_before(grid: Grid, intervals: Int, level_row: Int) -> Bool {
+  grid.intervals < intervals or (grid.intervals == intervals and grid.level_row < level_row)
+}
+
+// Whether `best` is as good as every grid that's tried before this one.
+spec fn leads(
+  best: Grid?,
+  axes: [Options],
+  max_intervals: Int,
+  intervals: Int,
+  level_row: Int,
+) -> Bool {
+  (if best is some(grid) { is_candidate(axes, grid, max_intervals) }) and every other: Grid {
+    if is_candidate(axes, other, max_intervals) and comes_before(other, intervals, level_row) {
+      best is some(grid) and merit_on(axes, grid).is_as_good(merit_on(axes, other))
+    }
+  }
+}
+
+proof fn has_positive_merit(axes: [Options], grid: Grid) {
+  require all_go_on(axes, grid), grid.intervals > 0
+  claim merit_on(axes, grid).is_positive()
+
+  rules.merit_is_positive(series_of(axes), steps_on(axes, grid), grid.intervals)
+}
+
+proof fn overtaking(axes: [Options], grid: Grid, leader: Grid) {
+  require all_go_on(axes, grid), all_go_on(axes, leader), grid.intervals > 0, leader.intervals > 0
+  require merit_on(axes, grid).is_as_good(merit_on(axes, leader))
+  claim every other: Grid {
+    if all_go_on(axes, other)
+        and other.intervals > 0
+        and merit_on(axes, leader).is_as_good(merit_on(axes, other)) {
+      merit_on(axes, grid).is_as_good(merit_on(axes, other))
+    }
+  } by {
+    has_positive_merit(axes, grid)
+    has_positive_merit(axes, leader)
+    has_positive_merit(axes, other)
+    rules.as_good_is_transitive(merit_on(axes, grid), merit_on(axes, leader), merit_on(axes, other))
+  }
+}
+
+pub proof fn best_candidate_is_best(
+  options: [Options],
+  axes: [Series],
+  best: Grid,
+  max_intervals: Int,
+) {
+  require are_options_for(options, axes, max_intervals), is_candidate(options, best, max_intervals)
+  require every other: Grid {
+    if is_candidate(options, other, max_intervals) {
+      merit_on(options, best).is_as_good(merit_on(options, other))
+    }
+  }
+
+  claim rules.is_best(axes, steps_on(options, best), best.intervals, max_intervals)
+
+  prove series_of(options) == axes
+
+  has_positive_merit(options, best)
+  prove every grid: Grid {
+    every others: List<Number> {
+      if rules.is_within(grid, max_intervals) and rules.all_can_use(axes, others, grid) {
+        merit_on(options, best).is_as_good(rules.merit(axes, others, grid.intervals))
+      }
+    }
+  } by {
+    tried = tried_for(options, grid)
+    prove rules.all_can_use(axes, others, tried)
+    best_fits_are_best(options, others, tried, max_intervals)
+    has_positive_merit(options, tried)
+    rules.merit_is_positive(axes, others, grid.intervals)
+    rules.as_good_is_transitive(
+      merit_on(options, best),
+      merit_on(options, tried),
+      rules.merit(axes, others, grid.intervals),
+    )
+  }
+}
+
+proof fn best_fits_are_best(options: [Options], others: [Number], grid: Grid, max_intervals: Int) {
+  axes = series_of(options)
+
+  require are_options_for(options, axes, max_intervals),
+    rules.is_within(grid, max_intervals),
+    rules.all_can_use(axes, others, grid)
+
+  claim all_go_on(options, grid)
+    and merit_on(options, grid).is_as_good(rules.merit(axes, others, grid.intervals))
+
+  fits_decide(options, axes, grid, max_intervals)
+  prove every index, each in options {
+    rules.serves_as_well(axes[index], each.step_on(grid), others[index])
+  } by {
+    fitting.best_fit_is_best(each, grid)
+  }
+
+  rules.better_steps_have_more_merit(axes, steps_on(options, grid), others, grid.intervals)
+}
