@@ -119,6 +119,9 @@ pub type Options {
 }
   claim every fit in @fits { is_held_by(@series, fit) and has_height_of(fit, @series) }
   claim is_in_order(@fits) and matches_every_rival(@fits, @series, @max_intervals)
+  claim if rules.is_free(@series) and @max_intervals >= 2 {
+    any fit in @fits { goes_on(@series, fit, rules.centered()) }
+  }
 
 pub fn Options.new(series: Series, max_intervals: Int) -> Options {
   claim result.series == series and result.max_intervals == max_intervals
@@ -137,6 +140,7 @@ pub fn Options.new(series: Series, max_intervals: Int) -> Options {
     if Fit.of(series, step, max_intervals) is some(fit) { fits.push(fit) }
   }
 
+  proof usable_grid_has_a_fit(fits, series, rules.centered(), max_intervals)
   Options { series, max_intervals, fits }
 }
 

@@ -38,6 +38,7 @@ pub data Layout {
 // Chooses the ticks of all the axes together. Of the layouts with the roundest steps, it returns
 // the one with the largest product of the series' shares, leaving out any series with one value.
 export fn layout(plot: Plot, axes: [Axis]) -> Layout fails Problem {
+  // These two have claims of their own, which say exactly what they return.
   spec asked = Series.of_each(axes)
   spec space = request.room(plot, axes)
 
@@ -67,11 +68,15 @@ export fn layout(plot: Plot, axes: [Axis]) -> Layout fails Problem {
       if axis.level is some(level) {
         match result.level {
           :on_gridline(row) => result.scales[index].has_tick(row, exact(level))
-          :prevented_by(_) => true
+          :prevented_by(limits) => limits.size > 0
           :not_requested => false
         }
       }
     }
+  }
+
+  claim if succeeds and (every axis in axes { axis.level is none }) {
+    result.level is :not_requested
   }
 
   claim if succeeds {
@@ -103,6 +108,11 @@ export fn layout(plot: Plot, axes: [Axis]) -> Layout fails Problem {
     rules.are_to_blame(limits, rules.without_levels(asked), space)
   }
 
+  // Zeros are never refused or kept apart if no end is fixed and there's room for three ticks.
+  claim if request.is_valid(plot, axes) and space.max_intervals >= 2 and only_zeros_are_tied(axes) {
+    succeeds and result.level is not :prevented_by(_)
+  }
+
   // No layout has rounder steps, or steps as round and a larger product of shares.
   claim if succeeds {
     granted = if result.level is :prevented_by(_) { rules.without_levels(asked) } else { asked }
@@ -113,6 +123,7 @@ export fn layout(plot: Plot, axes: [Axis]) -> Layout fails Problem {
   room = request.room(plot, axes)
   wanted = Series.of_each(axes)
   proof rules.levels_never_help(wanted, room.max_intervals)
+  prove if (every axis in axes { axis.level is none }) { rules.without_levels(wanted) == wanted }
   if best_layout(wanted, room) is some(best) { return best }
 
   apart = wanted.map(axis => axis.without_level())
@@ -123,12 +134,17 @@ export fn layout(plot: Plot, axes: [Axis]) -> Layout fails Problem {
 // Returns the best layout that gives the axes all that they ask for.
 fn best_layout(axes: [Series], room: Room) -> Layout? {
   claim (result is not none) == rules.is_possible(axes, room.max_intervals)
+  claim if room.max_intervals >= 2 and (every series in axes { rules.is_free(series) }) {
+    result is not none
+  }
+
   claim if result is some(best) {
     rules.is_best(axes, best.steps(), best.tick_count - 1, room.max_intervals)
   }
 
   options = axes.map(axis => Options(axis, room.max_intervals))
   proof search.candidates_are_enough(options, axes, room.max_intervals)
+  proof search.free_axes_are_possible(options, axes, room.max_intervals)
   grid = try search.best_grid(options, room.max_intervals)
   scales = options.map(each => each.scale(grid))
   proof search.best_candidate_is_best(options, axes, grid, room.max_intervals)
@@ -142,3 +158,9 @@ fn best_layout(axes: [Series], room: Room) -> Layout? {
 }
 
 spec fn Layout.steps(self) -> [Number] { @scales.map(scale => scale.step) }
+
+spec fn only_zeros_are_tied(axes: [Axis]) -> Bool {
+  every axis in axes {
+    axis.fixed_min is none and axis.fixed_max is none and (axis.level else 0.0) == 0.0
+  }
+}

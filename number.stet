@@ -158,6 +158,7 @@ internal fn Number.significant(self) -> Scientific {
 // Returns the number that a float prints as, so 0.1 is exactly one tenth.
 internal fn exact(value: F64) -> Number {
   require value.is_finite()
+  claim if value == 0.0 { result.units.value() == 0 }
 
   scientific(value).number()
 }

@@ -150,3 +150,13 @@ pub spec fn is_best(axes: [Series], steps: [Number], intervals: Int, max_interva
     }
   }
 }
+
+// Whether a series asks for nothing but to be shown, and perhaps to have its zero level.
+pub spec fn is_free(series: Series) -> Bool {
+  series.fixed_min is none
+    and series.fixed_max is none
+    and if series.level is some(level) { level.units.value() == 0 }
+}
+
+// Three gridlines, with any level values on the middle one.
+pub spec fn centered() -> Grid { Grid { intervals: 2, level_row: 1 } }

@@ -30,6 +30,7 @@ pub fn worth_trying(series: Series, max_intervals: Int) -> List<Step> {
   }
 
   claim leaves_none_out(result, series, max_intervals)
+  claim if rules.is_free(series) { rules.can_go_on(series, rules.centered()) }
 
   values = series.values()
   spread =
@@ -84,6 +85,10 @@ pub fn worth_trying(series: Series, max_intervals: Int) -> List<Step> {
 fn only_step(series: Series) -> Step {
   proved require has_one_value(series)
   claim result.roughness == 0
+  claim if rules.is_free(series) { rules.can_go_on(series, rules.centered()) } by {
+    free_series_fits(series, result.size)
+  }
+
   claim every rival: Rival {
     if rival.suits(series) { rules.can_use(series, result.size, rival.grid) }
   } by {

@@ -76,3 +76,22 @@ spec fn has_fit_for(step: Number, fits: [Fit], series: Series, max_intervals: In
     }
   }
 }
+
+proof fn usable_grid_has_a_fit(fits: [Fit], series: Series, grid: Grid, max_intervals: Int) {
+  require matches_every_rival(fits, series, max_intervals)
+  claim if rules.is_within(grid, max_intervals) and rules.can_go_on(series, grid) {
+    any fit in fits { goes_on(series, fit, grid) }
+  }
+
+  prove every step: Number {
+    every first: Offset {
+      if rules.is_within(grid, max_intervals)
+          and rules.is_step(step)
+          and rules.grants(series, step, first.steps, grid) {
+        any fit in fits { goes_on(series, fit, grid) }
+      }
+    }
+  } by {
+    prove Rival { step, first: first.steps, grid }.suits(series)
+  }
+}

@@ -141,3 +141,12 @@ proof fn best_fits_are_best(options: [Options], others: [Number], grid: Grid, ma
 
   rules.better_steps_have_more_merit(axes, steps_on(options, grid), others, grid.intervals)
 }
+
+pub proof fn free_axes_are_possible(options: [Options], axes: [Series], max_intervals: Int) {
+  require are_options_for(options, axes, max_intervals)
+  claim if max_intervals >= 2 and (every series in axes { rules.is_free(series) }) {
+    rules.is_possible(axes, max_intervals)
+  } by {
+    fits_decide(options, axes, rules.centered(), max_intervals)
+  }
+}

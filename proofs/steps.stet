@@ -118,6 +118,13 @@ proof fn listing_is_enough(
   require has_all_digits(choices, series), lists_all(steps, choices, finest, coarsest)
   require finest <= coarsest
   claim leaves_none_out(steps, series, max_intervals)
+  claim if rules.is_free(series) { rules.can_go_on(series, rules.centered()) }
+
+  prove lists(steps, 1, coarsest)
+
+  if steps.first_where(each => magnitude_of(each.size) == coarsest) is some(large) {
+    free_series_fits(series, large.size)
+  }
 
   prove every rival: Rival {
     if rival.suits(series) and rival.grid.intervals <= max_intervals {
@@ -396,11 +403,34 @@ proof fn one_value_fits(series: Series, size: Number, rival: Rival) {
     number.count_is_unique(value, size, value.digits(), value.digits() - row + grid.intervals)
     rules.usable_from(series, size, Offset { steps: value.digits() - row }, grid)
   } else {
-    below =
-      (value.units.value() * size.denominator()).floor_div(size.units.value() * value.denominator())
-    one_value_decides(series, size, below, grid)
-    number.more_steps_leave_less(value, size, below + 1, below + grid.intervals)
-    rules.usable_from(series, size, Offset { steps: below }, grid)
+    loose_value_fits(series, size, grid)
+  }
+}
+
+proof fn loose_value_fits(series: Series, size: Number, grid: Grid) {
+  require has_one_value(series), not series.has_anchor(), rules.is_step(size), grid.intervals >= 1
+  claim rules.can_use(series, size, grid)
+
+  value = series.low
+  below =
+    (value.units.value() * size.denominator()).floor_div(size.units.value() * value.denominator())
+  one_value_decides(series, size, below, grid)
+  number.more_steps_leave_less(value, size, below + 1, below + grid.intervals)
+  rules.usable_from(series, size, Offset { steps: below }, grid)
+}
+
+proof fn free_series_fits(series: Series, size: Number) {
+  require rules.is_step(size), has_one_value(series) or is_above_all(magnitude_of(size), series)
+  claim if rules.is_free(series) { rules.can_go_on(series, rules.centered()) }
+
+  if not rules.is_free(series) { return }
+  grid = rules.centered()
+  if has_one_value(series) and series.level is none {
+    loose_value_fits(series, size, grid)
+  } else {
+    magnitude_gives_size(size)
+    only_signs_matter(series, size, -1, grid, magnitude_of(size))
+    rules.usable_from(series, size, Offset { steps: -1 }, grid)
   }
 }
 
