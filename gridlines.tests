@@ -162,6 +162,8 @@ test "an axis can't be fixed to a single point" {
 test "a refusal reads as a sentence" {
   expect "{Problem.no_layout([:fixed_min(0), :fixed_max(2)])}"
     == "no ticks are possible, because of axis 0's fixed_min and axis 2's fixed_max"
+  expect "{Problem.no_layout([:max_ticks, :height])}"
+    == "no ticks are possible, because of max_ticks and the plot's height"
 }
 
 fn fixed(low: F64, high: F64) -> Axis {
@@ -327,4 +329,12 @@ test "a lone series gets the whole height if that takes every interval there's r
   step = each(0.5, 1.0, 2.0, 2.5)
   chosen = layout(tall(intervals), [spanning(0.0, F64(intervals) * step)])
   expect shares(chosen) == [1.0] and chosen.tick_count == intervals + 1
+}
+
+test "an axis has at most 100 ticks unless max_ticks says otherwise" {
+  expect layout(Plot { height: 1e6 }, [spanning(5.0, 5.0)]).tick_count == 100
+}
+
+test "a tie goes to more ticks on a tall plot too" {
+  expect ranges(layout(tall(1500), [spanning(0.0, 1000.0)])) == ["0 to 1000 by 1"]
 }

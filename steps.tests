@@ -20,3 +20,5 @@ test "other digits are only tried if they could divide a value that has to be a 
   choices = digit_choices(Series.of(Axis { ..spanning(0.0, 7.0), fixed_max: 7.0 }))
   expect choices.has(7) and choices.has(35) and choices.has(512) and not choices.has(3)
 }
+
+expect [5, 25, 128].map(digits => step(digits, -3).digit_count) == [1, 2, 3]

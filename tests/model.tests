@@ -13,6 +13,10 @@ data Wish { a: Tenths, b: Tenths, level: Tenths?, min: Tenths?, max: Tenths? }
 fn Wish.low(self) -> Int { min(@a, @b) * tenth }
 fn Wish.high(self) -> Int { max(@a, @b) * tenth }
 
+fn Wish.values(self) -> List<Int> {
+  [some(@a), some(@b), @level, @min, @max].filter_map(value => value).map(value => value * tenth)
+}
+
 // Whether these ticks give an axis all that it asks for.
 fn is_granted(wish: Wish, bottom: Int, step: Int, intervals: Int, row: Int) -> Bool {
   top = bottom + intervals * step
@@ -49,10 +53,42 @@ fn allowed_steps(wish: Wish) -> List<Int> {
   steps
 }
 
-// What a layout is judged by. The product of its shares is `used` / `available`.
-data Merit { roughness: Int, used: Integer, available: Integer, digit_count: Int, intervals: Int }
+// The step for an axis that has only one value to span.
+fn lone_step(wish: Wish) -> Int? {
+  if wish.values().any(value => value != wish.low()) { return none }
+  value = wish.low().abs()
+  if value == 0 { return 10 * tenth }
+  if wish.values().size > 2 { value / digits_of(value) } else { 10.pow("{value}".size - 1) }
+}
 
-fn merit(wishes: [Wish], steps: [Int], intervals: Int) -> Merit {
+data Ticks { bottom: Int, step: Int }
+
+// How many steps these ticks are from those that center the axis's values without crossing zero.
+fn off_center(wish: Wish, ticks: Ticks, intervals: Int) -> Int {
+  (step, values) = (ticks.step, wish.values().sorted())
+  (low, high) = (values[0].floor_div(step), values[values.size - 1].ceil_div(step))
+  firsts = List.filled_by(intervals - (high - low) + 1, below => low - below)
+  best = firsts.min_by(first => {
+    last = first + intervals
+    (first < 0 < last, ((last - high) - (low - first)).abs(), -first)
+  })
+
+  (ticks.bottom / step - (best else panic("the ticks span the values"))).abs()
+}
+
+// What a layout is judged by. The product of its shares is `used` / `available`.
+data Merit {
+  roughness: Int,
+  used: Integer,
+  available: Integer,
+  digit_count: Int,
+  intervals: Int,
+  off_center: Int,
+  row: Int,
+}
+
+fn merit(wishes: [Wish], axes: [Ticks], intervals: Int, row: Int) -> Merit {
+  steps = axes.map(ticks => ticks.step)
   var used = Integer.from_int(1), available = Integer.from_int(1)
   for index, wish in wishes {
     if wish.a == wish.b { continue }
@@ -66,26 +102,32 @@ fn merit(wishes: [Wish], steps: [Int], intervals: Int) -> Merit {
     available,
     digit_count: steps.sum(digit_count),
     intervals,
+    off_center: List.filled_by(axes.size, at => off_center(wishes[at], axes[at], intervals)).sum(),
+    row,
   }
 }
 
 fn Merit.is_better_than(self, other: Merit) -> Bool {
   by_product = @used.mul(other.available).compare(other.used.mul(@available))
-  (@roughness, -by_product, @digit_count, -@intervals)
-    < (other.roughness, 0, other.digit_count, -other.intervals)
+  (@roughness, -by_product, @digit_count, -@intervals, @off_center, @row)
+    < (other.roughness, 0, other.digit_count, -other.intervals, other.off_center, other.row)
 }
 
-// Returns the smallest of the roundest steps that give an axis all that it asks for.
-fn best_step(wish: Wish, steps: [Int], intervals: Int, row: Int) -> Int? {
-  var granted = List<Int>()
+// Of the ticks that give an axis all that it asks for, returns those with the smallest of the
+// roundest steps that are nearest the center.
+fn best_ticks(wish: Wish, steps: [Int], intervals: Int, row: Int) -> Ticks? {
+  var granted = List<Ticks>()
   for step in steps {
     for down in 0..=intervals {
       bottom = (wish.low().floor_div(step) - down) * step
-      if is_granted(wish, bottom, step, intervals, row) { granted.push_unique(step) }
+      if is_granted(wish, bottom, step, intervals, row) { granted.push(Ticks { bottom, step }) }
     }
   }
 
-  granted.min_by(step => (roughness(step), step))
+  lone = lone_step(wish)
+  step = try granted.map(ticks => ticks.step).min_by(each => (each != lone, roughness(each), each))
+  granted.retain(ticks => ticks.step == step)
+  granted.min_by(ticks => off_center(wish, ticks, intervals))
 }
 
 fn best_merit(wishes: [Wish], max_intervals: Int) -> Merit? {
@@ -93,13 +135,13 @@ fn best_merit(wishes: [Wish], max_intervals: Int) -> Merit? {
   var best: Merit? = none
   for intervals in 1..=max_intervals {
     for row in 0..=intervals {
-      var steps = List<Int>()
+      var axes = List<Ticks>()
       for index, wish in wishes {
-        steps.push(best_step(wish, allowed[index], intervals, row) else break)
+        axes.push(best_ticks(wish, allowed[index], intervals, row) else break)
       }
 
-      if steps.size < wishes.size { continue }
-      next = merit(wishes, steps, intervals)
+      if axes.size < wishes.size { continue }
+      next = merit(wishes, axes, intervals, row)
       if best is some(so_far) and not next.is_better_than(so_far) { continue }
       best = next
     }
@@ -166,7 +208,7 @@ fn expect_best(chosen: Layout, wishes: [Wish], max_intervals: Int, exponent: Int
   row = if chosen.level is :on_gridline(at) { at } else { 0 }
   expect 1 <= intervals <= max_intervals and row <= intervals and chosen.scales.size == wishes.size
 
-  var steps = List<Int>()
+  var axes = List<Ticks>()
   for index, wish in wishes {
     scale = chosen.scales[index]
 
@@ -182,11 +224,11 @@ fn expect_best(chosen: Layout, wishes: [Wish], max_intervals: Int, exponent: Int
     expect ticks == List.filled_by(intervals + 1, at => ticks[0] + at * step)
     expect is_granted(wish, ticks[0], step, intervals, row)
     expect scale.share == F64(wish.high() - wish.low()) / F64(step * intervals)
-    steps.push(step)
+    axes.push(Ticks { bottom: ticks[0], step })
   }
 
   best = best_merit(wishes, max_intervals) else panic("the model found no layout")
-  expect merit(wishes, steps, intervals) == best
+  expect merit(wishes, axes, intervals, row) == best
 }
 
 type Outcome = leveled | unleveled | prevented | refused
