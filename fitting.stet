@@ -225,6 +225,7 @@ fn multiples(step: Number, first: Integer, intervals: Size) -> List<Number> {
 
 // The ticks are multiples of the step, and rise by one step each.
 pub spec fn Scale.counts_in_steps(self) -> Bool {
+  opaque
   step = @step.units.value()
   step > 0
     and (every tick in @ticks {
@@ -236,10 +237,12 @@ pub spec fn Scale.counts_in_steps(self) -> Bool {
 }
 
 pub spec fn Scale.holds(self, low: Number, high: Number) -> Bool {
+  opaque
   @ticks.size > 0 and @ticks[0].is_at_most(low) and high.is_at_most(@ticks[@ticks.size - 1])
 }
 
 pub spec fn Scale.has_tick(self, row: Int, value: Number) -> Bool {
+  opaque
   0 <= row < @ticks.size and @ticks[row].equals(value)
 }
 

@@ -142,6 +142,10 @@ fn best_layout(axes: [Series], room: Room) -> Layout? {
     rules.is_best(axes, best.steps(), best.tick_count - 1, room.max_intervals)
   }
 
+  claim if result is some(best) {
+    1 <= best.tick_count - 1 <= room.max_intervals and best.grants(axes)
+  }
+
   options = axes.map(axis => Options(axis, room.max_intervals))
   proof search.candidates_are_enough(options, axes, room.max_intervals)
   proof search.free_axes_are_possible(options, axes, room.max_intervals)
@@ -155,6 +159,25 @@ fn best_layout(axes: [Series], room: Room) -> Layout? {
     scales,
     level: if has_level { :on_gridline(grid.level_row) } else { :not_requested },
   }
+}
+
+// The rest of this file defines the terms that the claims use.
+
+spec fn Layout.grants(self, axes: [Series]) -> Bool {
+  @scales.size == axes.size
+    and @level is not :prevented_by(_)
+    and (@level is :not_requested) == (every series in axes { series.level is none })
+    and every index, series in axes {
+      scale = @scales[index]
+      scale.ticks.size == @tick_count
+        and scale.counts_in_steps()
+        and scale.holds(series.low, series.high)
+        and (if series.fixed_min is some(end) { scale.has_tick(0, end) })
+        and (if series.fixed_max is some(end) { scale.has_tick(@tick_count - 1, end) })
+        and if series.level is some(level) and @level is :on_gridline(row) {
+          scale.has_tick(row, level)
+        }
+    }
 }
 
 spec fn Layout.steps(self) -> [Number] { @scales.map(scale => scale.step) }

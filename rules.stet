@@ -57,6 +57,7 @@ pub spec fn can_go_on(series: Series, grid: Grid) -> Bool {
 
 // Whether any layout gives every axis all that it asks for.
 pub spec fn is_possible(axes: [Series], max_intervals: Int) -> Bool {
+  opaque
   any grid: Grid {
     is_within(grid, max_intervals) and every series in axes { can_go_on(series, grid) }
   }
@@ -90,6 +91,7 @@ pub spec fn freed(axes: [Series], limits: [Limit]) -> [Series] {
 // Freeing all of these ends would allow a layout, and freeing all but any one of them wouldn't. If
 // freeing every end wouldn't help, they're the limits on the room.
 pub spec fn are_to_blame(limits: [Limit], axes: [Series], room: Room) -> Bool {
+  opaque
   limits.size > 0
     and if is_possible(without_ends(axes), room.max_intervals) {
       is_possible(freed(axes, limits), room.max_intervals) and every at in 0..limits.size {
@@ -142,6 +144,7 @@ pub spec fn all_can_use(axes: [Series], steps: [Number], grid: Grid) -> Bool {
 
 // Whether no possible layout is better than one with these steps and intervals.
 pub spec fn is_best(axes: [Series], steps: [Number], intervals: Int, max_intervals: Int) -> Bool {
+  opaque
   (every step in steps { is_step(step) }) and every grid: Grid {
     every others: List<Number> {
       if is_within(grid, max_intervals) and all_can_use(axes, others, grid) {
