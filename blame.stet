@@ -23,6 +23,8 @@ pub fn limits_in_the_way(axes: [Series], room: Room) -> List<Limit> {
   var limits = List<Limit>()
   for index, axis in axes {
     invariant every each in options { each.max_intervals == room.max_intervals }
+
+    // The ends that stayed have a layout, and each one that's named clashes with them.
     invariant has_tried(2 * index, series_of(options), limits, axes, room)
 
     proof min_is_tried(index, series_of(options), limits, axes, room)
@@ -31,9 +33,7 @@ pub fn limits_in_the_way(axes: [Series], room: Room) -> List<Limit> {
       if not swap_in(edit options, index, next, room) { limits.push(:fixed_min(index)) }
     }
 
-    prove has_tried(2 * index + 1, series_of(options), limits, axes, room)
     proof max_is_tried(index, series_of(options), limits, axes, room)
-
     if axis.fixed_max is not none {
       next = axis.with_ends(options[index].series.fixed_min, axis.fixed_max)
       if not swap_in(edit options, index, next, room) { limits.push(:fixed_max(index)) }

@@ -129,8 +129,6 @@ pub fn Options.new(series: Series, max_intervals: Int) -> Options {
   tried = steps.worth_trying(series, max_intervals)
   var fits = List<Fit>()
   for at, step in tried {
-    invariant is_in_order(fits)
-    invariant every fit in fits { is_held_by(series, fit) and has_height_of(fit, series) }
     invariant every fit in fits {
       every later in at..tried.size { rules.is_as_good(fit.step.size, tried[later].size) }
     }

@@ -122,6 +122,8 @@ export fn layout(plot: Plot, axes: [Axis]) -> Layout fails Problem {
   request.check(plot, axes)
   room = request.room(plot, axes)
   wanted = Series.of_each(axes)
+
+  // If there's a layout with the level values, there's one without them.
   proof rules.levels_never_help(wanted, room.max_intervals)
   prove if (every axis in axes { axis.level is none }) { rules.without_levels(wanted) == wanted }
   if best_layout(wanted, room) is some(best) { return best }
@@ -152,7 +154,6 @@ fn best_layout(axes: [Series], room: Room) -> Layout? {
   grid = try search.best_grid(options, room.max_intervals)
   scales = options.map(each => each.scale(grid))
   proof search.best_candidate_is_best(options, axes, grid, room.max_intervals)
-  prove scales.map(scale => scale.step) == search.steps_on(options, grid)
   has_level = axes.any(axis => axis.level is not none)
   Layout {
     tick_count: grid.intervals + 1,

@@ -72,7 +72,6 @@ internal fn Number.in_exact_steps(self, step: Number) -> Integer? {
   quotient = @over(step)
   division = quotient.top.div_rem_floor(quotient.bottom) else panic("a step isn't zero")
   prove @excess_over(division.quotient.value(), step) == division.remainder.value()
-  prove @excess_over(division.quotient.value() + 1, step) < 0
   if division.remainder.is_zero() { division.quotient } else { none }
 }
 

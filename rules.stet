@@ -1,5 +1,5 @@
 // Defines which layouts are possible and which are better, for the claims. None of this is built,
-// and it uses nothing of the search that it judges.
+// and it has to stay apart from the search that it judges, so that no slip can change both.
 import ./fitting { Grid }
 import ./number { Number, Offset }
 import ./request { Limit, Room }
@@ -41,6 +41,7 @@ pub spec fn can_use(series: Series, step: Number, grid: Grid) -> Bool {
   is_step(step) and any first: Offset { grants(series, step, first.steps, grid) }
 }
 
+// Whether the plot has room for a grid, and its level gridline is one of its own.
 pub spec fn is_within(grid: Grid, max_intervals: Int) -> Bool {
   1 <= grid.intervals <= max_intervals and grid.level_row <= grid.intervals
 }
@@ -51,6 +52,7 @@ pub spec fn serves_as_well(series: Series, step: Number, other: Number) -> Bool 
     or (series.high.equals(series.low) and roughness(step) <= roughness(other))
 }
 
+// Whether a series could go on a grid with any step.
 pub spec fn can_go_on(series: Series, grid: Grid) -> Bool {
   any step: Number { can_use(series, step, grid) }
 }

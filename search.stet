@@ -1,6 +1,6 @@
 // Finds the grid that suits all the axes best.
 import ./fitting { Grid, Options }
-import ./number { Fraction, Number, Offset }
+import ./number { Fraction, Number }
 import ./rules { Merit }
 import ./series { Series }
 
@@ -77,10 +77,6 @@ pub fn has_grid(axes: [Options], max_intervals: Int) -> Bool {
   claim result == any grid: Grid { is_candidate(axes, grid, max_intervals) }
 
   for intervals in 1..=max_intervals {
-    invariant every grid: Grid {
-      if is_candidate(axes, grid, max_intervals) { grid.intervals >= intervals }
-    }
-
     for level_row in 0..=top_row(axes, intervals) {
       invariant every grid: Grid {
         if is_candidate(axes, grid, max_intervals) { not comes_before(grid, intervals, level_row) }
@@ -109,11 +105,6 @@ pub fn best_grid(axes: [Options], max_intervals: Int) -> Grid? {
 
   var best: (Grid, Score)? = none
   for intervals in 1..=max_intervals {
-    invariant leads(best.map(((grid, _)) => grid), axes, max_intervals, intervals, 0)
-    invariant if best is some((grid, so_far)) {
-      all_go_on(axes, grid) and so_far.merit() == merit_on(axes, grid)
-    }
-
     for level_row in 0..=top_row(axes, intervals) {
       invariant leads(best.map(((grid, _)) => grid), axes, max_intervals, intervals, level_row)
       invariant if best is some((grid, so_far)) {

@@ -1,7 +1,7 @@
 // Lists the steps that are worth trying on an axis.
 import big
-import ./number { Number, Offset, Scientific }
 import ./fitting { Grid }
+import ./number { Number, Scientific }
 import ./rules
 import ./series { Series }
 
@@ -128,10 +128,6 @@ fn digit_choices(series: Series) -> List<Int> {
   var choices = copy round_digits[..]
   if anchors.all(anchor => anchor.digits == 0) { return choices }
 
-  prove every anchor in anchors {
-    any value: Number { series.is_anchor(value) and value.digits() == anchor.digits }
-  }
-
   for digits in 1..largest_digits + 1 {
     invariant every tried in 1..digits {
       if tried % 10 != 0 and may_divide_anchors(tried, series) { choices.has(tried) }
@@ -154,9 +150,7 @@ fn pad_to_three(digits: Int) -> Int {
 // Whether the value is a multiple of `digits` times some power of ten. Nine more zeros give it all
 // the twos and fives that three digits can ask for.
 fn could_divide(digits: Int, value: Scientific) -> Bool {
-  claim if digits > 0 and value.digits * big.power(10, 9) % digits == 0 { result } by {
-    remainder_is_enough(value.digits, digits)
-  }
+  claim if digits > 0 and value.digits * big.power(10, 9) % digits == 0 { result }
 
   value.digits % digits * 1_000_000_000 % digits == 0
 }

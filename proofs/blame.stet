@@ -61,7 +61,6 @@ proof fn min_is_tried(index: Size, kept: [Series], limits: [Limit], axes: [Serie
     has_tried(2 * index + 1, kept, limits + [Limit.fixed_min(index)], axes, room)
   }
 
-  unfold has_tried(2 * index, kept, limits, axes, room)
   one_more_end(:fixed_min(index), kept, next, axes, room)
 }
 
@@ -115,14 +114,10 @@ proof fn trying_all_finds_the_blame(kept: [Series], limits: [Limit], axes: [Seri
     not rules.is_possible(axes, room.max_intervals)
   claim rules.are_to_blame(limits, axes, room)
 
-  unfold has_tried(2 * axes.size, kept, limits, axes, room)
-  prove kept == rules.freed(axes, limits)
-  prove limits.size > 0 or kept == axes
   prove every at in 0..limits.size {
     not rules.is_possible(rules.freed(axes, limits.without(at)), room.max_intervals)
   } by {
     rest = limits.without(at)
-    prove every limit in rest { limits.has(limit) and turn_of(limit) != turn_of(limits[at]) }
     prove rules.all_ask_no_more(kept, rules.freed(axes, rest))
     prove has_end(rules.freed(axes, rest), limits[at], axes)
   }

@@ -14,12 +14,6 @@ pub proof fn best_fit_is_best(options: Options, grid: Grid) {
     }
   }
 
-  prove every fit in options.fits {
-    if goes_on(series, fit, grid) { rules.can_use(series, fit.step.size, grid) }
-  } by {
-    fit_is_usable(series, fit, grid)
-  }
-
   prove every other: Number {
     every first: Offset {
       if rules.is_step(other) and rules.grants(series, other, first.steps, grid) {
@@ -43,28 +37,7 @@ proof fn rival_is_matched(options: Options, rival: Rival) {
       if best.is_at_most(fit.step.size) and fit.step.size.is_at_most(rival.step) {
         best.is_at_most(rival.step)
       }
-    } by {
-      number.order_is_transitive(best, fit.step.size, rival.step)
     }
-  }
-}
-
-proof fn fit_is_usable(series: Series, fit: Fit, grid: Grid) {
-  require is_held_by(series, fit), goes_on(series, fit, grid)
-  claim rules.can_use(series, fit.step.size, grid)
-
-  (step, first) = (fit.step.size, fit.first.value())
-  prove every below in 0..=grid.intervals {
-    if can_add_below(series, fit, grid, below) { rules.can_use(series, step, grid) }
-  } by {
-    number.more_steps_leave_less(series.low, step, first - below, first)
-    number.more_steps_leave_less(
-      series.high,
-      step,
-      first + fit.intervals,
-      first - below + grid.intervals,
-    )
-    rules.usable_from(series, step, Offset { steps: first - below }, grid)
   }
 }
 

@@ -14,15 +14,7 @@ proof fn zeros_come_off(digits: Int, zeros: Int) {
   claim without_zeros(digits * big.power(10, zeros)) == digits
   claim zero_count(digits * big.power(10, zeros)) == zeros
 
-  if zeros > 0 {
-    zeros_come_off(digits, zeros - 1)
-    prove digits * big.power(10, zeros) == 10 * (digits * big.power(10, zeros - 1))
-  }
-}
-
-internal proof fn order_is_transitive(a: Number, b: Number, c: Number) {
-  require a.is_at_most(b), b.is_at_most(c)
-  claim a.is_at_most(c)
+  if zeros > 0 { zeros_come_off(digits, zeros - 1) }
 }
 
 internal proof fn powers_grow(low: Int, high: Int) {
@@ -43,8 +35,6 @@ internal proof fn below_higher_power(value: Number, low: Int, high: Int) {
 
   about value.is_below_power(low), value.is_below_power(high)
   claim value.is_below_power(high)
-
-  powers_grow(low + value.places, high + value.places)
 }
 
 internal spec fn same_sign(a: Int, b: Int) -> Bool { (a < 0) == (b < 0) and (a > 0) == (b > 0) }
@@ -90,7 +80,6 @@ internal proof fn within_one_step(value: Number, count: Int, step: Number, expon
         exponent + value.places + step.places,
         max(exponent + step.places, 0) + value.places,
       )
-      scaling_keeps_order(size, big.power(10, exponent + value.places), step.denominator())
       mul_monotonic(
         big.power(10, max(exponent + step.places, 0)),
         step.units.value(),
@@ -98,8 +87,6 @@ internal proof fn within_one_step(value: Number, count: Int, step: Number, expon
       )
     }
   }
-
-  scaling_keeps_order(count, 0, whole_step)
 }
 
 // Two values on an axis are no further apart than its ends.
@@ -132,17 +119,11 @@ internal proof fn within_the_ends(
   prove span < span_limit by { big.exponents_add(10, count_digits, exponent + step.places) }
   prove span * both < big.power(10, limit + step.places) by {
     big.exponents_add(10, count_digits + exponent + step.places, a.places + b.places)
-    scaling_keeps_order(span, span_limit, both)
   }
 
   big.exponents_add(10, max(limit, 0), step.places)
   powers_grow(limit + step.places, max(limit, 0) + step.places)
   scaling_keeps_order(gap, big.power(10, max(limit, 0)), step.denominator())
-}
-
-internal proof fn count_is_unique(value: Number, step: Number, count: Int, other: Int) {
-  require step.units.value() > 0, value.excess_over(count, step) == 0
-  claim same_sign(value.excess_over(other, step), count - other)
 }
 
 internal proof fn small_values_are_near(a: Number, b: Number, exponent: Int, wider: Int) {
@@ -159,6 +140,4 @@ proof fn more_places_stay_below(value: Number, exponent: Int, places: Int) {
 
   limit = big.power(10, exponent + value.places + places)
   claim -limit < value.units.value() * big.power(10, places) < limit
-
-  if exponent + value.places >= 0 { big.exponents_add(10, exponent + value.places, places) }
 }

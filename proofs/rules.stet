@@ -1,11 +1,6 @@
 // Lemmas about which layouts are possible.
 part of rules
 
-pub proof fn usable_from(series: Series, step: Number, first: Offset, grid: Grid) {
-  require is_step(step), grants(series, step, first.steps, grid)
-  claim can_use(series, step, grid)
-}
-
 // Whether two series have the same data, and the first fixes or levels only what the second does.
 pub spec fn asks_no_more(series: Series, other: Series) -> Bool {
   series.low == other.low
@@ -22,12 +17,6 @@ pub spec fn all_ask_no_more(less: [Series], more: [Series]) -> Bool {
 pub proof fn asking_less_never_hurts(less: [Series], more: [Series], max_intervals: Int) {
   require all_ask_no_more(less, more)
   claim if is_possible(more, max_intervals) { is_possible(less, max_intervals) }
-
-  prove every grid: Grid {
-    every index, series in less {
-      if can_go_on(more[index], grid) { can_go_on(series, grid) }
-    }
-  }
 }
 
 pub proof fn levels_never_help(axes: [Series], max_intervals: Int) {
@@ -58,13 +47,6 @@ proof fn joining_keeps_order(a: Merit, b: Merit, worse_a: Merit, worse_b: Merit)
   require a.is_positive(), b.is_positive(), worse_a.is_positive(), worse_b.is_positive()
   require a.is_as_good(worse_a), b.is_as_good(worse_b)
   claim a.joined(b).is_as_good(worse_a.joined(worse_b))
-
-  product_grows(
-    worse_a.used * a.available,
-    worse_b.used * b.available,
-    a.used * worse_a.available,
-    b.used * worse_b.available,
-  )
 }
 
 proof fn better_step_has_more_merit(series: Series, step: Number, other: Number, intervals: Int) {
@@ -103,7 +85,6 @@ pub proof fn better_steps_have_more_merit(
     better_steps_have_more_merit(axes[..last], steps[..last], others[..last], intervals)
     better_step_has_more_merit(axes[last], steps[last], others[last], intervals)
     merit_is_positive(axes[..last], steps[..last], intervals)
-    merit_is_positive(axes[..last], others[..last], intervals)
     joining_keeps_order(
       merit(axes[..last], steps[..last], intervals),
       axis_merit(axes[last], steps[last], intervals),

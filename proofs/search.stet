@@ -21,7 +21,6 @@ pub proof fn candidates_are_enough(options: [Options], axes: [Series], max_inter
     }
   } by {
     prove every series in axes { rules.can_go_on(series, tried_for(options, grid)) }
-    fits_decide(options, axes, tried_for(options, grid), max_intervals)
   }
 }
 
@@ -67,6 +66,7 @@ proof fn has_positive_merit(axes: [Options], grid: Grid) {
   rules.merit_is_positive(series_of(axes), steps_on(axes, grid), grid.intervals)
 }
 
+// A grid that overtakes the leader is as good as every grid that the leader was as good as.
 proof fn overtaking(axes: [Options], grid: Grid, leader: Grid) {
   require all_go_on(axes, grid), all_go_on(axes, leader), grid.intervals > 0, leader.intervals > 0
   require merit_on(axes, grid).is_as_good(merit_on(axes, leader))
@@ -78,9 +78,6 @@ proof fn overtaking(axes: [Options], grid: Grid, leader: Grid) {
     }
   } by {
     has_positive_merit(axes, grid)
-    has_positive_merit(axes, leader)
-    has_positive_merit(axes, other)
-    rules.as_good_is_transitive(merit_on(axes, grid), merit_on(axes, leader), merit_on(axes, other))
   }
 }
 
@@ -101,7 +98,6 @@ pub proof fn best_candidate_is_best(
 
   prove series_of(options) == axes
 
-  has_positive_merit(options, best)
   prove every grid: Grid {
     every others: List<Number> {
       if rules.is_within(grid, max_intervals) and rules.all_can_use(axes, others, grid) {
@@ -110,10 +106,11 @@ pub proof fn best_candidate_is_best(
     }
   } by {
     tried = tried_for(options, grid)
-    prove rules.all_can_use(axes, others, tried)
     best_fits_are_best(options, others, tried, max_intervals)
     has_positive_merit(options, tried)
     rules.merit_is_positive(axes, others, grid.intervals)
+
+    // The best grid is as good as this grid's best fits, which are as good as these steps.
     rules.as_good_is_transitive(
       merit_on(options, best),
       merit_on(options, tried),

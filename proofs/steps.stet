@@ -40,6 +40,7 @@ proof fn rank_gives_order(a: Number, b: Number) {
   }
 }
 
+// Writes a step as its padded digits times a power of ten, so that two can be compared.
 proof fn scaled_up(size: Number, places: Int) {
   require rules.is_step(size), places >= 0
   claim 100 * (size.units.value() * big.power(10, places))
@@ -142,7 +143,6 @@ proof fn listing_is_enough(
         same_step_serves(series, same.size, rival)
       }
     } else {
-      prove lists(steps, 1, coarsest)
       if steps.first_where(each => each.size.digits() == 1 and magnitude_of(each.size) == coarsest)
           is some(large) {
         large_step_serves(series, large.size, rival)
@@ -154,8 +154,6 @@ proof fn listing_is_enough(
 proof fn magnitude_gives_size(size: Number) {
   require rules.is_step(size)
   claim size.is_below_power(magnitude_of(size) + 1) and not size.is_below_power(magnitude_of(size))
-
-  scaled_up(size, 0)
 }
 
 proof fn same_step_serves(series: Series, size: Number, rival: Rival) {
@@ -166,16 +164,11 @@ proof fn same_step_serves(series: Series, size: Number, rival: Rival) {
   Rival { step: other, first, grid } = rival
   last = first + grid.intervals
   rank_gives_order(size, other)
-  rank_gives_order(other, size)
-  number.equal_steps_count_alike(series.low, first, size, other)
   number.equal_steps_count_alike(series.high, last, size, other)
-  if series.fixed_min is some(end) { number.equal_steps_count_alike(end, first, size, other) }
   if series.fixed_max is some(end) { number.equal_steps_count_alike(end, last, size, other) }
   if series.level is some(level) {
     number.equal_steps_count_alike(level, first + grid.level_row, size, other)
   }
-
-  rules.usable_from(series, size, Offset { steps: first }, grid)
 }
 
 // A power of ten that's above every value can stand in for a still larger step. If zero is the only
@@ -192,6 +185,8 @@ proof fn large_step_serves(series: Series, size: Number, rival: Rival) {
   magnitude_gives_size(other)
   if magnitude_of(other) > magnitude {
     rank_gives_order(size, other)
+
+    // Both steps are above every value, so the same offsets work for both.
     only_signs_matter(series, other, first, grid, magnitude)
   } else {
     signs_follow(series, other, first, grid)
@@ -200,7 +195,6 @@ proof fn large_step_serves(series: Series, size: Number, rival: Rival) {
   // The ticks slide until they reach zero.
   moved = max(min(first, 0), -grid.intervals)
   only_signs_matter(series, size, moved, grid, magnitude)
-  rules.usable_from(series, size, Offset { steps: moved }, grid)
 }
 
 // Whether the data is on the same side of zero as some ticks, and each anchor is their zero.
@@ -271,11 +265,9 @@ proof fn finer_needs_more_room(series: Series, spread: Int, count_digits: Int, m
     Rival { step: size, first, grid } = rival
     (last, above) = (first + grid.intervals, spread - count_digits)
     magnitude_gives_size(size)
-    prove size.is_below_power(above)
     prove every value: Number {
       if series.is_value(value) { value.is_near(series.low, spread) }
     } by {
-      ticks_span_values(series, rival, value)
       ticks_span_values(series, rival, series.low)
       number.within_the_ends(value, series.low, first, last, size, above, count_digits)
       number.within_the_ends(series.low, value, first, last, size, above, count_digits)
@@ -291,8 +283,6 @@ proof fn ticks_span_values(series: Series, rival: Rival, value: Number) {
   Rival { step: size, first, grid } = rival
   number.larger_value_has_more(series.low, series.high, first, size)
   number.larger_value_has_more(series.low, series.high, first + grid.intervals, size)
-  number.more_steps_leave_less(value, size, first, first + grid.level_row)
-  number.more_steps_leave_less(value, size, first + grid.level_row, first + grid.intervals)
 }
 
 proof fn step_divides_anchors(series: Series, rival: Rival) {
@@ -315,6 +305,7 @@ proof fn step_divides_tick(tick: Number, count: Int, size: Number) {
   nine_zeros_are_enough(tick.digits(), zeros + size.places, quotient, size.digits())
 }
 
+// Three digits have fewer than ten twos or fives, so a tenth zero would only go to the quotient.
 proof fn nine_zeros_are_enough(whole: Int, zeros: Int, quotient: Int, digits: Int) {
   require 1 <= digits <= 999, zeros >= 0, whole * big.power(10, zeros) == quotient * digits
   decreases zeros
@@ -322,9 +313,7 @@ proof fn nine_zeros_are_enough(whole: Int, zeros: Int, quotient: Int, digits: In
 
   if zeros <= 9 {
     big.exponents_add(10, zeros, 9 - zeros)
-    multiple_has_no_remainder(whole * big.power(10, 9), quotient * big.power(10, 9 - zeros), digits)
   } else {
-    big.exponents_add(10, zeros - 10, 10)
     rest = whole * big.power(10, zeros - 10)
     factor_is_in_quotient(2, 10, rest * big.power(5, 10), quotient, digits)
     factor_is_in_quotient(5, 10, rest * big.power(2, 10), quotient, digits)
@@ -353,23 +342,6 @@ proof fn prime_divides_a_factor(prime: Int, rest: Int, a: Int, b: Int) {
   cases prime == 2, b % prime
 }
 
-proof fn multiple_has_no_remainder(whole: Int, quotient: Int, divisor: Int) {
-  require divisor > 0, whole == quotient * divisor
-  claim whole % divisor == 0
-}
-
-proof fn remainder_is_enough(whole: Int, digits: Int) {
-  require digits > 0, whole * big.power(10, 9) % digits == 0
-  claim whole % digits * big.power(10, 9) % digits == 0
-
-  billion = big.power(10, 9)
-  multiple_has_no_remainder(
-    whole % digits * billion,
-    whole * billion / digits - whole / digits * billion,
-    digits,
-  )
-}
-
 proof fn one_value_fits(series: Series, size: Number, rival: Rival) {
   require has_one_value(series), rival.suits(series), size.digits() == 1
   require series.low.digits() == 0
@@ -394,14 +366,7 @@ proof fn one_value_fits(series: Series, size: Number, rival: Rival) {
       big.exponents_add(10, size.exponent() + size.places, value.places)
     }
 
-    one_value_decides(series, other, first, grid)
     one_value_decides(series, size, value.digits() - row, grid)
-    prove value.excess_over(first + row, other) == 0
-    number.count_is_unique(value, other, first + row, first + grid.intervals)
-    number.count_is_unique(value, other, first + row, first + grid.level_row)
-    number.count_is_unique(value, size, value.digits(), value.digits() - row)
-    number.count_is_unique(value, size, value.digits(), value.digits() - row + grid.intervals)
-    rules.usable_from(series, size, Offset { steps: value.digits() - row }, grid)
   } else {
     loose_value_fits(series, size, grid)
   }
@@ -415,8 +380,6 @@ proof fn loose_value_fits(series: Series, size: Number, grid: Grid) {
   below =
     (value.units.value() * size.denominator()).floor_div(size.units.value() * value.denominator())
   one_value_decides(series, size, below, grid)
-  number.more_steps_leave_less(value, size, below + 1, below + grid.intervals)
-  rules.usable_from(series, size, Offset { steps: below }, grid)
 }
 
 proof fn free_series_fits(series: Series, size: Number) {
@@ -430,7 +393,6 @@ proof fn free_series_fits(series: Series, size: Number) {
   } else {
     magnitude_gives_size(size)
     only_signs_matter(series, size, -1, grid, magnitude_of(size))
-    rules.usable_from(series, size, Offset { steps: -1 }, grid)
   }
 }
 
