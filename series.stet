@@ -12,6 +12,11 @@ pub type Series {
   claim @low.is_at_most(@high)
 
 pub fn Series.of(axis: Axis) -> Series {
+  claim result.low == exact(axis.low) and result.high == exact(axis.high)
+  claim result.level == axis.level.map(exact)
+  claim result.fixed_min == axis.fixed_min.map(exact)
+  claim result.fixed_max == axis.fixed_max.map(exact)
+
   (low, high) = (exact(axis.low), exact(axis.high))
   if low.minus(high).is_positive() { panic("floats that are in order print in order") }
   Series {
