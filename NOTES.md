@@ -13,6 +13,8 @@ None.
 7. No layout with steps as round has a larger product of shares, however many ticks the plot has
    room for.
 8. A series with one value never makes the package stop caring how much height the others use.
+9. I'm only refused, or told that my values can't be level, if no layout with steps of up to three
+   digits would do. Freeing the ends that I'm told of would be enough, and each of them is needed.
 
 ## Other rules
 - A "fixed limit" is an end of an axis that the caller fixes, or the room for ticks.

@@ -94,14 +94,33 @@ In every layout that's returned:
 - Every axis has the same number of ticks, from 2 to `max_ticks`.
 - Each tick is an exact multiple of its axis's step, and one step above the tick before it.
 - Every axis contains all of its data, and a fixed end is its first or last tick.
-- If `level` names a gridline, every level value is the tick on that gridline. If you gave a level
-  value, `level` is never `not_requested`.
+- If `level` names a gridline, every level value is the tick on that gridline. It's `not_requested`
+  exactly when you gave no level value.
 - The gridlines leave the room that you asked for between labels.
 
-These are about exact decimals. Reading your floats as decimals, and printing the ticks, are only
-tested.
+The rest compares the answer with every *possible* layout, however many ticks there's room for.
+That's any layout that keeps the rules above with steps of up to three digits. rules.stet defines it.
 
-Also only tested, against a model that tries every step and offset: that a layout is found and its
-values are level whenever that's possible, that the named limits are the right ones, that steps are
-as round and the product of shares as large as they can be, and the `share`. The model is run on
-plots with room for up to 131 ticks. That no input causes a panic is tested on floats of every size.
+- Bad input is refused, for a mistake that it has. Good input fails only with `no_layout`, and only
+  if no layout is possible even without the level values.
+- The level values share a gridline whenever that's possible. So if they're zeros, no end is fixed
+  and there's room for three ticks, you always get a layout that has them level.
+- `prevented_by` and `no_layout` name at least one limit. If they name fixed ends, freeing them all
+  would make the layout possible, and freeing all but any one of them wouldn't. They name `height`,
+  `max_ticks` or both just when freeing every end wouldn't help, and then it's those that rule out
+  one more tick.
+- No possible layout has rounder steps, or steps as round and a larger product of shares. Rounder
+  means fewer digits in all the steps that aren't round. A series with one value is left out of the
+  product. If the level values are prevented, this is among the layouts that ignore them.
+
+The proofs are about exact decimals, and about calls that return. That a series' `low` is still at
+most its `high` once they're decimals is checked on every call.
+
+These are only tested:
+
+- Reading your floats as decimals, printing a tick, and the floats that `to_float()` and `share`
+  give.
+- How ties are broken, where spare intervals go, which round step a series with one value gets, and
+  which of two clashing ends is named. These are compared with a model that tries every step and
+  offset, on plots with room for up to 131 ticks, or 34 if they have fixed ends.
+- That no input causes a panic, on floats of every size.
