@@ -108,7 +108,7 @@ That's any layout that keeps the rules above with steps of up to three digits. r
 - `prevented_by` and `no_layout` name at least one limit. If they name fixed ends, freeing them all
   would make the layout possible, and freeing all but any one of them wouldn't. They name `height`,
   `max_ticks` or both just when freeing every end wouldn't help, and then it's those that rule out
-  one more tick.
+  one more tick. For `no_layout`, this is about a layout that ignores the level values.
 - No possible layout has rounder steps, or steps as round and a larger product of shares. Rounder
   means fewer digits in all the steps that aren't round. A series with one value is left out of the
   product. If the level values are prevented, this is among the layouts that ignore them.
