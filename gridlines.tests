@@ -286,6 +286,16 @@ test "if every series has one value, digits and then the tick count decide" {
   expect ticks(layout(room_for(3), [with_zero(7.0, 7.0)])) == ["-5 0 5 10"]
 }
 
+test "a flat series that's fixed or level at its own value stays near it" {
+  uptime = Axis { ..spanning(100.0, 100.0), fixed_max: 100.0 }
+  expect ranges(layout(room_for(16), [uptime, spanning(0.0, 75.0)]))
+    == ["85 to 100 by 1", "0 to 75 by 5"]
+
+  index = Axis { ..spanning(100.0, 100.0), level: 100.0 }
+  expect ranges(layout(room_for(16), [index, with_zero(-8.0, 7.0)]))
+    == ["92 to 107 by 1", "-8 to 7 by 1"]
+}
+
 test "an end that needs 16 intervals isn't named on a plot that has room for them" {
   wide = Axis { ..weather(-9.0, 140.0), fixed_min: -10.0, fixed_max: 150.0 }
   rain = Axis { ..weather(0.0, 50.0), fixed_min: 0.0 }
