@@ -388,3 +388,33 @@ test "any finite ranges get ticks that hold them, with their zeros level" (
     }
   }
 }
+
+type Side = Int where 0 <= it <= 60
+
+// This doesn't use the model, or say which step a single value gets. A step can be as fine as it
+// likes, so no grid calls for ticks on the other side of zero.
+test "an axis that spans one value never crosses zero" (
+  value: F64,
+  is_level: Bool,
+  is_min: Bool,
+  is_max: Bool,
+  below: Side,
+  above: Side,
+) {
+  if not value.is_finite() or value == 0.0 or below + above == 0 { return }
+  flat = Axis {
+    low: value,
+    high: value,
+    label_height: 1.0,
+    level: if is_level { value } else { none },
+    fixed_min: if is_min { value } else { none },
+    fixed_max: if is_max and not is_min { value } else { none },
+  }
+
+  // This one chooses the grid, and can fill the whole room.
+  other = Axis { low: F64(-below), high: F64(above), label_height: 1.0, level: 0.0 }
+  plot = Plot { height: F64(2 * (below + above)), max_ticks: Int.max_value() }
+  for tick in gridlines.layout(plot, [flat, other]).scales[0].ticks {
+    expect tick.units.is_zero() or tick.units.negative == (value < 0.0)
+  }
+}
