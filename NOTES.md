@@ -26,7 +26,9 @@ None.
   across zero, unless a level value or a fixed end needs that.
 - A series with one value takes the smallest of the roundest steps that fit the gridlines, like any
   other, even if that's 2.5 where 5 would do. If the axis spans nothing else, its step is the place
-  of the value's first digit, or of its last if the value is level or fixed, and 1 for zero.
+  of the value's first digit, and 1 for zero. If that value is level or fixed, the step is the
+  largest power of ten that divides it and couldn't take the axis across zero, even with every tick
+  that there's room for.
 - If any level value is prevented, they're all ignored, even those that could have been level.
 - Of two fixed ends that only clash with each other, the later one is named.
 - A label height of 0 means that the axis has no labels.

@@ -33,8 +33,8 @@ pub fn worth_trying(series: Series, max_intervals: Int) -> List<Step> {
   claim if rules.is_free(series) { rules.can_go_on(series, rules.centered()) }
 
   values = series.values()
-  spread =
-    largest_magnitude(values.map(value => value.minus(series.low))) else return [only_step(series)]
+  gaps = values.map(value => value.minus(series.low))
+  spread = largest_magnitude(gaps) else return [only_step(series, max_intervals)]
 
   // Anything finer would need too many intervals. Once a step is larger than every value, a still
   // larger one needs just as many.
@@ -81,8 +81,9 @@ pub fn worth_trying(series: Series, max_intervals: Int) -> List<Step> {
 }
 
 // A single value fits steps that are ever smaller, so it gets one of about its own size. If it has
-// to be a tick, that's the place of its last digit.
-fn only_step(series: Series) -> Step {
+// to be a tick, that's the place of its last digit, or a finer one that keeps the axis on its own
+// side of zero.
+fn only_step(series: Series, max_intervals: Int) -> Step {
   proved require has_one_value(series)
   claim result.roughness == 0
   claim if rules.is_free(series) { rules.can_go_on(series, rules.centered()) } by {
@@ -95,8 +96,20 @@ fn only_step(series: Series) -> Step {
     one_value_fits(series, result.size, rival)
   }
 
-  is_anchor = not series.anchors().is_empty()
-  step(1, if is_anchor { series.low.significant().exponent } else { series.low.magnitude() })
+  value = series.low.significant()
+  if series.anchors().is_empty() or value.digits == 0 { return step(1, series.low.magnitude()) }
+
+  // The value can't choose its gridline, so all of the intervals may lie between it and zero.
+  // `reach` is how far they'd go, in units of its last digit.
+  var exponent = value.exponent, reach = max_intervals
+  while reach > value.digits.abs() {
+    decreases reach
+
+    exponent -= 1
+    reach = reach.ceil_div(10)
+  }
+
+  step(1, exponent)
 }
 
 // Returns none if the numbers are all zero.

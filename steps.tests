@@ -15,6 +15,15 @@ test "a single value gets one step, of about its own size" {
   expect listed(spanning(0.0, 0.0), 9) == "1"
 }
 
+test "a single value that has to be a tick gets a step that can't take it past zero" {
+  sign = each(1.0, -1.0)
+  flat = Axis { ..spanning(sign * 200.0, sign * 200.0), level: sign * 200.0 }
+  expect [2, 3, 20, 21, 200, 201].map(room => listed(flat, room))
+    == ["100", "10", "10", "1", "1", "0.1"]
+  expect listed(flat, Int.max_value()) == "0.00000000000000001"
+  expect listed(Axis { ..spanning(0.0, 0.0), level: 0.0 }, 9) == "1"
+}
+
 test "other digits are only tried if they could divide a value that has to be a tick" {
   expect digit_choices(Series.of(Axis { ..spanning(0.0, 7.0), fixed_min: 0.0 })) == [1, 2, 25, 5]
   choices = digit_choices(Series.of(Axis { ..spanning(0.0, 7.0), fixed_max: 7.0 }))

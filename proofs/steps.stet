@@ -345,7 +345,7 @@ proof fn prime_divides_a_factor(prime: Int, rest: Int, a: Int, b: Int) {
 proof fn one_value_fits(series: Series, size: Number, rival: Rival) {
   require has_one_value(series), rival.suits(series), size.digits() == 1
   require series.low.digits() == 0
-    or size.exponent() == series.low.exponent()
+    or size.exponent() <= series.low.exponent()
     or not series.has_anchor()
   claim rules.can_use(series, size, rival.grid)
 
@@ -361,12 +361,15 @@ proof fn one_value_fits(series: Series, size: Number, rival: Rival) {
       grid.level_row
     }
 
-    prove value.excess_over(value.digits(), size) == 0 by {
+    finer = max(value.exponent() - size.exponent(), 0)
+    count = value.digits() * big.power(10, finer)
+    prove value.excess_over(count, size) == 0 by {
       big.exponents_add(10, value.exponent() + value.places, size.places)
       big.exponents_add(10, size.exponent() + size.places, value.places)
+      big.exponents_add(10, finer, size.exponent() + size.places + value.places)
     }
 
-    one_value_decides(series, size, value.digits() - row, grid)
+    one_value_decides(series, size, count - row, grid)
   } else {
     loose_value_fits(series, size, grid)
   }

@@ -38,8 +38,8 @@ fn roughness(step: Int) -> Int {
   if [1, 2, 25, 5].has(digits_of(step)) { 0 } else { digit_count(step) }
 }
 
-// Every step from 0.01 to 9990 that the axis is allowed.
-fn allowed_steps(wish: Wish) -> List<Int> {
+// Every step from 0.01 to 9990 that the axis is allowed, and its lone step, which may be finer.
+fn allowed_steps(wish: Wish, max_intervals: Int) -> List<Int> {
   ticks = [wish.level, wish.min, wish.max].filter_map(value => value).filter(value => value != 0)
   var steps = List<Int>()
   for exponent in 0..=5 {
@@ -50,15 +50,20 @@ fn allowed_steps(wish: Wish) -> List<Int> {
     }
   }
 
+  if lone_step(wish, max_intervals) is some(step) { steps.push_unique(step) }
   steps
 }
 
 // The step for an axis that has only one value to span.
-fn lone_step(wish: Wish) -> Int? {
+fn lone_step(wish: Wish, max_intervals: Int) -> Int? {
   if wish.values().any(value => value != wish.low()) { return none }
   value = wish.low().abs()
   if value == 0 { return 10 * tenth }
-  if wish.values().size > 2 { value / digits_of(value) } else { 10.pow("{value}".size - 1) }
+  if wish.values().size == 2 { return 10.pow("{value}".size - 1) }
+  List
+    .filled_by(6, exponent => 10.pow(exponent))
+    .filter(step => value % step == 0 and step * max_intervals <= value)
+    .max()
 }
 
 data Ticks { bottom: Int, step: Int }
@@ -115,7 +120,7 @@ fn Merit.is_better_than(self, other: Merit) -> Bool {
 
 // Of the ticks that give an axis all that it asks for, returns those with the smallest of the
 // roundest steps that are nearest the center.
-fn best_ticks(wish: Wish, steps: [Int], intervals: Int, row: Int) -> Ticks? {
+fn best_ticks(wish: Wish, steps: [Int], lone: Int?, intervals: Int, row: Int) -> Ticks? {
   var granted = List<Ticks>()
   for step in steps {
     for down in 0..=intervals {
@@ -124,20 +129,20 @@ fn best_ticks(wish: Wish, steps: [Int], intervals: Int, row: Int) -> Ticks? {
     }
   }
 
-  lone = lone_step(wish)
   step = try granted.map(ticks => ticks.step).min_by(each => (each != lone, roughness(each), each))
   granted.retain(ticks => ticks.step == step)
   granted.min_by(ticks => off_center(wish, ticks, intervals))
 }
 
 fn best_merit(wishes: [Wish], max_intervals: Int) -> Merit? {
-  allowed = wishes.map(allowed_steps)
+  allowed = wishes.map(wish => allowed_steps(wish, max_intervals))
+  lone = wishes.map(wish => lone_step(wish, max_intervals))
   var best: Merit? = none
   for intervals in 1..=max_intervals {
     for row in 0..=intervals {
       var axes = List<Ticks>()
       for index, wish in wishes {
-        axes.push(best_ticks(wish, allowed[index], intervals, row) else break)
+        axes.push(best_ticks(wish, allowed[index], lone[index], intervals, row) else break)
       }
 
       if axes.size < wishes.size { continue }
@@ -220,7 +225,7 @@ fn expect_best(chosen: Layout, wishes: [Wish], max_intervals: Int, exponent: Int
     ticks =
       scale.ticks.map(tick => decimal.read("{tick}e{shift}", 4) else panic("a tick is a multiple"))
 
-    expect allowed_steps(wish).has(step)
+    expect allowed_steps(wish, max_intervals).has(step)
     expect ticks == List.filled_by(intervals + 1, at => ticks[0] + at * step)
     expect is_granted(wish, ticks[0], step, intervals, row)
     expect scale.share == F64(wish.high() - wish.low()) / F64(step * intervals)
