@@ -296,6 +296,22 @@ test "a flat series that's fixed or level at its own value stays near it" {
     == ["92 to 107 by 1", "-8 to 7 by 1"]
 }
 
+test "a lone bar's axis doesn't cross zero" {
+  expect ranges(layout(room_for(16), [with_zero(35.0, 35.0)])) == ["0 to 65 by 5"]
+  expect ranges(layout(room_for(16), [with_zero(-35.0, -35.0)])) == ["-65 to 0 by 5"]
+}
+
+test "a flat series under a fixed end isn't taken across zero for the sake of more ticks" {
+  idle = Axis { ..spanning(3.0, 3.0), fixed_max: 100.0 }
+  expect ranges(layout(room_for(16), [idle])) == ["0 to 100 by 10"]
+}
+
+test "an axis isn't taken across zero to center another" {
+  index = Axis { ..spanning(41.0, 100.0), level: 100.0 }
+  expect ranges(layout(room_for(16), [spanning(0.0, 80.0), index, with_zero(-34.0, 0.0)]))
+    == ["0 to 80 by 10", "20 to 100 by 10", "-40 to 0 by 5"]
+}
+
 test "an end that needs 16 intervals isn't named on a plot that has room for them" {
   wide = Axis { ..weather(-9.0, 140.0), fixed_min: -10.0, fixed_max: 150.0 }
   rain = Axis { ..weather(0.0, 50.0), fixed_min: 0.0 }
