@@ -68,6 +68,8 @@ fn lone_step(wish: Wish, max_intervals: Int) -> Int? {
 
 data Ticks { bottom: Int, step: Int }
 
+fn Ticks.cross_zero(self, intervals: Int) -> Bool { @bottom < 0 < @bottom + intervals * @step }
+
 // How many steps these ticks are from those that center the axis's values without crossing zero.
 fn off_center(wish: Wish, ticks: Ticks, intervals: Int) -> Int {
   (step, values) = (ticks.step, wish.values().sorted())
@@ -86,6 +88,7 @@ data Merit {
   roughness: Int,
   used: Integer,
   available: Integer,
+  across_zero: Int,
   digit_count: Int,
   intervals: Int,
   off_center: Int,
@@ -105,6 +108,7 @@ fn merit(wishes: [Wish], axes: [Ticks], intervals: Int, row: Int) -> Merit {
     roughness: steps.sum(roughness),
     used,
     available,
+    across_zero: axes.count(ticks => ticks.cross_zero(intervals)),
     digit_count: steps.sum(digit_count),
     intervals,
     off_center: List.filled_by(axes.size, at => off_center(wishes[at], axes[at], intervals)).sum(),
@@ -114,12 +118,16 @@ fn merit(wishes: [Wish], axes: [Ticks], intervals: Int, row: Int) -> Merit {
 
 fn Merit.is_better_than(self, other: Merit) -> Bool {
   by_product = @used.mul(other.available).compare(other.used.mul(@available))
-  (@roughness, -by_product, @digit_count, -@intervals, @off_center, @row)
-    < (other.roughness, 0, other.digit_count, -other.intervals, other.off_center, other.row)
+  (@roughness, -by_product, @tie_breaks()) < (other.roughness, 0, other.tie_breaks())
+}
+
+fn Merit.tie_breaks(self) -> (Int, Int, Int, Int, Int) {
+  (@across_zero, @digit_count, -@intervals, @off_center, @row)
 }
 
 // Of the ticks that give an axis all that it asks for, returns those with the smallest of the
-// roundest steps that are nearest the center.
+// roundest steps that are nearest the center. A series with one value has no share to lose, so it
+// takes any step that's as round sooner than cross zero.
 fn best_ticks(wish: Wish, steps: [Int], lone: Int?, intervals: Int, row: Int) -> Ticks? {
   var granted = List<Ticks>()
   for step in steps {
@@ -129,7 +137,12 @@ fn best_ticks(wish: Wish, steps: [Int], lone: Int?, intervals: Int, row: Int) ->
     }
   }
 
-  step = try granted.map(ticks => ticks.step).min_by(each => (each != lone, roughness(each), each))
+  best = try granted.min_by(ticks => {
+    crosses = wish.a == wish.b and ticks.cross_zero(intervals)
+    (roughness(ticks.step), crosses, ticks.step != lone, ticks.step)
+  })
+
+  step = best.step
   granted.retain(ticks => ticks.step == step)
   granted.min_by(ticks => off_center(wish, ticks, intervals))
 }
@@ -297,6 +310,31 @@ test "likely plots of up to four axes agree with the model" {
   }
 
   for outcome in Outcome.all { expect (seen.get(outcome) else 0) >= 10 }
+}
+
+// These are on one side of zero, and often flat, so that many layouts tie and only some cross it.
+fn one_sided_wish(edit rng: random.Rng, sign: Int) -> Wish {
+  near = 5 * rng.below(21)
+  far = if rng.below(2) == 0 { near } else { near + 5 * rng.below(21) }
+  end: Int? = if rng.below(4) == 0 { sign * far.round_up(100) } else { none }
+  levels: List<Int?> = [none, 0, 0, sign * near, sign * far]
+  Wish {
+    a: sign * near,
+    b: sign * far,
+    level: levels[rng.below(levels.size)],
+    min: if sign < 0 { end } else { none },
+    max: if sign > 0 { end } else { none },
+  }
+}
+
+test "no equally good layout takes fewer axes across zero" (seed: u64, room: Intervals) {
+  var rng = random.new(seed), wishes = List<Wish>()
+  for _ in 0..=rng.below(3) {
+    sign = if rng.below(2) == 0 { 1 } else { -1 }
+    wishes.push(one_sided_wish(edit rng, sign))
+  }
+
+  _ = compare(wishes, room, 0)
 }
 
 // Whole values keep the best step within the model's list, for up to 199 intervals.
