@@ -19,11 +19,11 @@ None.
 ## Other rules
 - A "fixed limit" is an end of an axis that the caller fixes, or the room for ticks.
 - An axis has one level value at most, and they all share one gridline.
-- Between layouts with the same product of shares, the one with fewer digits in its steps wins (5
-  before 2.5), then the one with more ticks, then the one whose data is nearest the middle, and then
-  the one whose level gridline is lowest.
+- Between layouts with the same product of shares, the one with the fewest axes across zero wins,
+  then the one with fewer digits in its steps (5 before 2.5), then the one with more ticks, then the
+  one whose data is nearest the middle, and then the one whose level gridline is lowest.
 - Spare intervals are split above and below the data, with an odd one above. They don't take an axis
-  across zero, unless a level value or a fixed end needs that.
+  across zero, unless a level value or a fixed end needs that on the gridlines that were chosen.
 - A series with one value takes the smallest of the roundest steps that fit the gridlines, like any
   other, even if that's 2.5 where 5 would do. If the axis spans nothing else, its step is the place
   of the value's first digit, and 1 for zero. If that value is level or fixed, the step is the

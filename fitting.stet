@@ -110,6 +110,11 @@ pub fn Fit.best_spare_below(self, spare: Size) -> Int {
   half
 }
 
+// Whether there are ticks on both sides of zero, once this is placed on a grid.
+pub fn Fit.crosses_zero(self, grid: Grid, spare_below: Size) -> Bool {
+  @first.to_int() is some(first) and spare_below - grid.intervals < first < spare_below
+}
+
 // A series, and its fits from best to worst. Working these out once leaves only small whole numbers
 // to compare for each grid.
 pub type Options {

@@ -279,11 +279,11 @@ test "a product of shares that's too small for a float still chooses the layout"
   expect layout(room_for(16), slivers).tick_count == 12
 }
 
-test "if every series has one value, digits and then the tick count decide" {
+test "if every series has one value, zero, digits and then the tick count decide" {
   expect ticks(layout(room_for(4), [with_zero(7.0, 7.0)])) == ["0 2 4 6 8"]
 
-  // With zero at the bottom, the smallest step that reaches 7 would be 2.5.
-  expect ticks(layout(room_for(3), [with_zero(7.0, 7.0)])) == ["-5 0 5 10"]
+  // With three intervals above zero, the smallest step that reaches 7 would be 2.5.
+  expect ticks(layout(room_for(3), [with_zero(7.0, 7.0)])) == ["0 5 10"]
 }
 
 test "a flat series that's fixed or level at its own value stays near it" {

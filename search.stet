@@ -13,6 +13,9 @@ data Score {
   // The series' shares of the height, multiplied, so that halving any one of them is as bad as
   // halving another. It's exact, so that a tie is always seen as one.
   share_product: Fraction,
+  // How many axes have ticks on both sides of zero. What follows is only a matter of looks, and
+  // isn't worth a negative tick on an axis of rainfall.
+  crossings: Int,
   // The digits in all the steps, by which 5 is better than 2.5.
   digit_count: Int,
   intervals: Size,
@@ -26,7 +29,8 @@ fn Score.beats(self, other: Score) -> Bool {
   if @roughness != other.roughness { return @roughness < other.roughness }
   by_shares = @share_product.compare(other.share_product)
   if by_shares != 0 { return by_shares > 0 }
-  (@digit_count, -@intervals, @shift) < (other.digit_count, -other.intervals, other.shift)
+  (@crossings, @digit_count, -@intervals, @shift)
+    < (other.crossings, other.digit_count, -other.intervals, other.shift)
 }
 
 fn suits_all(axes: [Options], grid: Grid) -> Bool {
@@ -40,7 +44,7 @@ fn score(axes: [Options], grid: Grid) -> Score {
   claim result.merit() == merit_on(axes, grid)
 
   spec (asked, chosen) = (series_of(axes), steps_on(axes, grid))
-  var share_product = Fraction.whole(1), roughness = 0, digit_count = 0, shift = 0
+  var share_product = Fraction.whole(1), roughness = 0, crossings = 0, digit_count = 0, shift = 0
   for at, options in axes {
     invariant rules.merit(asked[..at], chosen[..at], grid.intervals) == Merit {
       roughness,
@@ -58,11 +62,12 @@ fn score(axes: [Options], grid: Grid) -> Score {
     }
 
     roughness += fit.step.roughness
+    if fit.crosses_zero(grid, placement.spare_below) { crossings += 1 }
     digit_count += fit.step.digit_count
     shift += (placement.spare_below - fit.best_spare_below(grid.intervals - fit.intervals)).abs()
   }
 
-  Score { roughness, share_product, digit_count, intervals: grid.intervals, shift }
+  Score { roughness, share_product, crossings, digit_count, intervals: grid.intervals, shift }
 }
 
 // The highest gridline that's worth trying for level values.
