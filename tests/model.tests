@@ -1,5 +1,6 @@
 // Compares the package with a slow model that tries every step and every offset. The model counts
 // in whole ten-thousandths, and uses none of the package's code.
+import arrays
 import big { Integer }
 import decimal
 import gridlines { Axis, Layout, Limit, Plot }
@@ -459,5 +460,53 @@ test "an axis that spans one value never crosses zero" (
   plot = Plot { height: F64(2 * (below + above)), max_ticks: Int.max_value() }
   for tick in gridlines.layout(plot, [flat, other]).scales[0].ticks {
     expect tick.units.is_zero() or tick.units.negative == (value < 0.0)
+  }
+}
+
+type Float = F64 where it.is_finite()
+type MaxTicks = Int where it <= 30
+
+// Any other float would nearly always cut off the data, so a value is often taken from the data.
+type Anchor = absent | zero | low | high | other(Float)
+
+data Wild { a: Float, b: Float?, label: Float, level: Anchor, min: Anchor, max: Anchor }
+
+fn Wild.axis(self) -> Axis {
+  (low, high) = (min(@a, @b else @a), max(@a, @b else @a))
+  [level, fixed_min, fixed_max] = arrays.map([@level, @min, @max], anchor => match anchor {
+    :absent => none
+    :zero => some(0.0)
+    :low => some(low)
+    :high => some(high)
+    :other(value) => some(value)
+  })
+
+  Axis { low, high, label_height: @label.abs(), level, fixed_min, fixed_max }
+}
+
+test "floats of every size can be ends, level values and heights" (
+  first: Wild,
+  second: Wild?,
+  height: Float,
+  spacing: Float,
+  max_ticks: MaxTicks,
+) {
+  if height == 0.0 { return }
+  plot = Plot { height: height.abs(), label_spacing: 1.0 + spacing.abs(), max_ticks }
+  axes = [some(first), second].filter_map(wild => wild?.axis())
+
+  // Without labels, there's room for ticks whatever the height.
+  for tried in [axes, axes.map(axis => Axis { ..axis, label_height: 0.0 })] {
+    chosen = gridlines.layout(plot, tried) catch problem {
+      expect problem is :no_layout(_)
+      continue
+    }
+
+    for index, axis in tried {
+      ticks = chosen.scales[index].ticks.map(tick => tick.to_float())
+      expect axis.fixed_min is none or ticks[0] == axis.fixed_min
+      expect axis.fixed_max is none or ticks[chosen.tick_count - 1] == axis.fixed_max
+      if chosen.level is :on_gridline(row) { expect axis.level is none or ticks[row] == axis.level }
+    }
   }
 }
