@@ -1,7 +1,22 @@
 # Notes
 
 ## Open questions
-None.
+The examples are on a plot 400 high, with labels 12 high.
+
+1. Should a tie go first to the fewest axes across zero? It does, ahead of the tie-breaks that the
+   owner settled. Otherwise a lone bar of 35 gets -15 to 65, and not 0 to 65.
+2. Should a round step win at any cost in height? It does. With 32 to 61 level at 32, and -31 to 1
+   level at 0, the second axis is -50 to 750 and its series uses 4% of the height. A step of 4 on the
+   first would give them 45% and 40%. Round steps could give way once a share gets too small.
+3. Should a step be allowed more than three digits? It isn't, so an axis that's fixed at 0 and 65535
+   is refused, and its `fixed_max` is named. Five steps of 13107 would fit.
+4. Should an axis still reach its level value when the values can't be level? It doesn't. Rainfall
+   of 41 to 143 can then get an axis from 40, and its bars lose their zero, because of another
+   axis's fixed end. Reaching it would cost height, and can't always be done.
+5. Should a flat series that's neither level nor fixed be nearer the middle? A steady 1013.25 gets 0
+   to 16000, since its step is the place of its first digit. A finer step would center it.
+6. Should a huge `max_ticks` be refused? If no label limits the count, the time grows with its
+   square: two level axes take 10 s at 10,000, and the largest Int never returns.
 
 ## Rules that must always hold
 1. Every axis has the same number of ticks, evenly spaced, so they all share the gridlines.

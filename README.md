@@ -51,7 +51,7 @@ Each float stands for the decimal that it prints as, so 0.1 is exactly one tenth
 |-|-|
 | `Axis.low`, `high` | The range of the series. |
 | `Axis.label_height` | The height of one label, in the plot's unit. |
-| `Axis.level` | Optional. A value, usually 0, to put on the same gridline as the other axes' level values. The axis reaches it even if the data doesn't. |
+| `Axis.level` | Optional. A value, usually 0, to put on the same gridline as the other axes' level values. The axis reaches it even if the data doesn't, unless the level values are prevented. |
 | `Axis.fixed_min`, `fixed_max` | Optional. The lowest or highest tick is exactly this. |
 | `Plot.height` | The distance from the lowest gridline to the highest. |
 | `Plot.label_spacing` | Gridlines are at least this many of the tallest label apart. The default is 2, and at 1 labels may touch. |
@@ -75,7 +75,8 @@ end would cut off data, for example.
 
 A round step is 1, 2, 2.5 or 5 times a power of ten. Steps are all round if they can be. But every
 tick is a multiple of its step, so an axis that's fixed at 360, or level at 32, may get a step such
-as 90 or 8. That has as few digits as possible, and at most three.
+as 90 or 8. That has as few digits as possible, and at most three. Rounder steps win however much
+height they waste.
 
 Among layouts that are equally round, it multiplies the series' shares of the height together, and
 the largest product wins. So halving one series' share is as bad as halving another's, however small
@@ -84,6 +85,8 @@ same measure is used with level values, without them, and when they're prevented
 
 A series with one value is left out of the product. It still gets its ticks, its level value and a
 share of 0. If every series has one value, all equally round layouts tie.
+
+A tie goes first to the layout with the fewest axes that cross zero.
 
 Two axes on a 400-pixel plot take about 0.1 ms, and ten axes with room for 100 ticks about 6 ms.
 
@@ -120,7 +123,8 @@ These are only tested:
 
 - Reading your floats as decimals, printing a tick, and the floats that `to_float()` and `share`
   give.
-- How ties are broken, where spare intervals go, which round step a series with one value gets, and
-  which of two clashing ends is named. These are compared with a model that tries every step and
-  offset, on plots with room for up to 131 ticks, or 34 if they have fixed ends.
+- How ties are broken, that no axis crosses zero without need, where spare intervals go, which round
+  step a series with one value gets, and which of two clashing ends is named. These are compared
+  with a model that tries every step and offset, on plots with room for up to 131 ticks, or 34 if
+  they have fixed ends.
 - That no input causes a panic, on floats of every size.
