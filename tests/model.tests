@@ -464,7 +464,7 @@ test "an axis that spans one value never crosses zero" (
 }
 
 type Float = F64 where it.is_finite()
-type MaxTicks = Int where it <= 30
+type MaxTicks = Int where -1 <= it <= 30
 
 // Any other float would nearly always cut off the data, so a value is often taken from the data.
 type Anchor = absent | zero | low | high | other(Float)
