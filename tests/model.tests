@@ -1,6 +1,5 @@
 // Compares the package with a slow model that tries every step and every offset. The model counts
 // in whole ten-thousandths, and uses none of the package's code.
-import arrays
 import big { Integer }
 import decimal
 import gridlines { Axis, Layout, Limit, Plot }
@@ -471,17 +470,26 @@ type Anchor = absent | zero | low | high | other(Float)
 
 data Wild { a: Float, b: Float?, label: Float, level: Anchor, min: Anchor, max: Anchor }
 
+fn Anchor.value(self, low: F64, high: F64) -> F64? {
+  match self {
+    :absent => none
+    :zero => 0.0
+    :low => low
+    :high => high
+    :other(value) => value
+  }
+}
+
 fn Wild.axis(self) -> Axis {
   (low, high) = (min(@a, @b else @a), max(@a, @b else @a))
-  [level, fixed_min, fixed_max] = arrays.map([@level, @min, @max], anchor => match anchor {
-    :absent => none
-    :zero => some(0.0)
-    :low => some(low)
-    :high => some(high)
-    :other(value) => some(value)
-  })
-
-  Axis { low, high, label_height: @label.abs(), level, fixed_min, fixed_max }
+  Axis {
+    low,
+    high,
+    label_height: @label.abs(),
+    level: @level.value(low, high),
+    fixed_min: @min.value(low, high),
+    fixed_max: @max.value(low, high),
+  }
 }
 
 test "floats of every size can be ends, level values and heights" (
