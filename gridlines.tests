@@ -364,3 +364,28 @@ test "an axis has at most 100 ticks unless max_ticks says otherwise" {
 test "a tie goes to more ticks on a tall plot too" {
   expect ranges(layout(tall(1500), [spanning(0.0, 1000.0)])) == ["0 to 1000 by 1"]
 }
+
+fn level_at(level: F64, low: F64, high: F64) -> Axis { Axis { ..weather(low, high), level } }
+
+fn unleveled(low: F64, high: F64) -> Axis { Axis { ..weather(low, high), level: none } }
+
+test "a round step on one axis doesn't flatten the other's series" {
+  cold = layout(Plot { height: 400.0 }, [level_at(32.0, 32.0, 61.0), weather(-31.0, 1.0)])
+  expect ranges(cold) == ["4 to 64 by 4", "-35 to 40 by 5"]
+  expect cold.tick_count == 16 and cold.level == :on_gridline(7)
+
+  wet = layout(Plot { height: 400.0 }, [level_at(32.0, 2.0, 25.0), weather(0.0, 120.0)])
+  expect ranges(wet) == ["0 to 56 by 4", "-160 to 120 by 20"]
+  expect wet.tick_count == 15 and wet.level == :on_gridline(8)
+}
+
+test "a step of 4 loses to a round one if it wouldn't double the product of shares" {
+  chosen = layout(Plot { height: 200.0 }, [level_at(32.0, 32.0, 46.0), weather(-15.0, 35.0)])
+  expect ranges(chosen) == ["30 to 46 by 2", "-20 to 140 by 20"]
+  expect chosen.tick_count == 9 and chosen.level == :on_gridline(1)
+}
+
+test "an axis that needs no tick but 0 has a round step, whatever that wastes" {
+  plot = Plot { height: 400.0, max_ticks: 2 }
+  expect ticks(layout(plot, [unleveled(999.0, 1001.0)])) == ["0 2000"]
+}
