@@ -113,7 +113,7 @@ export fn layout(plot: Plot, axes: [Axis]) -> Layout fails Problem {
     succeeds and result.level is not :prevented_by(_)
   }
 
-  // No layout has rounder steps, or steps as round and a larger product of shares.
+  // No layout has a greater worth, or the same worth and rounder steps.
   claim if succeeds {
     granted = if result.level is :prevented_by(_) { rules.without_levels(asked) } else { asked }
     rules.is_best(granted, result.steps(), result.tick_count - 1, space.max_intervals)

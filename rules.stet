@@ -20,6 +20,21 @@ pub spec fn roughness(step: Number) -> Int {
   }
 }
 
+// A step divides a layout's worth by this, which halves it for each digit if it isn't round.
+pub spec fn penalty(step: Number) -> Int {
+  match roughness(step) {
+    0 => 1
+    1 => 2
+    2 => 4
+    else => 8
+  }
+}
+
+// A step has to be round, unless its axis must have a tick other than 0.
+pub spec fn is_allowed(series: Series, step: Number) -> Bool {
+  roughness(step) == 0 or not series.only_zero_is_anchored()
+}
+
 // Whether a step is rounder than another, or else as round and no larger.
 pub spec fn is_as_good(step: Number, other: Number) -> Bool {
   roughness(step) < roughness(other)
@@ -104,17 +119,21 @@ pub spec fn are_to_blame(limits: [Limit], axes: [Series], room: Room) -> Bool {
     }
 }
 
-// What a layout is judged by. The product of its shares is `used` / `available`.
+// What a layout is judged by. Its worth is `used` / `available`.
 pub spec data Merit { roughness: Int = 0, used: Int = 1, available: Int = 1 }
 
-// One axis's share is its data's height over its own. A series with one value is left out.
+// One axis's share is its data's height over its own. A series with one value has none, but its
+// step still counts.
 pub spec fn axis_merit(series: Series, step: Number, intervals: Int) -> Merit {
-  if series.high.equals(series.low) { return Merit { roughness: roughness(step) } }
+  if series.high.equals(series.low) {
+    return Merit { roughness: roughness(step), available: penalty(step) }
+  }
+
   Merit {
     roughness: roughness(step),
     used: series.high.gap_above(series.low) * step.denominator(),
     available: step.units.value() * (series.high.denominator() * series.low.denominator())
-      * intervals,
+      * intervals * penalty(step),
   }
 }
 
@@ -133,10 +152,10 @@ pub spec fn merit(axes: [Series], steps: [Number], intervals: Int) -> Merit {
     .joined(axis_merit(axes[last], steps[last], intervals))
 }
 
-// Whether this has rounder steps, or else steps as round and a product that's no smaller.
+// Whether this has a greater worth, or else the same worth and steps that are at least as round.
 pub spec fn Merit.is_as_good(self, other: Merit) -> Bool {
-  @roughness < other.roughness
-    or (@roughness == other.roughness and @used * other.available >= other.used * @available)
+  (ours, theirs) = (@used * other.available, other.used * @available)
+  ours > theirs or (ours == theirs and @roughness <= other.roughness)
 }
 
 // Whether these steps give every axis all that it asks for on this grid.
@@ -144,12 +163,18 @@ pub spec fn all_can_use(axes: [Series], steps: [Number], grid: Grid) -> Bool {
   steps.size == axes.size and every index, series in axes { can_use(series, steps[index], grid) }
 }
 
-// Whether no possible layout is better than one with these steps and intervals.
+pub spec fn all_are_allowed(axes: [Series], steps: [Number]) -> Bool {
+  steps.size == axes.size and every index, series in axes { is_allowed(series, steps[index]) }
+}
+
+// Whether these steps are allowed, and no possible layout whose steps are allowed is better.
 pub spec fn is_best(axes: [Series], steps: [Number], intervals: Int, max_intervals: Int) -> Bool {
   opaque
-  (every step in steps { is_step(step) }) and every grid: Grid {
+  (every step in steps { is_step(step) }) and all_are_allowed(axes, steps) and every grid: Grid {
     every others: List<Number> {
-      if is_within(grid, max_intervals) and all_can_use(axes, others, grid) {
+      if is_within(grid, max_intervals)
+          and all_can_use(axes, others, grid)
+          and all_are_allowed(axes, others) {
         merit(axes, steps, intervals).is_as_good(merit(axes, others, grid.intervals))
       }
     }

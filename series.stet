@@ -73,6 +73,12 @@ pub spec fn Series.is_anchor(self, value: Number) -> Bool {
   @level == value or @fixed_min == value or @fixed_max == value
 }
 
+pub spec fn Series.only_zero_is_anchored(self) -> Bool {
+  every value: Number {
+    if @is_anchor(value) { value.units.value() == 0 }
+  }
+}
+
 pub spec fn Series.is_value(self, value: Number) -> Bool {
   @is_anchor(value) or @low == value or @high == value
 }

@@ -85,12 +85,6 @@ spec fn has_one_value(series: Series) -> Bool {
   }
 }
 
-spec fn only_zero_is_anchored(series: Series) -> Bool {
-  every value: Number {
-    if series.is_anchor(value) { value.units.value() == 0 }
-  }
-}
-
 spec fn may_divide_anchors(digits: Int, series: Series) -> Bool {
   digits > 0 and every value: Number {
     if series.is_anchor(value) { value.digits() * big.power(10, 9) % digits == 0 }
@@ -102,7 +96,7 @@ spec fn has_all_digits(choices: [Int], series: Series) -> Bool {
     and choices.has(2)
     and choices.has(25)
     and choices.has(5)
-    and (only_zero_is_anchored(series) or every digits in 1..=999 {
+    and (series.only_zero_is_anchored() or every digits in 1..=999 {
       if digits % 10 != 0 and may_divide_anchors(digits, series) { choices.has(digits) }
     })
 }
@@ -176,7 +170,7 @@ proof fn same_step_serves(series: Series, size: Number, rival: Rival) {
 proof fn large_step_serves(series: Series, size: Number, rival: Rival) {
   require rival.suits(series), size.digits() == 1, is_above_all(magnitude_of(size), series)
   require magnitude_of(rival.step) > magnitude_of(size)
-    or (only_zero_is_anchored(series) and rules.roughness(rival.step) > 0)
+    or (series.only_zero_is_anchored() and rules.roughness(rival.step) > 0)
   claim rules.can_use(series, size, rival.grid) and rules.is_as_good(size, rival.step)
 
   Rival { step: other, first, grid } = rival
@@ -209,7 +203,7 @@ spec fn signs_allow(series: Series, first: Int, grid: Grid) -> Bool {
 
 proof fn signs_follow(series: Series, size: Number, first: Int, grid: Grid) {
   require size.units.value() > 0,
-    only_zero_is_anchored(series),
+    series.only_zero_is_anchored(),
     rules.grants(series, size, first, grid)
   claim signs_allow(series, first, grid)
 }

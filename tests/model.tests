@@ -83,7 +83,8 @@ fn off_center(wish: Wish, ticks: Ticks, intervals: Int) -> Int {
   (ticks.bottom / step - (best else panic("the ticks span the values"))).abs()
 }
 
-// What a layout is judged by. The product of its shares is `used` / `available`.
+// What a layout is judged by. The product of its shares is `used` / `available`, and its worth is
+// that halved `roughness` times.
 data Merit {
   roughness: Int,
   used: Integer,
@@ -117,17 +118,18 @@ fn merit(wishes: [Wish], axes: [Ticks], intervals: Int, row: Int) -> Merit {
 }
 
 fn Merit.is_better_than(self, other: Merit) -> Bool {
-  by_product = @used.mul(other.available).compare(other.used.mul(@available))
-  (@roughness, -by_product, @tie_breaks()) < (other.roughness, 0, other.tie_breaks())
+  ours = @used.mul(other.available).shl(other.roughness)
+  theirs = other.used.mul(@available).shl(@roughness)
+  (theirs.compare(ours), @roughness, @tie_breaks()) < (0, other.roughness, other.tie_breaks())
 }
 
 fn Merit.tie_breaks(self) -> (Int, Int, Int, Int, Int) {
   (@across_zero, @digit_count, -@intervals, @off_center, @row)
 }
 
-// Of the ticks that give an axis all that it asks for, returns those with the smallest of the
-// roundest steps that are nearest the center. A series with one value has no share to lose, so it
-// takes any step that's as round sooner than cross zero.
+// Of the ticks that give an axis all that it asks for, returns those that are worth most, then
+// roundest and then nearest the center. A series with one value has no share to lose, so it takes
+// any step that's as round sooner than cross zero.
 fn best_ticks(wish: Wish, steps: [Int], lone: Int?, intervals: Int, row: Int) -> Ticks? {
   var granted = List<Ticks>()
   for step in steps {
@@ -139,7 +141,8 @@ fn best_ticks(wish: Wish, steps: [Int], lone: Int?, intervals: Int, row: Int) ->
 
   best = try granted.min_by(ticks => {
     crosses = wish.a == wish.b and ticks.cross_zero(intervals)
-    (roughness(ticks.step), crosses, ticks.step != lone, ticks.step)
+    divisor = 2.pow(roughness(ticks.step)) * if wish.a == wish.b { 1 } else { ticks.step }
+    (divisor, roughness(ticks.step), crosses, ticks.step != lone, ticks.step)
   })
 
   step = best.step
@@ -403,6 +406,27 @@ test "neither of two series on opposite sides of zero is flattened" (
 
   scales = gridlines.layout(Plot { height: F64(2 * room) }, axes).scales
   expect scales[0].share > 1.0 / 16.0 and scales[1].share > 1.0 / 16.0
+}
+
+type Digit = Int where 1 <= it <= 9
+
+// This doesn't use the model either. With the level value as its step and on the middle gridline,
+// the first series would have half of the height, and the second over a quarter.
+test "a level value that isn't round flattens neither series" (
+  level: Digit,
+  multiples: Digit,
+  below: Reach,
+) {
+  high = F64(level * (1 + multiples))
+  axes = [
+    Axis { low: F64(level), high, label_height: 1.0, level: F64(level) },
+    Axis { low: F64(-below), high: 0.0, label_height: 1.0, level: 0.0 },
+  ]
+
+  for room in 2 * multiples..=40 {
+    scales = gridlines.layout(Plot { height: F64(2 * room) }, axes).scales
+    expect scales[0].share > 1.0 / 16.0 and scales[1].share > 1.0 / 16.0
+  }
 }
 
 // Takes any two floats as a range, or returns none if one isn't finite.
