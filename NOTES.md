@@ -5,17 +5,14 @@ The examples are on a plot 400 high, with labels 12 high.
 
 1. Should a tie go first to the fewest axes across zero? It does, ahead of the tie-breaks that the
    owner settled. Otherwise a lone bar of 35 gets -15 to 65, and not 0 to 65.
-2. Should a round step win at any cost in height? It does. With 32 to 61 level at 32, and -31 to 1
-   level at 0, the second axis is -50 to 750 and its series uses 4% of the height. A step of 4 on the
-   first would give them 45% and 40%. Round steps could give way once a share gets too small.
-3. Should a step be allowed more than three digits? It isn't, so an axis that's fixed at 0 and 65535
+2. Should a step be allowed more than three digits? It isn't, so an axis that's fixed at 0 and 65535
    is refused, and its `fixed_max` is named. Five steps of 13107 would fit.
-4. Should an axis still reach its level value when the values can't be level? It doesn't. Rainfall
+3. Should an axis still reach its level value when the values can't be level? It doesn't. Rainfall
    of 41 to 143 can then get an axis from 40, and its bars lose their zero, because of another
    axis's fixed end. Reaching it would cost height, and can't always be done.
-5. Should a flat series that's neither level nor fixed be nearer the middle? A steady 1013.25 gets 0
+4. Should a flat series that's neither level nor fixed be nearer the middle? A steady 1013.25 gets 0
    to 16000, since its step is the place of its first digit. A finer step would center it.
-6. Should a huge `max_ticks` be refused? If no label limits the count, the time grows with its
+5. Should a huge `max_ticks` be refused? If no label limits the count, the time grows with its
    square: two level axes take 10 s at 10,000, and the largest Int never returns.
 
 ## Rules that must always hold
@@ -25,8 +22,7 @@ The examples are on a plot 400 high, with labels 12 high.
 4. The values that I asked to be level are on one gridline, or I'm told which limit prevents it.
 5. An end that I fixed stays where I put it.
 6. My labels never overlap, if I draw each one centered on its gridline.
-7. No layout with steps as round has a larger product of shares, however many ticks the plot has
-   room for.
+7. No layout that the rules allow has a greater worth, however many ticks the plot has room for.
 8. A series with one value never makes the package stop caring how much height the others use.
 9. I'm only refused, or told that my values can't be level, if no layout with steps of up to three
    digits would do. Freeing the ends that I'm told of would be enough, and each of them is needed.
@@ -34,9 +30,10 @@ The examples are on a plot 400 high, with labels 12 high.
 ## Other rules
 - A "fixed limit" is an end of an axis that the caller fixes, or the room for ticks.
 - An axis has one level value at most, and they all share one gridline.
-- Between layouts with the same product of shares, the one with the fewest axes across zero wins,
-  then the one with fewer digits in its steps (5 before 2.5), then the one with more ticks, then the
-  one whose data is nearest the middle, and then the one whose level gridline is lowest.
+- Between layouts with the same worth, the one with the rounder steps wins, then the one with the
+  fewest axes across zero, then the one with fewer digits in its steps (5 before 2.5), then the one
+  with more ticks, then the one whose data is nearest the middle, and then the one whose level
+  gridline is lowest.
 - Spare intervals are split above and below the data, with an odd one above. They don't take an axis
   across zero, unless a level value or a fixed end needs that on the gridlines that were chosen.
 - A series with one value takes the smallest of the roundest steps that fit the gridlines, like any

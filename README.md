@@ -73,20 +73,20 @@ end would cut off data, for example.
 
 ## How it chooses
 
-A round step is 1, 2, 2.5 or 5 times a power of ten. Steps are all round if they can be. But every
-tick is a multiple of its step, so an axis that's fixed at 360, or level at 32, may get a step such
-as 90 or 8. That has as few digits as possible, and at most three. Rounder steps win however much
-height they waste.
+A round step is 1, 2, 2.5 or 5 times a power of ten. A step is always round, unless its axis must
+have a tick other than 0. Every tick is a multiple of its step, so an axis that's fixed at 360, or
+level at 32, may get a step such as 90 or 8. That has at most three digits.
 
-Among layouts that are equally round, it multiplies the series' shares of the height together, and
-the largest product wins. So halving one series' share is as bad as halving another's, however small
-that share is, and two series that get 50% each beat 20% and 80%. Products are compared exactly. The
-same measure is used with level values, without them, and when they're prevented.
+A layout's *worth* is the series' shares of the height multiplied together, and halved once for each
+digit of each step that isn't round. The greatest worth wins, compared exactly. So two series that
+get 50% each beat 20% and 80%, and a step of 4 only beats a round one if it more than doubles the
+product. The same measure is used with level values, without them, and when they're prevented.
 
-A series with one value is left out of the product. It still gets its ticks, its level value and a
-share of 0. If every series has one value, all equally round layouts tie.
+A series with one value is left out of the product, but its step's digits count. It still gets its
+ticks, its level value and a share of 0.
 
-A tie goes first to the layout with the fewest axes that cross zero.
+A tie goes first to the rounder steps, which have fewer digits in all those that aren't round, and
+then to the layout with the fewest axes that cross zero.
 
 Two axes on a 400-pixel plot take about 0.1 ms, and ten axes with room for 100 ticks about 6 ms.
 
@@ -112,9 +112,9 @@ That's any layout that keeps the rules above with steps of up to three digits. r
   would make the layout possible, and freeing all but any one of them wouldn't. They name `height`,
   `max_ticks` or both just when freeing every end wouldn't help, and then it's those that rule out
   one more tick. For `no_layout`, this is about a layout that ignores the level values.
-- No possible layout has rounder steps, or steps as round and a larger product of shares. Rounder
-  means fewer digits in all the steps that aren't round. A series with one value is left out of the
-  product. If the level values are prevented, this is among the layouts that ignore them.
+- Each step is round, unless its axis must have a tick other than 0. No possible layout that keeps
+  this rule has a greater worth, or the same worth and rounder steps. If the level values are
+  prevented, this is among the layouts that ignore them.
 
 The proofs are about exact decimals, and about calls that return. That a series' `low` is still at
 most its `high` once they're decimals is checked on every call.
@@ -123,8 +123,8 @@ These are only tested:
 
 - Reading your floats as decimals, printing a tick, and the floats that `to_float()` and `share`
   give.
-- How ties are broken, that no axis crosses zero without need, where spare intervals go, which round
-  step a series with one value gets, and which of two clashing ends is named. These are compared
+- The other tie-breaks, that no axis crosses zero without need, where spare intervals go, which
+  round step a series with one value gets, and which of two clashing ends is named. These are compared
   with a model that tries every step and offset, on plots with room for up to 131 ticks, or 34 if
   they have fixed ends.
 - That no input causes a panic, on floats of every size.

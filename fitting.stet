@@ -123,7 +123,8 @@ pub type Options {
   pub readonly fits: List<Fit>,
 }
   claim every fit in @fits { is_held_by(@series, fit) and has_height_of(fit, @series) }
-  claim is_in_order(@fits) and matches_every_rival(@fits, @series, @max_intervals)
+  claim every fit in @fits { rules.is_allowed(@series, fit.step.size) }
+  claim is_in_order(@fits, @series) and matches_every_rival(@fits, @series, @max_intervals)
   claim if rules.is_free(@series) and @max_intervals >= 2 {
     any fit in @fits { goes_on(@series, fit, rules.centered()) }
   }
@@ -135,7 +136,7 @@ pub fn Options.new(series: Series, max_intervals: Int) -> Options {
   var fits = List<Fit>()
   for at, step in tried {
     invariant every fit in fits {
-      every later in at..tried.size { rules.is_as_good(fit.step.size, tried[later].size) }
+      every later in at..tried.size { rules.is_as_good(series, fit.step.size, tried[later].size) }
     }
 
     invariant every done in tried[..at] { has_fit_for(done.size, fits, series, max_intervals) }
@@ -184,6 +185,28 @@ fn Options.spare_below(self, fit: Fit, grid: Grid) -> Size? {
   }
 
   if least <= below <= most { below } else { none }
+}
+
+// Multiplies a layout's worth by one fit's share of the height, and halves it for each digit of a
+// step that isn't round.
+pub fn Options.weigh(self, fit_index: Size, intervals: Size, edit worth: Fraction) {
+  proved require fit_index < @fits.size
+  spec merit = rules.axis_merit(@series, @fits[fit_index].step.size, intervals)
+  claim worth.top.value() == (old worth).top.value() * merit.used
+  claim worth.bottom.value() == (old worth).bottom.value() * merit.available
+
+  fit = @fits[fit_index]
+  penalty = 1 << fit.step.roughness
+  prove penalty == rules.penalty(fit.step.size)
+
+  // A series with one value has a share of 0 on every grid, which would make them all tie.
+  if not fit.data_height.is_zero() {
+    factor = fit.data_height.divided_by(intervals * penalty)
+    prove factor.top.value() == merit.used and factor.bottom.value() == merit.available
+    worth = worth.times(factor)
+  } else if penalty > 1 {
+    worth.bottom = worth.bottom.mul_int(penalty)
+  }
 }
 
 // Returns the axis's ticks on a grid where it has a place.
@@ -289,15 +312,15 @@ pub spec fn Options.best_on(self, grid: Grid) -> Int? {
 
 pub spec fn Options.step_on(self, grid: Grid) -> Number {
   require @best_on(grid) is not none
-  claim result.units.value() > 0 and rules.is_step(result)
+  claim result.units.value() > 0 and rules.is_step(result) and rules.is_allowed(@series, result)
 
   @fits[@best_on(grid) else never].step.size
 }
 
-spec fn is_in_order(fits: [Fit]) -> Bool {
+spec fn is_in_order(fits: [Fit], series: Series) -> Bool {
   every later in 0..fits.size {
     every earlier in 0..later {
-      rules.is_as_good(fits[earlier].step.size, fits[later].step.size)
+      rules.is_as_good(series, fits[earlier].step.size, fits[later].step.size)
     }
   }
 }

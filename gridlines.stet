@@ -35,8 +35,9 @@ pub data Layout {
   level: Level,
 }
 
-// Chooses the ticks of all the axes together. Of the layouts with the roundest steps, it returns
-// the one with the largest product of the series' shares, leaving out any series with one value.
+// Chooses the ticks of all the axes together. It returns the layout with the greatest worth, which
+// is the product of the series' shares, halved for each digit of each step that isn't round. A
+// series with one value has no share in that.
 export fn layout(plot: Plot, axes: [Axis]) -> Layout fails Problem {
   // These two have claims of their own, which say exactly what they return.
   spec asked = Series.of_each(axes)

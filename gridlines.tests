@@ -185,7 +185,7 @@ test "0 °C can be level with 32 °F" {
     == ["-10 -5 0 5 10 15 20", "16 24 32 40 48 56 64"]
 }
 
-test "a round step is used if one fits, even where another would waste less" {
+test "a round step is used where another would waste only a little less" {
   axis = Axis { ..spanning(0.0, 118.0), level: 60.0 }
   expect ticks(layout(room_for(8), [axis])) == ["0 20 40 60 80 100 120"]
   low = Axis { ..spanning(30.0, 90.0), level: 60.0 }
@@ -388,4 +388,17 @@ test "a step of 4 loses to a round one if it wouldn't double the product of shar
 test "an axis that needs no tick but 0 has a round step, whatever that wastes" {
   plot = Plot { height: 400.0, max_ticks: 2 }
   expect ticks(layout(plot, [unleveled(999.0, 1001.0)])) == ["0 2000"]
+}
+
+test "the digits of a flat series' step count, though it has no share" {
+  dial = Axis { ..spanning(1.0, 1.0), fixed_min: 0.0, fixed_max: 6.0 }
+
+  // Two intervals would give the second series the whole height, but the dial a step of 3.
+  expect ranges(layout(room_for(3), [dial, spanning(0.0, 2.0)])) == ["0 to 6 by 2", "0 to 3 by 1"]
+}
+
+test "a tie in worth goes first to the rounder steps" {
+  // 16 to 44 by 4, with -20 to 15 by 5, has just twice the product, and is better centered.
+  axes = [Axis { ..spanning(20.0, 26.0), level: 32.0 }, with_zero(-20.0, 15.0)]
+  expect ranges(layout(room_for(7), axes)) == ["20 to 34 by 2", "-120 to 20 by 20"]
 }

@@ -35,10 +35,21 @@ pub spec fn is_allowed(series: Series, step: Number) -> Bool {
   roughness(step) == 0 or not series.only_zero_is_anchored()
 }
 
-// Whether a step is rounder than another, or else as round and no larger.
-pub spec fn is_as_good(step: Number, other: Number) -> Bool {
-  roughness(step) < roughness(other)
-    or (roughness(step) == roughness(other) and step.is_at_most(other))
+// A step's cost is its size times its penalty. This has the sign of one's cost minus another's.
+pub spec fn cost_gap(step: Number, other: Number) -> Int {
+  penalty(step) * (step.units.value() * other.denominator())
+    - penalty(other) * (other.units.value() * step.denominator())
+}
+
+// Whether a step costs less than another, or else the same and is at least as round. For a series
+// with one value, roundness comes first.
+pub spec fn is_as_good(series: Series, step: Number, other: Number) -> Bool {
+  (by_cost, by_roughness) = (cost_gap(step, other), roughness(step) - roughness(other))
+  if series.high.equals(series.low) {
+    by_roughness < 0 or (by_roughness == 0 and by_cost <= 0)
+  } else {
+    by_cost < 0 or (by_cost == 0 and by_roughness <= 0)
+  }
 }
 
 // Whether ticks that begin `first` steps from zero give a series all that it asks for.
@@ -61,9 +72,11 @@ pub spec fn is_within(grid: Grid, max_intervals: Int) -> Bool {
   1 <= grid.intervals <= max_intervals and grid.level_row <= grid.intervals
 }
 
-// For a series with one value, which has no share, only roundness counts.
+// A step that isn't allowed is no rival. For a series with one value, which has no share, only
+// roundness counts.
 pub spec fn serves_as_well(series: Series, step: Number, other: Number) -> Bool {
-  is_as_good(step, other)
+  not is_allowed(series, other)
+    or is_as_good(series, step, other)
     or (series.high.equals(series.low) and roughness(step) <= roughness(other))
 }
 
@@ -133,7 +146,7 @@ pub spec fn axis_merit(series: Series, step: Number, intervals: Int) -> Merit {
     roughness: roughness(step),
     used: series.high.gap_above(series.low) * step.denominator(),
     available: step.units.value() * (series.high.denominator() * series.low.denominator())
-      * intervals * penalty(step),
+      * (intervals * penalty(step)),
   }
 }
 

@@ -8,11 +8,11 @@ part proofs/search
 
 // What decides between two grids, with what matters most first.
 data Score {
-  // How far the steps are from round, added up.
+  // The series' shares of the height, multiplied, and halved `roughness` times. It's exact, so that
+  // a tie is always seen as one.
+  worth: Fraction,
+  // The digits in all the steps that aren't round.
   roughness: Int,
-  // The series' shares of the height, multiplied, so that halving any one of them is as bad as
-  // halving another. It's exact, so that a tie is always seen as one.
-  share_product: Fraction,
   // How many axes have ticks on both sides of zero. What follows is only a matter of looks, and
   // isn't worth a negative tick on an axis of rainfall.
   crossings: Int,
@@ -26,11 +26,10 @@ data Score {
 fn Score.beats(self, other: Score) -> Bool {
   claim if result { @merit().is_as_good(other.merit()) } else { other.merit().is_as_good(@merit()) }
 
-  if @roughness != other.roughness { return @roughness < other.roughness }
-  by_shares = @share_product.compare(other.share_product)
-  if by_shares != 0 { return by_shares > 0 }
-  (@crossings, @digit_count, -@intervals, @shift)
-    < (other.crossings, other.digit_count, -other.intervals, other.shift)
+  by_worth = @worth.compare(other.worth)
+  if by_worth != 0 { return by_worth > 0 }
+  (@roughness, @crossings, @digit_count, -@intervals, @shift)
+    < (other.roughness, other.crossings, other.digit_count, -other.intervals, other.shift)
 }
 
 fn suits_all(axes: [Options], grid: Grid) -> Bool {
@@ -44,30 +43,23 @@ fn score(axes: [Options], grid: Grid) -> Score {
   claim result.merit() == merit_on(axes, grid)
 
   spec (asked, chosen) = (series_of(axes), steps_on(axes, grid))
-  var share_product = Fraction.whole(1), roughness = 0, crossings = 0, digit_count = 0, shift = 0
+  var worth = Fraction.whole(1), roughness = 0, crossings = 0, digit_count = 0, shift = 0
   for at, options in axes {
-    invariant rules.merit(asked[..at], chosen[..at], grid.intervals) == Merit {
-      roughness,
-      used: share_product.top.value(),
-      available: share_product.bottom.value(),
-    }
+    invariant rules.merit(asked[..at], chosen[..at], grid.intervals)
+      == Merit { roughness, used: worth.top.value(), available: worth.bottom.value() }
 
     placement = options.place(grid) else panic("only a grid that suits every axis is scored")
     fit = options.fits[placement.fit_index]
     prove fit.step.size == chosen[at]
 
-    // A series with one value has a share of 0 on every grid, which would make them all tie.
-    if not fit.data_height.is_zero() {
-      share_product = share_product.times(fit.data_height.divided_by(grid.intervals))
-    }
-
+    options.weigh(placement.fit_index, grid.intervals, edit worth)
     roughness += fit.step.roughness
     if fit.crosses_zero(grid, placement.spare_below) { crossings += 1 }
     digit_count += fit.step.digit_count
     shift += (placement.spare_below - fit.best_spare_below(grid.intervals - fit.intervals)).abs()
   }
 
-  Score { roughness, share_product, crossings, digit_count, intervals: grid.intervals, shift }
+  Score { worth, roughness, crossings, digit_count, intervals: grid.intervals, shift }
 }
 
 // The highest gridline that's worth trying for level values.
@@ -160,11 +152,7 @@ pub spec fn merit_on(axes: [Options], grid: Grid) -> Merit {
 }
 
 spec fn Score.merit(self) -> Merit {
-  Merit {
-    roughness: @roughness,
-    used: @share_product.top.value(),
-    available: @share_product.bottom.value(),
-  }
+  Merit { roughness: @roughness, used: @worth.top.value(), available: @worth.bottom.value() }
 }
 
 pub spec fn are_options_for(options: [Options], axes: [Series], max_intervals: Int) -> Bool {

@@ -49,6 +49,12 @@ pub fn Series.with_ends(self, fixed_min: Number?, fixed_max: Number?) -> Series 
   Series { ..self, fixed_min, fixed_max }
 }
 
+pub fn Series.is_flat(self) -> Bool {
+  claim result == @high.equals(@low)
+
+  @high.minus(@low).units.is_zero()
+}
+
 // The values that have to be ticks.
 pub fn Series.anchors(self) -> List<Number> {
   claim every value: Number { result.has(value) == @is_anchor(value) }

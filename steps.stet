@@ -18,17 +18,24 @@ pub type Step {
   pub readonly digit_count: Int,
   // It's 0 for a round step, and otherwise the count of digits.
   pub readonly roughness: Int,
+  // This puts steps in the order of their cost, which is the size doubled `roughness` times. On any
+  // one grid, what an axis is worth is in inverse proportion to that.
+  cost_rank: Int,
 }
   claim @size.units.value() > 0
   claim rules.is_step(@size) and @roughness == rules.roughness(@size)
+  claim @cost_rank == rank(@size)
 
-// Returns the steps from best to worst. That's the roundest first, and then the smallest, since it
-// wastes the least height.
+// Returns the steps from best to worst. That's the least costly first, and then the roundest. A
+// series with one value has no share to lose, so for it the roundest come first.
 pub fn worth_trying(series: Series, max_intervals: Int) -> List<Step> {
   claim every later in 0..result.size {
-    every earlier in 0..later { rules.is_as_good(result[earlier].size, result[later].size) }
+    every earlier in 0..later {
+      rules.is_as_good(series, result[earlier].size, result[later].size)
+    }
   }
 
+  claim every each in result { rules.is_allowed(series, each.size) }
   claim leaves_none_out(result, series, max_intervals)
   claim if rules.is_free(series) { rules.can_go_on(series, rules.centered()) }
 
@@ -50,16 +57,11 @@ pub fn worth_trying(series: Series, max_intervals: Int) -> List<Step> {
   choices = digit_choices(series)
   var steps = List<Step>()
   for magnitude in finest..coarsest + 1 {
-    invariant is_rising(steps)
-    invariant every each in steps { rank(each.size) <= 1000 * magnitude }
+    invariant every each in steps { rules.is_allowed(series, each.size) }
     invariant lists_all(steps, choices, finest, magnitude - 1)
 
     for at, digits in choices {
-      invariant is_rising(steps)
-      invariant every each in steps {
-        rank(each.size) <= 1000 * magnitude + if at == 0 { 0 } else { padded(choices[at - 1]) }
-      }
-
+      invariant every each in steps { rules.is_allowed(series, each.size) }
       invariant lists_all(steps, choices, finest, magnitude - 1)
       invariant every done in choices[..at] { lists(steps, done, magnitude) }
 
@@ -67,13 +69,17 @@ pub fn worth_trying(series: Series, max_intervals: Int) -> List<Step> {
     }
   }
 
-  steps.sort_by(each => each.roughness)
+  is_flat = series.is_flat()
+  steps.sort_by(each => {
+    if is_flat { (each.roughness, each.cost_rank) } else { (each.cost_rank, each.roughness) }
+  })
+
   prove every later in 0..steps.size {
     every earlier in 0..later {
-      steps[earlier].roughness < steps[later].roughness
-        or (steps[earlier].roughness == steps[later].roughness
-          and rank(steps[earlier].size) <= rank(steps[later].size))
+      rules.is_as_good(series, steps[earlier].size, steps[later].size)
     }
+  } by {
+    rank_gives_order(steps[earlier].size, steps[later].size)
   }
 
   proof listing_is_enough(steps, series, choices, finest, coarsest, max_intervals)
@@ -130,11 +136,14 @@ fn largest_magnitude(numbers: [Number]) -> Int? {
   largest
 }
 
-// Returns the digits that a step may have, in the order of their size within a power of ten.
-// Every step divides zero, but a value such as 360 or 32 may need one that isn't round.
+// Returns the digits that a step may have. Every step divides zero, but a value such as 360 or 32
+// may need one that isn't round.
 fn digit_choices(series: Series) -> List<Int> {
   claim every digits in result { 1 <= digits <= 999 and digits % 10 != 0 }
-  claim every at in 1..result.size { padded(result[at - 1]) <= padded(result[at]) }
+  claim if series.only_zero_is_anchored() {
+    every digits in result { digits is 1 | 2 | 25 | 5 }
+  }
+
   claim has_all_digits(result, series)
 
   anchors = series.anchors().map(value => value.significant())
@@ -151,13 +160,7 @@ fn digit_choices(series: Series) -> List<Int> {
     }
   }
 
-  choices.sorted_by(pad_to_three)
-}
-
-fn pad_to_three(digits: Int) -> Int {
-  claim if 1 <= digits <= 999 { result == padded(digits) }
-
-  digits * 10.pow(3 - digit_count(digits))
+  choices
 }
 
 // Whether the value is a multiple of `digits` times some power of ten. Nine more zeros give it all
@@ -175,10 +178,15 @@ fn step(digits: Int, magnitude: Int) -> Step {
   claim result.size.digits() == digits and magnitude_of(result.size) == magnitude
 
   count = digit_count(digits)
+  roughness = if round_digits.has(digits) { 0 } else { count }
+
+  // The rank is the cost's magnitude, followed by its first four digits.
+  cost = digits * 10.pow(4 - count) * 2.pow(roughness)
   Step {
     size: Scientific { digits, exponent: magnitude + 1 - count }.number(),
     digit_count: count,
-    roughness: if round_digits.has(digits) { 0 } else { count },
+    roughness,
+    cost_rank: 10_000 * magnitude + if cost < 10_000 { cost } else { 10_000 + cost / 10 },
   }
 }
 

@@ -9,6 +9,13 @@ test "the steps run from too fine to larger than every value" {
   expect listed(spanning(-3.0, 4.0), 9) == "0.1 0.2 0.25 0.5 1 2 2.5 5 10 20 25 50"
 }
 
+test "a step that isn't round ranks as twice its size for each digit, and loses a tie" {
+  steps = listed(Axis { ..spanning(32.0, 61.0), level: 32.0 }, 16).split(' ').list()
+  expect steps.filter(
+    step => ["0.8", "1.6", "2", "3.2", "4", "5", "6.25", "8", "10", "50"].has(step)
+  ) == ["0.8", "2", "5", "1.6", "4", "10", "3.2", "8", "50", "6.25"]
+}
+
 test "a single value gets one step, of about its own size" {
   expect listed(spanning(1234.5, 1234.5), 9) == "1000"
   expect listed(spanning(1.0 / 3.0, 1.0 / 3.0), 9) == "0.1"

@@ -33,10 +33,12 @@ proof fn rival_is_matched(options: Options, rival: Rival) {
 
   if options.best_on(rival.grid) is some(index) {
     best = options.fits[index].step.size
-    prove every fit in options.fits {
-      if best.is_at_most(fit.step.size) and fit.step.size.is_at_most(rival.step) {
-        best.is_at_most(rival.step)
+    prove every at, fit in options.fits {
+      if index < at and rules.serves_as_well(options.series, fit.step.size, rival.step) {
+        rules.serves_as_well(options.series, best, rival.step)
       }
+    } by {
+      rules.serving_is_transitive(options.series, best, fit.step.size, rival.step)
     }
   }
 }

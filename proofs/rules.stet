@@ -49,22 +49,31 @@ proof fn joining_keeps_order(a: Merit, b: Merit, worse_a: Merit, worse_b: Merit)
   claim a.joined(b).is_as_good(worse_a.joined(worse_b))
 }
 
+pub proof fn serving_is_transitive(series: Series, a: Number, b: Number, c: Number) {
+  require is_as_good(series, a, b), serves_as_well(series, b, c)
+  claim serves_as_well(series, a, c)
+
+  prove cost_gap(a, c) * b.denominator()
+    == cost_gap(a, b) * c.denominator() + cost_gap(b, c) * a.denominator()
+}
+
 proof fn better_step_has_more_merit(series: Series, step: Number, other: Number, intervals: Int) {
   require intervals > 0,
     step.units.value() > 0,
     other.units.value() > 0,
+    is_allowed(series, other),
     serves_as_well(series, step, other)
 
   (ours, theirs) = (axis_merit(series, step, intervals), axis_merit(series, other, intervals))
   claim ours.is_positive() and theirs.is_positive() and ours.is_as_good(theirs)
 
+  if series.high.equals(series.low) { return }
   factor = series.high.gap_above(series.low)
     * (series.high.denominator() * series.low.denominator()) * intervals
-  scaling_keeps_order(
-    step.units.value() * other.denominator(),
-    other.units.value() * step.denominator(),
-    factor,
-  )
+  prove factor > 0
+  prove theirs.used * ours.available - ours.used * theirs.available
+    == cost_gap(step, other) * factor
+  scaling_keeps_order(cost_gap(step, other), 0, factor)
 }
 
 // On one grid the axes don't affect each other, so the best layout has each one's best step.
@@ -74,7 +83,7 @@ pub proof fn better_steps_have_more_merit(
   others: [Number],
   intervals: Int,
 ) {
-  require intervals > 0, steps.size == axes.size, others.size == axes.size
+  require intervals > 0, steps.size == axes.size, all_are_allowed(axes, others)
   require every step in steps { step.units.value() > 0 }
   require every step in others { step.units.value() > 0 }
   require every index, series in axes { serves_as_well(series, steps[index], others[index]) }

@@ -100,7 +100,9 @@ pub proof fn best_candidate_is_best(
 
   prove every grid: Grid {
     every others: List<Number> {
-      if rules.is_within(grid, max_intervals) and rules.all_can_use(axes, others, grid) {
+      if rules.is_within(grid, max_intervals)
+          and rules.all_can_use(axes, others, grid)
+          and rules.all_are_allowed(axes, others) {
         merit_on(options, best).is_as_good(rules.merit(axes, others, grid.intervals))
       }
     }
@@ -124,7 +126,8 @@ proof fn best_fits_are_best(options: [Options], others: [Number], grid: Grid, ma
 
   require are_options_for(options, axes, max_intervals),
     rules.is_within(grid, max_intervals),
-    rules.all_can_use(axes, others, grid)
+    rules.all_can_use(axes, others, grid),
+    rules.all_are_allowed(axes, others)
 
   claim all_go_on(options, grid)
     and merit_on(options, grid).is_as_good(rules.merit(axes, others, grid.intervals))

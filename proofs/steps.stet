@@ -13,31 +13,45 @@ spec fn padded(digits: Int) -> Int {
 // The power of ten that a step's first digit stands for.
 spec fn magnitude_of(size: Number) -> Int { size.exponent() + width(size.digits()) - 1 }
 
-// A whole number that puts steps in the order of their size.
-spec fn rank(size: Number) -> Int { 1000 * magnitude_of(size) + padded(size.digits()) }
+// A whole number that puts steps in the order of their cost.
+spec fn rank(size: Number) -> Int { 10_000 * cost_magnitude(size) + cost_digits(size) }
 
-spec fn is_rising(steps: [Step]) -> Bool {
-  every later in 0..steps.size {
-    every earlier in 0..later { rank(steps[earlier].size) <= rank(steps[later].size) }
-  }
+spec fn padded_cost(size: Number) -> Int { padded(size.digits()) * rules.penalty(size) }
+
+spec fn cost_magnitude(size: Number) -> Int {
+  magnitude_of(size) + if padded_cost(size) < 1000 { 0 } else { 1 }
+}
+
+// The digits of a step's cost, with zeros added to make four.
+spec fn cost_digits(size: Number) -> Int {
+  if padded_cost(size) < 1000 { 10 * padded_cost(size) } else { padded_cost(size) }
 }
 
 proof fn rank_gives_order(a: Number, b: Number) {
-  require rules.is_step(a), rules.is_step(b), rank(a) <= rank(b)
+  require rules.is_step(a), rules.is_step(b)
+  claim if rank(a) < rank(b) { rules.cost_gap(a, b) < 0 }
+  claim if rank(a) == rank(b) { rules.cost_gap(a, b) == 0 }
 
-  about rank(a), rank(b)
-  claim a.is_at_most(b)
-
-  (low, high) = (magnitude_of(a) + a.places + b.places, magnitude_of(b) + a.places + b.places)
-  scaled_up(a, b.places)
-  scaled_up(b, a.places)
+  (low, high) = (cost_magnitude(a) + a.places + b.places, cost_magnitude(b) + a.places + b.places)
+  cost_scaled_up(a, b.places)
+  cost_scaled_up(b, a.places)
   if low < high {
     number.powers_grow(low + 1, high)
-    mul_monotonic(padded(a.digits()), 1000, big.power(10, low))
-    mul_monotonic(100, padded(b.digits()), big.power(10, high))
+    scaling_keeps_order(cost_digits(a), 10_000, big.power(10, low))
+    mul_monotonic(1000, cost_digits(b), big.power(10, high))
   } else {
-    mul_monotonic(padded(a.digits()), padded(b.digits()), big.power(10, low))
+    scaling_keeps_order(cost_digits(a), cost_digits(b), big.power(10, low))
   }
+}
+
+proof fn cost_scaled_up(size: Number, places: Int) {
+  require rules.is_step(size), places >= 0
+  claim 1000 <= cost_digits(size) < 10_000 and cost_magnitude(size) + size.places >= 0
+  claim 1000 * (rules.penalty(size) * (size.units.value() * big.power(10, places)))
+    == cost_digits(size) * big.power(10, cost_magnitude(size) + size.places + places)
+
+  scaled_up(size, places)
+  cases rules.roughness(size), padded_cost(size) < 1000
 }
 
 // Writes a step as its padded digits times a power of ten, so that two can be compared.
@@ -153,11 +167,12 @@ proof fn magnitude_gives_size(size: Number) {
 proof fn same_step_serves(series: Series, size: Number, rival: Rival) {
   require rival.suits(series)
   require size.digits() == rival.step.digits(), magnitude_of(size) == magnitude_of(rival.step)
-  claim rules.can_use(series, size, rival.grid) and rules.is_as_good(size, rival.step)
+  claim rules.can_use(series, size, rival.grid) and rules.serves_as_well(series, size, rival.step)
 
   Rival { step: other, first, grid } = rival
   last = first + grid.intervals
   rank_gives_order(size, other)
+  prove size.equals(other)
   number.equal_steps_count_alike(series.high, last, size, other)
   if series.fixed_max is some(end) { number.equal_steps_count_alike(end, last, size, other) }
   if series.level is some(level) {
@@ -171,7 +186,7 @@ proof fn large_step_serves(series: Series, size: Number, rival: Rival) {
   require rival.suits(series), size.digits() == 1, is_above_all(magnitude_of(size), series)
   require magnitude_of(rival.step) > magnitude_of(size)
     or (series.only_zero_is_anchored() and rules.roughness(rival.step) > 0)
-  claim rules.can_use(series, size, rival.grid) and rules.is_as_good(size, rival.step)
+  claim rules.can_use(series, size, rival.grid) and rules.serves_as_well(series, size, rival.step)
 
   Rival { step: other, first, grid } = rival
   magnitude = magnitude_of(size)
