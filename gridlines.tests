@@ -402,3 +402,31 @@ test "a tie in worth goes first to the rounder steps" {
   axes = [Axis { ..spanning(20.0, 26.0), level: 32.0 }, with_zero(-20.0, 15.0)]
   expect ranges(layout(room_for(7), axes)) == ["20 to 34 by 2", "-120 to 20 by 20"]
 }
+
+test "bars keep their zero when another axis's fixed end keeps the zeros apart" {
+  humidity = Axis { ..weather(30.0, 90.0), fixed_min: 0.0, fixed_max: 100.0 }
+  chosen = layout(Plot { height: 400.0 }, [weather(41.0, 143.0), weather(-9.4, 27.6), humidity])
+  expect ranges(chosen) == ["0 to 200 by 50", "-10 to 30 by 10", "0 to 100 by 25"]
+  expect chosen.tick_count == 5 and chosen.level == :prevented_by([:fixed_min(2)])
+  expect shares(chosen) == [0.51, 0.925, 0.6]
+}
+
+test "an axis whose own end shuts out its level value is excused, and the others aren't" {
+  pressure = Axis { ..weather(981.0, 1034.0), fixed_min: 980.0 }
+  chosen = layout(Plot { height: 400.0 }, [weather(41.0, 143.0), pressure])
+  expect ranges(chosen) == ["0 to 150 by 50", "980 to 1040 by 20"]
+  expect chosen.tick_count == 4 and chosen.level == :prevented_by([:fixed_min(1)])
+}
+
+test "a level value that's prevented is reached, but needn't be a tick" {
+  chosen = layout(Plot { height: 400.0 }, [weather(41.0, 143.0), level_at(1013.0, 981.0, 1004.0)])
+  expect ranges(chosen) == ["0 to 150 by 10", "980.0 to 1017.5 by 2.5"]
+  expect chosen.tick_count == 16 and chosen.level == :prevented_by([:height])
+}
+
+test "the level values are all ignored if no layout reaches them all" {
+  axes = [weather(41.0, 43.0), level_at(-5.0, 3.0, 7.0)]
+  chosen = layout(Plot { height: 400.0, max_ticks: 2 }, axes)
+  expect ticks(chosen) == ["40 45", "0 10"]
+  expect chosen.level == :prevented_by([:max_ticks])
+}
