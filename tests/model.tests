@@ -8,13 +8,30 @@ import random
 type Tenths = Int where -400 <= it <= 400
 const tenth = 1000
 
-data Wish { a: Tenths, b: Tenths, level: Tenths?, min: Tenths?, max: Tenths? }
+// `reach` is a level value that's prevented, so that it only has to be somewhere on the axis.
+data Wish {
+  a: Tenths,
+  b: Tenths,
+  level: Tenths?,
+  min: Tenths?,
+  max: Tenths?,
+  reach: Tenths? = none,
+}
 
 fn Wish.low(self) -> Int { min(@a, @b) * tenth }
 fn Wish.high(self) -> Int { max(@a, @b) * tenth }
 
 fn Wish.values(self) -> List<Int> {
-  [some(@a), some(@b), @level, @min, @max].filter_map(value => value).map(value => value * tenth)
+  [some(@a), some(@b), @level, @min, @max, @reach]
+    .filter_map(value => value)
+    .map(value => value * tenth)
+}
+
+// What's left of a wish when the level values are prevented.
+fn Wish.prevented(self) -> Wish {
+  level = @level else return self
+  is_excused = level < (@min else level) or level > (@max else level)
+  Wish { ..self, level: none, reach: if is_excused { none } else { level } }
 }
 
 // Whether these ticks give an axis all that it asks for.
@@ -23,6 +40,7 @@ fn is_granted(wish: Wish, bottom: Int, step: Int, intervals: Int, row: Int) -> B
   if wish.level is some(level) and level * tenth != bottom + row * step { return false }
   if wish.min is some(end) and end * tenth != bottom { return false }
   if wish.max is some(end) and end * tenth != top { return false }
+  if wish.reach is some(value) and not (bottom <= value * tenth <= top) { return false }
   bottom % step == 0 and bottom <= wish.low() and wish.high() <= top
 }
 
@@ -59,7 +77,7 @@ fn lone_step(wish: Wish, max_intervals: Int) -> Int? {
   if wish.values().any(value => value != wish.low()) { return none }
   value = wish.low().abs()
   if value == 0 { return 10 * tenth }
-  if wish.values().size == 2 { return 10.pow("{value}".size - 1) }
+  if (wish.level else wish.min else wish.max) is none { return 10.pow("{value}".size - 1) }
   List
     .filled_by(6, exponent => 10.pow(exponent))
     .filter(step => value % step == 0 and step * max_intervals <= value)
@@ -234,9 +252,7 @@ fn expect_best(chosen: Layout, wishes: [Wish], max_intervals: Int, exponent: Int
     scale = chosen.scales[index]
 
     // An axis that holds nothing but zero has a step of 1, whatever the exponent.
-    is_all_zero =
-      [some(wish.a), some(wish.b), wish.level, wish.min, wish.max].all(value => (value else 0) == 0)
-    shift = if is_all_zero { 0 } else { -exponent }
+    shift = if wish.values().all(value => value == 0) { 0 } else { -exponent }
     step = decimal.read("{scale.step}e{shift}", 4) else panic("a step has at most three digits")
     ticks =
       scale.ticks.map(tick => decimal.read("{tick}e{shift}", 4) else panic("a tick is a multiple"))
@@ -265,7 +281,9 @@ fn compare(wishes: [Wish], max_intervals: Int, exponent: Int) -> Outcome {
 
   if chosen.level is :prevented_by(limits) {
     expect_to_blame(limits, wishes, max_intervals)
-    expect_best(chosen, apart, max_intervals, exponent)
+    reaching = wishes.map(wish => wish.prevented())
+    can_reach = best_merit(reaching, max_intervals) is not none
+    expect_best(chosen, if can_reach { reaching } else { apart }, max_intervals, exponent)
     return :prevented
   }
 
@@ -278,7 +296,8 @@ type Intervals = Int where 0 <= it <= 12
 type Exponent = Int where -300 <= it <= 300
 
 test "any two axes agree with the model" (a: Wish, b: Wish, room: Intervals, exponent: Exponent) {
-  _ = compare([a, b], room, exponent)
+  // A caller has no way to ask for a `reach`.
+  _ = compare([a, b].map(wish => Wish { ..wish, reach: none }), room, exponent)
 }
 
 // Generated ends nearly always cut off the data, so these are drawn more as a person would set
@@ -453,6 +472,25 @@ test "any finite ranges get ticks that hold them, with their zeros level" (
     if axis.level is not none {
       expect chosen.level is :on_gridline(row) and ticks[row].units.is_zero()
     }
+  }
+}
+
+// This doesn't use the model. With three ticks, an axis that has no fixed end can reach anything.
+test "an axis reaches its level value, whatever keeps the level values apart" (
+  series: List<(Float, Float, Float)>,
+  room: Roomy,
+) {
+  var axes = series.first_items(3).map(((a, b, level)) => {
+    Axis { low: min(a, b), high: max(a, b), label_height: 1.0, level }
+  })
+
+  axes.push(Axis { low: 2.0, high: 3.0, label_height: 1.0, level: 0.0, fixed_min: 1.0 })
+  chosen = gridlines.layout(Plot { height: F64(2 * room) }, axes)
+  expect chosen.level is :prevented_by(_)
+  for index, (_, _, level) in series.first_items(3) {
+    ticks = chosen.scales[index].ticks
+    expect (ticks[0].to_float() else -F64.infinity()) <= level
+    expect (ticks[chosen.tick_count - 1].to_float() else F64.infinity()) >= level
   }
 }
 
