@@ -7,12 +7,9 @@ The examples are on a plot 400 high, with labels 12 high.
    owner settled. Otherwise a lone bar of 35 gets -15 to 65, and not 0 to 65.
 2. Should a step be allowed more than three digits? It isn't, so an axis that's fixed at 0 and 65535
    is refused, and its `fixed_max` is named. Five steps of 13107 would fit.
-3. Should an axis still reach its level value when the values can't be level? It doesn't. Rainfall
-   of 41 to 143 can then get an axis from 40, and its bars lose their zero, because of another
-   axis's fixed end. Reaching it would cost height, and can't always be done.
-4. Should a flat series that's neither level nor fixed be nearer the middle? A steady 1013.25 gets 0
+3. Should a flat series that's neither level nor fixed be nearer the middle? A steady 1013.25 gets 0
    to 16000, since its step is the place of its first digit. A finer step would center it.
-5. Should a huge `max_ticks` be refused? If no label limits the count, the time grows with its
+4. Should a huge `max_ticks` be refused? If no label limits the count, the time grows with its
    square: two level axes take 10 s at 10,000, and the largest Int never returns.
 
 ## Rules that must always hold
@@ -26,6 +23,8 @@ The examples are on a plot 400 high, with labels 12 high.
 8. A series with one value never makes the package stop caring how much height the others use.
 9. I'm only refused, or told that my values can't be level, if no layout with steps of up to three
    digits would do. Freeing the ends that I'm told of would be enough, and each of them is needed.
+10. Every axis reaches its level value, even when they can't be level, unless its own fixed end
+    shuts it out or no layout reaches them all.
 
 ## Other rules
 - A "fixed limit" is an end of an axis that the caller fixes, or the room for ticks.
@@ -41,6 +40,7 @@ The examples are on a plot 400 high, with labels 12 high.
   of the value's first digit, and 1 for zero. If that value is level or fixed, the step is the
   largest power of ten that divides it and couldn't take the axis across zero, even with every tick
   that there's room for.
-- If any level value is prevented, they're all ignored, even those that could have been level.
+- If any level value is prevented, they all are, even those that could have been level.
+- A level value that an axis has to reach counts with its data when spare intervals are split.
 - Of two fixed ends that only clash with each other, the later one is named.
 - A label height of 0 means that the axis has no labels.

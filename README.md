@@ -51,7 +51,7 @@ Each float stands for the decimal that it prints as, so 0.1 is exactly one tenth
 |-|-|
 | `Axis.low`, `high` | The range of the series. |
 | `Axis.label_height` | The height of one label, in the plot's unit. |
-| `Axis.level` | Optional. A value, usually 0, to put on the same gridline as the other axes' level values. The axis reaches it even if the data doesn't, unless the level values are prevented. |
+| `Axis.level` | Optional. A value, usually 0, to put on the same gridline as the other axes' level values. The axis reaches it even if the data doesn't. See below for when they can't be level. |
 | `Axis.fixed_min`, `fixed_max` | Optional. The lowest or highest tick is exactly this. |
 | `Plot.height` | The distance from the lowest gridline to the highest. |
 | `Plot.label_spacing` | Gridlines are at least this many of the tallest label apart. The default is 2, and at 1 labels may touch. |
@@ -63,9 +63,14 @@ A `Layout` has the `tick_count`, a `Scale` for each axis, and `level`. A `Scale`
 `ticks` from bottom to top, and its `share`. A tick prints exactly, with the same places as the rest
 of its axis, and `to_float()` gives its nearest float.
 
-If the level values can't share a gridline, you get the best layout that ignores them, and `level`
-names the limits in the way. Those are fixed ends that would allow it if you freed them all. If
-freeing every end wouldn't help, they're the plot's `height` or `max_ticks`.
+If the level values can't share a gridline, `level` names the limits in the way. Those are fixed
+ends that would allow it if you freed them all. If freeing every end wouldn't help, they're the
+plot's `height` or `max_ticks`.
+
+You then get the best layout in which each axis still reaches its own level value, so bars keep
+their zero. The value needn't be a tick, and shares are still those of the data alone. An axis is
+excused if its level value is below its own `fixed_min` or above its own `fixed_max`. If no layout
+reaches all the rest, you get the best one that ignores every level value.
 
 `layout` fails with a `Problem` on bad input, such as a NaN. It fails with `no_layout`, which names
 limits in the same way, if there are no ticks even without the level values. That happens if a fixed
@@ -74,8 +79,9 @@ end would cut off data, for example.
 ## How it chooses
 
 A round step is 1, 2, 2.5 or 5 times a power of ten. A step is always round, unless its axis must
-have a tick other than 0. Every tick is a multiple of its step, so an axis that's fixed at 360, or
-level at 32, may get a step such as 90 or 8. That has at most three digits.
+have a tick other than 0, for a fixed end or a level value that isn't prevented. Every tick is a
+multiple of its step, so an axis that's fixed at 360, or level at 32, may get a step such as 90 or
+8. That has at most three digits.
 
 A layout's *worth* is the series' shares of the height multiplied together, and halved once for each
 digit of each step that isn't round. The greatest worth wins, compared exactly. So two series that
@@ -112,9 +118,11 @@ That's any layout that keeps the rules above with steps of up to three digits. r
   would make the layout possible, and freeing all but any one of them wouldn't. They name `height`,
   `max_ticks` or both just when freeing every end wouldn't help, and then it's those that rule out
   one more tick. For `no_layout`, this is about a layout that ignores the level values.
+- Level or not, every axis reaches its level value, unless its own fixed end shuts it out or no
+  possible layout reaches them all.
 - Each step is round, unless its axis must have a tick other than 0. No possible layout that keeps
   this rule has a greater worth, or the same worth and rounder steps. If the level values are
-  prevented, this is among the layouts that ignore them.
+  prevented, this is among the layouts that reach them, or if there's none, those that ignore them.
 
 The proofs are about exact decimals, and about calls that return. That a series' `low` is still at
 most its `high` once they're decimals is checked on every call.

@@ -58,6 +58,12 @@ fn Fit.of(series: Series, step: Step, max_intervals: Int) -> Fit? {
   var last = series.high.in_steps(step.size, :ceiling)
   proof number.larger_value_has_more(series.low, series.high, first.value(), step.size)
 
+  if series.must_reach is some(value) {
+    (below, above) = (value.in_steps(step.size, :floor), value.in_steps(step.size, :ceiling))
+    if below.compare(first) < 0 { first = below }
+    if above.compare(last) > 0 { last = above }
+  }
+
   var level_at: Integer? = none
   if series.level is some(level) {
     at = try level.in_exact_steps(step.size)
@@ -215,6 +221,8 @@ pub fn Options.scale(self, grid: Grid) -> Scale {
   claim result.ticks.size == grid.intervals + 1 and result.counts_in_steps()
   claim @best_on(grid) is not none and result.step == @step_on(grid)
   claim result.holds(@series.low, @series.high)
+  claim if @series.must_reach is some(value) { result.holds(value, value) }
+  claim if @series.level is some(level) { result.holds(level, level) }
   claim if @series.level is some(level) { result.has_tick(grid.level_row, level) }
   claim if @series.fixed_min is some(end) { result.has_tick(0, end) }
   claim if @series.fixed_max is some(end) { result.has_tick(grid.intervals, end) }
@@ -225,14 +233,14 @@ pub fn Options.scale(self, grid: Grid) -> Scale {
   first = fit.first.sub_int(placement.spare_below)
   ticks = multiples(step, first, grid.intervals)
 
-  // The fit holds the data, and the spare intervals only move each end further from it.
-  spec (bottom, top) = (first.value(), first.value() + grid.intervals)
-  proof number.more_steps_leave_less(@series.low, step, bottom, fit.first.value())
-  proof number.more_steps_leave_less(@series.high, step, fit.first.value() + fit.intervals, top)
+  proof ticks_hold(ticks, fit, placement.spare_below, @series.low, @series.high)
+  proof if @series.must_reach is some(value) {
+    ticks_hold(ticks, fit, placement.spare_below, value, value)
+  }
 
-  // Those facts count steps, and the claims compare the data with the end ticks themselves.
-  proof number.excess_gives_order(@series.low, ticks[0], bottom, step)
-  proof number.excess_gives_order(@series.high, ticks[grid.intervals], top, step)
+  proof if @series.level is some(value) {
+    ticks_hold(ticks, fit, placement.spare_below, value, value)
+  }
 
   share = fit.data_height.divided_by(grid.intervals).to_float() else panic("a share is at most 1")
   Scale { step, ticks, share }
@@ -278,6 +286,7 @@ spec fn is_held_by(series: Series, fit: Fit) -> Bool {
     and series.high.excess_over(last, step) <= 0
     and (if series.fixed_min is some(end) { end.excess_over(first, step) == 0 })
     and (if series.fixed_max is some(end) { end.excess_over(last, step) == 0 })
+    and (if series.must_reach is some(value) { value.is_between(first, last, step) })
     and (fit.level_row is none) == (series.level is none)
     and if series.level is some(level) {
       fit.level_row is some(row)

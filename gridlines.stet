@@ -23,7 +23,8 @@ pub type Level =
   | not_requested
   // They're all on this gridline, where 0 is the lowest.
   | on_gridline(Size)
-  // These limits keep them apart, so the layout is the best one that ignores them.
+  // These limits keep them apart. Each axis still reaches its own, unless one of its fixed ends
+  // shuts it out. If no layout reaches them all, they're all ignored.
   | prevented_by(List<Limit>)
 
 // The ticks for a whole plot.
@@ -114,9 +115,21 @@ export fn layout(plot: Plot, axes: [Axis]) -> Layout fails Problem {
     succeeds and result.level is not :prevented_by(_)
   }
 
+  // Level or not, each axis reaches its level value, unless its own fixed end shuts it out or no
+  // layout reaches them all.
+  spec can_reach = rules.is_possible(rules.reaching_levels(asked), space.max_intervals)
+  claim if succeeds and (result.level is not :prevented_by(_) or can_reach) {
+    result.reaches_levels(asked)
+  }
+
   // No layout has a greater worth, or the same worth and rounder steps.
   claim if succeeds {
-    granted = if result.level is :prevented_by(_) { rules.without_levels(asked) } else { asked }
+    granted = if result.level is :prevented_by(_) {
+      rules.kept_apart(asked, space.max_intervals)
+    } else {
+      asked
+    }
+
     rules.is_best(granted, result.steps(), result.tick_count - 1, space.max_intervals)
   }
 
@@ -130,8 +143,30 @@ export fn layout(plot: Plot, axes: [Axis]) -> Layout fails Problem {
   if best_layout(wanted, room) is some(best) { return best }
 
   apart = wanted.map(axis => axis.without_level())
-  fallback = best_layout(apart, room) else fail :no_layout(blame.limits_in_the_way(apart, room))
+  fallback = best_apart(wanted, room) else fail :no_layout(blame.limits_in_the_way(apart, room))
   Layout { ..fallback, level: :prevented_by(blame.limits_in_the_way(wanted, room)) }
+}
+
+// Returns the best layout that reaches the level values, or else the best that ignores them.
+fn best_apart(axes: [Series], room: Room) -> Layout? {
+  claim (result is not none) == rules.is_possible(rules.without_levels(axes), room.max_intervals)
+  claim if result is some(best) {
+    granted = rules.kept_apart(axes, room.max_intervals)
+    rules.is_best(granted, best.steps(), best.tick_count - 1, room.max_intervals)
+  }
+
+  claim if result is some(best) {
+    1 <= best.tick_count - 1 <= room.max_intervals and best.grants(rules.without_levels(axes))
+  }
+
+  claim if rules.is_possible(rules.reaching_levels(axes), room.max_intervals) {
+    result is some(best) and best.reaches_levels(axes)
+  }
+
+  proof rules.levels_never_help(axes, room.max_intervals)
+  reaching = axes.map(axis => axis.reaching(axis.level_within_ends()))
+  prove reaching == rules.reaching_levels(axes)
+  best_layout(reaching, room) else best_layout(axes.map(axis => axis.without_level()), room)
 }
 
 // Returns the best layout that gives the axes all that they ask for.
@@ -148,6 +183,8 @@ fn best_layout(axes: [Series], room: Room) -> Layout? {
   claim if result is some(best) {
     1 <= best.tick_count - 1 <= room.max_intervals and best.grants(axes)
   }
+
+  claim if result is some(best) { best.reaches_levels(axes) and best.reaches_prevented(axes) }
 
   options = axes.map(axis => Options(axis, room.max_intervals))
   proof search.candidates_are_enough(options, axes, room.max_intervals)
@@ -180,6 +217,20 @@ spec fn Layout.grants(self, axes: [Series]) -> Bool {
           scale.has_tick(row, level)
         }
     }
+}
+
+spec fn Layout.reaches_levels(self, axes: [Series]) -> Bool {
+  opaque
+  @scales.size == axes.size and every index, series in axes {
+    if series.level is some(level) { series.is_excused() or @scales[index].holds(level, level) }
+  }
+}
+
+spec fn Layout.reaches_prevented(self, axes: [Series]) -> Bool {
+  opaque
+  @scales.size == axes.size and every index, series in axes {
+    if series.must_reach is some(value) { @scales[index].holds(value, value) }
+  }
 }
 
 spec fn Layout.steps(self) -> [Number] { @scales.map(scale => scale.step) }

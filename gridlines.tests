@@ -430,3 +430,17 @@ test "the level values are all ignored if no layout reaches them all" {
   expect ticks(chosen) == ["40 45", "0 10"]
   expect chosen.level == :prevented_by([:max_ticks])
 }
+
+test "a fixed maximum excuses an axis too" {
+  depth = Axis { ..with_zero(-33.0, -12.0), fixed_max: -10.0 }
+  expect ranges(layout(room_for(6), [with_zero(-143.0, -91.0), depth]))
+    == ["-150 to 0 by 50", "-40 to -10 by 10"]
+}
+
+test "an end that only puts a level value out of reach excuses nothing" {
+  // A step that divides 97 is too small to get from there to -1000.
+  far = Axis { ..spanning(93.0, 97.0), level: -1000.0, fixed_max: 97.0 }
+  chosen = layout(room_for(4), [with_zero(40.0, 44.0), far])
+  expect ranges(chosen) == ["40 to 44 by 1", "93 to 97 by 1"]
+  expect chosen.level == :prevented_by([:fixed_max(1)])
+}

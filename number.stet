@@ -229,6 +229,11 @@ internal spec fn Number.excess_over(self, count: Int, step: Number) -> Int {
   @units.value() * step.denominator() - count * (step.units.value() * @denominator())
 }
 
+// Whether this is from `first` steps to `last` steps, including both.
+internal spec fn Number.is_between(self, first: Int, last: Int, step: Number) -> Bool {
+  @excess_over(first, step) >= 0 and @excess_over(last, step) <= 0
+}
+
 internal proof fn more_steps_leave_less(value: Number, step: Number, fewer: Int, more: Int) {
   require step.units.value() > 0, fewer <= more
 

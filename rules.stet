@@ -59,6 +59,7 @@ pub spec fn grants(series: Series, step: Number, first: Int, grid: Grid) -> Bool
     and series.high.excess_over(last, step) <= 0
     and (if series.fixed_min is some(end) { end.excess_over(first, step) == 0 })
     and (if series.fixed_max is some(end) { end.excess_over(last, step) == 0 })
+    and (if series.must_reach is some(value) { value.is_between(first, last, step) })
     and if series.level is some(level) { level.excess_over(first + grid.level_row, step) == 0 }
 }
 
@@ -94,6 +95,17 @@ pub spec fn is_possible(axes: [Series], max_intervals: Int) -> Bool {
 }
 
 pub spec fn without_levels(axes: [Series]) -> [Series] { axes.map(axis => axis.without_level()) }
+
+pub spec fn reaching_levels(axes: [Series]) -> [Series] {
+  axes.map(axis => axis.reaching(if axis.is_excused() { none } else { axis.level }))
+}
+
+// What the axes are still given when their level values are prevented.
+pub spec fn kept_apart(axes: [Series], max_intervals: Int) -> [Series] {
+  opaque
+  reaching = reaching_levels(axes)
+  if is_possible(reaching, max_intervals) { reaching } else { without_levels(axes) }
+}
 
 pub spec fn without_ends(axes: [Series]) -> [Series] {
   axes.map(axis => axis.with_ends(none, none))

@@ -8,6 +8,8 @@ pub type Series {
   pub readonly level: Number?,
   pub readonly fixed_min: Number?,
   pub readonly fixed_max: Number?,
+  // A level value that's prevented. It has to be on the axis, but needn't be a tick.
+  pub readonly must_reach: Number? = none,
 }
   claim @low.is_at_most(@high)
 
@@ -16,6 +18,7 @@ pub fn Series.of(axis: Axis) -> Series {
   claim result.level == axis.level.map(exact)
   claim result.fixed_min == axis.fixed_min.map(exact)
   claim result.fixed_max == axis.fixed_max.map(exact)
+  claim result.must_reach is none
 
   (low, high) = (exact(axis.low), exact(axis.high))
   if low.minus(high).is_positive() { panic("floats that are in order print in order") }
@@ -30,6 +33,7 @@ pub fn Series.of(axis: Axis) -> Series {
 
 pub fn Series.of_each(axes: [Axis]) -> List<Series> {
   claim result.size == axes.size
+  claim every axis in axes { Series.of(axis) returns _ }
   claim every index, axis in axes { result[index] == Series.of(axis) }
 
   axes.map(Series.of)
@@ -38,13 +42,34 @@ pub fn Series.of_each(axes: [Axis]) -> List<Series> {
 pub fn Series.without_level(self) -> Series {
   claim result.level is none and result.low == @low and result.high == @high
   claim result.fixed_min == @fixed_min and result.fixed_max == @fixed_max
+  claim result.must_reach is none
 
-  Series { ..self, level: none }
+  Series { ..self, level: none, must_reach: none }
+}
+
+// Swaps the level value for one that only has to be reached.
+pub fn Series.reaching(self, value: Number?) -> Series {
+  claim result.level is none and result.low == @low and result.high == @high
+  claim result.fixed_min == @fixed_min and result.fixed_max == @fixed_max
+  claim result.must_reach == value
+
+  Series { ..self, level: none, must_reach: value }
+}
+
+// Returns the level value, unless one of the axis's own ends shuts it out.
+pub fn Series.level_within_ends(self) -> Number? {
+  claim result == if @is_excused() { none } else { @level }
+
+  level = try @level
+  if @fixed_min is some(end) and end.minus(level).is_positive() { return none }
+  if @fixed_max is some(end) and level.minus(end).is_positive() { return none }
+  level
 }
 
 pub fn Series.with_ends(self, fixed_min: Number?, fixed_max: Number?) -> Series {
   claim result.level == @level and result.low == @low and result.high == @high
   claim result.fixed_min == fixed_min and result.fixed_max == fixed_max
+  claim result.must_reach == @must_reach
 
   Series { ..self, fixed_min, fixed_max }
 }
@@ -66,7 +91,9 @@ pub fn Series.anchors(self) -> List<Number> {
 pub fn Series.values(self) -> List<Number> {
   claim every value: Number { result.has(value) == @is_value(value) }
 
-  @anchors() + [@low, @high]
+  var values = @anchors() + [@low, @high]
+  if @must_reach is some(value) { values.push(value) }
+  values
 }
 
 // The rest of this file defines the terms that the claims use.
@@ -86,5 +113,12 @@ pub spec fn Series.only_zero_is_anchored(self) -> Bool {
 }
 
 pub spec fn Series.is_value(self, value: Number) -> Bool {
-  @is_anchor(value) or @low == value or @high == value
+  @is_anchor(value) or @low == value or @high == value or @must_reach == value
+}
+
+// Whether the level value is below the fixed minimum, or above the fixed maximum.
+pub spec fn Series.is_excused(self) -> Bool {
+  level = @level else return false
+  (@fixed_min is some(bottom) and not bottom.is_at_most(level))
+    or (@fixed_max is some(top) and not level.is_at_most(top))
 }

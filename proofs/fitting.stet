@@ -70,3 +70,21 @@ proof fn usable_grid_has_a_fit(fits: [Fit], series: Series, grid: Grid, max_inte
     prove Rival { step, first: first.steps, grid }.suits(series)
   }
 }
+
+proof fn ticks_hold(ticks: [Number], fit: Fit, spare_below: Size, low: Number, high: Number) {
+  (step, first, last) = (fit.step.size, fit.first.value(), fit.first.value() + fit.intervals)
+  (bottom, top) = (first - spare_below, first - spare_below + ticks.size - 1)
+
+  require last <= top, every row, tick in ticks { tick.is_multiple(bottom + row, step) }
+  require low.excess_over(first, step) >= 0, high.excess_over(last, step) <= 0
+
+  claim ticks[0].is_at_most(low) and high.is_at_most(ticks[ticks.size - 1])
+
+  // The fit holds the values, and the spare intervals only move each end further from them.
+  number.more_steps_leave_less(low, step, bottom, first)
+  number.more_steps_leave_less(high, step, last, top)
+
+  // Those facts count steps, and the claim compares the values with the end ticks themselves.
+  number.excess_gives_order(low, ticks[0], bottom, step)
+  number.excess_gives_order(high, ticks[ticks.size - 1], top, step)
+}

@@ -1,13 +1,14 @@
 // Lemmas about which layouts are possible.
 part of rules
 
-// Whether two series have the same data, and the first fixes or levels only what the second does.
+// Whether two series have the same data, and the first asks for only what the second does.
 pub spec fn asks_no_more(series: Series, other: Series) -> Bool {
   series.low == other.low
     and series.high == other.high
     and (series.level is none or series.level == other.level)
     and (series.fixed_min is none or series.fixed_min == other.fixed_min)
     and (series.fixed_max is none or series.fixed_max == other.fixed_max)
+    and (series.must_reach is none or series.must_reach == other.must_reach)
 }
 
 pub spec fn all_ask_no_more(less: [Series], more: [Series]) -> Bool {
@@ -20,9 +21,12 @@ pub proof fn asking_less_never_hurts(less: [Series], more: [Series], max_interva
 }
 
 pub proof fn levels_never_help(axes: [Series], max_intervals: Int) {
-  claim if is_possible(axes, max_intervals) { is_possible(without_levels(axes), max_intervals) }
+  claim if is_possible(axes, max_intervals) or is_possible(reaching_levels(axes), max_intervals) {
+    is_possible(without_levels(axes), max_intervals)
+  }
 
   asking_less_never_hurts(without_levels(axes), axes, max_intervals)
+  asking_less_never_hurts(without_levels(axes), reaching_levels(axes), max_intervals)
 }
 
 pub spec fn Merit.is_positive(self) -> Bool { @used > 0 and @available > 0 }

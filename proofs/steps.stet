@@ -175,6 +175,11 @@ proof fn same_step_serves(series: Series, size: Number, rival: Rival) {
   prove size.equals(other)
   number.equal_steps_count_alike(series.high, last, size, other)
   if series.fixed_max is some(end) { number.equal_steps_count_alike(end, last, size, other) }
+  if series.must_reach is some(value) {
+    number.equal_steps_count_alike(value, first, size, other)
+    number.equal_steps_count_alike(value, last, size, other)
+  }
+
   if series.level is some(level) {
     number.equal_steps_count_alike(level, first + grid.level_row, size, other)
   }
@@ -206,11 +211,14 @@ proof fn large_step_serves(series: Series, size: Number, rival: Rival) {
   only_signs_matter(series, size, moved, grid, magnitude)
 }
 
-// Whether the data is on the same side of zero as some ticks, and each anchor is their zero.
+// Whether the values are on the same side of zero as some ticks, and each anchor is their zero.
 spec fn signs_allow(series: Series, first: Int, grid: Grid) -> Bool {
   last = first + grid.intervals
   (first < 0 or series.low.units.value() >= 0)
     and (last > 0 or series.high.units.value() <= 0)
+    and (if series.must_reach is some(value) {
+      (first < 0 or value.units.value() >= 0) and (last > 0 or value.units.value() <= 0)
+    })
     and (if series.fixed_min is some(end) { end.units.value() == 0 and first == 0 })
     and (if series.fixed_max is some(end) { end.units.value() == 0 and last == 0 })
     and if series.level is some(level) { level.units.value() == 0 and first + grid.level_row == 0 }
@@ -235,6 +243,11 @@ proof fn only_signs_matter(series: Series, size: Number, first: Int, grid: Grid,
   number.within_one_step(series.high, last, size, magnitude)
   if series.fixed_min is some(end) { number.within_one_step(end, first, size, magnitude) }
   if series.fixed_max is some(end) { number.within_one_step(end, last, size, magnitude) }
+  if series.must_reach is some(value) {
+    number.within_one_step(value, first, size, magnitude)
+    number.within_one_step(value, last, size, magnitude)
+  }
+
   if series.level is some(level) {
     number.within_one_step(level, first + grid.level_row, size, magnitude)
   }
@@ -422,6 +435,11 @@ proof fn one_value_decides(series: Series, size: Number, first: Int, grid: Grid)
   number.equal_values_count_alike(series.high, value, last, size)
   if series.fixed_min is some(end) { number.equal_values_count_alike(end, value, first, size) }
   if series.fixed_max is some(end) { number.equal_values_count_alike(end, value, last, size) }
+  if series.must_reach is some(reached) {
+    number.equal_values_count_alike(reached, value, first, size)
+    number.equal_values_count_alike(reached, value, last, size)
+  }
+
   if series.level is some(level) {
     number.equal_values_count_alike(level, value, first + grid.level_row, size)
   }
