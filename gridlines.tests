@@ -444,3 +444,14 @@ test "an end that only puts a level value out of reach excuses nothing" {
   expect ranges(chosen) == ["40 to 44 by 1", "93 to 97 by 1"]
   expect chosen.level == :prevented_by([:fixed_max(1)])
 }
+
+fn unlabeled(low: F64, high: F64) -> Axis { Axis { low, high, label_height: 0.0 } }
+
+test "a max_ticks above 1,000 counts as 1,000" {
+  plot = Plot { height: 400.0, max_ticks: each(1000, 1001, Int.max_value()) }
+  by_two = layout(plot, [unlabeled(0.0, 1000.0)])
+  expect ranges(by_two) == ["0 to 1000 by 2"] and by_two.tick_count == 501
+
+  by_one = layout(plot, [unlabeled(0.0, 999.0)])
+  expect ranges(by_one) == ["0 to 999 by 1"] and by_one.tick_count == 1000
+}
