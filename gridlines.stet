@@ -51,7 +51,7 @@ export fn layout(plot: Plot, axes: [Axis]) -> Layout fails Problem {
   }
 
   claim if succeeds {
-    result.scales.size == axes.size and 2 <= result.tick_count <= plot.max_ticks
+    result.scales.size == axes.size and 2 <= result.tick_count <= plot.allowed_ticks()
   }
 
   claim if succeeds {

@@ -94,7 +94,7 @@ pub fn check(plot: Plot, axes: [Axis]) fails Problem {
 pub data Room { max_intervals: Int, limits: List<Limit> }
 
 pub fn room(plot: Plot, axes: [Axis]) -> Room {
-  claim result.max_intervals == 0 or result.max_intervals < plot.max_ticks
+  claim result.max_intervals == 0 or result.max_intervals < plot.allowed_ticks()
   claim every axis in axes {
     every intervals in 1..=result.max_intervals {
       has_room(exact(plot.height), intervals, exact(axis.label_height), exact(plot.label_spacing))
@@ -104,7 +104,7 @@ pub fn room(plot: Plot, axes: [Axis]) -> Room {
   // There's no room for one more interval, and the limits are just those that say so.
   claim result.max_intervals >= 0 and not result.limits.is_empty()
   claim every limit in result.limits { limit is :height | :max_ticks }
-  claim result.limits.has(:max_ticks) == (result.max_intervals + 2 > plot.max_ticks)
+  claim result.limits.has(:max_ticks) == (result.max_intervals + 2 > plot.allowed_ticks())
   claim result.limits.has(:height) == any axis in axes {
     not has_room(
       exact(plot.height),
@@ -158,6 +158,8 @@ pub spec fn is_valid(plot: Plot, axes: [Axis]) -> Bool {
         and axis.low <= axis.high
     }
 }
+
+pub spec fn Plot.allowed_ticks(self) -> Int { min(@max_ticks, 1000) }
 
 pub spec fn Axis.is_finite(self) -> Bool {
   @low.is_finite()
