@@ -9,8 +9,6 @@ The examples are on a plot 400 high, with labels 12 high.
    is refused, and its `fixed_max` is named. Five steps of 13107 would fit.
 3. Should a flat series that's neither level nor fixed be nearer the middle? A steady 1013.25 gets 0
    to 16000, since its step is the place of its first digit. A finer step would center it.
-4. Should a huge `max_ticks` be refused? If no label limits the count, the time grows with its
-   square: two level axes take 10 s at 10,000, and the largest Int never returns.
 
 ## Rules that must always hold
 1. Every axis has the same number of ticks, evenly spaced, so they all share the gridlines.

@@ -55,7 +55,7 @@ Each float stands for the decimal that it prints as, so 0.1 is exactly one tenth
 | `Axis.fixed_min`, `fixed_max` | Optional. The lowest or highest tick is exactly this. |
 | `Plot.height` | The distance from the lowest gridline to the highest. |
 | `Plot.label_spacing` | Gridlines are at least this many of the tallest label apart. The default is 2, and at 1 labels may touch. |
-| `Plot.max_ticks` | The most ticks on an axis. The default is 100, and the time grows with the square of the count that fits. |
+| `Plot.max_ticks` | The most ticks on an axis. The default is 100. Anything above 1,000 counts as 1,000, also when limits are named. The time grows with the square of the count that fits. |
 
 ## What you get
 
@@ -100,7 +100,7 @@ Two axes on a 400-pixel plot take about 0.1 ms, and ten axes with room for 100 t
 
 In every layout that's returned:
 
-- Every axis has the same number of ticks, from 2 to `max_ticks`.
+- Every axis has the same number of ticks, from 2 to `max_ticks`, and at most 1,000.
 - Each tick is an exact multiple of its axis's step, and one step above the tick before it.
 - Every axis contains all of its data, and a fixed end is its first or last tick.
 - If `level` names a gridline, every level value is the tick on that gridline. It's `not_requested`

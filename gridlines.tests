@@ -351,7 +351,7 @@ test "room for hundreds of ticks allows a step that's finer than a hundredth of 
 
 test "a lone series gets the whole height if that takes every interval there's room for" {
   // Neither 2 nor 5 divides these, so no larger round step ends on the data.
-  intervals = each(9, 11, 99, 101, 999, 1001, 9999, 10_001, 100_001)
+  intervals = each(9, 11, 99, 101, 999)
   step = each(0.5, 1.0, 2.0, 2.5)
   chosen = layout(tall(intervals), [spanning(0.0, F64(intervals) * step)])
   expect shares(chosen) == [1.0] and chosen.tick_count == intervals + 1
@@ -362,7 +362,7 @@ test "an axis has at most 100 ticks unless max_ticks says otherwise" {
 }
 
 test "a tie goes to more ticks on a tall plot too" {
-  expect ranges(layout(tall(1500), [spanning(0.0, 1000.0)])) == ["0 to 1000 by 1"]
+  expect ranges(layout(tall(1500), [spanning(0.0, 1000.0)])) == ["0 to 1000 by 2"]
 }
 
 fn level_at(level: F64, low: F64, high: F64) -> Axis { Axis { ..weather(low, high), level } }
@@ -454,4 +454,18 @@ test "a max_ticks above 1,000 counts as 1,000" {
 
   by_one = layout(plot, [unlabeled(0.0, 999.0)])
   expect ranges(by_one) == ["0 to 999 by 1"] and by_one.tick_count == 1000
+}
+
+test "a plot with room for over 1,000 labels gets the same layout as with room for 1,000" {
+  intervals = each(1001, 9999, 10_001, 100_001)
+  axes = [spanning(0.0, F64(intervals) * each(0.5, 1.0, 2.0, 2.5))]
+  expect layout(tall(intervals), axes) == layout(tall(999), axes)
+}
+
+test "max_ticks is named when the cap is what's in the way" {
+  // A step that divides 1 needs 1,000 intervals here.
+  axes = [Axis { ..spanning(0.0, 1000.0), level: 1.0 }]
+  expect layout(tall(998), axes).level == :prevented_by([:height])
+  expect layout(tall(999), axes).level == :prevented_by([:max_ticks, :height])
+  expect layout(tall(1000), axes).level == :prevented_by([:max_ticks])
 }

@@ -29,9 +29,12 @@ pub data Plot {
   height: F64,
   // Gridlines are at least this many of the tallest label apart. At 1, labels may touch.
   label_spacing: F64 = 2.0,
-  // The most ticks on an axis, however many labels would fit. The time grows with its square.
+  // The most ticks on an axis, however many labels would fit. Above 1,000, it counts as 1,000.
   max_ticks: Int = 100,
 }
+
+// The search's time grows with the square of the ticks that there's room for.
+const tick_cap = 1000
 
 // Something that the caller fixed, and that may stand in the way. A number is an axis's position in
 // the list, from 0.
@@ -115,7 +118,7 @@ pub fn room(plot: Plot, axes: [Axis]) -> Room {
   }
 
   (height, spacing) = (exact(plot.height), exact(plot.label_spacing))
-  by_ticks = if plot.max_ticks > 0 { plot.max_ticks - 1 } else { 0 }
+  by_ticks = if plot.max_ticks > 0 { min(plot.max_ticks, tick_cap) - 1 } else { 0 }
   var room = Room { max_intervals: by_ticks, limits: [:max_ticks] }
   for axis in axes {
     by_labels = intervals_for_labels(height, exact(axis.label_height), spacing) else continue

@@ -54,6 +54,10 @@ class Layouts(unittest.TestCase):
         lopsided = Axis(-5e-324, sys.float_info.max, 1, level=0)
         self.check_rules(Plot(1e6), [widest, lopsided] * 10)
 
+    def test_level_axes_with_no_labels_and_the_largest_max_ticks(self):
+        axes = [Axis(41, 143, 0, level=0), Axis(-9.4, 27.6, 0, level=0)]
+        self.check_rules(Plot(400, max_ticks=2**63 - 1), axes)
+
     def test_a_limit_is_named(self):
         rain = Axis(41, 143, 13, level=0, fixed_min=0)
         chosen = layout(Plot(260), [rain, Axis(-9.4, 27.6, 13, level=0)])
