@@ -469,3 +469,14 @@ test "max_ticks is named when the cap is what's in the way" {
   expect layout(tall(999), axes).level == :prevented_by([:max_ticks, :height])
   expect layout(tall(1000), axes).level == :prevented_by([:max_ticks])
 }
+
+test "a steady reading gets ticks close around it" {
+  plot = Plot { height: 400.0 }
+  pressure = layout(plot, [unleveled(1013.25, 1013.25)])
+  expect ranges(pressure) == ["940 to 1100 by 10"] and pressure.tick_count == 17
+
+  frost = layout(plot, [unleveled(-5.0, -5.0), unleveled(-6.0, 14.0)])
+  expect ranges(frost) == ["-5.5 to -4.5 by 0.1", "-6 to 14 by 2"] and frost.tick_count == 11
+
+  expect ranges(layout(plot, [unleveled(0.0, 0.0)])) == ["0 to 16 by 1"]
+}
