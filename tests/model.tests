@@ -77,10 +77,10 @@ fn lone_step(wish: Wish, max_intervals: Int) -> Int? {
   if wish.values().any(value => value != wish.low()) { return none }
   value = wish.low().abs()
   if value == 0 { return 10 * tenth }
-  if (wish.level else wish.min else wish.max) is none { return 10.pow("{value}".size - 1) }
+  is_loose = (wish.level else wish.min else wish.max) is none
   List
     .filled_by(6, exponent => 10.pow(exponent))
-    .filter(step => value % step == 0 and step * max_intervals <= value)
+    .filter(step => (is_loose or value % step == 0) and step * max_intervals <= value)
     .max()
 }
 
@@ -258,6 +258,7 @@ fn expect_best(chosen: Layout, wishes: [Wish], max_intervals: Int, exponent: Int
       scale.ticks.map(tick => decimal.read("{tick}e{shift}", 4) else panic("a tick is a multiple"))
 
     expect allowed_steps(wish, max_intervals).has(step)
+    if lone_step(wish, max_intervals) is some(lone) { expect step == lone }
     expect ticks == List.filled_by(intervals + 1, at => ticks[0] + at * step)
     expect is_granted(wish, ticks[0], step, intervals, row)
     expect scale.share == F64(wish.high() - wish.low()) / F64(step * intervals)
@@ -492,6 +493,23 @@ test "an axis reaches its level value, whatever keeps the level values apart" (
     expect (ticks[0].to_float() else -F64.infinity()) <= level
     expect (ticks[chosen.tick_count - 1].to_float() else F64.infinity()) >= level
   }
+}
+
+// This doesn't use the model, or say which step a single value gets.
+test "a steady reading is within a step of the middle of its axis" (
+  value: Float,
+  other: Reach,
+  room: Roomy,
+) {
+  if value == 0.0 { return }
+  axes = [(value, value), (0.0, F64(other))].map(((low, high)) => {
+    Axis { low, high, label_height: 1.0 }
+  })
+
+  chosen = gridlines.layout(Plot { height: F64(2 * room) }, axes)
+  (ticks, count) = (chosen.scales[0].ticks, chosen.tick_count)
+  expect (ticks[count / 2 - 1].to_float() else -F64.infinity()) <= value
+  expect (ticks[(count + 1) / 2].to_float() else F64.infinity()) >= value
 }
 
 type Side = Int where 0 <= it <= 60
