@@ -7,8 +7,6 @@ The examples are on a plot 400 high, with labels 12 high.
    owner settled. Otherwise a lone bar of 35 gets -15 to 65, and not 0 to 65.
 2. Should a step be allowed more than three digits? It isn't, so an axis that's fixed at 0 and 65535
    is refused, and its `fixed_max` is named. Five steps of 13107 would fit.
-3. Should a flat series that's neither level nor fixed be nearer the middle? A steady 1013.25 gets 0
-   to 16000, since its step is the place of its first digit. A finer step would center it.
 
 ## Rules that must always hold
 1. Every axis has the same number of ticks, evenly spaced, so they all share the gridlines.
@@ -34,10 +32,9 @@ The examples are on a plot 400 high, with labels 12 high.
 - Spare intervals are split above and below the data, with an odd one above. They don't take an axis
   across zero, unless a level value or a fixed end needs that on the gridlines that were chosen.
 - A series with one value takes the smallest of the roundest steps that fit the gridlines, like any
-  other, even if that's 2.5 where 5 would do. If the axis spans nothing else, its step is the place
-  of the value's first digit, and 1 for zero. If that value is level or fixed, the step is the
-  largest power of ten that divides it and couldn't take the axis across zero, even with every tick
-  that there's room for.
+  other, even if that's 2.5 where 5 would do. If the axis spans nothing else and the value has to
+  be a tick, its step is as README.md gives for one that needn't be, or else the largest power of
+  ten that divides the value, if that's finer.
 - If any level value is prevented, they all are, even those that could have been level.
 - A level value that an axis has to reach counts with its data when spare intervals are split.
 - Of two fixed ends that only clash with each other, the later one is named.

@@ -89,7 +89,10 @@ get 50% each beat 20% and 80%, and a step of 4 only beats a round one if it more
 product. The same measure is used with level values, without them, and when they're prevented.
 
 A series with one value is left out of the product, but its step's digits count. It still gets its
-ticks, its level value and a share of 0.
+ticks, its level value and a share of 0. If its axis spans nothing else and the value needn't be a
+tick, the step is the largest power of ten that, times the most intervals that there's room for, is
+at most the value's distance from zero. So a steady 1013.25 gets 940 to 1100 by 10, if there's room
+for 17 ticks. For zero, the step is 1.
 
 A tie goes first to the rounder steps, which have fewer digits in all those that aren't round, and
 then to the layout with the fewest axes that cross zero.

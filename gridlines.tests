@@ -480,3 +480,12 @@ test "a steady reading gets ticks close around it" {
 
   expect ranges(layout(plot, [unleveled(0.0, 0.0)])) == ["0 to 16 by 1"]
 }
+
+test "a steady reading that's its own level value only has to be a tick if that isn't prevented" {
+  pressure = level_at(1013.25, 1013.25, 1013.25)
+  expect ranges(layout(Plot { height: 400.0 }, [pressure])) == ["1013.17 to 1013.33 by 0.01"]
+
+  shut_out = Axis { ..weather(1.0, 17.0), fixed_min: 1.0 }
+  expect ranges(layout(Plot { height: 400.0 }, [pressure, shut_out]))
+    == ["940 to 1100 by 10", "1 to 17 by 1"]
+}

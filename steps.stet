@@ -86,9 +86,8 @@ pub fn worth_trying(series: Series, max_intervals: Int) -> List<Step> {
   steps
 }
 
-// A single value fits steps that are ever smaller, so it gets one of about its own size. If it has
-// to be a tick, that's the place of its last digit, or a finer one that keeps the axis on its own
-// side of zero.
+// A single value fits steps that are ever smaller, so it gets the largest power of ten that can't
+// take the axis across zero. If it has to be a tick, the step has to divide it too.
 fn only_step(series: Series, max_intervals: Int) -> Step {
   proved require has_one_value(series)
   claim result.roughness == 0
@@ -103,16 +102,20 @@ fn only_step(series: Series, max_intervals: Int) -> Step {
   }
 
   value = series.low.significant()
-  if series.anchors().is_empty() or value.digits == 0 { return step(1, series.low.magnitude()) }
+  if value.digits == 0 { return step(1, 0) }
 
-  // The value can't choose its gridline, so all of the intervals may lie between it and zero.
-  // `reach` is how far they'd go, in units of its last digit.
+  // All of the intervals have to fit between the value and zero. `reach` is how far they'd go, in
+  // units of its last digit.
   var exponent = value.exponent, reach = max_intervals
   while reach > value.digits.abs() {
     decreases reach
 
     exponent -= 1
     reach = reach.ceil_div(10)
+  }
+
+  if series.anchors().is_empty() and 0 < max_intervals <= value.digits.abs() {
+    exponent += digit_count(value.digits.abs() / max_intervals) - 1
   }
 
   step(1, exponent)

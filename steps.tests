@@ -16,10 +16,14 @@ test "a step that isn't round ranks as twice its size for each digit, and loses 
   ) == ["0.8", "2", "5", "1.6", "4", "10", "3.2", "8", "50", "6.25"]
 }
 
-test "a single value gets one step, of about its own size" {
-  expect listed(spanning(1234.5, 1234.5), 9) == "1000"
-  expect listed(spanning(1.0 / 3.0, 1.0 / 3.0), 9) == "0.1"
+test "a single value gets the largest power of ten that can't take it past zero" {
+  expect listed(spanning(1234.5, 1234.5), 9) == "100"
+  expect listed(spanning(1.0 / 3.0, 1.0 / 3.0), 9) == "0.01"
   expect listed(spanning(0.0, 0.0), 9) == "1"
+
+  sign = each(1.0, -1.0)
+  values = [15.9, 16.0, 159.99, 160.0, 160.01].map(value => sign * value)
+  expect values.map(value => listed(spanning(value, value), 16)) == ["0.1", "1", "1", "10", "10"]
 }
 
 test "a single value that has to be a tick gets a step that can't take it past zero" {
