@@ -1,12 +1,7 @@
 # Notes
 
 ## Open questions
-The examples are on a plot 400 high, with labels 12 high.
-
-1. Should a tie go first to the fewest axes across zero? It does, ahead of the tie-breaks that the
-   owner settled. Otherwise a lone bar of 35 gets -15 to 65, and not 0 to 65.
-2. Should a step be allowed more than three digits? It isn't, so an axis that's fixed at 0 and 65535
-   is refused, and its `fixed_max` is named. Five steps of 13107 would fit.
+None.
 
 ## Rules that must always hold
 1. Every axis has the same number of ticks, evenly spaced, so they all share the gridlines.

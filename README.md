@@ -80,8 +80,8 @@ end would cut off data, for example.
 
 A round step is 1, 2, 2.5 or 5 times a power of ten. A step is always round, unless its axis must
 have a tick other than 0, for a fixed end or a level value that isn't prevented. Every tick is a
-multiple of its step, so an axis that's fixed at 360, or level at 32, may get a step such as 90 or
-8. That has at most three digits.
+multiple of its step, so an axis that's fixed at 360, or level at 32, may get a step such as
+90 or 8. That has at most three digits, so an axis that's fixed at 0 and 65535 may be refused.
 
 A layout's *worth* is the series' shares of the height multiplied together, and halved once for each
 digit of each step that isn't round. The greatest worth wins, compared exactly. So two series that
@@ -98,6 +98,7 @@ A tie goes first to the rounder steps, which have fewer digits in all those that
 then to the layout with the fewest axes that cross zero.
 
 Two axes on a 400-pixel plot take about 0.1 ms, and ten axes with room for 100 ticks about 6 ms.
+With room for 1,000 ticks, two level axes take about 0.1 s.
 
 ## What's proved
 
@@ -135,7 +136,7 @@ These are only tested:
 - Reading your floats as decimals, printing a tick, and the floats that `to_float()` and `share`
   give.
 - The other tie-breaks, that no axis crosses zero without need, where spare intervals go, which
-  round step a series with one value gets, and which of two clashing ends is named. These are compared
-  with a model that tries every step and offset, on plots with room for up to 131 ticks, or 34 if
-  they have fixed ends.
+  round step a series with one value gets, and which of two clashing ends is named. These are
+  compared with a model that tries every step and offset, on plots with room for up to 131 ticks, or
+  34 if they have fixed ends.
 - That no input causes a panic, on floats of every size.
