@@ -22,6 +22,7 @@ pub fn limits_in_the_way(axes: [Series], room: Room) -> List<Limit> {
   // Each end is put back in turn, and stays if there's still a layout.
   var limits = List<Limit>()
   for index, axis in axes {
+    // Every trial has the same room.
     invariant every each in options { each.max_intervals == room.max_intervals }
 
     // The ends that stayed have a layout, and each one that's named clashes with them.

@@ -57,13 +57,9 @@ pub fn worth_trying(series: Series, max_intervals: Int) -> List<Step> {
   choices = digit_choices(series)
   var steps = List<Step>()
   for magnitude in finest..coarsest + 1 {
-    invariant every each in steps { rules.is_allowed(series, each.size) }
-    invariant lists_all(steps, choices, finest, magnitude - 1)
-
-    for at, digits in choices {
+    for digits in choices {
       invariant every each in steps { rules.is_allowed(series, each.size) }
       invariant lists_all(steps, choices, finest, magnitude - 1)
-      invariant every done in choices[..at] { lists(steps, done, magnitude) }
 
       steps.push(step(digits, magnitude))
     }

@@ -78,7 +78,6 @@ proof fn max_is_tried(index: Size, kept: [Series], limits: [Limit], axes: [Serie
     has_tried(2 * index + 2, kept, limits + [Limit.fixed_max(index)], axes, room)
   }
 
-  unfold has_tried(2 * index + 1, kept, limits, axes, room)
   one_more_end(:fixed_max(index), kept, next, axes, room)
 }
 

@@ -86,5 +86,7 @@ proof fn ticks_hold(ticks: [Number], fit: Fit, spare_below: Size, low: Number, h
 
   // Those facts count steps, and the claim compares the values with the end ticks themselves.
   number.excess_gives_order(low, ticks[0], bottom, step)
+
+  // The same goes for the top.
   number.excess_gives_order(high, ticks[ticks.size - 1], top, step)
 }

@@ -26,6 +26,8 @@ pub proof fn levels_never_help(axes: [Series], max_intervals: Int) {
   }
 
   asking_less_never_hurts(without_levels(axes), axes, max_intervals)
+
+  // Ignoring a level value also asks for less than reaching it.
   asking_less_never_hurts(without_levels(axes), reaching_levels(axes), max_intervals)
 }
 
@@ -38,7 +40,6 @@ pub proof fn merit_is_positive(axes: [Series], steps: [Number], intervals: Int) 
   if axes.size > 0 and steps.size == axes.size {
     last = axes.size - 1
     merit_is_positive(axes[..last], steps[..last], intervals)
-    prove axis_merit(axes[last], steps[last], intervals).is_positive()
   }
 }
 

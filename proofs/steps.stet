@@ -37,7 +37,6 @@ proof fn rank_gives_order(a: Number, b: Number) {
   cost_scaled_up(b, a.places)
   if low < high {
     number.powers_grow(low + 1, high)
-    scaling_keeps_order(cost_digits(a), 10_000, big.power(10, low))
     mul_monotonic(1000, cost_digits(b), big.power(10, high))
   } else {
     scaling_keeps_order(cost_digits(a), cost_digits(b), big.power(10, low))
@@ -51,7 +50,6 @@ proof fn cost_scaled_up(size: Number, places: Int) {
     == cost_digits(size) * big.power(10, cost_magnitude(size) + size.places + places)
 
   scaled_up(size, places)
-  cases rules.roughness(size), padded_cost(size) < 1000
 }
 
 // Writes a step as its padded digits times a power of ten, so that two can be compared.
@@ -172,7 +170,6 @@ proof fn same_step_serves(series: Series, size: Number, rival: Rival) {
   Rival { step: other, first, grid } = rival
   last = first + grid.intervals
   rank_gives_order(size, other)
-  prove size.equals(other)
   number.equal_steps_count_alike(series.high, last, size, other)
   if series.fixed_max is some(end) { number.equal_steps_count_alike(end, last, size, other) }
   if series.must_reach is some(value) {
@@ -334,6 +331,7 @@ proof fn nine_zeros_are_enough(whole: Int, zeros: Int, quotient: Int, digits: In
   claim whole * big.power(10, 9) % digits == 0
 
   if zeros <= 9 {
+    // More zeros leave it a multiple.
     big.exponents_add(10, zeros, 9 - zeros)
   } else {
     rest = whole * big.power(10, zeros - 10)
@@ -437,6 +435,8 @@ proof fn one_value_decides(series: Series, size: Number, first: Int, grid: Grid)
   if series.fixed_max is some(end) { number.equal_values_count_alike(end, value, last, size) }
   if series.must_reach is some(reached) {
     number.equal_values_count_alike(reached, value, first, size)
+
+    // Unlike the others, this value is compared with both ends.
     number.equal_values_count_alike(reached, value, last, size)
   }
 
