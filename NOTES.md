@@ -1,7 +1,9 @@
 # Notes
 
 ## Open questions
-None.
+- Should a huge float on an axis of bytes stand for its binary value? Like any other, it stands for
+  the decimal that it prints as, and above 16 PiB that can be off a whole number of PiB. 32 PiB is
+  read as 2 bytes more, so an axis that's fixed at 0 and 32 PiB has no layout.
 
 ## Rules that must always hold
 1. Every axis has the same number of ticks, evenly spaced, so they all share the gridlines.
@@ -10,12 +12,16 @@ None.
 4. The values that I asked to be level are on one gridline, or I'm told which limit prevents it.
 5. An end that I fixed stays where I put it.
 6. My labels never overlap, if I draw each one centered on its gridline.
-7. No layout that the rules allow has a greater worth, however many ticks the plot has room for.
+7. No layout that the rules allow has a greater worth, whatever kinds I mix and however many ticks
+   the plot has room for.
 8. A series with one value never makes the package stop caring how much height the others use.
-9. I'm only refused, or told that my values can't be level, if no layout with steps of up to three
-   digits would do. Freeing the ends that I'm told of would be enough, and each of them is needed.
+9. I'm only refused, or told that my values can't be level, if no layout would do whose steps are
+   round or have up to three digits, as each axis's kind counts them. Freeing the ends that I'm told
+   of would be enough, and each of them is needed.
 10. Every axis reaches its level value, even when they can't be level, unless its own fixed end
     shuts it out or no layout reaches them all.
+11. A count or a number of bytes never has a tick at a fraction.
+12. Every label says exactly its tick's value, and is never rounded.
 
 ## Other rules
 - A "fixed limit" is an end of an axis that the caller fixes, or the room for ticks.
@@ -27,10 +33,12 @@ None.
 - Spare intervals are split above and below the data, with an odd one above. They don't take an axis
   across zero, unless a level value or a fixed end needs that on the gridlines that were chosen.
 - A series with one value takes the smallest of the roundest steps that fit the gridlines, like any
-  other, even if that's 2.5 where 5 would do. If the axis spans nothing else and the value has to
-  be a tick, its step is as README.md gives for one that needn't be, or else the largest power of
+  other, even if that's 2.5 where 5 would do. If a plain axis spans nothing else and the value has
+  to be a tick, its step is as README.md gives for one that needn't be, or else the largest power of
   ten that divides the value, if that's finer.
 - If any level value is prevented, they all are, even those that could have been level.
 - A level value that an axis has to reach counts with its data when spare intervals are split.
 - Of two fixed ends that only clash with each other, the later one is named.
 - A label height of 0 means that the axis has no labels.
+- A round step may have over three digits, as 1024 PiB does.
+- An axis is only refused for a value that isn't whole if it has no other mistake.
