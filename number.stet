@@ -70,8 +70,17 @@ internal fn Number.in_exact_steps(self, step: Number) -> Integer? {
   claim if result is none { not @is_whole_in(step) }
 
   quotient = @over(step)
-  division = quotient.top.div_rem_floor(quotient.bottom) else panic("a step isn't zero")
-  prove @excess_over(division.quotient.value(), step) == division.remainder.value()
+  exact_quotient(quotient.top, quotient.bottom)
+}
+
+// Returns none if the division leaves a remainder.
+internal fn exact_quotient(whole: Integer, divisor: Integer) -> Integer? {
+  claim if result is some(count) { whole.value() == count.value() * divisor.value() }
+  claim if result is none {
+    every count: Offset { whole.value() != count.steps * divisor.value() }
+  }
+
+  division = whole.div_rem_floor(divisor) else panic("a step or a unit isn't zero")
   if division.remainder.is_zero() { division.quotient } else { none }
 }
 

@@ -1,0 +1,76 @@
+// What an axis can measure, and the units that its labels are written in.
+import big { Integer }
+import ./number { Number }
+
+// Whatever its kind, an axis's values, step and ticks are in ones, seconds, bytes or degrees.
+pub type Kind = plain | count | seconds | bytes | degrees
+
+// Every kind but plain has units. An *amount* is a whole number of the smallest of them.
+internal table Unit | amount: Int        | suffix: Str {
+  one               | 1                  | ""
+  thousand          | 1000               | "k"
+  million           | 1_000_000          | "M"
+  billion           | 1_000_000_000      | "G"
+  trillion          | 1_000_000_000_000  | "T"
+  nanosecond        | 1                  | " ns"
+  microsecond       | 1000               | " µs"
+  millisecond       | 1_000_000          | " ms"
+  second            | 1_000_000_000      | " s"
+  minute            | 60_000_000_000     | " min"
+  hour              | 3_600_000_000_000  | " h"
+  day               | 86_400_000_000_000 | " d"
+  byte              | 1                  | " B"
+  kibibyte          | (1 << 10)          | " KiB"
+  mebibyte          | (1 << 20)          | " MiB"
+  gibibyte          | (1 << 30)          | " GiB"
+  tebibyte          | (1 << 40)          | " TiB"
+  pebibyte          | (1 << 50)          | " PiB"
+  degree            | 1                  | "°"
+}
+
+// Returns the units, smallest first.
+internal fn Kind.units(self) -> List<Unit> {
+  match self {
+    :plain => []
+    :count => [:one, :thousand, :million, :billion, :trillion]
+    :seconds => [:nanosecond, :microsecond, :millisecond, :second, :minute, :hour, :day]
+    :bytes => [:byte, :kibibyte, :mebibyte, :gibibyte, :tebibyte, :pebibyte]
+    :degrees => [:degree]
+  }
+}
+
+// Returns the decimal places of the smallest unit.
+internal fn Kind.places(self) -> Size {
+  if self is :seconds { 9 } else { 0 }
+}
+
+// Returns none if the value isn't a whole number of the smallest unit.
+internal fn Kind.amount_of(self, value: Number) -> Integer? {
+  value.in_exact_steps(Number { units: Integer.from_int(1), places: @places() })
+}
+
+// Returns the largest unit that divides an amount, and how many of it that is.
+internal fn Kind.in_largest_unit(self, amount: Integer) -> (Unit, Integer) {
+  require self is not :plain
+
+  for unit in reverse @units() {
+    if number.exact_quotient(amount, Integer.from_int(unit.amount)) is some(count) {
+      return (unit, count)
+    }
+  }
+
+  panic("the smallest unit divides every amount")
+}
+
+// Writes each tick in the largest unit that divides the step.
+internal fn Kind.labels(self, step: Number, ticks: [Number]) -> List<Text> {
+  if self is :plain { return ticks.map(tick => tick.text()) }
+  (unit, _) = @in_largest_unit(@amount_of(step) else panic("a step is whole"))
+  ticks.map(tick => @label(tick, unit))
+}
+
+fn Kind.label(self, tick: Number, unit: Unit) -> Text {
+  size = Number { units: Integer.from_int(unit.amount), places: @places() }
+  count = tick.in_exact_steps(size) else panic("a unit that divides the step divides each tick")
+  if count.is_zero() { "0" } else { count.decimal() + unit.suffix }
+}
