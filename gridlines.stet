@@ -5,6 +5,7 @@ pub module
 
 import ./blame
 import ./fitting { Options }
+import ./kinds
 import ./number { exact }
 import ./request { Room }
 import ./rules
@@ -12,6 +13,7 @@ import ./search
 import ./series { Series }
 
 pub type Axis = request.Axis
+pub type Kind = kinds.Kind
 pub type Plot = request.Plot
 pub type Limit = request.Limit
 pub type Problem = request.Problem

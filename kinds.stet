@@ -1,6 +1,6 @@
 // What an axis can measure, and the units that its labels are written in.
 import big { Integer }
-import ./number { Number }
+import ./number { Number, exact }
 
 // Whatever its kind, an axis's values, step and ticks are in ones, seconds, bytes or degrees.
 pub type Kind = plain | count | seconds | bytes | degrees
@@ -47,6 +47,10 @@ internal fn Kind.places(self) -> Size {
 // Returns none if the value isn't a whole number of the smallest unit.
 internal fn Kind.amount_of(self, value: Number) -> Integer? {
   value.in_exact_steps(Number { units: Integer.from_int(1), places: @places() })
+}
+
+internal fn Kind.can_have_tick_at(self, value: F64) -> Bool {
+  self is :plain or @amount_of(exact(value)) is not none
 }
 
 // Returns the largest unit that divides an amount, and how many of it that is.

@@ -1,5 +1,3 @@
-import ./number { exact }
-
 fn labeled(kind: Kind, step: F64, ticks: [F64]) -> Text {
   kind.labels(exact(step), ticks.map(exact)).join(", ")
 }

@@ -1,5 +1,7 @@
 // What the caller asks for, and the ways in which that can be refused.
+import ./kinds { Kind }
 import ./number { Number, exact }
+import ./rules
 
 // One value axis. Each float stands for the decimal that it prints as, so 0.1 is exactly one tenth.
 pub data Axis {
@@ -17,11 +19,14 @@ pub data Axis {
   fixed_min: F64? = none,
   // If it's given, the highest tick is exactly this.
   fixed_max: F64? = none,
+  // What the axis measures, which decides its steps and its labels. Unless it's plain, the level
+  // value and the fixed ends have to be whole numbers, of nanoseconds if it's seconds.
+  kind: Kind = :plain,
 }
 
-fn Axis.values(self) -> List<F64> {
-  [@level, @fixed_min, @fixed_max].filter_map(value => value) + [@low, @high]
-}
+fn Axis.anchors(self) -> List<F64> { [@level, @fixed_min, @fixed_max].filter_map(value => value) }
+
+fn Axis.values(self) -> List<F64> { @anchors() + [@low, @high] }
 
 // The area that the axes share.
 pub data Plot {
@@ -60,6 +65,7 @@ pub type Problem =
   | not_finite(Size)
   | low_above_high(Size)
   | no_layout(List<Limit>)
+  | not_whole(Size)
 
 pub Problem is Shown {
   fn text(self) -> Text {
@@ -70,6 +76,8 @@ pub Problem is Shown {
       :bad_label_height(axis) => "axis {axis}'s label height has to be finite and at least 0"
       :not_finite(axis) => "axis {axis} has a value that isn't finite"
       :low_above_high(axis) => "axis {axis}'s low is above its high"
+      :not_whole(axis) =>
+        "axis {axis}'s level value and fixed ends have to be whole numbers of its smallest unit"
       :no_layout(limits) =>
         "no ticks are possible, because of {limits.map(limit => "{limit}").join(" and ")}"
     }
@@ -90,6 +98,7 @@ pub fn check(plot: Plot, axes: [Axis]) fails Problem {
 
     if not axis.values().all(value => value.is_finite()) { fail :not_finite(index) }
     if axis.low > axis.high { fail :low_above_high(index) }
+    if not axis.anchors().all(value => axis.kind.can_have_tick_at(value)) { fail :not_whole(index) }
   }
 }
 
@@ -159,6 +168,7 @@ pub spec fn is_valid(plot: Plot, axes: [Axis]) -> Bool {
         and axis.label_height >= 0.0
         and axis.is_finite()
         and axis.low <= axis.high
+        and axis.has_whole_anchors()
     }
 }
 
@@ -172,6 +182,15 @@ pub spec fn Axis.is_finite(self) -> Bool {
     and if @fixed_max is some(value) { value.is_finite() }
 }
 
+pub spec fn Axis.has_whole_anchors(self) -> Bool {
+  require @is_finite()
+
+  @kind is :plain
+    or ((if @level is some(value) { rules.is_whole(@kind, exact(value)) })
+      and (if @fixed_min is some(value) { rules.is_whole(@kind, exact(value)) })
+      and if @fixed_max is some(value) { rules.is_whole(@kind, exact(value)) })
+}
+
 // Whether the input really has the mistake that `problem` describes.
 pub spec fn is_mistake_in(problem: Problem, plot: Plot, axes: [Axis]) -> Bool {
   match problem {
@@ -182,6 +201,8 @@ pub spec fn is_mistake_in(problem: Problem, plot: Plot, axes: [Axis]) -> Bool {
       and (not axis.label_height.is_finite() or axis.label_height < 0.0)
     :not_finite(index) => axes.get(index) is some(axis) and not axis.is_finite()
     :low_above_high(index) => axes.get(index) is some(axis) and axis.low > axis.high
+    :not_whole(index) =>
+      axes.get(index) is some(axis) and axis.is_finite() and not axis.has_whole_anchors()
     :no_layout(_) => false
   }
 }

@@ -1,11 +1,33 @@
 // Defines which layouts are possible and which are better, for the claims. None of this is built,
 // and it has to stay apart from the search that it judges, so that no slip can change both.
 import ./fitting { Grid }
+import ./kinds { Kind }
 import ./number { Number, Offset }
 import ./request { Limit, Room }
 import ./series { Series }
 
 part proofs/rules
+
+// How many of a kind's smallest unit make 1.
+pub spec fn amount_of_one(kind: Kind) -> Int {
+  if kind is :seconds { 1_000_000_000 } else { 1 }
+}
+
+// Whether a value is exactly this many of a kind's smallest unit.
+pub spec fn has_amount(kind: Kind, value: Number, amount: Int) -> Bool {
+  value.units.value() * amount_of_one(kind) == amount * value.denominator()
+}
+
+// A value in its kind's smallest unit, rounded down.
+pub spec fn amount_of(kind: Kind, value: Number) -> Int {
+  opaque
+  (value.units.value() * amount_of_one(kind)).floor_div(value.denominator())
+}
+
+pub spec fn is_whole(kind: Kind, value: Number) -> Bool {
+  opaque
+  has_amount(kind, value, amount_of(kind, value))
+}
 
 // A step is positive, and has at most three digits.
 pub spec fn is_step(step: Number) -> Bool { 1 <= step.digits() <= 999 }
