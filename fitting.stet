@@ -21,6 +21,8 @@ pub data Scale {
   ticks: List<Number>,
   // The share of the plot's height that the data uses, from 0 to 1.
   share: F64,
+  // One for each tick, which says its exact value, such as `90 min`.
+  labels: List<Text>,
 }
 
 // The fewest ticks that hold a series, for one step.
@@ -243,7 +245,7 @@ pub fn Options.scale(self, grid: Grid) -> Scale {
   }
 
   share = fit.data_height.divided_by(grid.intervals).to_float() else panic("a share is at most 1")
-  Scale { step, ticks, share }
+  Scale { step, ticks, share, labels: @series.kind.labels(step, ticks) }
 }
 
 fn multiples(step: Number, first: Integer, intervals: Size) -> List<Number> {

@@ -49,6 +49,17 @@ internal fn Kind.amount_of(self, value: Number) -> Integer? {
   value.in_exact_steps(Number { units: Integer.from_int(1), places: @places() })
 }
 
+// Undoes `amount_of`, with as few places as can be.
+internal fn Kind.value_of(self, amount: Integer) -> Number {
+  var value = Number { units: amount, places: @places() }
+  while value.places > 0
+      and number.exact_quotient(value.units, Integer.from_int(10)) is some(units) {
+    value = Number { units, places: value.places - 1 }
+  }
+
+  value
+}
+
 internal fn Kind.can_have_tick_at(self, value: F64) -> Bool {
   self is :plain or @amount_of(exact(value)) is not none
 }

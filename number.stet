@@ -171,7 +171,7 @@ internal fn exact(value: F64) -> Number {
   scientific(value).number()
 }
 
-fn power_of_ten(exponent: Size) -> Integer {
+internal fn power_of_ten(exponent: Size) -> Integer {
   claim result.value() == big.power(10, exponent)
 
   Integer.from_int(10).pow(exponent)

@@ -1,8 +1,10 @@
 // An axis's values as exact decimals. Once these are read, nothing is decided by a float.
+import ./kinds { Kind }
 import ./number { Number, exact }
 import ./request { Axis }
 
 pub type Series {
+  pub readonly kind: Kind,
   pub readonly low: Number,
   pub readonly high: Number,
   pub readonly level: Number?,
@@ -18,11 +20,12 @@ pub fn Series.of(axis: Axis) -> Series {
   claim result.level == axis.level.map(exact)
   claim result.fixed_min == axis.fixed_min.map(exact)
   claim result.fixed_max == axis.fixed_max.map(exact)
-  claim result.must_reach is none
+  claim result.must_reach is none and result.kind == axis.kind
 
   (low, high) = (exact(axis.low), exact(axis.high))
   if low.minus(high).is_positive() { panic("floats that are in order print in order") }
   Series {
+    kind: axis.kind,
     low,
     high,
     level: axis.level.map(exact),
@@ -42,7 +45,7 @@ pub fn Series.of_each(axes: [Axis]) -> List<Series> {
 pub fn Series.without_level(self) -> Series {
   claim result.level is none and result.low == @low and result.high == @high
   claim result.fixed_min == @fixed_min and result.fixed_max == @fixed_max
-  claim result.must_reach is none
+  claim result.must_reach is none and result.kind == @kind
 
   Series { ..self, level: none, must_reach: none }
 }
@@ -51,7 +54,7 @@ pub fn Series.without_level(self) -> Series {
 pub fn Series.reaching(self, value: Number?) -> Series {
   claim result.level is none and result.low == @low and result.high == @high
   claim result.fixed_min == @fixed_min and result.fixed_max == @fixed_max
-  claim result.must_reach == value
+  claim result.must_reach == value and result.kind == @kind
 
   Series { ..self, level: none, must_reach: value }
 }
@@ -69,7 +72,7 @@ pub fn Series.level_within_ends(self) -> Number? {
 pub fn Series.with_ends(self, fixed_min: Number?, fixed_max: Number?) -> Series {
   claim result.level == @level and result.low == @low and result.high == @high
   claim result.fixed_min == fixed_min and result.fixed_max == fixed_max
-  claim result.must_reach == @must_reach
+  claim result.must_reach == @must_reach and result.kind == @kind
 
   Series { ..self, fixed_min, fixed_max }
 }

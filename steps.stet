@@ -1,13 +1,15 @@
 // Lists the steps that are worth trying on an axis.
-import big
+import big { Integer }
+import ./amounts
 import ./fitting { Grid }
+import ./kinds { Kind }
 import ./number { Number, Scientific }
 import ./rules
 import ./series { Series }
 
-part proofs/steps
+part whole_steps, proofs/steps
 
-// A round step is 1, 2, 2.5 or 5 times a power of ten.
+// On a plain axis, a round step is 1, 2, 2.5 or 5 times a power of ten.
 const round_digits = [1, 2, 25, 5]
 
 // Any other step has up to three digits, which is enough to divide 0 to 1024 in eight.
@@ -20,11 +22,11 @@ pub type Step {
   pub readonly roughness: Int,
   // This puts steps in the order of their cost, which is the size doubled `roughness` times. On any
   // one grid, what an axis is worth is in inverse proportion to that.
-  cost_rank: Int,
+  cost_rank: Integer,
 }
   claim @size.units.value() > 0
   claim rules.is_step(@size) and @roughness == rules.roughness(@size)
-  claim @cost_rank == rank(@size)
+  claim @cost_rank.value() == rank(@size)
 
 // Returns the steps from best to worst. That's the least costly first, and then the roundest. A
 // series with one value has no share to lose, so for it the roundest come first.
@@ -54,6 +56,38 @@ pub fn worth_trying(series: Series, max_intervals: Int) -> List<Step> {
 
   proof spread_is_limited(series, spread, coarsest)
 
+  var steps = if series.kind is :plain {
+    plain_steps(series, finest, coarsest)
+  } else {
+    whole_steps(series, finest, coarsest)
+  }
+
+  is_flat = series.is_flat()
+  steps.sort_with((a, b) => a.comes_before(b, is_flat))
+
+  prove every later in 0..steps.size {
+    every earlier in 0..later {
+      rules.is_as_good(series, steps[earlier].size, steps[later].size)
+    }
+  } by {
+    rank_gives_order(steps[earlier].size, steps[later].size)
+  }
+
+  proof listing_is_enough(steps, series, digit_choices(series), finest, coarsest, max_intervals)
+  steps
+}
+
+fn Step.comes_before(self, other: Step, is_flat: Bool) -> Bool {
+  by_cost = @cost_rank.compare(other.cost_rank)
+  if @roughness != other.roughness and (is_flat or by_cost == 0) {
+    @roughness < other.roughness
+  } else {
+    by_cost < 0
+  }
+}
+
+// Returns a plain axis's steps whose magnitudes are from `finest` to `coarsest`.
+fn plain_steps(series: Series, finest: Int, coarsest: Int) -> List<Step> {
   choices = digit_choices(series)
   var steps = List<Step>()
   for magnitude in finest..coarsest + 1 {
@@ -65,20 +99,6 @@ pub fn worth_trying(series: Series, max_intervals: Int) -> List<Step> {
     }
   }
 
-  is_flat = series.is_flat()
-  steps.sort_by(each => {
-    if is_flat { (each.roughness, each.cost_rank) } else { (each.cost_rank, each.roughness) }
-  })
-
-  prove every later in 0..steps.size {
-    every earlier in 0..later {
-      rules.is_as_good(series, steps[earlier].size, steps[later].size)
-    }
-  } by {
-    rank_gives_order(steps[earlier].size, steps[later].size)
-  }
-
-  proof listing_is_enough(steps, series, choices, finest, coarsest, max_intervals)
   steps
 }
 
@@ -97,6 +117,7 @@ fn only_step(series: Series, max_intervals: Int) -> Step {
     one_value_fits(series, result.size, rival)
   }
 
+  if series.kind is not :plain { return only_whole_step(series, max_intervals) }
   value = series.low.significant()
   if value.digits == 0 { return step(1, 0) }
 
@@ -181,11 +202,12 @@ fn step(digits: Int, magnitude: Int) -> Step {
 
   // The rank is the cost's magnitude, followed by its first four digits.
   cost = digits * 10.pow(4 - count) * 2.pow(roughness)
+  cost_rank = 10_000 * magnitude + if cost < 10_000 { cost } else { 10_000 + cost / 10 }
   Step {
     size: Scientific { digits, exponent: magnitude + 1 - count }.number(),
     digit_count: count,
     roughness,
-    cost_rank: 10_000 * magnitude + if cost < 10_000 { cost } else { 10_000 + cost / 10 },
+    cost_rank: Integer.from_int(cost_rank),
   }
 }
 

@@ -38,8 +38,8 @@ fn chart() -> Html {
     stroke = if chosen.level == :on_gridline(row) { "#333" } else { "#ddd" }
     shapes.push("""
       <line x1="{plot_left}" x2="{plot_right}" y1="{y}" y2="{y}" stroke="{stroke}"/>
-      <text x="{plot_left - 8.0}" y="{y}" dy="4" text-anchor="end" fill="#27a">{rain.ticks[row]}</text>
-      <text x="{plot_right + 8.0}" y="{y}" dy="4" fill="#c42">{heat.ticks[row]}</text>
+      <text x="{plot_left - 8.0}" y="{y}" dy="4" text-anchor="end" fill="#27a">{rain.labels[row]}</text>
+      <text x="{plot_right + 8.0}" y="{y}" dy="4" fill="#c42">{heat.labels[row]}</text>
       """)
   }
 
