@@ -42,3 +42,11 @@ test "other digits are only tried if they could divide a value that has to be a 
 }
 
 expect [5, 25, 128].map(digits => step(digits, -3).digit_count) == [1, 2, 3]
+
+test "a step of 7 d or 3 GiB has one digit and isn't round, so two of them quarter the worth" {
+  (kind, end, size) =
+    each((Kind.seconds, 1814400.0, "604800"), (Kind.bytes, 9663676416.0, "3221225472"))
+  axis = Axis { ..spanning(0.0, end), fixed_max: end, kind }
+  found = worth_trying(Series.of(axis), 3).filter(step => step.size.text() == size)
+  expect found.map(step => (step.digit_count, step.roughness)) == [(1, 1)]
+}

@@ -125,3 +125,27 @@ test "a steady reading near zero gets the smallest unit, and zero gets 1" {
   expect steady(:seconds, 1e-10) == "0, 1 ns to 16 ns"
   expect steady(:seconds, 0.0) == "0, 1 s to 16 s"
 }
+
+fn fixed(kind: Kind, high: F64) -> Axis {
+  Axis { ..axis(kind, 0.0, high), fixed_min: 0.0, fixed_max: high }
+}
+
+test "fixed ends may get steps that aren't round" {
+  axes = [fixed(:seconds, 1814400.0), fixed(:bytes, 9663676416.0)]
+  expect labels(layout(Plot { ..plot, max_ticks: 4 }, axes))
+    == ["0, 7 d, 14 d, 21 d", "0, 3 GiB, 6 GiB, 9 GiB"]
+}
+
+test "a step that isn't round has up to three digits, in the largest unit that divides it" {
+  short = Plot { ..plot, max_ticks: 2 }
+  expect labels(layout(short, [fixed(:seconds, 999.0 * 86400.0), fixed(:bytes, 1e9)]))
+    == ["0, 999 d", "0, 1000000000 B"]
+
+  // These are 9765625 KiB and 1665 min.
+  long = each(fixed(:bytes, 1e10), fixed(:seconds, 99_900.0), fixed(:count, 1001.0))
+  expect layout(short, [long]) fails :no_layout([:fixed_max(0)])
+}
+
+test "a round step may have more than three digits" {
+  expect outline(layout(plot, [axis(:bytes, 0.0, 1.7e19)])) == ["0, 1024 PiB to 15360 PiB"]
+}
