@@ -80,6 +80,11 @@ internal fn exact_quotient(whole: Integer, divisor: Integer) -> Integer? {
     every count: Offset { whole.value() != count.steps * divisor.value() }
   }
 
+  // Most numbers fit in an Int, which saves allocating a remainder.
+  if whole.to_int() is some(top) and divisor.to_int() is some(bottom) and bottom > 0 {
+    return if top % bottom == 0 { Integer.from_int(top / bottom) } else { none }
+  }
+
   division = whole.div_rem_floor(divisor) else panic("a step or a unit isn't zero")
   if division.remainder.is_zero() { division.quotient } else { none }
 }
@@ -88,10 +93,14 @@ internal fn exact_quotient(whole: Integer, divisor: Integer) -> Integer? {
 internal data Fraction { top: Integer, bottom: Integer }
 
 internal fn Number.over(self, divisor: Number) -> Fraction {
-  Fraction {
-    top: @units.mul(power_of_ten(divisor.places)),
-    bottom: divisor.units.mul(power_of_ten(@places)),
-  }
+  Fraction { top: with_zeros(@units, divisor.places), bottom: with_zeros(divisor.units, @places) }
+}
+
+// Most powers of ten fit in an Int, which saves allocating them.
+fn with_zeros(whole: Integer, zeros: Size) -> Integer {
+  claim result.value() == whole.value() * big.power(10, zeros)
+
+  if zeros <= 18 { whole.mul_int(10.pow(zeros)) } else { whole.mul(power_of_ten(zeros)) }
 }
 
 internal fn Fraction.whole(n: Int) -> Fraction {

@@ -2,7 +2,7 @@
 import big { Integer }
 import ./amounts
 import ./fitting { Grid }
-import ./kinds { Kind }
+import ./kinds { Kind, Unit }
 import ./number { Number, Scientific }
 import ./rules
 import ./series { Series }

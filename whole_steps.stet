@@ -21,14 +21,11 @@ fn rough_steps(series: Series, rounds: [Integer], least: Integer, enough: Intege
     // This is what the last digit stands for.
     for place in amounts.progression(unit.amount, 10, enough) {
       if place.mul_int(largest_digits).compare(least) < 0 { continue }
+      if not is_usable(place, unit, kind, anchors) { break }
       for digits in choices {
         amount = place.mul_int(digits)
-
-        // An amount's digits only count in the largest unit that divides it.
         if amount.compare(least) >= 0
-            and amount.compare(enough) < 0
-            and divides_all(amount, anchors)
-            and kind.in_largest_unit(amount).0 == unit
+            and is_usable(amount, unit, kind, anchors)
             and not rounds.has(amount) {
           steps.push(whole_step(kind, amount, roughness: digit_count(digits)))
         }
@@ -37,6 +34,11 @@ fn rough_steps(series: Series, rounds: [Integer], least: Integer, enough: Intege
   }
 
   steps
+}
+
+// An amount's digits only count in the largest unit that divides it.
+fn is_usable(amount: Integer, unit: Unit, kind: Kind, anchors: [Integer]) -> Bool {
+  divides_all(amount, anchors) and kind.in_largest_unit(amount).0 == unit
 }
 
 // Returns the least amount that isn't below 10^`magnitude`.
