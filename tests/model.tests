@@ -1,12 +1,36 @@
 // Compares the package with a slow model that tries every step and every offset. The model counts
-// in whole ten-thousandths, and uses none of the package's code.
+// in whole ten-thousandths, or tenths of a nanosecond, and uses none of the package's code.
 import big { Integer }
 import decimal
-import gridlines { Axis, Layout, Limit, Plot }
+import gridlines { Axis, Kind, Layout, Limit, Plot }
 import random
 
 type Tenths = Int where -400 <= it <= 400
-const tenth = 1000
+
+// An axis's kind and size. The model counts in units of 10^-`places`, and each tenth in a wish
+// stands for `tenth` of those.
+table Gauge    | kind: Kind | tenth: Int          | places: Size = 4 {
+  plain        | :plain     | 1000
+  average      | :count     | 1000
+  ones         | :count     | 10_000
+  hundreds     | :count     | 100 * 10_000
+  many         | :count     | 50_000_000_000 * 10 | 1
+  instant      | :seconds   | 1                   | 10
+  nanoseconds  | :seconds   | 500                 | 10
+  microseconds | :seconds   | 500_000             | 10
+  milliseconds | :seconds   | 1_000_000_000       | 10
+  half_minutes | :seconds   | 30 * 10_000
+  hours        | :seconds   | 3600 * 10_000
+  days         | :seconds   | 86_400 * 10_000
+  few_bytes    | :bytes     | 5000
+  blocks       | :bytes     | 128 * 10_000
+  megabytes    | :bytes     | 1_000_000 * 10_000
+  gibibytes    | :bytes     | (10_000 << 28)
+  pebibytes    | :bytes     | (1 << 44)           | 0
+  slope        | :degrees   | 1000
+  bearing      | :degrees   | 10_000
+  turns        | :degrees   | 90 * 10_000
+}
 
 // `reach` is a level value that's prevented, so that it only has to be somewhere on the axis.
 data Wish {
@@ -16,15 +40,20 @@ data Wish {
   min: Tenths?,
   max: Tenths?,
   reach: Tenths? = none,
+  gauge: Gauge = :plain,
 }
 
-fn Wish.low(self) -> Int { min(@a, @b) * tenth }
-fn Wish.high(self) -> Int { max(@a, @b) * tenth }
+fn Wish.low(self) -> Int { min(@a, @b) * @gauge.tenth }
+fn Wish.high(self) -> Int { max(@a, @b) * @gauge.tenth }
 
 fn Wish.values(self) -> List<Int> {
   [some(@a), some(@b), @level, @min, @max, @reach]
     .filter_map(value => value)
-    .map(value => value * tenth)
+    .map(value => value * @gauge.tenth)
+}
+
+fn Wish.has_fraction_as_tick(self) -> Bool {
+  [@level, @min, @max].any(value => (value else 0) * @gauge.tenth % @gauge.units()[0].0 != 0)
 }
 
 // What's left of a wish when the level values are prevented.
@@ -36,7 +65,7 @@ fn Wish.prevented(self) -> Wish {
 
 // Whether these ticks give an axis all that it asks for.
 fn is_granted(wish: Wish, bottom: Int, step: Int, intervals: Int, row: Int) -> Bool {
-  top = bottom + intervals * step
+  (top, tenth) = (bottom + intervals * step, wish.gauge.tenth)
   if wish.level is some(level) and level * tenth != bottom + row * step { return false }
   if wish.min is some(end) and end * tenth != bottom { return false }
   if wish.max is some(end) and end * tenth != top { return false }
@@ -50,22 +79,90 @@ fn digits_of(step: Int) -> Int {
   digits
 }
 
-fn digit_count(step: Int) -> Int { "{digits_of(step)}".size }
+fn Gauge.one(self) -> Int { 10.pow(@places) }
 
-fn roughness(step: Int) -> Int {
-  if [1, 2, 25, 5].has(digits_of(step)) { 0 } else { digit_count(step) }
+// The units that the model can count in, and what follows a number of each in a label.
+fn Gauge.units(self) -> List<(Int, Text)> {
+  one = @one()
+  units: List<(Int, Text)> = match @kind {
+    :plain => [(1, "")]
+    :count => List.filled_by(5, at => (one * 1000.pow(at), copy ["", "k", "M", "G", "T"][at]))
+    :seconds => [
+      (one / 1_000_000_000, " ns"),
+      (one / 1_000_000, " µs"),
+      (one / 1000, " ms"),
+      (one, " s"),
+      (one * 60, " min"),
+      (one * 3600, " h"),
+      (one * 86_400, " d"),
+    ]
+    :bytes => List.filled_by(6, at => {
+      size = one.checked_mul(1024.pow(at)) else 0
+      (size, copy [" B", " KiB", " MiB", " GiB", " TiB", " PiB"][at])
+    })
+    :degrees => [(one, "°")]
+  }
+
+  units.filter(((size, _)) => size > 0)
 }
 
-// Every step from 0.01 to 9990 that the axis is allowed, and its lone step, which may be finer.
+fn Gauge.unit_for(self, step: Int) -> (Int, Text) {
+  @units().last_where(((size, _)) => step % size == 0) else panic("a step is whole")
+}
+
+fn Gauge.digit_count(self, step: Int) -> Int { "{digits_of(step / @unit_for(step).0)}".size }
+
+fn is_round_count(count: Int) -> Bool { [1, 2, 25, 5].has(digits_of(count)) }
+
+fn Gauge.is_round(self, step: Int) -> Bool {
+  if self is :plain { return is_round_count(step) }
+  (size, name) = @unit_for(step)
+  count = step / size
+  match (@kind, name.trim()) {
+    (:seconds, "ns" | "µs" | "ms") => count is 1 | 2 | 5 | 10 | 20 | 25 | 50 | 100 | 200 | 250 | 500
+    (:seconds, "s" | "min") => count is 1 | 2 | 5 | 10 | 15 | 30
+    (:seconds, "h") => count is 1 | 2 | 3 | 6 | 12
+    (:bytes, _) => (count & (count - 1)) == 0
+    (:degrees, _) if count % 360 == 0 => is_round_count(count / 360)
+    (:degrees, _) => count is 1 | 2 | 5 | 10 | 15 | 30 | 45 | 90 | 180
+    else => is_round_count(count)
+  }
+}
+
+fn Gauge.roughness(self, step: Int) -> Int {
+  if @is_round(step) { 0 } else { @digit_count(step) }
+}
+
+// Every plain step from 0.01 to 9990. Another kind's go up to 2,500 tenths, and those that aren't
+// round begin at a fiftieth of one.
+fn Gauge.list_steps(self) -> List<Int> {
+  if self is :plain {
+    return List.filled_by(5400, at => (100 + at % 900) * 10.pow(at / 900))
+  }
+
+  var steps = Set<Int>()
+  for (unit, _) in @units() {
+    for digits in 1..=999 {
+      var step = unit.checked_mul(digits) else break
+      while step <= 2500 * @tenth {
+        if step >= @tenth / 50 or @is_round(step) { steps.add(step) }
+        step *= 10
+      }
+    }
+  }
+
+  steps.keys().filter(step => @digit_count(step) <= 3)
+}
+
+const steps_by_gauge: List<List<Int>> = Gauge.all.map(gauge => gauge.list_steps())
+
+// Those that the axis is allowed, and its lone step, which may be finer.
 fn allowed_steps(wish: Wish, max_intervals: Int) -> List<Int> {
   ticks = [wish.level, wish.min, wish.max].filter_map(value => value).filter(value => value != 0)
   var steps = List<Int>()
-  for exponent in 0..=5 {
-    for digits in 100..=999 {
-      step = digits * 10.pow(exponent)
-      if not ticks.all(value => value * tenth % step == 0) { continue }
-      if not ticks.is_empty() or [100, 200, 250, 500].has(digits) { steps.push(step) }
-    }
+  for step in steps_by_gauge[Int(wish.gauge)] {
+    if not ticks.all(value => value * wish.gauge.tenth % step == 0) { continue }
+    if not ticks.is_empty() or wish.gauge.is_round(step) { steps.push(step) }
   }
 
   if lone_step(wish, max_intervals) is some(step) { steps.push_unique(step) }
@@ -76,12 +173,20 @@ fn allowed_steps(wish: Wish, max_intervals: Int) -> List<Int> {
 fn lone_step(wish: Wish, max_intervals: Int) -> Int? {
   if wish.values().any(value => value != wish.low()) { return none }
   value = wish.low().abs()
-  if value == 0 { return 10 * tenth }
+  if value == 0 { return wish.gauge.one() }
   is_loose = (wish.level else wish.min else wish.max) is none
-  List
-    .filled_by(6, exponent => 10.pow(exponent))
+  is_plain = wish.gauge is :plain
+  steps = if is_plain {
+    List.filled_by(6, exponent => 10.pow(exponent))
+  } else {
+    steps_by_gauge[Int(wish.gauge)]
+  }
+
+  largest = steps
     .filter(step => (is_loose or value % step == 0) and step * max_intervals <= value)
+    .filter(step => wish.gauge.is_round(step))
     .max()
+  if is_plain { largest } else { largest else wish.gauge.units()[0].0 }
 }
 
 data Ticks { bottom: Int, step: Int }
@@ -116,19 +221,21 @@ data Merit {
 
 fn merit(wishes: [Wish], axes: [Ticks], intervals: Int, row: Int) -> Merit {
   steps = axes.map(ticks => ticks.step)
-  var used = Integer.from_int(1), available = Integer.from_int(1)
+  var used = Integer.from_int(1), available = Integer.from_int(1), roughness = 0, digit_count = 0
   for index, wish in wishes {
+    roughness += wish.gauge.roughness(steps[index])
+    digit_count += wish.gauge.digit_count(steps[index])
     if wish.a == wish.b { continue }
     used = used.mul_int(wish.high() - wish.low())
     available = available.mul_int(steps[index] * intervals)
   }
 
   Merit {
-    roughness: steps.sum(roughness),
+    roughness,
     used,
     available,
     across_zero: axes.count(ticks => ticks.cross_zero(intervals)),
-    digit_count: steps.sum(digit_count),
+    digit_count,
     intervals,
     off_center: List.filled_by(axes.size, at => off_center(wishes[at], axes[at], intervals)).sum(),
     row,
@@ -159,8 +266,9 @@ fn best_ticks(wish: Wish, steps: [Int], lone: Int?, intervals: Int, row: Int) ->
 
   best = try granted.min_by(ticks => {
     crosses = wish.a == wish.b and ticks.cross_zero(intervals)
-    divisor = 2.pow(roughness(ticks.step)) * if wish.a == wish.b { 1 } else { ticks.step }
-    (divisor, roughness(ticks.step), crosses, ticks.step != lone, ticks.step)
+    roughness = wish.gauge.roughness(ticks.step)
+    divisor = 2.pow(roughness) * if wish.a == wish.b { 1 } else { ticks.step }
+    (divisor, roughness, crosses, ticks.step != lone, ticks.step)
   })
 
   step = best.step
@@ -226,20 +334,23 @@ fn expect_to_blame(limits: [Limit], wishes: [Wish], max_intervals: Int) {
   }
 }
 
-// A plot's values are all multiplied by 10^`exponent`, which shouldn't change its layout.
+// A plain axis's values are all multiplied by 10^`exponent`, which shouldn't change the layout.
 fn to_axis(wish: Wish, exponent: Int) -> Axis {
+  gauge = wish.gauge
   Axis {
-    low: to_float(min(wish.a, wish.b), exponent),
-    high: to_float(max(wish.a, wish.b), exponent),
+    low: gauge.to_float(min(wish.a, wish.b), exponent),
+    high: gauge.to_float(max(wish.a, wish.b), exponent),
     label_height: 1.0,
-    level: wish.level.map(value => to_float(value, exponent)),
-    fixed_min: wish.min.map(value => to_float(value, exponent)),
-    fixed_max: wish.max.map(value => to_float(value, exponent)),
+    level: wish.level.map(value => gauge.to_float(value, exponent)),
+    fixed_min: wish.min.map(value => gauge.to_float(value, exponent)),
+    fixed_max: wish.max.map(value => gauge.to_float(value, exponent)),
+    kind: gauge.kind,
   }
 }
 
-fn to_float(tenths: Int, exponent: Int) -> F64 {
-  "{tenths}e{exponent - 1}".to_float() else panic("that's a number")
+fn Gauge.to_float(self, tenths: Int, exponent: Int) -> F64 {
+  shift = if self is :plain { exponent } else { 0 }
+  "{tenths * @tenth}e{shift - @places}".to_float() else panic("that's a number")
 }
 
 fn expect_best(chosen: Layout, wishes: [Wish], max_intervals: Int, exponent: Int) {
@@ -249,19 +360,34 @@ fn expect_best(chosen: Layout, wishes: [Wish], max_intervals: Int, exponent: Int
 
   var axes = List<Ticks>()
   for index, wish in wishes {
-    scale = chosen.scales[index]
+    (scale, gauge) = (chosen.scales[index], wish.gauge)
 
     // An axis that holds nothing but zero has a step of 1, whatever the exponent.
-    shift = if wish.values().all(value => value == 0) { 0 } else { -exponent }
-    step = decimal.read("{scale.step}e{shift}", 4) else panic("a step has at most three digits")
-    ticks =
-      scale.ticks.map(tick => decimal.read("{tick}e{shift}", 4) else panic("a tick is a multiple"))
+    shift = if gauge is not :plain or wish.values().all(value => value == 0) {
+      0
+    } else {
+      -exponent
+    }
+
+    step = decimal.read("{scale.step}e{shift}", gauge.places)
+      else panic("a step has at most three digits")
+    ticks = scale.ticks.map(
+      tick => decimal.read("{tick}e{shift}", gauge.places) else panic("a tick is a multiple")
+    )
 
     expect allowed_steps(wish, max_intervals).has(step)
     if lone_step(wish, max_intervals) is some(lone) { expect step == lone }
     expect ticks == List.filled_by(intervals + 1, at => ticks[0] + at * step)
     expect is_granted(wish, ticks[0], step, intervals, row)
     expect scale.share == F64(wish.high() - wish.low()) / F64(step * intervals)
+    (unit, name) = gauge.unit_for(step)
+    expect scale.labels
+      == if gauge is :plain {
+        scale.ticks.map(tick => "{tick}")
+      } else {
+        ticks.map(tick => if tick == 0 { "0" } else { "{tick / unit}{name}" })
+      }
+
     axes.push(Ticks { bottom: ticks[0], step })
   }
 
@@ -274,7 +400,13 @@ type Outcome = leveled | unleveled | prevented | refused
 fn compare(wishes: [Wish], max_intervals: Int, exponent: Int) -> Outcome {
   apart = wishes.map(wish => Wish { ..wish, level: none })
   plot = Plot { height: F64(2 * max_intervals + 1), max_ticks: Int.max_value() }
-  chosen = gridlines.layout(plot, wishes.map(wish => to_axis(wish, exponent))) catch problem {
+  axes = wishes.map(wish => to_axis(wish, exponent))
+  if wishes.find_where(wish => wish.has_fraction_as_tick()) is some(index) {
+    expect gridlines.layout(plot, axes) fails :not_whole(index)
+    return :refused
+  }
+
+  chosen = gridlines.layout(plot, axes) catch problem {
     :no_layout(limits) = problem else panic("good input was refused: {problem}")
     expect_to_blame(limits, apart, max_intervals)
     return :refused
@@ -298,6 +430,7 @@ type Exponent = Int where -300 <= it <= 300
 
 test "any two axes agree with the model" (a: Wish, b: Wish, room: Intervals, exponent: Exponent) {
   // A caller has no way to ask for a `reach`.
+  _ = compare([a, b].map(wish => Wish { ..wish, reach: none, gauge: :plain }), room, exponent)
   _ = compare([a, b].map(wish => Wish { ..wish, reach: none }), room, exponent)
 }
 
@@ -403,6 +536,29 @@ test "tall plots with fixed ends agree with the model" {
   }
 
   expect seen == Set.of([Outcome.leveled, :prevented, :refused])
+}
+
+test "plots that mix kinds agree with the model" {
+  set_time_limit(120s)
+  var rng = random.new(u64(each(0..4))), seen = Map<Outcome, Int>()
+  for _ in 0..200 {
+    var wishes = List<Wish>()
+    for _ in 0..=rng.below(3) {
+      wish = match rng.below(6) {
+        0 => one_sided_wish(edit rng, 1)
+        1 => one_sided_wish(edit rng, -1)
+        2 => awkward_wish(edit rng)
+        else => likely_wish(edit rng)
+      }
+
+      wishes.push(Wish { ..wish, gauge: Gauge.all[rng.below(Gauge.all.size)] })
+    }
+
+    most = if rng.below(10) == 0 { 33 } else { 16 }
+    seen.increment(compare(wishes, 1 + rng.below(most), 0))
+  }
+
+  for outcome in Outcome.all { expect (seen.get(outcome) else 0) >= 10 }
 }
 
 type Reach = Int where 1 <= it <= 1_000_000
