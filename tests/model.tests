@@ -754,3 +754,34 @@ test "floats of every size can be ends, level values and heights" (
     }
   }
 }
+
+// This doesn't use the model.
+test "floats of every size get whole ticks on an axis that isn't plain" (
+  first: (Wild, Kind),
+  second: (Wild, Kind),
+  max_ticks: MaxTicks,
+) {
+  axes = [first, second].map(((wild, kind)) => {
+    axis = wild.axis()
+    Axis {
+      ..axis,
+      label_height: 0.0,
+      level: axis.level.map(value => value.round()),
+      fixed_min: axis.fixed_min.map(value => value.floor()),
+      fixed_max: axis.fixed_max.map(value => value.ceil()),
+      kind,
+    }
+  })
+
+  chosen = gridlines.layout(Plot { height: 1.0, max_ticks }, axes) catch problem {
+    expect problem is :no_layout(_)
+    return
+  }
+
+  for index, axis in axes {
+    if axis.kind is :plain { continue }
+    scale = chosen.scales[index]
+    expect scale.ticks.all(tick => tick.places <= if axis.kind is :seconds { 9 } else { 0 })
+    expect Set.of(scale.labels).size == chosen.tick_count
+  }
+}
