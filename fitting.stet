@@ -1,5 +1,6 @@
 // Fits one axis to a given set of gridlines.
 import big { Integer }
+import ./kinds { Kind }
 import ./number { Fraction, Number, Offset }
 import ./rules
 import ./series { Series }
@@ -131,7 +132,7 @@ pub type Options {
   pub readonly fits: List<Fit>,
 }
   claim every fit in @fits { is_held_by(@series, fit) and has_height_of(fit, @series) }
-  claim every fit in @fits { rules.is_allowed(@series, fit.step.size) }
+  claim every fit in @fits { fit.step.is_for(@series) }
   claim is_in_order(@fits, @series) and matches_every_rival(@fits, @series, @max_intervals)
   claim if rules.is_free(@series) and @max_intervals >= 2 {
     any fit in @fits { goes_on(@series, fit, rules.centered()) }
@@ -205,7 +206,7 @@ pub fn Options.weigh(self, fit_index: Size, intervals: Size, edit worth: Fractio
 
   fit = @fits[fit_index]
   penalty = 1 << fit.step.roughness
-  prove penalty == rules.penalty(fit.step.size)
+  prove penalty == rules.penalty(@series.kind, fit.step.size)
 
   // A series with one value has a share of 0 on every grid, which would make them all tie.
   if not fit.data_height.is_zero() {
@@ -223,6 +224,7 @@ pub fn Options.scale(self, grid: Grid) -> Scale {
   claim result.ticks.size == grid.intervals + 1 and result.counts_in_steps()
   claim @best_on(grid) is not none and result.step == @step_on(grid)
   claim result.holds(@series.low, @series.high)
+  claim result.has_exact_labels(@series.kind) and result.has_whole_ticks(@series.kind)
   claim if @series.must_reach is some(value) { result.holds(value, value) }
   claim if @series.level is some(level) { result.holds(level, level) }
   claim if @series.level is some(level) { result.has_tick(grid.level_row, level) }
@@ -282,6 +284,27 @@ pub spec fn Scale.has_tick(self, row: Int, value: Number) -> Bool {
   0 <= row < @ticks.size and @ticks[row].equals(value)
 }
 
+// Each label is its tick, in the largest unit that divides the step. A plain axis has no units.
+pub spec fn Scale.has_exact_labels(self, kind: Kind) -> Bool {
+  opaque
+  unit = rules.unit_of(kind, rules.amount_of(kind, @step))
+  @labels.size == @ticks.size
+    and (kind is :plain
+      or every row, tick in @ticks { rules.is_label(@labels[row], kind, tick, unit) })
+}
+
+// No tick is a fraction of a count, a byte, a degree or a nanosecond.
+pub spec fn Scale.has_whole_ticks(self, kind: Kind) -> Bool {
+  opaque
+  every tick in @ticks {
+    match kind {
+      :plain => true
+      :count | :bytes | :degrees => tick.places == 0
+      :seconds => tick.places <= 9
+    }
+  }
+}
+
 spec fn is_held_by(series: Series, fit: Fit) -> Bool {
   (step, first, last) = (fit.step.size, fit.first.value(), fit.first.value() + fit.intervals)
   series.low.excess_over(first, step) >= 0
@@ -323,7 +346,9 @@ pub spec fn Options.best_on(self, grid: Grid) -> Int? {
 
 pub spec fn Options.step_on(self, grid: Grid) -> Number {
   require @best_on(grid) is not none
-  claim result.units.value() > 0 and rules.is_step(result) and rules.is_allowed(@series, result)
+  claim result.units.value() > 0
+    and rules.is_step(@series.kind, result)
+    and rules.is_allowed(@series, result)
 
   @fits[@best_on(grid) else never].step.size
 }

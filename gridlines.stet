@@ -61,6 +61,8 @@ export fn layout(plot: Plot, axes: [Axis]) -> Layout fails Problem {
       scale = result.scales[index]
       scale.ticks.size == result.tick_count
         and scale.counts_in_steps()
+        and scale.has_whole_ticks(axis.kind)
+        and scale.has_exact_labels(axis.kind)
         and scale.holds(exact(axis.low), exact(axis.high))
         and (if axis.fixed_min is some(end) { scale.has_tick(0, exact(end)) })
         and if axis.fixed_max is some(end) { scale.has_tick(result.tick_count - 1, exact(end)) }
@@ -212,6 +214,8 @@ spec fn Layout.grants(self, axes: [Series]) -> Bool {
       scale = @scales[index]
       scale.ticks.size == @tick_count
         and scale.counts_in_steps()
+        and scale.has_whole_ticks(series.kind)
+        and scale.has_exact_labels(series.kind)
         and scale.holds(series.low, series.high)
         and (if series.fixed_min is some(end) { scale.has_tick(0, end) })
         and (if series.fixed_max is some(end) { scale.has_tick(@tick_count - 1, end) })

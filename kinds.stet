@@ -1,6 +1,7 @@
 // What an axis can measure, and the units that its labels are written in.
 import big { Integer }
-import ./number { Number, exact }
+import ./number { Number, Offset, exact }
+import ./rules
 
 // Whatever its kind, an axis's values, step and ticks are in ones, seconds, bytes or degrees.
 pub type Kind = plain | count | seconds | bytes | degrees
@@ -46,14 +47,35 @@ internal fn Kind.places(self) -> Size {
 
 // Returns none if the value isn't a whole number of the smallest unit.
 internal fn Kind.amount_of(self, value: Number) -> Integer? {
-  value.in_exact_steps(Number { units: Integer.from_int(1), places: @places() })
+  claim (result is not none) == rules.is_whole(self, value)
+  claim if result is some(amount) { amount.value() == rules.amount_of(self, value) }
+
+  amount = @count_in(value, 1)
+  proof rules.amount_is_unique(self, value, rules.amount_of(self, value))
+  proof if amount is some(found) { rules.amount_is_unique(self, value, found.value()) }
+  amount
+}
+
+// Returns how many of an amount a value is, or none if that isn't whole.
+fn Kind.count_in(self, value: Number, amount: Int) -> Integer? {
+  require amount > 0
+  claim if result is some(count) { rules.has_amount(self, value, count.value() * amount) }
+  claim every count: Offset {
+    if rules.has_amount(self, value, count.steps * amount) { result is not none }
+  }
+
+  value.in_exact_steps(Number { units: Integer.from_int(amount), places: @places() })
 }
 
 // Undoes `amount_of`, with as few places as can be.
 internal fn Kind.value_of(self, amount: Integer) -> Number {
+  claim rules.has_amount(self, result, amount.value()) and result.places <= @places()
+
   var value = Number { units: amount, places: @places() }
   while value.places > 0
       and number.exact_quotient(value.units, Integer.from_int(10)) is some(units) {
+    invariant rules.has_amount(self, value, amount.value())
+
     value = Number { units, places: value.places - 1 }
   }
 
@@ -61,12 +83,17 @@ internal fn Kind.value_of(self, amount: Integer) -> Number {
 }
 
 internal fn Kind.can_have_tick_at(self, value: F64) -> Bool {
+  require value.is_finite()
+  claim result == (self is :plain or rules.is_whole(self, exact(value)))
+
   self is :plain or @amount_of(exact(value)) is not none
 }
 
 // Returns the largest unit that divides an amount, and how many of it that is.
 internal fn Kind.in_largest_unit(self, amount: Integer) -> (Unit, Integer) {
   require self is not :plain
+  claim result.0.amount == rules.unit_of(self, amount.value())
+  claim result.0.suffix == rules.suffix(self, result.0.amount)
 
   for unit in reverse @units() {
     if number.exact_quotient(amount, Integer.from_int(unit.amount)) is some(count) {
@@ -79,13 +106,20 @@ internal fn Kind.in_largest_unit(self, amount: Integer) -> (Unit, Integer) {
 
 // Writes each tick in the largest unit that divides the step.
 internal fn Kind.labels(self, step: Number, ticks: [Number]) -> List<Text> {
+  claim result.size == ticks.size
+  claim self is :plain or every row, tick in ticks {
+    rules.is_label(result[row], self, tick, rules.unit_of(self, rules.amount_of(self, step)))
+  }
+
   if self is :plain { return ticks.map(tick => tick.text()) }
   (unit, _) = @in_largest_unit(@amount_of(step) else panic("a step is whole"))
   ticks.map(tick => @label(tick, unit))
 }
 
 fn Kind.label(self, tick: Number, unit: Unit) -> Text {
-  size = Number { units: Integer.from_int(unit.amount), places: @places() }
-  count = tick.in_exact_steps(size) else panic("a unit that divides the step divides each tick")
+  proved require unit.suffix == rules.suffix(self, unit.amount)
+  claim rules.is_label(result, self, tick, unit.amount)
+
+  count = @count_in(tick, unit.amount) else panic("a unit that divides the step divides each tick")
   if count.is_zero() { "0" } else { count.decimal() + unit.suffix }
 }

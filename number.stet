@@ -76,16 +76,16 @@ internal fn Number.in_exact_steps(self, step: Number) -> Integer? {
 // Returns none if the division leaves a remainder.
 internal fn exact_quotient(whole: Integer, divisor: Integer) -> Integer? {
   claim if result is some(count) { whole.value() == count.value() * divisor.value() }
-  claim if result is none {
-    every count: Offset { whole.value() != count.steps * divisor.value() }
-  }
+  claim (result is not none) == divides(divisor.value(), whole.value())
 
   // Most numbers fit in an Int, which saves allocating a remainder.
   if whole.to_int() is some(top) and divisor.to_int() is some(bottom) and bottom > 0 {
+    proof factor_divides(bottom, top / bottom)
     return if top % bottom == 0 { Integer.from_int(top / bottom) } else { none }
   }
 
   division = whole.div_rem_floor(divisor) else panic("a step or a unit isn't zero")
+  proof factor_divides(divisor.value(), division.quotient.value())
   if division.remainder.is_zero() { division.quotient } else { none }
 }
 
@@ -202,6 +202,13 @@ internal spec fn Number.is_whole_in(self, step: Number) -> Bool {
   any count: Offset { @excess_over(count.steps, step) == 0 }
 }
 
+internal spec fn divides(divisor: Int, whole: Int) -> Bool {
+  opaque
+  any count: Offset { whole == count.times(divisor) }
+}
+
+internal spec fn Offset.times(self, size: Int) -> Int { @steps * size }
+
 // This number minus another, times both of their denominators.
 internal spec fn Number.gap_above(self, other: Number) -> Int {
   @units.value() * other.denominator() - other.units.value() * @denominator()
@@ -228,14 +235,14 @@ pub spec fn Number.digits(self) -> Int { without_zeros(@units.value()) }
 // The power of ten that the last of those digits stands for.
 internal spec fn Number.exponent(self) -> Int { zero_count(@units.value()) - @places }
 
-spec fn without_zeros(whole: Int) -> Int {
+internal spec fn without_zeros(whole: Int) -> Int {
   decreases max(whole, -whole)
   claim (result > 0) == (whole > 0) and (whole == 0 or result % 10 != 0)
 
   if whole != 0 and whole % 10 == 0 { without_zeros(whole / 10) } else { whole }
 }
 
-spec fn zero_count(whole: Int) -> Int {
+internal spec fn zero_count(whole: Int) -> Int {
   decreases max(whole, -whole)
   claim result >= 0 and whole == without_zeros(whole) * big.power(10, result)
 

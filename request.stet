@@ -24,9 +24,19 @@ pub data Axis {
   kind: Kind = :plain,
 }
 
-fn Axis.anchors(self) -> List<F64> { [@level, @fixed_min, @fixed_max].filter_map(value => value) }
+fn Axis.values(self) -> List<F64> {
+  [@level, @fixed_min, @fixed_max].filter_map(value => value) + [@low, @high]
+}
 
-fn Axis.values(self) -> List<F64> { @anchors() + [@low, @high] }
+// Whether a value that has to be a tick isn't a whole number of the kind's smallest unit.
+fn Axis.asks_for_fraction(self) -> Bool {
+  proved require @is_finite()
+  claim result == not @has_whole_anchors()
+
+  [@level, @fixed_min, @fixed_max].any(
+    anchor => anchor is some(value) and not @kind.can_have_tick_at(value)
+  )
+}
 
 // The area that the axes share.
 pub data Plot {
@@ -98,7 +108,7 @@ pub fn check(plot: Plot, axes: [Axis]) fails Problem {
 
     if not axis.values().all(value => value.is_finite()) { fail :not_finite(index) }
     if axis.low > axis.high { fail :low_above_high(index) }
-    if not axis.anchors().all(value => axis.kind.can_have_tick_at(value)) { fail :not_whole(index) }
+    if axis.asks_for_fraction() { fail :not_whole(index) }
   }
 }
 
@@ -186,9 +196,15 @@ pub spec fn Axis.has_whole_anchors(self) -> Bool {
   require @is_finite()
 
   @kind is :plain
-    or ((if @level is some(value) { rules.is_whole(@kind, exact(value)) })
-      and (if @fixed_min is some(value) { rules.is_whole(@kind, exact(value)) })
-      and if @fixed_max is some(value) { rules.is_whole(@kind, exact(value)) })
+    or ((if @level is some(value) { is_whole(@kind, value) })
+      and (if @fixed_min is some(value) { is_whole(@kind, value) })
+      and if @fixed_max is some(value) { is_whole(@kind, value) })
+}
+
+spec fn is_whole(kind: Kind, value: F64) -> Bool {
+  require value.is_finite()
+
+  if exact(value) returns written { rules.is_whole(kind, written) }
 }
 
 // Whether the input really has the mistake that `problem` describes.

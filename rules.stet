@@ -1,50 +1,52 @@
 // Defines which layouts are possible and which are better, for the claims. None of this is built,
 // and it has to stay apart from the search that it judges, so that no slip can change both.
+import big
 import ./fitting { Grid }
 import ./kinds { Kind }
 import ./number { Number, Offset }
 import ./request { Limit, Room }
 import ./series { Series }
 
-part proofs/rules
+part kind_rules, proofs/rules, proofs/kind_rules
 
-// How many of a kind's smallest unit make 1.
-pub spec fn amount_of_one(kind: Kind) -> Int {
-  if kind is :seconds { 1_000_000_000 } else { 1 }
+// A step is positive, and has at most three digits. Unless it's plain, it's a whole number of the
+// smallest unit, and may have more digits if it's round.
+pub spec fn is_step(kind: Kind, step: Number) -> Bool {
+  claim if result { step.units.value() > 0 }
+
+  if kind is :plain { return 1 <= step.digits() <= 999 }
+  amount = amount_of(kind, step)
+  step.units.value() > 0
+    and is_whole(kind, step)
+    and (is_round(kind, amount) or 1 <= digits_of(kind, amount) <= 999)
 }
 
-// Whether a value is exactly this many of a kind's smallest unit.
-pub spec fn has_amount(kind: Kind, value: Number, amount: Int) -> Bool {
-  value.units.value() * amount_of_one(kind) == amount * value.denominator()
-}
-
-// A value in its kind's smallest unit, rounded down.
-pub spec fn amount_of(kind: Kind, value: Number) -> Int {
+// It's 0 for a round step, and otherwise the count of digits. A plain step is round if it's 1, 2,
+// 2.5 or 5 times a power of ten.
+pub spec fn roughness(kind: Kind, step: Number) -> Int {
   opaque
-  (value.units.value() * amount_of_one(kind)).floor_div(value.denominator())
+
+  claim 0 <= result <= 3
+
+  if kind is not :plain { return roughness_of_amount(kind, amount_of(kind, step)) }
+  if step.digits() is 1 | 2 | 25 | 5 { 0 } else { length(step.digits()) }
 }
 
-pub spec fn is_whole(kind: Kind, value: Number) -> Bool {
-  opaque
-  has_amount(kind, value, amount_of(kind, value))
+pub spec fn roughness_of_amount(kind: Kind, amount: Int) -> Int {
+  if is_round(kind, amount) { 0 } else { length(digits_of(kind, amount)) }
 }
 
-// A step is positive, and has at most three digits.
-pub spec fn is_step(step: Number) -> Bool { 1 <= step.digits() <= 999 }
-
-// It's 0 for 1, 2, 2.5 or 5 times a power of ten, and otherwise the count of digits.
-pub spec fn roughness(step: Number) -> Int {
-  match step.digits() {
-    1 | 2 | 25 | 5 => 0
-    3..=9 => 1
+spec fn length(digits: Int) -> Int {
+  match digits {
+    1..=9 => 1
     10..=99 => 2
     else => 3
   }
 }
 
 // A step divides a layout's worth by this, which halves it for each digit if it isn't round.
-pub spec fn penalty(step: Number) -> Int {
-  match roughness(step) {
+pub spec fn penalty(kind: Kind, step: Number) -> Int {
+  match roughness(kind, step) {
     0 => 1
     1 => 2
     2 => 4
@@ -54,19 +56,22 @@ pub spec fn penalty(step: Number) -> Int {
 
 // A step has to be round, unless its axis must have a tick other than 0.
 pub spec fn is_allowed(series: Series, step: Number) -> Bool {
-  roughness(step) == 0 or not series.only_zero_is_anchored()
+  roughness(series.kind, step) == 0 or not series.only_zero_is_anchored()
 }
 
 // A step's cost is its size times its penalty. This has the sign of one's cost minus another's.
-pub spec fn cost_gap(step: Number, other: Number) -> Int {
-  penalty(step) * (step.units.value() * other.denominator())
-    - penalty(other) * (other.units.value() * step.denominator())
+pub spec fn cost_gap(kind: Kind, step: Number, other: Number) -> Int {
+  penalty(kind, step) * (step.units.value() * other.denominator())
+    - penalty(kind, other) * (other.units.value() * step.denominator())
 }
 
 // Whether a step costs less than another, or else the same and is at least as round. For a series
 // with one value, roundness comes first.
 pub spec fn is_as_good(series: Series, step: Number, other: Number) -> Bool {
-  (by_cost, by_roughness) = (cost_gap(step, other), roughness(step) - roughness(other))
+  (by_cost, by_roughness) = (
+    cost_gap(series.kind, step, other),
+    roughness(series.kind, step) - roughness(series.kind, other),
+  )
   if series.high.equals(series.low) {
     by_roughness < 0 or (by_roughness == 0 and by_cost <= 0)
   } else {
@@ -87,7 +92,7 @@ pub spec fn grants(series: Series, step: Number, first: Int, grid: Grid) -> Bool
 
 // Whether a series could go on a grid with this step.
 pub spec fn can_use(series: Series, step: Number, grid: Grid) -> Bool {
-  is_step(step) and any first: Offset { grants(series, step, first.steps, grid) }
+  is_step(series.kind, step) and any first: Offset { grants(series, step, first.steps, grid) }
 }
 
 // Whether the plot has room for a grid, and its level gridline is one of its own.
@@ -100,7 +105,8 @@ pub spec fn is_within(grid: Grid, max_intervals: Int) -> Bool {
 pub spec fn serves_as_well(series: Series, step: Number, other: Number) -> Bool {
   not is_allowed(series, other)
     or is_as_good(series, step, other)
-    or (series.high.equals(series.low) and roughness(step) <= roughness(other))
+    or (series.high.equals(series.low)
+      and roughness(series.kind, step) <= roughness(series.kind, other))
 }
 
 // Whether a series could go on a grid with any step.
@@ -173,14 +179,14 @@ pub spec data Merit { roughness: Int = 0, used: Int = 1, available: Int = 1 }
 // step still counts.
 pub spec fn axis_merit(series: Series, step: Number, intervals: Int) -> Merit {
   if series.high.equals(series.low) {
-    return Merit { roughness: roughness(step), available: penalty(step) }
+    return Merit { roughness: roughness(series.kind, step), available: penalty(series.kind, step) }
   }
 
   Merit {
-    roughness: roughness(step),
+    roughness: roughness(series.kind, step),
     used: series.high.gap_above(series.low) * step.denominator(),
     available: step.units.value() * (series.high.denominator() * series.low.denominator())
-      * (intervals * penalty(step)),
+      * (intervals * penalty(series.kind, step)),
   }
 }
 
@@ -217,15 +223,17 @@ pub spec fn all_are_allowed(axes: [Series], steps: [Number]) -> Bool {
 // Whether these steps are allowed, and no possible layout whose steps are allowed is better.
 pub spec fn is_best(axes: [Series], steps: [Number], intervals: Int, max_intervals: Int) -> Bool {
   opaque
-  (every step in steps { is_step(step) }) and all_are_allowed(axes, steps) and every grid: Grid {
-    every others: List<Number> {
-      if is_within(grid, max_intervals)
-          and all_can_use(axes, others, grid)
-          and all_are_allowed(axes, others) {
-        merit(axes, steps, intervals).is_as_good(merit(axes, others, grid.intervals))
+  all_are_allowed(axes, steps)
+    and (every index, series in axes { is_step(series.kind, steps[index]) })
+    and every grid: Grid {
+      every others: List<Number> {
+        if is_within(grid, max_intervals)
+            and all_can_use(axes, others, grid)
+            and all_are_allowed(axes, others) {
+          merit(axes, steps, intervals).is_as_good(merit(axes, others, grid.intervals))
+        }
       }
     }
-  }
 }
 
 // Whether a series asks for nothing but to be shown, and perhaps to have its zero level.

@@ -2,12 +2,12 @@
 import big { Integer }
 import ./amounts
 import ./fitting { Grid }
-import ./kinds { Kind, Unit }
-import ./number { Number, Scientific }
+import ./kinds { Kind }
+import ./number { Number, Offset, Scientific }
 import ./rules
 import ./series { Series }
 
-part whole_steps, proofs/steps
+part whole_steps, proofs/steps, proofs/whole_steps
 
 // On a plain axis, a round step is 1, 2, 2.5 or 5 times a power of ten.
 const round_digits = [1, 2, 25, 5]
@@ -16,6 +16,7 @@ const round_digits = [1, 2, 25, 5]
 const largest_digits = 999
 
 pub type Step {
+  pub readonly kind: Kind,
   pub readonly size: Number,
   pub readonly digit_count: Int,
   // It's 0 for a round step, and otherwise the count of digits.
@@ -25,8 +26,9 @@ pub type Step {
   cost_rank: Integer,
 }
   claim @size.units.value() > 0
-  claim rules.is_step(@size) and @roughness == rules.roughness(@size)
-  claim @cost_rank.value() == rank(@size)
+  claim rules.is_step(@kind, @size) and @roughness == rules.roughness(@kind, @size)
+  claim @cost_rank.value() == rank(@kind, @size)
+  claim @kind is :plain or @size.places <= @kind.places()
 
 // Returns the steps from best to worst. That's the least costly first, and then the roundest. A
 // series with one value has no share to lose, so for it the roundest come first.
@@ -37,7 +39,7 @@ pub fn worth_trying(series: Series, max_intervals: Int) -> List<Step> {
     }
   }
 
-  claim every each in result { rules.is_allowed(series, each.size) }
+  claim every each in result { each.is_for(series) }
   claim leaves_none_out(result, series, max_intervals)
   claim if rules.is_free(series) { rules.can_go_on(series, rules.centered()) }
 
@@ -70,10 +72,9 @@ pub fn worth_trying(series: Series, max_intervals: Int) -> List<Step> {
       rules.is_as_good(series, steps[earlier].size, steps[later].size)
     }
   } by {
-    rank_gives_order(steps[earlier].size, steps[later].size)
+    rank_gives_order(series.kind, steps[earlier].size, steps[later].size)
   }
 
-  proof listing_is_enough(steps, series, digit_choices(series), finest, coarsest, max_intervals)
   steps
 }
 
@@ -88,27 +89,32 @@ fn Step.comes_before(self, other: Step, is_flat: Bool) -> Bool {
 
 // Returns a plain axis's steps whose magnitudes are from `finest` to `coarsest`.
 fn plain_steps(series: Series, finest: Int, coarsest: Int) -> List<Step> {
+  proved require series.kind is :plain and finest <= coarsest and is_above_all(coarsest, series)
+  claim every each in result { each.is_for(series) }
+  claim matches_all_from(finest, result, series)
+  claim if rules.is_free(series) { rules.can_go_on(series, rules.centered()) }
+
   choices = digit_choices(series)
   var steps = List<Step>()
   for magnitude in finest..coarsest + 1 {
     for digits in choices {
-      invariant every each in steps { rules.is_allowed(series, each.size) }
+      invariant every each in steps { each.is_for(series) }
       invariant lists_all(steps, choices, finest, magnitude - 1)
 
       steps.push(step(digits, magnitude))
     }
   }
 
+  proof listing_is_enough(steps, series, choices, finest, coarsest)
   steps
 }
 
-// A single value fits steps that are ever smaller, so it gets the largest power of ten that can't
-// take the axis across zero. If it has to be a tick, the step has to divide it too.
+// Returns the step for an axis that spans just one value.
 fn only_step(series: Series, max_intervals: Int) -> Step {
   proved require has_one_value(series)
-  claim result.roughness == 0
+  claim result.roughness == 0 and result.kind == series.kind
   claim if rules.is_free(series) { rules.can_go_on(series, rules.centered()) } by {
-    free_series_fits(series, result.size)
+    free_value_fits(series, result.size)
   }
 
   claim every rival: Rival {
@@ -117,7 +123,21 @@ fn only_step(series: Series, max_intervals: Int) -> Step {
     one_value_fits(series, result.size, rival)
   }
 
-  if series.kind is not :plain { return only_whole_step(series, max_intervals) }
+  if series.kind is :plain {
+    only_plain_step(series, max_intervals)
+  } else {
+    only_whole_step(series, max_intervals)
+  }
+}
+
+// A single value fits steps that are ever smaller, so it gets the largest power of ten that can't
+// take the axis across zero. If it has to be a tick, the step has to divide it too.
+fn only_plain_step(series: Series, max_intervals: Int) -> Step {
+  claim result.roughness == 0 and result.kind is :plain
+  claim if series.has_anchor() { series.low.is_whole_in(result.size) } by {
+    finer_power_divides(series.low, result.size)
+  }
+
   value = series.low.significant()
   if value.digits == 0 { return step(1, 0) }
 
@@ -196,6 +216,7 @@ fn step(digits: Int, magnitude: Int) -> Step {
   require digits > 0
   proved require digits <= 999 and digits % 10 != 0
   claim result.size.digits() == digits and magnitude_of(result.size) == magnitude
+  claim result.kind is :plain and (result.roughness == 0) == (digits is 1 | 2 | 25 | 5)
 
   count = digit_count(digits)
   roughness = if round_digits.has(digits) { 0 } else { count }
@@ -204,6 +225,7 @@ fn step(digits: Int, magnitude: Int) -> Step {
   cost = digits * 10.pow(4 - count) * 2.pow(roughness)
   cost_rank = 10_000 * magnitude + if cost < 10_000 { cost } else { 10_000 + cost / 10 }
   Step {
+    kind: :plain,
     size: Scientific { digits, exponent: magnitude + 1 - count }.number(),
     digit_count: count,
     roughness,
@@ -222,11 +244,15 @@ fn digit_count(whole: Int) -> Int {
 
 // The rest of this file defines the terms that the claims use.
 
+pub spec fn Step.is_for(self, series: Series) -> Bool {
+  @kind == series.kind and rules.is_allowed(series, @size)
+}
+
 // Any ticks that an axis could have, whether or not they're tried.
 pub spec data Rival { step: Number, first: Int, grid: Grid }
 
 pub spec fn Rival.suits(self, series: Series) -> Bool {
-  rules.is_step(@step)
+  rules.is_step(series.kind, @step)
     and rules.is_within(@grid, @grid.intervals)
     and rules.grants(series, @step, @first, @grid)
 }

@@ -16,7 +16,7 @@ pub proof fn best_fit_is_best(options: Options, grid: Grid) {
 
   prove every other: Number {
     every first: Offset {
-      if rules.is_step(other) and rules.grants(series, other, first.steps, grid) {
+      if rules.is_step(series.kind, other) and rules.grants(series, other, first.steps, grid) {
         options.best_on(grid) is some(index)
           and rules.serves_as_well(series, options.fits[index].step.size, other)
       }
@@ -61,7 +61,7 @@ proof fn usable_grid_has_a_fit(fits: [Fit], series: Series, grid: Grid, max_inte
   prove every step: Number {
     every first: Offset {
       if rules.is_within(grid, max_intervals)
-          and rules.is_step(step)
+          and rules.is_step(series.kind, step)
           and rules.grants(series, step, first.steps, grid) {
         any fit in fits { goes_on(series, fit, grid) }
       }

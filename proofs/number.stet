@@ -9,7 +9,7 @@ internal proof fn digits_are_unique(value: Number, digits: Int, zeros: Int) {
   zeros_come_off(digits, zeros)
 }
 
-proof fn zeros_come_off(digits: Int, zeros: Int) {
+internal proof fn zeros_come_off(digits: Int, zeros: Int) {
   require digits % 10 != 0, zeros >= 0
   claim without_zeros(digits * big.power(10, zeros)) == digits
   claim zero_count(digits * big.power(10, zeros)) == zeros
@@ -140,4 +140,21 @@ proof fn more_places_stay_below(value: Number, exponent: Int, places: Int) {
 
   limit = big.power(10, exponent + value.places + places)
   claim -limit < value.units.value() * big.power(10, places) < limit
+}
+
+internal proof fn factor_divides(factor: Int, other: Int) {
+  claim divides(factor, other * factor)
+
+  prove other * factor == Offset { steps: other }.times(factor)
+}
+
+internal proof fn factor_of_divisor_divides(factor: Int, other: Int, whole: Int) {
+  require divides(factor * other, whole)
+  claim divides(factor, whole)
+
+  prove every count: Offset {
+    if whole == count.steps * (factor * other) { divides(factor, whole) }
+  } by {
+    factor_divides(factor, count.steps * other)
+  }
 }

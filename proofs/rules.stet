@@ -3,7 +3,8 @@ part of rules
 
 // Whether two series have the same data, and the first asks for only what the second does.
 pub spec fn asks_no_more(series: Series, other: Series) -> Bool {
-  series.low == other.low
+  series.kind == other.kind
+    and series.low == other.low
     and series.high == other.high
     and (series.level is none or series.level == other.level)
     and (series.fixed_min is none or series.fixed_min == other.fixed_min)
@@ -58,8 +59,8 @@ pub proof fn serving_is_transitive(series: Series, a: Number, b: Number, c: Numb
   require is_as_good(series, a, b), serves_as_well(series, b, c)
   claim serves_as_well(series, a, c)
 
-  prove cost_gap(a, c) * b.denominator()
-    == cost_gap(a, b) * c.denominator() + cost_gap(b, c) * a.denominator()
+  prove cost_gap(series.kind, a, c) * b.denominator()
+    == cost_gap(series.kind, a, b) * c.denominator() + cost_gap(series.kind, b, c) * a.denominator()
 }
 
 proof fn better_step_has_more_merit(series: Series, step: Number, other: Number, intervals: Int) {
@@ -77,8 +78,8 @@ proof fn better_step_has_more_merit(series: Series, step: Number, other: Number,
     * (series.high.denominator() * series.low.denominator()) * intervals
   prove factor > 0
   prove theirs.used * ours.available - ours.used * theirs.available
-    == cost_gap(step, other) * factor
-  scaling_keeps_order(cost_gap(step, other), 0, factor)
+    == cost_gap(series.kind, step, other) * factor
+  scaling_keeps_order(cost_gap(series.kind, step, other), 0, factor)
 }
 
 // On one grid the axes don't affect each other, so the best layout has each one's best step.

@@ -14,9 +14,18 @@ spec fn padded(digits: Int) -> Int {
 spec fn magnitude_of(size: Number) -> Int { size.exponent() + width(size.digits()) - 1 }
 
 // A whole number that puts steps in the order of their cost.
-spec fn rank(size: Number) -> Int { 10_000 * cost_magnitude(size) + cost_digits(size) }
+spec fn rank(kind: Kind, size: Number) -> Int {
+  opaque
+  if kind is :plain {
+    plain_rank(size)
+  } else {
+    rules.amount_of(kind, size) * rules.penalty(kind, size)
+  }
+}
 
-spec fn padded_cost(size: Number) -> Int { padded(size.digits()) * rules.penalty(size) }
+spec fn plain_rank(size: Number) -> Int { 10_000 * cost_magnitude(size) + cost_digits(size) }
+
+spec fn padded_cost(size: Number) -> Int { padded(size.digits()) * rules.penalty(:plain, size) }
 
 spec fn cost_magnitude(size: Number) -> Int {
   magnitude_of(size) + if padded_cost(size) < 1000 { 0 } else { 1 }
@@ -27,10 +36,18 @@ spec fn cost_digits(size: Number) -> Int {
   if padded_cost(size) < 1000 { 10 * padded_cost(size) } else { padded_cost(size) }
 }
 
-proof fn rank_gives_order(a: Number, b: Number) {
-  require rules.is_step(a), rules.is_step(b)
-  claim if rank(a) < rank(b) { rules.cost_gap(a, b) < 0 }
-  claim if rank(a) == rank(b) { rules.cost_gap(a, b) == 0 }
+proof fn rank_gives_order(kind: Kind, a: Number, b: Number) {
+  require rules.is_step(kind, a), rules.is_step(kind, b)
+  claim if rank(kind, a) < rank(kind, b) { rules.cost_gap(kind, a, b) < 0 }
+  claim if rank(kind, a) == rank(kind, b) { rules.cost_gap(kind, a, b) == 0 }
+
+  if kind is :plain { plain_rank_gives_order(a, b) } else { amounts_give_order(kind, a, b) }
+}
+
+proof fn plain_rank_gives_order(a: Number, b: Number) {
+  require rules.is_step(:plain, a), rules.is_step(:plain, b)
+  claim if plain_rank(a) < plain_rank(b) { rules.cost_gap(:plain, a, b) < 0 }
+  claim if plain_rank(a) == plain_rank(b) { rules.cost_gap(:plain, a, b) == 0 }
 
   (low, high) = (cost_magnitude(a) + a.places + b.places, cost_magnitude(b) + a.places + b.places)
   cost_scaled_up(a, b.places)
@@ -44,9 +61,9 @@ proof fn rank_gives_order(a: Number, b: Number) {
 }
 
 proof fn cost_scaled_up(size: Number, places: Int) {
-  require rules.is_step(size), places >= 0
+  require rules.is_step(:plain, size), places >= 0
   claim 1000 <= cost_digits(size) < 10_000 and cost_magnitude(size) + size.places >= 0
-  claim 1000 * (rules.penalty(size) * (size.units.value() * big.power(10, places)))
+  claim 1000 * (rules.penalty(:plain, size) * (size.units.value() * big.power(10, places)))
     == cost_digits(size) * big.power(10, cost_magnitude(size) + size.places + places)
 
   scaled_up(size, places)
@@ -54,7 +71,7 @@ proof fn cost_scaled_up(size: Number, places: Int) {
 
 // Writes a step as its padded digits times a power of ten, so that two can be compared.
 proof fn scaled_up(size: Number, places: Int) {
-  require rules.is_step(size), places >= 0
+  require rules.is_step(:plain, size), places >= 0
   claim 100 * (size.units.value() * big.power(10, places))
     == padded(size.digits()) * big.power(10, magnitude_of(size) + size.places + places)
 
@@ -80,7 +97,16 @@ spec fn lists_all(steps: [Step], choices: [Int], finest: Int, coarsest: Int) -> 
 spec fn is_too_fine(magnitude: Int, series: Series, max_intervals: Int) -> Bool {
   every rival: Rival {
     if rival.suits(series) and rival.grid.intervals <= max_intervals {
-      magnitude_of(rival.step) > magnitude
+      not rival.step.is_below_power(magnitude + 1)
+    }
+  }
+}
+
+// One of these steps serves a series as well as any that's at least 10^`finest`.
+spec fn matches_all_from(finest: Int, steps: [Step], series: Series) -> Bool {
+  every rival: Rival {
+    if rival.suits(series) and not rival.step.is_below_power(finest) {
+      can_match(steps, series, rival)
     }
   }
 }
@@ -119,26 +145,29 @@ proof fn listing_is_enough(
   choices: [Int],
   finest: Int,
   coarsest: Int,
-  max_intervals: Int,
 ) {
-  require is_too_fine(finest - 1, series, max_intervals), is_above_all(coarsest, series)
+  require series.kind is :plain, is_above_all(coarsest, series)
   require has_all_digits(choices, series), lists_all(steps, choices, finest, coarsest)
   require finest <= coarsest
-  claim leaves_none_out(steps, series, max_intervals)
+  claim matches_all_from(finest, steps, series)
   claim if rules.is_free(series) { rules.can_go_on(series, rules.centered()) }
 
   prove lists(steps, 1, coarsest)
 
-  if steps.first_where(each => magnitude_of(each.size) == coarsest) is some(large) {
-    free_series_fits(series, large.size)
+  if steps.first_where(each => each.size.digits() == 1 and magnitude_of(each.size) == coarsest)
+      is some(large) {
+    magnitude_gives_size(large.size)
+    free_series_fits(series, large.size, coarsest)
   }
 
   prove every rival: Rival {
-    if rival.suits(series) and rival.grid.intervals <= max_intervals {
+    if rival.suits(series) and not rival.step.is_below_power(finest) {
       can_match(steps, series, rival)
     }
   } by {
     other = rival.step
+    magnitude_gives_size(other)
+    prove magnitude_of(other) >= finest
     step_divides_anchors(series, rival)
     if magnitude_of(other) <= coarsest and choices.has(other.digits()) {
       prove lists(steps, other.digits(), magnitude_of(other))
@@ -146,30 +175,36 @@ proof fn listing_is_enough(
         each => each.size.digits() == other.digits()
           and magnitude_of(each.size) == magnitude_of(other)
       ) is some(same) {
+        plain_rank_gives_order(same.size, other)
         same_step_serves(series, same.size, rival)
       }
     } else {
       if steps.first_where(each => each.size.digits() == 1 and magnitude_of(each.size) == coarsest)
           is some(large) {
-        large_step_serves(series, large.size, rival)
+        magnitude_gives_size(large.size)
+        plain_rank_gives_order(large.size, other)
+        large_step_serves(series, large.size, coarsest, rival)
       }
     }
   }
 }
 
 proof fn magnitude_gives_size(size: Number) {
-  require rules.is_step(size)
+  require rules.is_step(:plain, size)
   claim size.is_below_power(magnitude_of(size) + 1) and not size.is_below_power(magnitude_of(size))
 }
 
 proof fn same_step_serves(series: Series, size: Number, rival: Rival) {
   require rival.suits(series)
-  require size.digits() == rival.step.digits(), magnitude_of(size) == magnitude_of(rival.step)
+  require rules.is_step(series.kind, size), rules.cost_gap(series.kind, size, rival.step) == 0
+  require rules.roughness(series.kind, size) == rules.roughness(series.kind, rival.step)
   claim rules.can_use(series, size, rival.grid) and rules.serves_as_well(series, size, rival.step)
 
   Rival { step: other, first, grid } = rival
   last = first + grid.intervals
-  rank_gives_order(size, other)
+  prove size.equals(other)
+  number.equal_steps_count_alike(series.low, first, size, other)
+  if series.fixed_min is some(end) { number.equal_steps_count_alike(end, first, size, other) }
   number.equal_steps_count_alike(series.high, last, size, other)
   if series.fixed_max is some(end) { number.equal_steps_count_alike(end, last, size, other) }
   if series.must_reach is some(value) {
@@ -182,21 +217,18 @@ proof fn same_step_serves(series: Series, size: Number, rival: Rival) {
   }
 }
 
-// A power of ten that's above every value can stand in for a still larger step. If zero is the only
+// A round step that's above every value can stand in for a still larger step. If zero is the only
 // value that has to be a tick, it can also stand in for any step that isn't round.
-proof fn large_step_serves(series: Series, size: Number, rival: Rival) {
-  require rival.suits(series), size.digits() == 1, is_above_all(magnitude_of(size), series)
-  require magnitude_of(rival.step) > magnitude_of(size)
-    or (series.only_zero_is_anchored() and rules.roughness(rival.step) > 0)
+proof fn large_step_serves(series: Series, size: Number, magnitude: Int, rival: Rival) {
+  require rules.is_step(series.kind, size), rules.roughness(series.kind, size) == 0
+  require rival.suits(series), is_above_all(magnitude, series), not size.is_below_power(magnitude)
+  require not rules.is_allowed(series, rival.step)
+    or (not rival.step.is_below_power(magnitude)
+      and rules.cost_gap(series.kind, size, rival.step) <= 0)
   claim rules.can_use(series, size, rival.grid) and rules.serves_as_well(series, size, rival.step)
 
   Rival { step: other, first, grid } = rival
-  magnitude = magnitude_of(size)
-  magnitude_gives_size(size)
-  magnitude_gives_size(other)
-  if magnitude_of(other) > magnitude {
-    rank_gives_order(size, other)
-
+  if not other.is_below_power(magnitude) {
     // Both steps are above every value, so the same offsets work for both.
     only_signs_matter(series, other, first, grid, magnitude)
   } else {
@@ -278,14 +310,13 @@ proof fn finer_needs_more_room(series: Series, spread: Int, count_digits: Int, m
 
   prove every rival: Rival {
     if rival.suits(series) and rival.grid.intervals <= max_intervals {
-      magnitude_of(rival.step) >= spread - count_digits
+      not rival.step.is_below_power(spread - count_digits)
     }
   } by {
     Rival { step: size, first, grid } = rival
     (last, above) = (first + grid.intervals, spread - count_digits)
-    magnitude_gives_size(size)
     prove every value: Number {
-      if series.is_value(value) { value.is_near(series.low, spread) }
+      if series.is_value(value) and size.is_below_power(above) { value.is_near(series.low, spread) }
     } by {
       ticks_span_values(series, rival, series.low)
       number.within_the_ends(value, series.low, first, last, size, above, count_digits)
@@ -305,7 +336,7 @@ proof fn ticks_span_values(series: Series, rival: Rival, value: Number) {
 }
 
 proof fn step_divides_anchors(series: Series, rival: Rival) {
-  require rival.suits(series)
+  require series.kind is :plain, rival.suits(series)
   claim may_divide_anchors(rival.step.digits(), series)
 
   Rival { step: size, first, grid } = rival
@@ -315,7 +346,7 @@ proof fn step_divides_anchors(series: Series, rival: Rival) {
 }
 
 proof fn step_divides_tick(tick: Number, count: Int, size: Number) {
-  require rules.is_step(size), tick.excess_over(count, size) == 0
+  require rules.is_step(:plain, size), tick.excess_over(count, size) == 0
   claim tick.digits() * big.power(10, 9) % size.digits() == 0
 
   zeros = tick.exponent() + tick.places
@@ -363,10 +394,8 @@ proof fn prime_divides_a_factor(prime: Int, rest: Int, a: Int, b: Int) {
 }
 
 proof fn one_value_fits(series: Series, size: Number, rival: Rival) {
-  require has_one_value(series), rival.suits(series), size.digits() == 1
-  require series.low.digits() == 0
-    or size.exponent() <= series.low.exponent()
-    or not series.has_anchor()
+  require has_one_value(series), rival.suits(series), rules.is_step(series.kind, size)
+  require if series.has_anchor() { series.low.is_whole_in(size) }
   claim rules.can_use(series, size, rival.grid)
 
   Rival { step: other, first, grid } = rival
@@ -381,22 +410,35 @@ proof fn one_value_fits(series: Series, size: Number, rival: Rival) {
       grid.level_row
     }
 
-    finer = max(value.exponent() - size.exponent(), 0)
-    count = value.digits() * big.power(10, finer)
-    prove value.excess_over(count, size) == 0 by {
-      big.exponents_add(10, value.exponent() + value.places, size.places)
-      big.exponents_add(10, size.exponent() + size.places, value.places)
-      big.exponents_add(10, finer, size.exponent() + size.places + value.places)
+    prove every count: Offset {
+      if value.excess_over(count.steps, size) == 0 { rules.can_use(series, size, grid) }
+    } by {
+      one_value_decides(series, other, first, grid)
+      one_value_decides(series, size, count.steps - row, grid)
     }
-
-    one_value_decides(series, size, count - row, grid)
   } else {
     loose_value_fits(series, size, grid)
   }
 }
 
+proof fn finer_power_divides(value: Number, size: Number) {
+  require size.digits() == 1, value.digits() == 0 or size.exponent() <= value.exponent()
+  claim value.is_whole_in(size)
+
+  finer = max(value.exponent() - size.exponent(), 0)
+  count = value.digits() * big.power(10, finer)
+  prove value.excess_over(count, size) == 0 by {
+    big.exponents_add(10, value.exponent() + value.places, size.places)
+    big.exponents_add(10, size.exponent() + size.places, value.places)
+    big.exponents_add(10, finer, size.exponent() + size.places + value.places)
+  }
+}
+
 proof fn loose_value_fits(series: Series, size: Number, grid: Grid) {
-  require has_one_value(series), not series.has_anchor(), rules.is_step(size), grid.intervals >= 1
+  require has_one_value(series),
+    not series.has_anchor(),
+    rules.is_step(series.kind, size),
+    grid.intervals >= 1
   claim rules.can_use(series, size, grid)
 
   value = series.low
@@ -405,17 +447,24 @@ proof fn loose_value_fits(series: Series, size: Number, grid: Grid) {
   one_value_decides(series, size, below, grid)
 }
 
-proof fn free_series_fits(series: Series, size: Number) {
-  require rules.is_step(size), has_one_value(series) or is_above_all(magnitude_of(size), series)
+proof fn free_series_fits(series: Series, size: Number, magnitude: Int) {
+  require rules.is_step(series.kind, size)
+  require is_above_all(magnitude, series), not size.is_below_power(magnitude)
+  claim if rules.is_free(series) { rules.can_go_on(series, rules.centered()) }
+
+  only_signs_matter(series, size, -1, rules.centered(), magnitude)
+}
+
+proof fn free_value_fits(series: Series, size: Number) {
+  require rules.is_step(series.kind, size), has_one_value(series)
   claim if rules.is_free(series) { rules.can_go_on(series, rules.centered()) }
 
   if not rules.is_free(series) { return }
   grid = rules.centered()
-  if has_one_value(series) and series.level is none {
+  if series.level is none {
     loose_value_fits(series, size, grid)
   } else {
-    magnitude_gives_size(size)
-    only_signs_matter(series, size, -1, grid, magnitude_of(size))
+    one_value_decides(series, size, -1, grid)
   }
 }
 

@@ -1,0 +1,32 @@
+// Lemmas about amounts and their units.
+part of rules
+
+pub proof fn amount_is_unique(kind: Kind, value: Number, amount: Int) {
+  claim has_amount(kind, value, amount)
+    == (is_whole(kind, value) and amount_of(kind, value) == amount)
+}
+
+pub proof fn multiple_has_amount(kind: Kind, value: Number, count: Int, step: Number, amount: Int) {
+  require has_amount(kind, step, amount)
+  claim (value.excess_over(count, step) == 0) == has_amount(kind, value, count * amount)
+
+  prove value.excess_over(count, step) * amount_of_one(kind)
+    == (value.units.value() * amount_of_one(kind) - count * amount * value.denominator())
+      * step.denominator()
+}
+
+// A larger unit that divided the factor would divide the product too.
+pub proof fn factor_has_same_unit(kind: Kind, factor: Int, other: Int, count: Int) {
+  require factor == unit_of(kind, factor * other) * count
+  claim unit_of(kind, factor) == unit_of(kind, factor * other)
+
+  unit = unit_of(kind, factor)
+  unit_is_largest(kind, factor, factor * other, count)
+  prove factor == unit * (factor / unit)
+  unit_is_largest(kind, factor * other, factor, factor / unit * other)
+}
+
+proof fn unit_is_largest(kind: Kind, amount: Int, other: Int, count: Int) {
+  require amount == unit_of(kind, other) * count
+  claim unit_of(kind, amount) >= unit_of(kind, other)
+}
