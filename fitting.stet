@@ -246,6 +246,10 @@ pub fn Options.scale(self, grid: Grid) -> Scale {
     ticks_hold(ticks, fit, placement.spare_below, value, value)
   }
 
+  prove every row, tick in ticks { tick.is_whole_in(step) } by {
+    prove tick.excess_over(first.value() + row, step) == 0
+  }
+
   share = fit.data_height.divided_by(grid.intervals).to_float() else panic("a share is at most 1")
   Scale { step, ticks, share, labels: @series.kind.labels(step, ticks) }
 }

@@ -106,6 +106,8 @@ internal fn Kind.in_largest_unit(self, amount: Integer) -> (Unit, Integer) {
 
 // Writes each tick in the largest unit that divides the step.
 internal fn Kind.labels(self, step: Number, ticks: [Number]) -> List<Text> {
+  proved require self is :plain or rules.is_whole(self, step)
+  proved require every tick in ticks { tick.is_whole_in(step) }
   claim result.size == ticks.size
   claim self is :plain or every row, tick in ticks {
     rules.is_label(result[row], self, tick, rules.unit_of(self, rules.amount_of(self, step)))
@@ -113,10 +115,15 @@ internal fn Kind.labels(self, step: Number, ticks: [Number]) -> List<Text> {
 
   if self is :plain { return ticks.map(tick => tick.text()) }
   (unit, _) = @in_largest_unit(@amount_of(step) else panic("a step is whole"))
+  prove every tick in ticks { rules.is_whole_in(self, tick, unit.amount) } by {
+    rules.unit_divides_tick(self, tick, step)
+  }
+
   ticks.map(tick => @label(tick, unit))
 }
 
 fn Kind.label(self, tick: Number, unit: Unit) -> Text {
+  proved require rules.is_whole_in(self, tick, unit.amount)
   proved require unit.suffix == rules.suffix(self, unit.amount)
   claim rules.is_label(result, self, tick, unit.amount)
 

@@ -30,3 +30,25 @@ proof fn unit_is_largest(kind: Kind, amount: Int, other: Int, count: Int) {
   require amount == unit_of(kind, other) * count
   claim unit_of(kind, amount) >= unit_of(kind, other)
 }
+
+pub spec fn is_whole_in(kind: Kind, tick: Number, unit: Int) -> Bool {
+  any count: Offset { has_amount(kind, tick, count.times(unit)) }
+}
+
+// This is why a label never has to be rounded.
+pub proof fn unit_divides_tick(kind: Kind, tick: Number, step: Number) {
+  require is_whole(kind, step), tick.is_whole_in(step)
+
+  amount = amount_of(kind, step)
+  unit = unit_of(kind, amount)
+  claim is_whole_in(kind, tick, unit)
+
+  amount_is_unique(kind, step, amount)
+  prove amount == amount / unit * unit
+  prove every count: Offset {
+    if tick.excess_over(count.steps, step) == 0 { is_whole_in(kind, tick, unit) }
+  } by {
+    multiple_has_amount(kind, tick, count.steps, step, amount)
+    prove has_amount(kind, tick, Offset { steps: count.steps * (amount / unit) }.times(unit))
+  }
+}
