@@ -150,9 +150,19 @@ pub fn Options.new(series: Series, max_intervals: Int) -> Options {
 
     invariant every done in tried[..at] { has_fit_for(done.size, fits, series, max_intervals) }
 
-    if Fit.of(series, step, max_intervals) is some(fit) { fits.push(fit) }
+    fit = Fit.of(series, step, max_intervals) else continue
+
+    // A fit with the shape of a better one goes on the same grids, so it would never be chosen.
+    // Narrow data that's far from zero can have hundreds of those.
+    if fits.last() is some(last)
+        and (last.intervals, last.level_row) == (fit.intervals, fit.level_row) {
+      continue
+    }
+
+    fits.push(fit)
   }
 
+  proof fits_match_every_rival(fits, tried, series, max_intervals)
   proof usable_grid_has_a_fit(fits, series, rules.centered(), max_intervals)
   Options { series, max_intervals, fits }
 }

@@ -29,3 +29,8 @@ test "one interval holds data around a round number, but not around zero" {
   expect ticks_on(grid, spanning(999.9, 1000.1)) == "0 2000"
   expect Options(Series.of(spanning(-1.0, 1.0)), 20).place(grid) is none
 }
+
+test "of the steps that are larger than the data, only the best is kept beside a fixed end" {
+  axis = Axis { ..spanning(86_399.0, 86_400.0), fixed_max: 86_400.0, kind: :seconds }
+  expect Options(Series.of(axis), 1).fits.map(fit => fit.step.size.text()) == ["1"]
+}

@@ -104,6 +104,12 @@ internal fn Kind.in_largest_unit(self, amount: Integer) -> (Unit, Integer) {
   panic("the smallest unit divides every amount")
 }
 
+// Counts an amount's digits in the largest unit that divides it, without the zeros at their end.
+internal fn Kind.digit_count(self, amount: Integer) -> Int {
+  (_, count) = @in_largest_unit(amount)
+  count.decimal().trim_chars("0").size
+}
+
 // Writes each tick in the largest unit that divides the step.
 internal fn Kind.labels(self, step: Number, ticks: [Number]) -> List<Text> {
   proved require self is :plain or rules.is_whole(self, step)

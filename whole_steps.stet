@@ -126,7 +126,6 @@ fn whole_step(kind: Kind, amount: Integer, roughness: Size) -> Step {
   proved require roughness == 0 or 1 <= rules.digits_of(kind, amount.value()) <= 999
   claim result.kind == kind and result.amount() == amount.value() and result.roughness == roughness
 
-  (_, count) = kind.in_largest_unit(amount)
   size = kind.value_of(amount)
   proof rules.amount_is_unique(kind, size, amount.value())
   prove rules.roughness(kind, size) == roughness
@@ -134,7 +133,7 @@ fn whole_step(kind: Kind, amount: Integer, roughness: Size) -> Step {
   Step {
     kind,
     size,
-    digit_count: count.decimal().trim_chars("0").size,
+    digit_count: if roughness > 0 { roughness } else { kind.digit_count(amount) },
     roughness,
     cost_rank: amount.shl(roughness),
   }

@@ -43,12 +43,33 @@ proof fn rival_is_matched(options: Options, rival: Rival) {
   }
 }
 
-// Wherever a series could use this step, a fit has it and goes there.
+// Wherever a series could use this step, a fit goes there whose step is as good.
 spec fn has_fit_for(step: Number, fits: [Fit], series: Series, max_intervals: Int) -> Bool {
   every grid: Grid {
     if rules.is_within(grid, max_intervals) and rules.can_use(series, step, grid) {
-      any fit in fits { fit.step.size == step and goes_on(series, fit, grid) }
+      any fit in fits {
+        rules.is_as_good(series, fit.step.size, step) and goes_on(series, fit, grid)
+      }
     }
+  }
+}
+
+proof fn fits_match_every_rival(fits: [Fit], tried: [Step], series: Series, max_intervals: Int) {
+  require steps.leaves_none_out(tried, series, max_intervals)
+  require every step in tried { has_fit_for(step.size, fits, series, max_intervals) }
+  claim matches_every_rival(fits, series, max_intervals)
+
+  prove every rival: Rival {
+    every step in tried {
+      every fit in fits {
+        if rules.is_as_good(series, fit.step.size, step.size)
+            and rules.serves_as_well(series, step.size, rival.step) {
+          rules.serves_as_well(series, fit.step.size, rival.step)
+        }
+      }
+    }
+  } by {
+    rules.serving_is_transitive(series, fit.step.size, step.size, rival.step)
   }
 }
 
