@@ -2,7 +2,8 @@
 
 Chooses ranges for several value axes on one plot together, so that their round ticks land on
 common gridlines and their zeros line up. It weighs tick counts, steps and offsets for all the axes
-at once, and returns exact decimal ticks and the share of the height that each series uses.
+at once, and returns exact decimal ticks, their labels and the share of the height that each series
+uses. An axis can be plain, or hold counts, seconds, bytes or degrees.
 
 Add it to a Stet program with `stet add PATH/TO/gridlines charts/gridlines`.
 
@@ -53,6 +54,7 @@ Each float stands for the decimal that it prints as, so 0.1 is exactly one tenth
 | `Axis.label_height` | The height of one label, in the plot's unit. |
 | `Axis.level` | Optional. A value, usually 0, to put on the same gridline as the other axes' level values. The axis reaches it even if the data doesn't. See below for when they can't be level. |
 | `Axis.fixed_min`, `fixed_max` | Optional. The lowest or highest tick is exactly this. |
+| `Axis.kind` | `plain`, which is the default, `count`, `seconds`, `bytes` or `degrees`. See [Kinds](#kinds). |
 | `Plot.height` | The distance from the lowest gridline to the highest. |
 | `Plot.label_spacing` | Gridlines are at least this many of the tallest label apart. The default is 2, and at 1 labels may touch. |
 | `Plot.max_ticks` | The most ticks on an axis. The default is 100. Anything above 1,000 counts as 1,000, also when limits are named. The time grows with the square of the count that fits. |
@@ -60,8 +62,8 @@ Each float stands for the decimal that it prints as, so 0.1 is exactly one tenth
 ## What you get
 
 A `Layout` has the `tick_count`, a `Scale` for each axis, and `level`. A `Scale` has its `step`, its
-`ticks` from bottom to top, and its `share`. A tick prints exactly, with the same places as the rest
-of its axis, and `to_float()` gives its nearest float.
+`ticks` from bottom to top, its `share`, and `labels`, one for each tick. A tick prints exactly, with
+the same places as the rest of its axis, and `to_float()` gives its nearest float.
 
 If the level values can't share a gridline, `level` names the limits in the way. Those are fixed
 ends that would allow it if you freed them all. If freeing every end wouldn't help, they're the
@@ -77,6 +79,8 @@ limits in the same way, if there are no ticks even without the level values. Tha
 end would cut off data, for example.
 
 ## How it chooses
+
+This describes plain axes, and [Kinds](#kinds) says what differs for the others.
 
 A round step is 1, 2, 2.5 or 5 times a power of ten. A step is always round, unless its axis must
 have a tick other than 0, for a fixed end or a level value that isn't prevented. Every tick is a
@@ -100,9 +104,63 @@ then to the layout with the fewest axes that cross zero.
 Two axes on a 400-pixel plot take about 0.1 ms, and ten axes with room for 100 ticks about 6 ms.
 With room for 1,000 ticks, two level axes take about 0.1 s.
 
+## Kinds
+
+An axis's kind gives it steps and labels that suit what it measures. Kinds mix freely, as on this
+dashboard:
+
+```stet
+import charts/gridlines { Axis, Plot }
+
+fn main() {
+  memory = Axis { low: 1.2e9, high: 7.3e9, label_height: 12.0, level: 0.0, kind: :bytes }
+  latency = Axis { low: 0.012, high: 0.34, label_height: 12.0, level: 0.0, kind: :seconds }
+  requests = Axis { low: 800.0, high: 13_400.0, label_height: 12.0, level: 0.0, kind: :count }
+
+  for scale in gridlines.layout(Plot { height: 400.0 }, [memory, latency, requests]).scales {
+    Console.print(scale.labels.join(", "))
+  }
+}
+```
+```text
+0, 1 GiB, 2 GiB, 3 GiB, 4 GiB, 5 GiB, 6 GiB, 7 GiB
+0, 50 ms, 100 ms, 150 ms, 200 ms, 250 ms, 300 ms, 350 ms
+0, 2k, 4k, 6k, 8k, 10k, 12k, 14k
+```
+
+In Python, that's `Axis(1.2e9, 7.3e9, 12, level=0, kind=Kind.bytes)` and `scale.labels`.
+
+| Kind | Units | Round steps |
+|-|-|-|
+| `count` | 1, k, M, G, T, each 1,000 of the last | The plain ones that are whole: 1, 2, 5, 10, 20, 25, 50 and so on. |
+| `seconds` | ns, µs, ms, s, min, h, d | 1, 2, 5, 10, 20, 25, 50, 100, 200, 250 or 500 ns, µs or ms. 1, 2, 5, 10, 15 or 30 s or min. 1, 2, 3, 6 or 12 h. Any round count of days. |
+| `bytes` | B, KiB, MiB, GiB, TiB, PiB, each 1,024 of the last | Every power of two, from 1. |
+| `degrees` | ° | 1, 2, 5, 10, 15, 30, 45, 90 or 180. Any round count times 360. |
+
+Values, steps and ticks stay in ones, seconds, bytes or degrees, and may be negative.
+
+- **Steps.** Every step is a whole number of the smallest unit. The axis's unit is the largest that
+  divides its step. Digits are counted in that unit, without zeros at the end, so 7 d and 30 min
+  have one, and 512 MiB has three.
+- **Labels.** A label is its tick as a whole number of the axis's unit, such as `250`, `-3k`,
+  `90 min`, `1536 MiB` or `45°`. Zero is `0`. A plain axis's labels are its ticks as they print.
+- **Fractions.** The data may hold fractions. A level value or a fixed end that isn't a whole number
+  of the smallest unit fails with `not_whole`, which names the axis.
+- **A steady reading.** If the axis spans just one value, its step is the largest round one that,
+  times the most intervals that there's room for, is at most the value's distance from zero. If the
+  value has to be a tick, only steps that divide it count. If there's none, it's the smallest unit.
+  For zero, it's 1.
+
+Above 16 PiB, the decimal that a float prints as may be a few bytes off its binary value. So an end
+that's fixed at 32 PiB, for example, isn't read as a power of two, and gets `no_layout`.
+
+Two axes of any kinds on a 400-pixel plot usually take under 1 ms, or up to 3 ms with fixed ends.
+The slowest that we've found take about 15 ms. Their data is in a very narrow range beside a fixed
+end or a level value with many divisors, such as the last 10 ms of 30 days, or has ends above 1e20.
+
 ## What's proved
 
-In every layout that's returned:
+All of this holds for any mix of kinds. In every layout that's returned:
 
 - Every axis has the same number of ticks, from 2 to `max_ticks`, and at most 1,000.
 - Each tick is an exact multiple of its axis's step, and one step above the tick before it.
@@ -110,9 +168,13 @@ In every layout that's returned:
 - If `level` names a gridline, every level value is the tick on that gridline. It's `not_requested`
   exactly when you gave no level value.
 - The gridlines leave the room that you asked for between labels.
+- No tick is at a fraction of a count, a byte, a degree or a nanosecond.
+- Each tick has a label. Unless the axis is plain, it's `0` or the tick's exact value, as a whole
+  number of the largest unit that divides the step, followed by that unit's name.
 
 The rest compares the answer with every *possible* layout, however many ticks there's room for.
-That's any layout that keeps the rules above with steps of up to three digits. rules.stet defines it.
+That's any layout that keeps the rules above with steps that are round or have up to three digits.
+rules.stet and kind_rules.stet define it.
 
 - Bad input is refused, for a mistake that it has. Good input fails only with `no_layout`, and only
   if no layout is possible even without the level values.
@@ -133,10 +195,10 @@ most its `high` once they're decimals is checked on every call.
 
 These are only tested:
 
-- Reading your floats as decimals, printing a tick, and the floats that `to_float()` and `share`
-  give.
+- Reading your floats as decimals, printing a tick or a plain axis's label, and the floats that
+  `to_float()` and `share` give.
 - The other tie-breaks, that no axis crosses zero without need, where spare intervals go, which
   round step a series with one value gets, and which of two clashing ends is named. These are
   compared with a model that tries every step and offset, on plots with room for up to 131 ticks, or
-  34 if they have fixed ends.
+  34 if they have fixed ends or an axis that isn't plain.
 - That no input causes a panic, on floats of every size.
