@@ -90,7 +90,6 @@ fn with_digits(digits: Int, unit: Int, enough: Integer) -> List<Integer> {
     if has_digits(amount.value, digits, unit) { amount.is_covered(result, enough.value()) }
   } by {
     zeros = number.zero_count(amount.value / unit)
-    digits_give_amount(amount.value, digits, unit)
     progression_covers(result, digits * unit, 10, enough.value(), zeros)
   }
 
@@ -109,8 +108,6 @@ fn powers_of_two(enough: Integer) -> List<Integer> {
     if doublings.steps >= 0 {
       Amount { value: big.power(2, doublings.steps) }.is_covered(result, enough.value())
     }
-  } by {
-    progression_covers(result, 1, 2, enough.value(), doublings.steps)
   }
 
   progression(1, 2, enough)
@@ -144,14 +141,11 @@ pub fn Wanted.divisors(self) -> List<Divisor> {
   claim every each in result { @allows(each) }
   claim every amount: Amount {
     if @includes(amount) { amount.is_found(result) }
-  } by {
-    prove any unit in @kind.units() { unit.amount == rules.unit_of(@kind, amount.value) }
   }
 
   units = @kind.units()
   var found = List<Divisor>()
   for at, unit in units {
-    invariant every each in found { @allows(each) }
     invariant every amount: Amount {
       if @includes(amount)
           and (any done in units[..at] { done.amount == rules.unit_of(@kind, amount.value) }) {
@@ -184,7 +178,6 @@ fn Wanted.divisors_in(self, unit: Int) -> List<Divisor> {
 
   var found = List<Divisor>()
   for at, place in places {
-    invariant every each in found { @allows(each) }
     invariant every amount: Amount {
       if @includes(amount)
           and rules.unit_of(@kind, amount.value) == unit
@@ -216,7 +209,6 @@ fn Wanted.divisors_at(self, place: Integer, unit: Int) -> List<Divisor> {
   if place.mul_int(1000).compare(@least) < 0 or not @is_usable(place, unit) { return [] }
   var found = List<Divisor>()
   for at, digits in @choices {
-    invariant every each in found { @allows(each) }
     invariant every amount: Amount {
       if @includes(amount)
           and rules.unit_of(@kind, amount.value) == unit

@@ -163,7 +163,6 @@ pub fn Options.new(series: Series, max_intervals: Int) -> Options {
   }
 
   proof fits_match_every_rival(fits, tried, series, max_intervals)
-  proof usable_grid_has_a_fit(fits, series, rules.centered(), max_intervals)
   Options { series, max_intervals, fits }
 }
 

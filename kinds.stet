@@ -50,10 +50,7 @@ internal fn Kind.amount_of(self, value: Number) -> Integer? {
   claim (result is not none) == rules.is_whole(self, value)
   claim if result is some(amount) { amount.value() == rules.amount_of(self, value) }
 
-  amount = @count_in(value, 1)
-  proof rules.amount_is_unique(self, value, rules.amount_of(self, value))
-  proof if amount is some(found) { rules.amount_is_unique(self, value, found.value()) }
-  amount
+  @count_in(value, 1)
 }
 
 // Returns how many of an amount a value is, or none if that isn't whole.
@@ -74,8 +71,6 @@ internal fn Kind.value_of(self, amount: Integer) -> Number {
   var value = Number { units: amount, places: @places() }
   while value.places > 0
       and number.exact_quotient(value.units, Integer.from_int(10)) is some(units) {
-    invariant rules.has_amount(self, value, amount.value())
-
     value = Number { units, places: value.places - 1 }
   }
 

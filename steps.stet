@@ -97,12 +97,7 @@ fn plain_steps(series: Series, finest: Int, coarsest: Int) -> List<Step> {
   choices = digit_choices(series)
   var steps = List<Step>()
   for magnitude in finest..coarsest + 1 {
-    for digits in choices {
-      invariant every each in steps { each.is_for(series) }
-      invariant lists_all(steps, choices, finest, magnitude - 1)
-
-      steps.push(step(digits, magnitude))
-    }
+    for digits in choices { steps.push(step(digits, magnitude)) }
   }
 
   proof listing_is_enough(steps, series, choices, finest, coarsest)

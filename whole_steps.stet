@@ -35,7 +35,6 @@ fn rough_steps(series: Series, rounds: [Integer], least: Integer, enough: Intege
   divisors = wanted.divisors()
   var steps = List<Step>()
   for at, each in divisors {
-    invariant every listed in steps { listed.kind == kind }
     invariant every done in divisors[..at] {
       rules.is_round(kind, done.amount.value()) or lists_amount(steps, done.amount.value())
     }

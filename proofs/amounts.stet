@@ -15,27 +15,11 @@ spec fn is_progression(amounts: [Integer], first: Int, ratio: Int, enough: Int) 
 proof fn progression_covers(amounts: [Integer], first: Int, ratio: Int, enough: Int, at: Int) {
   require first > 0, ratio > 1, at >= 0, is_progression(amounts, first, ratio, enough)
   claim Amount { value: first * big.power(ratio, at) }.is_covered(amounts, enough)
-
-  last = amounts.size - 1
-  if at > last {
-    big.exponents_add(ratio, last, at - last)
-    mul_monotonic(big.power(ratio, last), big.power(ratio, at), first)
-  } else {
-    prove amounts[at].value() == first * big.power(ratio, at)
-  }
-}
-
-proof fn digits_give_amount(amount: Int, digits: Int, unit: Int) {
-  require has_digits(amount, digits, unit)
-  claim amount == digits * unit * big.power(10, number.zero_count(amount / unit))
 }
 
 proof fn zeros_keep_digits(digits: Int, unit: Int, zeros: Int) {
   require digits > 0, digits % 10 != 0, unit > 0, zeros >= 0
   claim has_digits(digits * unit * big.power(10, zeros), digits, unit)
-
-  number.zeros_come_off(digits, zeros)
-  division_is_unique(digits * unit * big.power(10, zeros), unit, digits * big.power(10, zeros), 0)
 }
 
 // What the last of an amount's digits stands for.
@@ -53,9 +37,7 @@ pub proof fn digits_have_a_place(kind: Kind, amount: Int) {
   claim amount == place * digits and digits % 10 != 0
   claim 0 < place <= amount and has_digits(place, 1, unit)
 
-  digits_give_amount(amount, digits, unit)
   zeros_keep_digits(1, unit, number.zero_count(amount / unit))
-  prove place > 0 and amount == place * digits
 }
 
 proof fn place_keeps_digits(kind: Kind, place: Int, digits: Int) {
@@ -66,9 +48,7 @@ proof fn place_keeps_digits(kind: Kind, place: Int, digits: Int) {
   claim rules.digits_of(kind, place * digits) == digits
 
   zeros = number.zero_count(place / unit)
-  digits_give_amount(place, 1, unit)
   zeros_keep_digits(digits, unit, zeros)
-  prove place * digits == digits * unit * big.power(10, zeros)
 }
 
 proof fn place_is_usable(wanted: Wanted, amount: Amount) {
@@ -99,10 +79,6 @@ pub proof fn listed_if_round(
 ) {
   require are_the_round_ones(rounds, kind, least, enough), least <= amount.value() < enough
   claim rounds.has(amount) == rules.is_round(kind, amount.value())
-
-  prove if rules.is_round(kind, amount.value()) {
-    Amount { value: amount.value() }.is_covered(rounds, enough)
-  }
 
   prove every each in rounds { (each == amount) == (each.value() == amount.value()) } by {
     each.equals_by_value(amount)

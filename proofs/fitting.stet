@@ -73,25 +73,6 @@ proof fn fits_match_every_rival(fits: [Fit], tried: [Step], series: Series, max_
   }
 }
 
-proof fn usable_grid_has_a_fit(fits: [Fit], series: Series, grid: Grid, max_intervals: Int) {
-  require matches_every_rival(fits, series, max_intervals)
-  claim if rules.is_within(grid, max_intervals) and rules.can_go_on(series, grid) {
-    any fit in fits { goes_on(series, fit, grid) }
-  }
-
-  prove every step: Number {
-    every first: Offset {
-      if rules.is_within(grid, max_intervals)
-          and rules.is_step(series.kind, step)
-          and rules.grants(series, step, first.steps, grid) {
-        any fit in fits { goes_on(series, fit, grid) }
-      }
-    }
-  } by {
-    prove Rival { step, first: first.steps, grid }.suits(series)
-  }
-}
-
 proof fn ticks_hold(ticks: [Number], fit: Fit, spare_below: Size, low: Number, high: Number) {
   (step, first, last) = (fit.step.size, fit.first.value(), fit.first.value() + fit.intervals)
   (bottom, top) = (first - spare_below, first - spare_below + ticks.size - 1)
@@ -103,6 +84,8 @@ proof fn ticks_hold(ticks: [Number], fit: Fit, spare_below: Size, low: Number, h
 
   // The fit holds the values, and the spare intervals only move each end further from them.
   number.more_steps_leave_less(low, step, bottom, first)
+
+  // That was the bottom, and this is the top.
   number.more_steps_leave_less(high, step, last, top)
 
   // Those facts count steps, and the claim compares the values with the end ticks themselves.

@@ -9,10 +9,6 @@ pub proof fn amount_is_unique(kind: Kind, value: Number, amount: Int) {
 pub proof fn multiple_has_amount(kind: Kind, value: Number, count: Int, step: Number, amount: Int) {
   require has_amount(kind, step, amount)
   claim (value.excess_over(count, step) == 0) == has_amount(kind, value, count * amount)
-
-  prove value.excess_over(count, step) * amount_of_one(kind)
-    == (value.units.value() * amount_of_one(kind) - count * amount * value.denominator())
-      * step.denominator()
 }
 
 // A larger unit that divided the factor would divide the product too.
@@ -21,8 +17,6 @@ pub proof fn factor_has_same_unit(kind: Kind, factor: Int, other: Int, count: In
   claim unit_of(kind, factor) == unit_of(kind, factor * other)
 
   unit = unit_of(kind, factor)
-  unit_is_largest(kind, factor, factor * other, count)
-  prove factor == unit * (factor / unit)
   unit_is_largest(kind, factor * other, factor, factor / unit * other)
 }
 
@@ -43,8 +37,6 @@ pub proof fn unit_divides_tick(kind: Kind, tick: Number, step: Number) {
   unit = unit_of(kind, amount)
   claim is_whole_in(kind, tick, unit)
 
-  amount_is_unique(kind, step, amount)
-  prove amount == amount / unit * unit
   prove every count: Offset {
     if tick.excess_over(count.steps, step) == 0 { is_whole_in(kind, tick, unit) }
   } by {

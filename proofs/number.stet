@@ -9,7 +9,7 @@ internal proof fn digits_are_unique(value: Number, digits: Int, zeros: Int) {
   zeros_come_off(digits, zeros)
 }
 
-internal proof fn zeros_come_off(digits: Int, zeros: Int) {
+proof fn zeros_come_off(digits: Int, zeros: Int) {
   require digits % 10 != 0, zeros >= 0
   claim without_zeros(digits * big.power(10, zeros)) == digits
   claim zero_count(digits * big.power(10, zeros)) == zeros

@@ -132,7 +132,6 @@ proof fn best_fits_are_best(options: [Options], others: [Number], grid: Grid, ma
   claim all_go_on(options, grid)
     and merit_on(options, grid).is_as_good(rules.merit(axes, others, grid.intervals))
 
-  fits_decide(options, axes, grid, max_intervals)
   prove every index, each in options {
     rules.serves_as_well(axes[index], each.step_on(grid), others[index])
   } by {

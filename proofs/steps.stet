@@ -54,7 +54,6 @@ proof fn plain_rank_gives_order(a: Number, b: Number) {
   cost_scaled_up(b, a.places)
   if low < high {
     number.powers_grow(low + 1, high)
-    mul_monotonic(1000, cost_digits(b), big.power(10, high))
   } else {
     scaling_keeps_order(cost_digits(a), cost_digits(b), big.power(10, low))
   }
@@ -156,7 +155,6 @@ proof fn listing_is_enough(
 
   if steps.first_where(each => each.size.digits() == 1 and magnitude_of(each.size) == coarsest)
       is some(large) {
-    magnitude_gives_size(large.size)
     free_series_fits(series, large.size, coarsest)
   }
 
@@ -167,7 +165,6 @@ proof fn listing_is_enough(
   } by {
     other = rival.step
     magnitude_gives_size(other)
-    prove magnitude_of(other) >= finest
     step_divides_anchors(series, rival)
     if magnitude_of(other) <= coarsest and choices.has(other.digits()) {
       prove lists(steps, other.digits(), magnitude_of(other))
@@ -181,7 +178,6 @@ proof fn listing_is_enough(
     } else {
       if steps.first_where(each => each.size.digits() == 1 and magnitude_of(each.size) == coarsest)
           is some(large) {
-        magnitude_gives_size(large.size)
         plain_rank_gives_order(large.size, other)
         large_step_serves(series, large.size, coarsest, rival)
       }
@@ -202,18 +198,12 @@ proof fn same_step_serves(series: Series, size: Number, rival: Rival) {
 
   Rival { step: other, first, grid } = rival
   last = first + grid.intervals
-  prove size.equals(other)
   number.equal_steps_count_alike(series.low, first, size, other)
   if series.fixed_min is some(end) { number.equal_steps_count_alike(end, first, size, other) }
-  number.equal_steps_count_alike(series.high, last, size, other)
   if series.fixed_max is some(end) { number.equal_steps_count_alike(end, last, size, other) }
   if series.must_reach is some(value) {
     number.equal_steps_count_alike(value, first, size, other)
     number.equal_steps_count_alike(value, last, size, other)
-  }
-
-  if series.level is some(level) {
-    number.equal_steps_count_alike(level, first + grid.level_row, size, other)
   }
 }
 
@@ -413,7 +403,6 @@ proof fn one_value_fits(series: Series, size: Number, rival: Rival) {
     prove every count: Offset {
       if value.excess_over(count.steps, size) == 0 { rules.can_use(series, size, grid) }
     } by {
-      one_value_decides(series, other, first, grid)
       one_value_decides(series, size, count.steps - row, grid)
     }
   } else {
@@ -483,9 +472,10 @@ proof fn one_value_decides(series: Series, size: Number, first: Int, grid: Grid)
   if series.fixed_min is some(end) { number.equal_values_count_alike(end, value, first, size) }
   if series.fixed_max is some(end) { number.equal_values_count_alike(end, value, last, size) }
   if series.must_reach is some(reached) {
+    // Unlike the others, this value is compared with both ends. This is the bottom.
     number.equal_values_count_alike(reached, value, first, size)
 
-    // Unlike the others, this value is compared with both ends.
+    // This is the top.
     number.equal_values_count_alike(reached, value, last, size)
   }
 

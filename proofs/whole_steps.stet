@@ -33,11 +33,8 @@ proof fn amounts_give_order(kind: Kind, a: Number, b: Number) {
     - rules.amount_of(kind, b) * rules.penalty(kind, b)
   claim number.same_sign(rules.cost_gap(kind, a, b), gap)
 
-  rules.amount_is_unique(kind, a, rules.amount_of(kind, a))
-  rules.amount_is_unique(kind, b, rules.amount_of(kind, b))
   prove rules.cost_gap(kind, a, b) * rules.amount_of_one(kind)
     == gap * (a.denominator() * b.denominator())
-  scaling_keeps_order(gap, 0, a.denominator() * b.denominator())
 }
 
 proof fn amount_gives_size(kind: Kind, size: Number, magnitude: Int) {
@@ -47,8 +44,6 @@ proof fn amount_gives_size(kind: Kind, size: Number, magnitude: Int) {
   claim amount > 0
   claim size.is_below_power(magnitude) == (amount < big.power(10, magnitude + kind.places()))
 
-  rules.amount_is_unique(kind, size, amount)
-  prove rules.amount_of_one(kind) == big.power(10, kind.places())
   equal_values_are_below_alike(size.units.value(), size.places, amount, kind.places(), magnitude)
   equal_values_are_below_alike(amount, kind.places(), size.units.value(), size.places, magnitude)
 }
@@ -66,11 +61,9 @@ proof fn equal_values_are_below_alike(
 
   if a >= big.power(10, magnitude + a_places) { return }
   limit = max(magnitude + b_places, 0)
-  scaling_keeps_order(a, big.power(10, magnitude + a_places), big.power(10, b_places))
   big.exponents_add(10, magnitude + a_places, b_places)
   number.powers_grow(magnitude + a_places + b_places, limit + a_places)
   big.exponents_add(10, limit, a_places)
-  scaling_keeps_order(b, big.power(10, limit), big.power(10, a_places))
 }
 
 proof fn whole_listing_is_enough(
@@ -93,6 +86,7 @@ proof fn whole_listing_is_enough(
   claim matches_all_from(finest, steps, series)
   claim if rules.is_free(series) { rules.can_go_on(series, rules.centered()) }
 
+  // Some round step is above every value, and stands in for those that are left out.
   prove any each in steps {
     rules.is_round(kind, each.amount()) and each.amount() >= enough
   }
@@ -115,6 +109,8 @@ proof fn whole_listing_is_enough(
         prove amounts.Amount { value: amount }.is_covered(rounds, enough)
       } else if amount >= enough {
         only_signs_matter(series, rival.step, rival.first, rival.grid, coarsest)
+
+        // A step that's above every value divides none but zero, so it isn't allowed to be rough.
         prove series.only_zero_is_anchored()
       }
     }
@@ -146,7 +142,6 @@ proof fn stand_in_serves(series: Series, size: Number, coarsest: Int, rival: Riv
   claim rules.can_use(series, size, rival.grid) and rules.serves_as_well(series, size, rival.step)
 
   amounts_give_order(kind, size, rival.step)
-  prove rules.roughness(kind, size) == rules.roughness_of_amount(kind, ours)
   prove rules.roughness(kind, rival.step) == rules.roughness_of_amount(kind, theirs)
   if ours == theirs {
     same_step_serves(series, size, rival)
@@ -168,8 +163,6 @@ proof fn amount_divides_anchors(series: Series, anchors: [Integer], rival: Rival
   claim digits % 10 != 0 and may_divide_anchors(digits, series)
 
   Rival { step: size, first, grid } = rival
-  amount_gives_size(kind, size, 0)
-  amounts.digits_have_a_place(kind, amount)
   if series.fixed_min is some(end) { amount_divides_tick(kind, end, first, size) }
   if series.fixed_max is some(end) { amount_divides_tick(kind, end, first + grid.intervals, size) }
   if series.level is some(level) {
@@ -191,11 +184,8 @@ proof fn amount_divides_tick(kind: Kind, tick: Number, count: Int, size: Number)
 
   rules.amount_is_unique(kind, size, amount)
   rules.multiple_has_amount(kind, tick, count, size, amount)
-  rules.amount_is_unique(kind, tick, count * amount)
   number.factor_divides(amount, count)
-  amounts.digits_have_a_place(kind, amount)
   zeros = tick.exponent() + tick.places
-  prove rules.amount_of_one(kind) == big.power(10, kind.places())
   big.exponents_add(10, zeros, kind.places())
   quotient = count * amounts.place_of(kind, amount) * tick.denominator()
   nine_zeros_are_enough(tick.digits(), zeros + kind.places(), quotient, digits)
@@ -207,12 +197,4 @@ proof fn divisor_makes_a_tick(kind: Kind, value: Number, size: Number) {
   require rules.is_whole(kind, value), rules.is_whole(kind, size), number.divides(amount, whole)
 
   claim value.is_whole_in(size)
-
-  rules.amount_is_unique(kind, size, amount)
-  rules.amount_is_unique(kind, value, whole)
-  prove every count: Offset {
-    if whole == count.steps * amount { value.is_whole_in(size) }
-  } by {
-    rules.multiple_has_amount(kind, value, count.steps, size, amount)
-  }
 }
