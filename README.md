@@ -154,7 +154,7 @@ Values, steps and ticks stay in ones, seconds, bytes or degrees, and may be nega
 Above 16 PiB, the decimal that a float prints as may be a few bytes off its binary value. So an end
 that's fixed at 32 PiB, for example, isn't read as a power of two, and gets `no_layout`.
 
-Two axes of any kinds on a 400-pixel plot usually take under 1 ms, or up to 3 ms with fixed ends.
+Two axes of any kinds on a 400-pixel plot usually take under 1 ms, or a few ms with fixed ends.
 The slowest that we've found take about 15 ms. Their data is in a very narrow range beside a fixed
 end or a level value with many divisors, such as the last 10 ms of 30 days, or has ends above 1e20.
 
