@@ -1,9 +1,7 @@
 # Notes
 
 ## Open questions
-- Should a huge float on an axis of bytes stand for its binary value? Like any other, it stands for
-  the decimal that it prints as, and above 16 PiB that can be off a whole number of PiB. 32 PiB is
-  read as 2 bytes more, so an axis that's fixed at 0 and 32 PiB has no layout.
+None.
 
 ## Rules that must always hold
 1. Every axis has the same number of ticks, evenly spaced, so they all share the gridlines.
@@ -12,16 +10,18 @@
 4. The values that I asked to be level are on one gridline, or I'm told which limit prevents it.
 5. An end that I fixed stays where I put it.
 6. My labels never overlap, if I draw each one centered on its gridline.
-7. No layout that the rules allow has a greater worth, whatever kinds I mix and however many ticks
-   the plot has room for.
+7. No layout that the rules allow, with as many ticks as I asked for, has a greater worth, whatever
+   kinds I mix and however many ticks the plot has room for.
 8. A series with one value never makes the package stop caring how much height the others use.
-9. I'm only refused, or told that my values can't be level, if no layout would do whose steps are
-   round or have up to three digits, as each axis's kind counts them. Freeing the ends that I'm told
-   of would be enough, and each of them is needed.
+9. I'm only refused, or told that my values can't be level, if no layout with enough ticks would do
+   whose steps are round or have up to three digits, as each axis's kind counts them. Freeing the
+   ends that I'm told of would be enough, and each of them is needed.
 10. Every axis reaches its level value, even when they can't be level, unless its own fixed end
-    shuts it out or no layout reaches them all.
+    shuts it out or no layout with enough ticks reaches them all.
 11. A count or a number of bytes never has a tick at a fraction.
 12. Every label says exactly its tick's value, and is never rounded.
+13. I get at least as many ticks as I asked for, or no layout.
+14. If my plot already has enough ticks, asking for that minimum leaves its ticks as they are.
 
 ## Other rules
 - A "fixed limit" is an end of an axis that the caller fixes, or the room for ticks.
@@ -42,3 +42,7 @@
 - A label height of 0 means that the axis has no labels.
 - A round step may have over three digits, as 1024 PiB does.
 - An axis is only refused for a value that isn't whole if it has no other mistake.
+- A `min_ticks` that the labels leave no room for isn't bad input. It gets `no_layout`, which names
+  the plot's height.
+- `min_ticks` is never named as a limit in the way, even if a lower one would help. So asking for a
+  minimum that the plot already has can change which limits are named, though not its ticks.
