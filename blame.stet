@@ -11,13 +11,13 @@ part proofs/blame
 // none that could stay. If freeing every end wouldn't help, it returns the limits on the room,
 // since enough ticks would then always do.
 pub fn limits_in_the_way(axes: [Series], room: Room) -> List<Limit> {
-  proved require not rules.is_possible(axes, room.max_intervals) and room.limits.size > 0
+  proved require not rules.is_possible(axes, room) and room.limits.size > 0
   claim rules.are_to_blame(result, axes, room)
 
   var options = axes.map(axis => Options(axis.with_ends(none, none), room.max_intervals))
   prove series_of(options) == rules.without_ends(axes)
-  proof search.candidates_are_enough(options, series_of(options), room.max_intervals)
-  if not search.has_grid(options, room.max_intervals) { return room.limits }
+  proof search.candidates_are_enough(options, series_of(options), room)
+  if not search.has_grid(options, room) { return room.limits }
 
   // Each end is put back in turn, and stays if there's still a layout.
   var limits = List<Limit>()
@@ -50,13 +50,13 @@ fn swap_in(edit options: List<Options>, index: Size, axis: Series, room: Room) -
   proved require index < options.size
     and every each in options { each.max_intervals == room.max_intervals }
   spec swapped = series_of(old options).with_item_at(index, axis)
-  claim result == rules.is_possible(swapped, room.max_intervals)
+  claim result == rules.is_possible(swapped, room)
   claim series_of(options) == if result { swapped } else { series_of(old options) }
   claim every each in options { each.max_intervals == room.max_intervals }
 
   before = replace(edit options[index], Options(axis, room.max_intervals))
-  proof search.candidates_are_enough(options, swapped, room.max_intervals)
-  if search.has_grid(options, room.max_intervals) { return true }
+  proof search.candidates_are_enough(options, swapped, room)
+  if search.has_grid(options, room) { return true }
   options[index] = before
   false
 }

@@ -98,11 +98,11 @@ export fn layout(plot: Plot, axes: [Axis]) -> Layout fails Problem {
 
   // There's a layout if any is possible, and its values are level if they can be.
   claim if request.is_valid(plot, axes) {
-    succeeds == rules.is_possible(rules.without_levels(asked), space.max_intervals)
+    succeeds == rules.is_possible(rules.without_levels(asked), space)
   }
 
   claim if succeeds {
-    (result.level is not :prevented_by(_)) == rules.is_possible(asked, space.max_intervals)
+    (result.level is not :prevented_by(_)) == rules.is_possible(asked, space)
   }
 
   // Otherwise, the limits that are named are the ones in the way.
@@ -121,20 +121,16 @@ export fn layout(plot: Plot, axes: [Axis]) -> Layout fails Problem {
 
   // Level or not, each axis reaches its level value, unless its own fixed end shuts it out or no
   // layout reaches them all.
-  spec can_reach = rules.is_possible(rules.reaching_levels(asked), space.max_intervals)
+  spec can_reach = rules.is_possible(rules.reaching_levels(asked), space)
   claim if succeeds and (result.level is not :prevented_by(_) or can_reach) {
     result.reaches_levels(asked)
   }
 
   // No layout has a greater worth, or the same worth and rounder steps.
   claim if succeeds {
-    granted = if result.level is :prevented_by(_) {
-      rules.kept_apart(asked, space.max_intervals)
-    } else {
-      asked
-    }
+    granted = if result.level is :prevented_by(_) { rules.kept_apart(asked, space) } else { asked }
 
-    rules.is_best(granted, result.steps(), result.tick_count - 1, space.max_intervals)
+    rules.is_best(granted, result.steps(), result.tick_count - 1, space)
   }
 
   request.check(plot, axes)
@@ -142,7 +138,7 @@ export fn layout(plot: Plot, axes: [Axis]) -> Layout fails Problem {
   wanted = Series.of_each(axes)
 
   // If there's a layout with the level values, there's one without them.
-  proof rules.levels_never_help(wanted, room.max_intervals)
+  proof rules.levels_never_help(wanted, room)
   prove if (every axis in axes { axis.level is none }) { rules.without_levels(wanted) == wanted }
   if best_layout(wanted, room) is some(best) { return best }
 
@@ -153,21 +149,21 @@ export fn layout(plot: Plot, axes: [Axis]) -> Layout fails Problem {
 
 // Returns the best layout that reaches the level values, or else the best that ignores them.
 fn best_apart(axes: [Series], room: Room) -> Layout? {
-  claim (result is not none) == rules.is_possible(rules.without_levels(axes), room.max_intervals)
+  claim (result is not none) == rules.is_possible(rules.without_levels(axes), room)
   claim if result is some(best) {
-    granted = rules.kept_apart(axes, room.max_intervals)
-    rules.is_best(granted, best.steps(), best.tick_count - 1, room.max_intervals)
+    granted = rules.kept_apart(axes, room)
+    rules.is_best(granted, best.steps(), best.tick_count - 1, room)
   }
 
   claim if result is some(best) {
     1 <= best.tick_count - 1 <= room.max_intervals and best.grants(rules.without_levels(axes))
   }
 
-  claim if rules.is_possible(rules.reaching_levels(axes), room.max_intervals) {
+  claim if rules.is_possible(rules.reaching_levels(axes), room) {
     result is some(best) and best.reaches_levels(axes)
   }
 
-  proof rules.levels_never_help(axes, room.max_intervals)
+  proof rules.levels_never_help(axes, room)
   reaching = axes.map(axis => axis.reaching(axis.level_within_ends()))
   prove reaching == rules.reaching_levels(axes)
   best_layout(reaching, room) else best_layout(axes.map(axis => axis.without_level()), room)
@@ -175,14 +171,12 @@ fn best_apart(axes: [Series], room: Room) -> Layout? {
 
 // Returns the best layout that gives the axes all that they ask for.
 fn best_layout(axes: [Series], room: Room) -> Layout? {
-  claim (result is not none) == rules.is_possible(axes, room.max_intervals)
+  claim (result is not none) == rules.is_possible(axes, room)
   claim if room.max_intervals >= 2 and (every series in axes { rules.is_free(series) }) {
     result is not none
   }
 
-  claim if result is some(best) {
-    rules.is_best(axes, best.steps(), best.tick_count - 1, room.max_intervals)
-  }
+  claim if result is some(best) { rules.is_best(axes, best.steps(), best.tick_count - 1, room) }
 
   claim if result is some(best) {
     1 <= best.tick_count - 1 <= room.max_intervals and best.grants(axes)
@@ -191,11 +185,11 @@ fn best_layout(axes: [Series], room: Room) -> Layout? {
   claim if result is some(best) { best.reaches_levels(axes) and best.reaches_prevented(axes) }
 
   options = axes.map(axis => Options(axis, room.max_intervals))
-  proof search.candidates_are_enough(options, axes, room.max_intervals)
-  proof search.free_axes_are_possible(options, axes, room.max_intervals)
-  grid = try search.best_grid(options, room.max_intervals)
+  proof search.candidates_are_enough(options, axes, room)
+  proof search.free_axes_are_possible(options, axes, room)
+  grid = try search.best_grid(options, room)
   scales = options.map(each => each.scale(grid))
-  proof search.best_candidate_is_best(options, axes, grid, room.max_intervals)
+  proof search.best_candidate_is_best(options, axes, grid, room)
   has_level = axes.any(axis => axis.level is not none)
   Layout {
     tick_count: grid.intervals + 1,

@@ -115,10 +115,10 @@ pub spec fn can_go_on(series: Series, grid: Grid) -> Bool {
 }
 
 // Whether any layout gives every axis all that it asks for.
-pub spec fn is_possible(axes: [Series], max_intervals: Int) -> Bool {
+pub spec fn is_possible(axes: [Series], room: Room) -> Bool {
   opaque
   any grid: Grid {
-    is_within(grid, max_intervals) and every series in axes { can_go_on(series, grid) }
+    is_within(grid, room.max_intervals) and every series in axes { can_go_on(series, grid) }
   }
 }
 
@@ -129,10 +129,10 @@ pub spec fn reaching_levels(axes: [Series]) -> [Series] {
 }
 
 // What the axes are still given when their level values are prevented.
-pub spec fn kept_apart(axes: [Series], max_intervals: Int) -> [Series] {
+pub spec fn kept_apart(axes: [Series], room: Room) -> [Series] {
   opaque
   reaching = reaching_levels(axes)
-  if is_possible(reaching, max_intervals) { reaching } else { without_levels(axes) }
+  if is_possible(reaching, room) { reaching } else { without_levels(axes) }
 }
 
 pub spec fn without_ends(axes: [Series]) -> [Series] {
@@ -163,10 +163,9 @@ pub spec fn freed(axes: [Series], limits: [Limit]) -> [Series] {
 pub spec fn are_to_blame(limits: [Limit], axes: [Series], room: Room) -> Bool {
   opaque
   limits.size > 0
-    and if is_possible(without_ends(axes), room.max_intervals) {
-      is_possible(freed(axes, limits), room.max_intervals) and every at in 0..limits.size {
-        not is_possible(freed(axes, limits.without(at)), room.max_intervals)
-      }
+    and if is_possible(without_ends(axes), room) {
+      is_possible(freed(axes, limits), room)
+        and every at in 0..limits.size { not is_possible(freed(axes, limits.without(at)), room) }
     } else {
       limits == room.limits
     }
@@ -221,13 +220,13 @@ pub spec fn all_are_allowed(axes: [Series], steps: [Number]) -> Bool {
 }
 
 // Whether these steps are allowed, and no possible layout whose steps are allowed is better.
-pub spec fn is_best(axes: [Series], steps: [Number], intervals: Int, max_intervals: Int) -> Bool {
+pub spec fn is_best(axes: [Series], steps: [Number], intervals: Int, room: Room) -> Bool {
   opaque
   all_are_allowed(axes, steps)
     and (every index, series in axes { is_step(series.kind, steps[index]) })
     and every grid: Grid {
       every others: List<Number> {
-        if is_within(grid, max_intervals)
+        if is_within(grid, room.max_intervals)
             and all_can_use(axes, others, grid)
             and all_are_allowed(axes, others) {
           merit(axes, steps, intervals).is_as_good(merit(axes, others, grid.intervals))

@@ -1,6 +1,7 @@
 // Finds the grid that suits all the axes best.
 import ./fitting { Grid, Options }
 import ./number { Fraction, Number }
+import ./request { Room }
 import ./rules { Merit }
 import ./series { Series }
 
@@ -70,13 +71,13 @@ fn top_row(axes: [Options], intervals: Size) -> Size {
 }
 
 // Whether `best_grid` would find a grid. This is quicker, since it scores none.
-pub fn has_grid(axes: [Options], max_intervals: Int) -> Bool {
-  claim result == any grid: Grid { is_candidate(axes, grid, max_intervals) }
+pub fn has_grid(axes: [Options], room: Room) -> Bool {
+  claim result == any grid: Grid { is_candidate(axes, grid, room) }
 
-  for intervals in 1..=max_intervals {
+  for intervals in 1..=room.max_intervals {
     for level_row in 0..=top_row(axes, intervals) {
       invariant every grid: Grid {
-        if is_candidate(axes, grid, max_intervals) { not comes_before(grid, intervals, level_row) }
+        if is_candidate(axes, grid, room) { not comes_before(grid, intervals, level_row) }
       }
 
       if suits_all(axes, Grid { intervals, level_row }) { return true }
@@ -88,22 +89,22 @@ pub fn has_grid(axes: [Options], max_intervals: Int) -> Bool {
 
 // Tries every grid. Once the grid is given, the axes don't affect each other, so each can take its
 // own best fit.
-pub fn best_grid(axes: [Options], max_intervals: Int) -> Grid? {
+pub fn best_grid(axes: [Options], room: Room) -> Grid? {
   claim if result is some(grid) {
-    1 <= grid.intervals <= max_intervals and suits_all(axes, grid)
+    1 <= grid.intervals <= room.max_intervals and suits_all(axes, grid)
   }
 
-  claim if result is some(grid) { is_candidate(axes, grid, max_intervals) }
+  claim if result is some(grid) { is_candidate(axes, grid, room) }
   claim every other: Grid {
-    if is_candidate(axes, other, max_intervals) {
+    if is_candidate(axes, other, room) {
       result is some(grid) and merit_on(axes, grid).is_as_good(merit_on(axes, other))
     }
   }
 
   var best: (Grid, Score)? = none
-  for intervals in 1..=max_intervals {
+  for intervals in 1..=room.max_intervals {
     for level_row in 0..=top_row(axes, intervals) {
-      invariant leads(best.map(((grid, _)) => grid), axes, max_intervals, intervals, level_row)
+      invariant leads(best.map(((grid, _)) => grid), axes, room, intervals, level_row)
       invariant if best is some((grid, so_far)) {
         all_go_on(axes, grid) and so_far.merit() == merit_on(axes, grid)
       }
@@ -131,8 +132,8 @@ pub spec fn has_level(axes: [Options]) -> Bool {
 }
 
 // Whether a grid is one that the search has to weigh.
-pub spec fn is_candidate(axes: [Options], grid: Grid, max_intervals: Int) -> Bool {
-  rules.is_within(grid, max_intervals)
+pub spec fn is_candidate(axes: [Options], grid: Grid, room: Room) -> Bool {
+  rules.is_within(grid, room.max_intervals)
     and (grid.level_row == 0 or has_level(axes))
     and all_go_on(axes, grid)
 }
@@ -155,8 +156,8 @@ spec fn Score.merit(self) -> Merit {
   Merit { roughness: @roughness, used: @worth.top.value(), available: @worth.bottom.value() }
 }
 
-pub spec fn are_options_for(options: [Options], axes: [Series], max_intervals: Int) -> Bool {
+pub spec fn are_options_for(options: [Options], axes: [Series], room: Room) -> Bool {
   options.size == axes.size and every index, each in options {
-    each.series == axes[index] and each.max_intervals == max_intervals
+    each.series == axes[index] and each.max_intervals == room.max_intervals
   }
 }

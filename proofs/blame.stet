@@ -15,7 +15,7 @@ spec fn has_tried(count: Int, kept: [Series], limits: [Limit], axes: [Series], r
         },
       )
     })
-    and rules.is_possible(kept, room.max_intervals)
+    and rules.is_possible(kept, room)
     and (every limit in limits {
       0 <= turn_of(limit) < count and clashes(limit, kept, axes, room)
     })
@@ -36,7 +36,7 @@ spec fn turn_of(limit: Limit) -> Int {
 spec fn clashes(limit: Limit, kept: [Series], axes: [Series], room: Room) -> Bool {
   every more: List<Series> {
     if rules.all_ask_no_more(kept, more) and has_end(more, limit, axes) {
-      not rules.is_possible(more, room.max_intervals)
+      not rules.is_possible(more, room)
     }
   }
 }
@@ -55,7 +55,7 @@ proof fn min_is_tried(index: Size, kept: [Series], limits: [Limit], axes: [Serie
   axis = axes[index]
   next = kept.with_item_at(index, axis.with_ends(axis.fixed_min, none))
   claim if axis.fixed_min is none { has_tried(2 * index + 1, kept, limits, axes, room) }
-  claim if rules.is_possible(next, room.max_intervals) {
+  claim if rules.is_possible(next, room) {
     has_tried(2 * index + 1, next, limits, axes, room)
   } else {
     has_tried(2 * index + 1, kept, limits + [Limit.fixed_min(index)], axes, room)
@@ -72,7 +72,7 @@ proof fn max_is_tried(index: Size, kept: [Series], limits: [Limit], axes: [Serie
   axis = axes[index]
   next = kept.with_item_at(index, axis.with_ends(kept[index].fixed_min, axis.fixed_max))
   claim if axis.fixed_max is none { has_tried(2 * index + 2, kept, limits, axes, room) }
-  claim if rules.is_possible(next, room.max_intervals) {
+  claim if rules.is_possible(next, room) {
     has_tried(2 * index + 2, next, limits, axes, room)
   } else {
     has_tried(2 * index + 2, kept, limits + [Limit.fixed_max(index)], axes, room)
@@ -94,27 +94,25 @@ proof fn one_more_end(end: Limit, kept: [Series], next: [Series], axes: [Series]
     if clashes(limit, kept, axes, room) { clashes(limit, next, axes, room) }
   }
 
-  claim rules.is_possible(next, room.max_intervals) or clashes(end, kept, axes, room)
+  claim rules.is_possible(next, room) or clashes(end, kept, axes, room)
 
   prove every more: List<Series> {
     if rules.all_ask_no_more(next, more) {
       rules.all_ask_no_more(kept, more)
-        and (rules.is_possible(next, room.max_intervals)
-          or not rules.is_possible(more, room.max_intervals))
+        and (rules.is_possible(next, room) or not rules.is_possible(more, room))
     }
   } by {
-    rules.asking_less_never_hurts(next, more, room.max_intervals)
+    rules.asking_less_never_hurts(next, more, room)
   }
 }
 
 proof fn trying_all_finds_the_blame(kept: [Series], limits: [Limit], axes: [Series], room: Room) {
   require axes.size <= Size.max_items(), has_tried(2 * axes.size, kept, limits, axes, room)
-  require rules.is_possible(rules.without_ends(axes), room.max_intervals),
-    not rules.is_possible(axes, room.max_intervals)
+  require rules.is_possible(rules.without_ends(axes), room), not rules.is_possible(axes, room)
   claim rules.are_to_blame(limits, axes, room)
 
   prove every at in 0..limits.size {
-    not rules.is_possible(rules.freed(axes, limits.without(at)), room.max_intervals)
+    not rules.is_possible(rules.freed(axes, limits.without(at)), room)
   } by {
     rest = limits.without(at)
     prove rules.all_ask_no_more(kept, rules.freed(axes, rest))

@@ -16,20 +16,20 @@ pub spec fn all_ask_no_more(less: [Series], more: [Series]) -> Bool {
   less.size == more.size and every index, series in less { asks_no_more(series, more[index]) }
 }
 
-pub proof fn asking_less_never_hurts(less: [Series], more: [Series], max_intervals: Int) {
+pub proof fn asking_less_never_hurts(less: [Series], more: [Series], room: Room) {
   require all_ask_no_more(less, more)
-  claim if is_possible(more, max_intervals) { is_possible(less, max_intervals) }
+  claim if is_possible(more, room) { is_possible(less, room) }
 }
 
-pub proof fn levels_never_help(axes: [Series], max_intervals: Int) {
-  claim if is_possible(axes, max_intervals) or is_possible(reaching_levels(axes), max_intervals) {
-    is_possible(without_levels(axes), max_intervals)
+pub proof fn levels_never_help(axes: [Series], room: Room) {
+  claim if is_possible(axes, room) or is_possible(reaching_levels(axes), room) {
+    is_possible(without_levels(axes), room)
   }
 
-  asking_less_never_hurts(without_levels(axes), axes, max_intervals)
+  asking_less_never_hurts(without_levels(axes), axes, room)
 
   // Ignoring a level value also asks for less than reaching it.
-  asking_less_never_hurts(without_levels(axes), reaching_levels(axes), max_intervals)
+  asking_less_never_hurts(without_levels(axes), reaching_levels(axes), room)
 }
 
 pub spec fn Merit.is_positive(self) -> Bool { @used > 0 and @available > 0 }

@@ -1,23 +1,22 @@
 // Shows that the grids which the search weighs stand for every possible layout.
 part of search
 
-pub proof fn candidates_are_enough(options: [Options], axes: [Series], max_intervals: Int) {
-  require are_options_for(options, axes, max_intervals)
-  claim rules.is_possible(axes, max_intervals)
-    == any grid: Grid { is_candidate(options, grid, max_intervals) }
+pub proof fn candidates_are_enough(options: [Options], axes: [Series], room: Room) {
+  require are_options_for(options, axes, room)
+  claim rules.is_possible(axes, room) == any grid: Grid { is_candidate(options, grid, room) }
 
   prove every grid: Grid {
-    if is_candidate(options, grid, max_intervals) {
+    if is_candidate(options, grid, room) {
       every series in axes { rules.can_go_on(series, grid) }
     }
   } by {
-    fits_decide(options, axes, grid, max_intervals)
+    fits_decide(options, axes, grid, room)
   }
 
   prove every grid: Grid {
-    if rules.is_within(grid, max_intervals)
+    if rules.is_within(grid, room.max_intervals)
         and (every series in axes { rules.can_go_on(series, grid) }) {
-      is_candidate(options, tried_for(options, grid), max_intervals)
+      is_candidate(options, tried_for(options, grid), room)
     }
   } by {
     prove every series in axes { rules.can_go_on(series, tried_for(options, grid)) }
@@ -29,8 +28,8 @@ spec fn tried_for(options: [Options], grid: Grid) -> Grid {
   if has_level(options) { grid } else { Grid { intervals: grid.intervals } }
 }
 
-proof fn fits_decide(options: [Options], axes: [Series], grid: Grid, max_intervals: Int) {
-  require are_options_for(options, axes, max_intervals), rules.is_within(grid, max_intervals)
+proof fn fits_decide(options: [Options], axes: [Series], grid: Grid, room: Room) {
+  require are_options_for(options, axes, room), rules.is_within(grid, room.max_intervals)
   claim all_go_on(options, grid) == every series in axes { rules.can_go_on(series, grid) }
 
   prove every index, each in options {
@@ -45,15 +44,9 @@ spec fn comes_before(grid: Grid, intervals: Int, level_row: Int) -> Bool {
 }
 
 // Whether `best` is as good as every grid that's tried before this one.
-spec fn leads(
-  best: Grid?,
-  axes: [Options],
-  max_intervals: Int,
-  intervals: Int,
-  level_row: Int,
-) -> Bool {
-  (if best is some(grid) { is_candidate(axes, grid, max_intervals) }) and every other: Grid {
-    if is_candidate(axes, other, max_intervals) and comes_before(other, intervals, level_row) {
+spec fn leads(best: Grid?, axes: [Options], room: Room, intervals: Int, level_row: Int) -> Bool {
+  (if best is some(grid) { is_candidate(axes, grid, room) }) and every other: Grid {
+    if is_candidate(axes, other, room) and comes_before(other, intervals, level_row) {
       best is some(grid) and merit_on(axes, grid).is_as_good(merit_on(axes, other))
     }
   }
@@ -81,26 +74,21 @@ proof fn overtaking(axes: [Options], grid: Grid, leader: Grid) {
   }
 }
 
-pub proof fn best_candidate_is_best(
-  options: [Options],
-  axes: [Series],
-  best: Grid,
-  max_intervals: Int,
-) {
-  require are_options_for(options, axes, max_intervals), is_candidate(options, best, max_intervals)
+pub proof fn best_candidate_is_best(options: [Options], axes: [Series], best: Grid, room: Room) {
+  require are_options_for(options, axes, room), is_candidate(options, best, room)
   require every other: Grid {
-    if is_candidate(options, other, max_intervals) {
+    if is_candidate(options, other, room) {
       merit_on(options, best).is_as_good(merit_on(options, other))
     }
   }
 
-  claim rules.is_best(axes, steps_on(options, best), best.intervals, max_intervals)
+  claim rules.is_best(axes, steps_on(options, best), best.intervals, room)
 
   prove series_of(options) == axes
 
   prove every grid: Grid {
     every others: List<Number> {
-      if rules.is_within(grid, max_intervals)
+      if rules.is_within(grid, room.max_intervals)
           and rules.all_can_use(axes, others, grid)
           and rules.all_are_allowed(axes, others) {
         merit_on(options, best).is_as_good(rules.merit(axes, others, grid.intervals))
@@ -108,7 +96,7 @@ pub proof fn best_candidate_is_best(
     }
   } by {
     tried = tried_for(options, grid)
-    best_fits_are_best(options, others, tried, max_intervals)
+    best_fits_are_best(options, others, tried, room)
     has_positive_merit(options, tried)
     rules.merit_is_positive(axes, others, grid.intervals)
 
@@ -121,11 +109,11 @@ pub proof fn best_candidate_is_best(
   }
 }
 
-proof fn best_fits_are_best(options: [Options], others: [Number], grid: Grid, max_intervals: Int) {
+proof fn best_fits_are_best(options: [Options], others: [Number], grid: Grid, room: Room) {
   axes = series_of(options)
 
-  require are_options_for(options, axes, max_intervals),
-    rules.is_within(grid, max_intervals),
+  require are_options_for(options, axes, room),
+    rules.is_within(grid, room.max_intervals),
     rules.all_can_use(axes, others, grid),
     rules.all_are_allowed(axes, others)
 
@@ -141,11 +129,11 @@ proof fn best_fits_are_best(options: [Options], others: [Number], grid: Grid, ma
   rules.better_steps_have_more_merit(axes, steps_on(options, grid), others, grid.intervals)
 }
 
-pub proof fn free_axes_are_possible(options: [Options], axes: [Series], max_intervals: Int) {
-  require are_options_for(options, axes, max_intervals)
-  claim if max_intervals >= 2 and (every series in axes { rules.is_free(series) }) {
-    rules.is_possible(axes, max_intervals)
+pub proof fn free_axes_are_possible(options: [Options], axes: [Series], room: Room) {
+  require are_options_for(options, axes, room)
+  claim if room.max_intervals >= 2 and (every series in axes { rules.is_free(series) }) {
+    rules.is_possible(axes, room)
   } by {
-    fits_decide(options, axes, rules.centered(), max_intervals)
+    fits_decide(options, axes, rules.centered(), room)
   }
 }
