@@ -38,9 +38,9 @@ pub data Layout {
   level: Level,
 }
 
-// Chooses the ticks of all the axes together. It returns the layout with the greatest worth, which
-// is the product of the series' shares, halved for each digit of each step that isn't round. A
-// series with one value has no share in that.
+// Chooses the ticks of all the axes together. Of the layouts with at least `min_ticks`, it returns
+// the one with the greatest worth, which is the product of the series' shares, halved for each
+// digit of each step that isn't round. A series with one value has no share in that.
 export fn layout(plot: Plot, axes: [Axis]) -> Layout fails Problem {
   // These two have claims of their own, which say exactly what they return.
   spec asked = Series.of_each(axes)
@@ -53,7 +53,8 @@ export fn layout(plot: Plot, axes: [Axis]) -> Layout fails Problem {
   }
 
   claim if succeeds {
-    result.scales.size == axes.size and 2 <= result.tick_count <= plot.allowed_ticks()
+    result.scales.size == axes.size
+      and plot.wanted_ticks() <= result.tick_count <= plot.allowed_ticks()
   }
 
   claim if succeeds {
@@ -114,8 +115,10 @@ export fn layout(plot: Plot, axes: [Axis]) -> Layout fails Problem {
     rules.are_to_blame(limits, rules.without_levels(asked), space)
   }
 
-  // Zeros are never refused or kept apart if no end is fixed and there's room for three ticks.
-  claim if request.is_valid(plot, axes) and space.max_intervals >= 2 and only_zeros_are_tied(axes) {
+  // Zeros are never refused or kept apart if no end is fixed, and there's room for three ticks and
+  // for as many as were asked for.
+  spec is_roomy = space.max_intervals >= max(2, space.min_intervals)
+  claim if request.is_valid(plot, axes) and is_roomy and only_zeros_are_tied(axes) {
     succeeds and result.level is not :prevented_by(_)
   }
 
@@ -156,7 +159,8 @@ fn best_apart(axes: [Series], room: Room) -> Layout? {
   }
 
   claim if result is some(best) {
-    1 <= best.tick_count - 1 <= room.max_intervals and best.grants(rules.without_levels(axes))
+    room.min_intervals <= best.tick_count - 1 <= room.max_intervals
+      and best.grants(rules.without_levels(axes))
   }
 
   claim if rules.is_possible(rules.reaching_levels(axes), room) {
@@ -172,14 +176,15 @@ fn best_apart(axes: [Series], room: Room) -> Layout? {
 // Returns the best layout that gives the axes all that they ask for.
 fn best_layout(axes: [Series], room: Room) -> Layout? {
   claim (result is not none) == rules.is_possible(axes, room)
-  claim if room.max_intervals >= 2 and (every series in axes { rules.is_free(series) }) {
+  claim if room.max_intervals >= max(2, room.min_intervals)
+      and (every series in axes { rules.is_free(series) }) {
     result is not none
   }
 
   claim if result is some(best) { rules.is_best(axes, best.steps(), best.tick_count - 1, room) }
 
   claim if result is some(best) {
-    1 <= best.tick_count - 1 <= room.max_intervals and best.grants(axes)
+    room.min_intervals <= best.tick_count - 1 <= room.max_intervals and best.grants(axes)
   }
 
   claim if result is some(best) { best.reaches_levels(axes) and best.reaches_prevented(axes) }

@@ -46,6 +46,8 @@ pub data Plot {
   label_spacing: F64 = 2.0,
   // The most ticks on an axis, however many labels would fit. Above 1,000, it counts as 1,000.
   max_ticks: Int = 100,
+  // The fewest ticks on an axis. Below 2, it counts as 2.
+  min_ticks: Int = 2,
 }
 
 // The search's time grows with the square of the ticks that there's room for.
@@ -112,10 +114,13 @@ pub fn check(plot: Plot, axes: [Axis]) fails Problem {
   }
 }
 
-// How many intervals the plot has room for, and the limits that rule out one more.
-pub data Room { max_intervals: Int, limits: List<Limit> }
+// How many intervals the plot asks for, how many it has room for, and the limits that rule out one
+// more. There may be room for fewer than it asks for.
+pub data Room { min_intervals: Int, max_intervals: Int, limits: List<Limit> }
+  where min_intervals >= 1
 
 pub fn room(plot: Plot, axes: [Axis]) -> Room {
+  claim result.min_intervals + 1 == plot.wanted_ticks()
   claim result.max_intervals == 0 or result.max_intervals < plot.allowed_ticks()
   claim every axis in axes {
     every intervals in 1..=result.max_intervals {
@@ -138,10 +143,14 @@ pub fn room(plot: Plot, axes: [Axis]) -> Room {
 
   (height, spacing) = (exact(plot.height), exact(plot.label_spacing))
   by_ticks = if plot.max_ticks > 0 { min(plot.max_ticks, tick_cap) - 1 } else { 0 }
-  var room = Room { max_intervals: by_ticks, limits: [:max_ticks] }
+  min_intervals = max(plot.min_ticks, 2) - 1
+  var room = Room { min_intervals, max_intervals: by_ticks, limits: [:max_ticks] }
   for axis in axes {
     by_labels = intervals_for_labels(height, exact(axis.label_height), spacing) else continue
-    if by_labels < room.max_intervals { room = Room { max_intervals: by_labels, limits: [] } }
+    if by_labels < room.max_intervals {
+      room = Room { min_intervals, max_intervals: by_labels, limits: [] }
+    }
+
     if by_labels == room.max_intervals { room.limits.push_unique(:height) }
   }
 
@@ -181,6 +190,8 @@ pub spec fn is_valid(plot: Plot, axes: [Axis]) -> Bool {
         and axis.has_whole_anchors()
     }
 }
+
+pub spec fn Plot.wanted_ticks(self) -> Int { max(@min_ticks, 2) }
 
 pub spec fn Plot.allowed_ticks(self) -> Int { min(@max_ticks, 1000) }
 

@@ -100,6 +100,11 @@ pub spec fn is_within(grid: Grid, max_intervals: Int) -> Bool {
   1 <= grid.intervals <= max_intervals and grid.level_row <= grid.intervals
 }
 
+// Whether a grid also has as many intervals as the plot asks for.
+pub spec fn is_wanted(grid: Grid, room: Room) -> Bool {
+  is_within(grid, room.max_intervals) and grid.intervals >= room.min_intervals
+}
+
 // A step that isn't allowed is no rival. For a series with one value, which has no share, only
 // roundness counts.
 pub spec fn serves_as_well(series: Series, step: Number, other: Number) -> Bool {
@@ -114,11 +119,11 @@ pub spec fn can_go_on(series: Series, grid: Grid) -> Bool {
   any step: Number { can_use(series, step, grid) }
 }
 
-// Whether any layout gives every axis all that it asks for.
+// Whether any layout with enough ticks gives every axis all that it asks for.
 pub spec fn is_possible(axes: [Series], room: Room) -> Bool {
   opaque
   any grid: Grid {
-    is_within(grid, room.max_intervals) and every series in axes { can_go_on(series, grid) }
+    is_wanted(grid, room) and every series in axes { can_go_on(series, grid) }
   }
 }
 
@@ -226,7 +231,7 @@ pub spec fn is_best(axes: [Series], steps: [Number], intervals: Int, room: Room)
     and (every index, series in axes { is_step(series.kind, steps[index]) })
     and every grid: Grid {
       every others: List<Number> {
-        if is_within(grid, room.max_intervals)
+        if is_wanted(grid, room)
             and all_can_use(axes, others, grid)
             and all_are_allowed(axes, others) {
           merit(axes, steps, intervals).is_as_good(merit(axes, others, grid.intervals))

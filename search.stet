@@ -74,7 +74,7 @@ fn top_row(axes: [Options], intervals: Size) -> Size {
 pub fn has_grid(axes: [Options], room: Room) -> Bool {
   claim result == any grid: Grid { is_candidate(axes, grid, room) }
 
-  for intervals in 1..=room.max_intervals {
+  for intervals in room.min_intervals..=room.max_intervals {
     for level_row in 0..=top_row(axes, intervals) {
       invariant every grid: Grid {
         if is_candidate(axes, grid, room) { not comes_before(grid, intervals, level_row) }
@@ -87,11 +87,11 @@ pub fn has_grid(axes: [Options], room: Room) -> Bool {
   false
 }
 
-// Tries every grid. Once the grid is given, the axes don't affect each other, so each can take its
-// own best fit.
+// Tries every grid with enough intervals. Once the grid is given, the axes don't affect each other,
+// so each can take its own best fit.
 pub fn best_grid(axes: [Options], room: Room) -> Grid? {
   claim if result is some(grid) {
-    1 <= grid.intervals <= room.max_intervals and suits_all(axes, grid)
+    room.min_intervals <= grid.intervals <= room.max_intervals and suits_all(axes, grid)
   }
 
   claim if result is some(grid) { is_candidate(axes, grid, room) }
@@ -102,7 +102,7 @@ pub fn best_grid(axes: [Options], room: Room) -> Grid? {
   }
 
   var best: (Grid, Score)? = none
-  for intervals in 1..=room.max_intervals {
+  for intervals in room.min_intervals..=room.max_intervals {
     for level_row in 0..=top_row(axes, intervals) {
       invariant leads(best.map(((grid, _)) => grid), axes, room, intervals, level_row)
       invariant if best is some((grid, so_far)) {
@@ -133,9 +133,7 @@ pub spec fn has_level(axes: [Options]) -> Bool {
 
 // Whether a grid is one that the search has to weigh.
 pub spec fn is_candidate(axes: [Options], grid: Grid, room: Room) -> Bool {
-  rules.is_within(grid, room.max_intervals)
-    and (grid.level_row == 0 or has_level(axes))
-    and all_go_on(axes, grid)
+  rules.is_wanted(grid, room) and (grid.level_row == 0 or has_level(axes)) and all_go_on(axes, grid)
 }
 
 pub spec fn series_of(axes: [Options]) -> [Series] { axes.map(options => options.series) }

@@ -14,8 +14,7 @@ pub proof fn candidates_are_enough(options: [Options], axes: [Series], room: Roo
   }
 
   prove every grid: Grid {
-    if rules.is_within(grid, room.max_intervals)
-        and (every series in axes { rules.can_go_on(series, grid) }) {
+    if rules.is_wanted(grid, room) and (every series in axes { rules.can_go_on(series, grid) }) {
       is_candidate(options, tried_for(options, grid), room)
     }
   } by {
@@ -88,7 +87,7 @@ pub proof fn best_candidate_is_best(options: [Options], axes: [Series], best: Gr
 
   prove every grid: Grid {
     every others: List<Number> {
-      if rules.is_within(grid, room.max_intervals)
+      if rules.is_wanted(grid, room)
           and rules.all_can_use(axes, others, grid)
           and rules.all_are_allowed(axes, others) {
         merit_on(options, best).is_as_good(rules.merit(axes, others, grid.intervals))
@@ -131,7 +130,8 @@ proof fn best_fits_are_best(options: [Options], others: [Number], grid: Grid, ro
 
 pub proof fn free_axes_are_possible(options: [Options], axes: [Series], room: Room) {
   require are_options_for(options, axes, room)
-  claim if room.max_intervals >= 2 and (every series in axes { rules.is_free(series) }) {
+  claim if room.max_intervals >= max(2, room.min_intervals)
+      and (every series in axes { rules.is_free(series) }) {
     rules.is_possible(axes, room)
   } by {
     fits_decide(options, axes, rules.centered(), room)
