@@ -46,7 +46,8 @@ pub data Plot {
   label_spacing: F64 = 2.0,
   // The most ticks on an axis, however many labels would fit. Above 1,000, it counts as 1,000.
   max_ticks: Int = 100,
-  // The fewest ticks on an axis. Below 2, it counts as 2.
+  // The fewest ticks on an axis. Below 2, it counts as 2. Above 2, it has to be at most
+  // `max_ticks`, and at most 1,000.
   min_ticks: Int = 2,
 }
 
@@ -78,6 +79,7 @@ pub type Problem =
   | low_above_high(Size)
   | no_layout(List<Limit>)
   | not_whole(Size)
+  | bad_min_ticks
 
 pub Problem is Shown {
   fn text(self) -> Text {
@@ -85,6 +87,7 @@ pub Problem is Shown {
       :no_axes => "there are no axes"
       :bad_height => "the plot's height has to be finite and above 0"
       :bad_label_spacing => "label_spacing has to be finite and at least 1"
+      :bad_min_ticks => "min_ticks has to be at most max_ticks, and at most 1,000"
       :bad_label_height(axis) => "axis {axis}'s label height has to be finite and at least 0"
       :not_finite(axis) => "axis {axis} has a value that isn't finite"
       :low_above_high(axis) => "axis {axis}'s low is above its high"
@@ -112,6 +115,8 @@ pub fn check(plot: Plot, axes: [Axis]) fails Problem {
     if axis.low > axis.high { fail :low_above_high(index) }
     if axis.asks_for_fraction() { fail :not_whole(index) }
   }
+
+  if plot.min_ticks > 2 and plot.min_ticks > min(plot.max_ticks, tick_cap) { fail :bad_min_ticks }
 }
 
 // How many intervals the plot asks for, how many it has room for, and the limits that rule out one
@@ -177,6 +182,10 @@ fn intervals_for_labels(height: Number, label: Number, spacing: Number) -> Int? 
 // The rest of this file defines the terms that the claims use.
 
 pub spec fn is_valid(plot: Plot, axes: [Axis]) -> Bool {
+  is_valid_but_for_min_ticks(plot, axes) and not plot.wants_too_many_ticks()
+}
+
+spec fn is_valid_but_for_min_ticks(plot: Plot, axes: [Axis]) -> Bool {
   plot.height.is_finite()
     and plot.height > 0.0
     and plot.label_spacing.is_finite()
@@ -194,6 +203,8 @@ pub spec fn is_valid(plot: Plot, axes: [Axis]) -> Bool {
 pub spec fn Plot.wanted_ticks(self) -> Int { max(@min_ticks, 2) }
 
 pub spec fn Plot.allowed_ticks(self) -> Int { min(@max_ticks, 1000) }
+
+spec fn Plot.wants_too_many_ticks(self) -> Bool { @min_ticks > 2 and @min_ticks > @allowed_ticks() }
 
 pub spec fn Axis.is_finite(self) -> Bool {
   @low.is_finite()
@@ -230,6 +241,7 @@ pub spec fn is_mistake_in(problem: Problem, plot: Plot, axes: [Axis]) -> Bool {
     :low_above_high(index) => axes.get(index) is some(axis) and axis.low > axis.high
     :not_whole(index) =>
       axes.get(index) is some(axis) and axis.is_finite() and not axis.has_whole_anchors()
+    :bad_min_ticks => plot.wants_too_many_ticks() and is_valid_but_for_min_ticks(plot, axes)
     :no_layout(_) => false
   }
 }

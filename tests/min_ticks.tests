@@ -1,5 +1,5 @@
 // Plots that ask for a minimum number of ticks, as a caller sees them.
-import gridlines { Axis, Kind, Layout, Plot, layout }
+import gridlines { Axis, Kind, Layout, Plot, Problem, layout }
 
 const plot = Plot { height: 400.0 }
 
@@ -96,4 +96,37 @@ test "a minimum that's met can change which ends are named, but not the ticks" {
   expect before.tick_count == 9 and after.scales == before.scales
   expect before.level == :prevented_by([:fixed_min(2)])
   expect after.level == :prevented_by([:fixed_max(1), :fixed_min(2)])
+}
+
+test "a minimum above max_ticks, or above 1,000, is bad input" {
+  (min_ticks, max_ticks) = each((7, 6), (3, 2), (3, -1), (1001, 5000), (Int.max_value(), 100))
+  axes = [axis(:plain, 0.0, 10.0)]
+  expect layout(Plot { ..plot, min_ticks, max_ticks }, axes) fails :bad_min_ticks
+  expect "{Problem.bad_min_ticks}" == "min_ticks has to be at most max_ticks, and at most 1,000"
+}
+
+test "a minimum of 2 or less is never bad input" {
+  axes = [axis(:plain, 0.0, 10.0)]
+  expect layout(Plot { ..plot, max_ticks: 1 }, axes) fails :no_layout([:max_ticks])
+  (min_ticks, max_ticks) = (each(2, 1, 0), each(1, -1))
+  expect layout(Plot { ..plot, min_ticks, max_ticks }, axes) fails :no_layout([:max_ticks])
+}
+
+test "a plot can ask for 1,000 ticks" {
+  bare = Axis { low: 0.0, high: 10.0, label_height: 0.0 }
+  expect layout(Plot { ..plot, min_ticks: 1000, max_ticks: 5000 }, [bare]).tick_count == 1000
+}
+
+test "every other mistake comes before a bad minimum" {
+  (bad, good) = (at_least(101), axis(:count, 0.0, 10.0))
+  expect layout(bad, []) fails :no_axes
+  expect layout(Plot { ..bad, height: 0.0 }, [good]) fails :bad_height
+  expect layout(Plot { ..bad, label_spacing: 0.5 }, [good]) fails :bad_label_spacing
+  expect layout(bad, [good, Axis { ..good, label_height: -1.0 }]) fails :bad_label_height(1)
+  expect layout(bad, [good, Axis { ..good, high: F64.infinity() }]) fails :not_finite(1)
+  expect layout(bad, [good, Axis { ..good, low: 11.0 }]) fails :low_above_high(1)
+  expect layout(bad, [good, Axis { ..good, level: 0.5 }]) fails :not_whole(1)
+
+  // An end that cuts off data isn't a mistake in the input.
+  expect layout(bad, [Axis { ..good, fixed_max: 5.0 }]) fails :bad_min_ticks
 }
