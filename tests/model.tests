@@ -276,11 +276,12 @@ fn best_ticks(wish: Wish, steps: [Int], lone: Int?, intervals: Int, row: Int) ->
   granted.min_by(ticks => off_center(wish, ticks, intervals))
 }
 
-fn best_merit(wishes: [Wish], max_intervals: Int) -> Merit? {
+fn best_merit(wishes: [Wish], max_intervals: Int, min_ticks: Int) -> Merit? {
   allowed = wishes.map(wish => allowed_steps(wish, max_intervals))
   lone = wishes.map(wish => lone_step(wish, max_intervals))
   var best: Merit? = none
   for intervals in 1..=max_intervals {
+    if intervals + 1 < min_ticks { continue }
     for row in 0..=intervals {
       var axes = List<Ticks>()
       for index, wish in wishes {
@@ -311,16 +312,21 @@ fn freed(wishes: [Wish], limits: [Limit]) -> List<Wish> {
 }
 
 // The named ends are enough to explain why there's no layout, and each of them is needed.
-fn expect_to_blame(limits: [Limit], wishes: [Wish], max_intervals: Int) {
-  expect best_merit(wishes, max_intervals) is none
-  if best_merit(wishes.map(wish => Wish { ..wish, min: none, max: none }), max_intervals) is none {
+fn expect_to_blame(limits: [Limit], wishes: [Wish], max_intervals: Int, min_ticks: Int) {
+  expect best_merit(wishes, max_intervals, min_ticks) is none
+  if best_merit(wishes.map(wish => Wish { ..wish, min: none, max: none }), max_intervals, min_ticks)
+      is none {
     expect limits == [Limit.height]
     return
   }
 
-  expect best_merit(freed(wishes, limits), max_intervals) is not none
+  expect best_merit(freed(wishes, limits), max_intervals, min_ticks) is not none
   for kept in limits {
-    expect best_merit(freed(wishes, limits.filter(other => other != kept)), max_intervals) is none
+    expect best_merit(
+      freed(wishes, limits.filter(other => other != kept)),
+      max_intervals,
+      min_ticks,
+    ) is none
   }
 
   // Of ends that clash, the later is named, so freeing those after it wouldn't let it stay.
@@ -329,7 +335,8 @@ fn expect_to_blame(limits: [Limit], wishes: [Wish], max_intervals: Int) {
   expect limits == ends.filter(end => limits.has(end))
   for at, end in ends {
     if limits.find(end) is some(named) {
-      expect best_merit(freed(wishes, limits[..named] + ends[at + 1..]), max_intervals) is none
+      expect best_merit(freed(wishes, limits[..named] + ends[at + 1..]), max_intervals, min_ticks)
+        is none
     }
   }
 }
@@ -353,10 +360,11 @@ fn Gauge.to_float(self, tenths: Int, exponent: Int) -> F64 {
   "{tenths * @tenth}e{shift - @places}".to_float() else panic("that's a number")
 }
 
-fn expect_best(chosen: Layout, wishes: [Wish], max_intervals: Int, exponent: Int) {
+fn expect_best(chosen: Layout, wishes: [Wish], max_intervals: Int, min_ticks: Int, exponent: Int) {
   intervals = chosen.tick_count - 1
   row = if chosen.level is :on_gridline(at) { at } else { 0 }
   expect 1 <= intervals <= max_intervals and row <= intervals and chosen.scales.size == wishes.size
+  expect chosen.tick_count >= min_ticks
 
   var axes = List<Ticks>()
   for index, wish in wishes {
@@ -391,15 +399,15 @@ fn expect_best(chosen: Layout, wishes: [Wish], max_intervals: Int, exponent: Int
     axes.push(Ticks { bottom: ticks[0], step })
   }
 
-  best = best_merit(wishes, max_intervals) else panic("the model found no layout")
+  best = best_merit(wishes, max_intervals, min_ticks) else panic("the model found no layout")
   expect merit(wishes, axes, intervals, row) == best
 }
 
 type Outcome = leveled | unleveled | prevented | refused
 
-fn compare(wishes: [Wish], max_intervals: Int, exponent: Int) -> Outcome {
+fn compare(wishes: [Wish], max_intervals: Int, exponent: Int, min_ticks: Int = 2) -> Outcome {
   apart = wishes.map(wish => Wish { ..wish, level: none })
-  plot = Plot { height: F64(2 * max_intervals + 1), max_ticks: Int.max_value() }
+  plot = Plot { height: F64(2 * max_intervals + 1), max_ticks: Int.max_value(), min_ticks }
   axes = wishes.map(wish => to_axis(wish, exponent))
   if wishes.find_where(wish => wish.has_fraction_as_tick()) is some(index) {
     expect gridlines.layout(plot, axes) fails :not_whole(index)
@@ -408,19 +416,25 @@ fn compare(wishes: [Wish], max_intervals: Int, exponent: Int) -> Outcome {
 
   chosen = gridlines.layout(plot, axes) catch problem {
     :no_layout(limits) = problem else panic("good input was refused: {problem}")
-    expect_to_blame(limits, apart, max_intervals)
+    expect_to_blame(limits, apart, max_intervals, min_ticks)
     return :refused
   }
 
   if chosen.level is :prevented_by(limits) {
-    expect_to_blame(limits, wishes, max_intervals)
+    expect_to_blame(limits, wishes, max_intervals, min_ticks)
     reaching = wishes.map(wish => wish.prevented())
-    can_reach = best_merit(reaching, max_intervals) is not none
-    expect_best(chosen, if can_reach { reaching } else { apart }, max_intervals, exponent)
+    can_reach = best_merit(reaching, max_intervals, min_ticks) is not none
+    expect_best(
+      chosen,
+      if can_reach { reaching } else { apart },
+      max_intervals,
+      min_ticks,
+      exponent,
+    )
     return :prevented
   }
 
-  expect_best(chosen, wishes, max_intervals, exponent)
+  expect_best(chosen, wishes, max_intervals, min_ticks, exponent)
   expect (chosen.level is :not_requested) == (wishes == apart)
   if wishes == apart { :unleveled } else { :leveled }
 }
@@ -538,27 +552,62 @@ test "tall plots with fixed ends agree with the model" {
   expect seen == Set.of([Outcome.leveled, :prevented, :refused])
 }
 
+fn mixed_wishes(edit rng: random.Rng) -> List<Wish> {
+  var wishes = List<Wish>()
+  for _ in 0..=rng.below(3) {
+    wish = match rng.below(6) {
+      0 => one_sided_wish(edit rng, 1)
+      1 => one_sided_wish(edit rng, -1)
+      2 => awkward_wish(edit rng)
+      else => likely_wish(edit rng)
+    }
+
+    wishes.push(Wish { ..wish, gauge: Gauge.all[rng.below(Gauge.all.size)] })
+  }
+
+  wishes
+}
+
 test "plots that mix kinds agree with the model" {
   set_time_limit(120s)
   var rng = random.new(u64(each(0..4))), seen = Map<Outcome, Int>()
   for _ in 0..200 {
-    var wishes = List<Wish>()
-    for _ in 0..=rng.below(3) {
-      wish = match rng.below(6) {
-        0 => one_sided_wish(edit rng, 1)
-        1 => one_sided_wish(edit rng, -1)
-        2 => awkward_wish(edit rng)
-        else => likely_wish(edit rng)
-      }
-
-      wishes.push(Wish { ..wish, gauge: Gauge.all[rng.below(Gauge.all.size)] })
-    }
-
+    wishes = mixed_wishes(edit rng)
     most = if rng.below(10) == 0 { 33 } else { 16 }
     seen.increment(compare(wishes, 1 + rng.below(most), 0))
   }
 
   for outcome in Outcome.all { expect (seen.get(outcome) else 0) >= 10 }
+}
+
+test "plots that ask for a minimum number of ticks agree with the model" {
+  set_time_limit(120s)
+  var rng = random.new(u64(each(4..8))), seen = Map<Outcome, Int>()
+  for _ in 0..250 {
+    var wishes = mixed_wishes(edit rng)
+    if rng.below(3) == 0 { wishes = wishes.map(wish => Wish { ..wish, gauge: :plain }) }
+
+    // The minimum goes up to one more tick than there's room for.
+    room = 1 + rng.below(16)
+    seen.increment(compare(wishes, room, 0, min_ticks: 1 + rng.below(room + 2)))
+  }
+
+  for outcome in Outcome.all { expect (seen.get(outcome) else 0) >= 10 }
+}
+
+// This only uses the model's wishes.
+test "asking for ticks that a plot already has leaves them as they are" (seed: u64, room: Roomy) {
+  var rng = random.new(seed)
+  axes = mixed_wishes(edit rng).map(wish => to_axis(wish, 0))
+  plot = Plot { height: F64(2 * room) }
+  before = gridlines.layout(plot, axes) catch :no_layout(_) | :not_whole(_) { return }
+  for min_ticks in [3, before.tick_count / 2, before.tick_count] {
+    if min_ticks > before.tick_count { continue }
+    after = gridlines.layout(Plot { ..plot, min_ticks }, axes)
+    expect after.scales == before.scales
+    expect after.level == before.level
+      or (after.level is :prevented_by(_) and before.level is :prevented_by(_))
+  }
 }
 
 type Reach = Int where 1 <= it <= 1_000_000
@@ -753,6 +802,25 @@ test "floats of every size can be ends, level values and heights" (
       if chosen.level is :on_gridline(row) { expect axis.level is none or ticks[row] == axis.level }
     }
   }
+}
+
+// This doesn't use the model.
+test "any minimum is met, or else refused" (
+  first: Wild,
+  second: Wild?,
+  min_ticks: MaxTicks,
+  max_ticks: MaxTicks,
+) {
+  axes = [some(first), second]
+    .filter_map(wild => wild?.axis())
+    .map(axis => Axis { ..axis, label_height: 0.0 })
+  is_bad = min_ticks > 2 and min_ticks > max_ticks
+  chosen = gridlines.layout(Plot { height: 1.0, max_ticks, min_ticks }, axes) catch problem {
+    expect if is_bad { problem is :bad_min_ticks } else { problem is :no_layout(_) }
+    return
+  }
+
+  expect chosen.scales.all(scale => min_ticks <= scale.ticks.size <= max_ticks)
 }
 
 // This doesn't use the model.
