@@ -121,7 +121,7 @@ pub fn check(plot: Plot, axes: [Axis]) fails Problem {
 
 // How many intervals the plot asks for, how many it has room for, and the limits that rule out one
 // more. There may be room for fewer than it asks for.
-pub data Room { min_intervals: Int, max_intervals: Int, limits: List<Limit> }
+pub data Room { min_intervals: Int, max_intervals: Size, limits: List<Limit> }
   where min_intervals >= 1
 
 pub fn room(plot: Plot, axes: [Axis]) -> Room {

@@ -32,6 +32,26 @@ pub proof fn levels_never_help(axes: [Series], room: Room) {
   asking_less_never_hurts(without_levels(axes), reaching_levels(axes), room)
 }
 
+// With no fixed end, an axis can keep its step and add intervals at the top.
+pub proof fn more_ticks_suit_free_axes(axes: [Series], room: Room) {
+  require room.max_intervals >= max(2, room.min_intervals)
+  require every series in axes { is_free(series) and can_go_on(series, centered()) }
+  claim is_possible(axes, room)
+
+  grid = Grid { ..centered(), intervals: max(2, room.min_intervals) }
+  prove every series in axes { can_go_on(series, grid) } by {
+    prove every step: Number {
+      every first: Offset {
+        if is_step(series.kind, step) and grants(series, step, first.steps, centered()) {
+          grants(series, step, first.steps, grid)
+        }
+      }
+    }
+  }
+
+  prove is_wanted(grid, room)
+}
+
 pub spec fn Merit.is_positive(self) -> Bool { @used > 0 and @available > 0 }
 
 pub proof fn merit_is_positive(axes: [Series], steps: [Number], intervals: Int) {

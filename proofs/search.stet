@@ -135,5 +135,6 @@ pub proof fn free_axes_are_possible(options: [Options], axes: [Series], room: Ro
     rules.is_possible(axes, room)
   } by {
     fits_decide(options, axes, rules.centered(), room)
+    rules.more_ticks_suit_free_axes(axes, room)
   }
 }
