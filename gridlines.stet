@@ -4,13 +4,15 @@
 pub module
 
 import ./blame
-import ./fitting { Options }
+import ./fitting { Grid, Options }
 import ./kinds
 import ./number { exact }
 import ./request { Room }
 import ./rules
 import ./search
 import ./series { Series }
+
+part proofs/gridlines
 
 pub type Axis = request.Axis
 pub type Kind = kinds.Kind
@@ -136,6 +138,16 @@ export fn layout(plot: Plot, axes: [Axis]) -> Layout fails Problem {
     rules.is_best(granted, result.steps(), result.tick_count - 1, space)
   }
 
+  // `enough_ticks_stay` relies on these two. The tie-breaks leave one winner.
+  claim if request.is_valid(plot, axes) {
+    Series.of_each(axes) returns _ and request.room(plot, axes) returns _
+  }
+
+  claim if succeeds {
+    granted = if result.level is :prevented_by(_) { rules.kept_apart(asked, space) } else { asked }
+    have_won(result.scales, result.tick_count, granted, space)
+  }
+
   request.check(plot, axes)
   room = request.room(plot, axes)
   wanted = Series.of_each(axes)
@@ -148,6 +160,35 @@ export fn layout(plot: Plot, axes: [Axis]) -> Layout fails Problem {
   apart = wanted.map(axis => axis.without_level())
   fallback = best_apart(wanted, room) else fail :no_layout(blame.limits_in_the_way(apart, room))
   Layout { ..fallback, level: :prevented_by(blame.limits_in_the_way(wanted, room)) }
+}
+
+// If a plot already has enough ticks, raising its minimum leaves them as they are.
+pub proof fn enough_ticks_stay(plot: Plot, axes: [Axis], min_ticks: Int) {
+  require min_ticks >= plot.min_ticks
+
+  raised = Plot { ..plot, min_ticks }
+  claim if layout(plot, axes) returns before and layout(raised, axes) returns after {
+    min_ticks > before.tick_count or identical(after.scales, before.scales)
+  }
+
+  claim if layout(plot, axes) returns before and layout(raised, axes) fails _ {
+    min_ticks > before.tick_count
+  }
+
+  if layout(plot, axes) returns before
+      and min_ticks <= before.tick_count
+      and Series.of_each(axes) returns asked
+      and request.room(plot, axes) returns room
+      and request.room(raised, axes) returns narrower {
+    prove request.is_valid(raised, axes)
+    same_room(plot, raised, axes)
+    prove narrower.is_part_of(room)
+    granted = if before.level is :prevented_by(_) { rules.kept_apart(asked, room) } else { asked }
+    winner_is_possible(before.scales, before.tick_count, granted, room, narrower)
+    rules.same_is_granted(asked, room, narrower)
+    rules.levels_never_help(asked, narrower)
+    if layout(raised, axes) returns after { scales_stay(before, after, granted, room, narrower) }
+  }
 }
 
 // Returns the best layout that reaches the level values, or else the best that ignores them.
@@ -165,6 +206,10 @@ fn best_apart(axes: [Series], room: Room) -> Layout? {
 
   claim if rules.is_possible(rules.reaching_levels(axes), room) {
     result is some(best) and best.reaches_levels(axes)
+  }
+
+  claim if result is some(best) {
+    have_won(best.scales, best.tick_count, rules.kept_apart(axes, room), room)
   }
 
   proof rules.levels_never_help(axes, room)
@@ -188,6 +233,7 @@ fn best_layout(axes: [Series], room: Room) -> Layout? {
   }
 
   claim if result is some(best) { best.reaches_levels(axes) and best.reaches_prevented(axes) }
+  claim if result is some(best) { have_won(best.scales, best.tick_count, axes, room) }
 
   options = axes.map(axis => Options(axis, room.max_intervals))
   proof search.candidates_are_enough(options, axes, room)
@@ -195,6 +241,7 @@ fn best_layout(axes: [Series], room: Room) -> Layout? {
   grid = try search.best_grid(options, room)
   scales = options.map(each => each.scale(grid))
   proof search.best_candidate_is_best(options, axes, grid, room)
+  prove is_win(Win { options, grid }, scales, grid.intervals + 1, axes, room)
   has_level = axes.any(axis => axis.level is not none)
   Layout {
     tick_count: grid.intervals + 1,

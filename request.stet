@@ -206,6 +206,11 @@ pub spec fn Plot.allowed_ticks(self) -> Int { min(@max_ticks, 1000) }
 
 spec fn Plot.wants_too_many_ticks(self) -> Bool { @min_ticks > 2 and @min_ticks > @allowed_ticks() }
 
+// Whether this has the same most intervals as the other, and asks for at least as many.
+pub spec fn Room.is_part_of(self, other: Room) -> Bool {
+  @max_intervals == other.max_intervals and @min_intervals >= other.min_intervals
+}
+
 pub spec fn Axis.is_finite(self) -> Bool {
   @low.is_finite()
     and @high.is_finite()

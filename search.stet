@@ -26,6 +26,7 @@ data Score {
 
 fn Score.beats(self, other: Score) -> Bool {
   claim if result { @merit().is_as_good(other.merit()) } else { other.merit().is_as_good(@merit()) }
+  claim result == @outranks(other)
 
   by_worth = @worth.compare(other.worth)
   if by_worth != 0 { return by_worth > 0 }
@@ -101,6 +102,9 @@ pub fn best_grid(axes: [Options], room: Room) -> Grid? {
     }
   }
 
+  // The tie-breaks leave no choice.
+  claim if result is some(grid) { wins(axes, grid, room) }
+
   var best: (Grid, Score)? = none
   for intervals in room.min_intervals..=room.max_intervals {
     for level_row in 0..=top_row(axes, intervals) {
@@ -109,11 +113,17 @@ pub fn best_grid(axes: [Options], room: Room) -> Grid? {
         all_go_on(axes, grid) and so_far.merit() == merit_on(axes, grid)
       }
 
+      invariant if best is some((grid, so_far)) {
+        has_score(axes, grid, so_far) and wins_so_far(axes, grid, room, intervals, level_row)
+      }
+
       grid = Grid { intervals, level_row }
       if not suits_all(axes, grid) { continue }
       next = score(axes, grid)
       if best is some((_, so_far)) and not next.beats(so_far) { continue }
       proof if best is some((leader, _)) { overtaking(axes, grid, leader) }
+      proof has_positive_merit(axes, grid)
+      proof if best is some((leader, so_far)) { outranking(axes, grid, next, leader, so_far) }
       best = (grid, next)
     }
   }

@@ -32,6 +32,20 @@ pub proof fn levels_never_help(axes: [Series], room: Room) {
   asking_less_never_hurts(without_levels(axes), reaching_levels(axes), room)
 }
 
+// Asking for more ticks makes nothing possible, so what's granted stays while it's still possible.
+pub proof fn same_is_granted(axes: [Series], room: Room, narrower: Room) {
+  require narrower.is_part_of(room)
+  claim if is_possible(axes, narrower) { is_possible(axes, room) }
+  claim if is_possible(kept_apart(axes, room), narrower) {
+    kept_apart(axes, narrower) == kept_apart(axes, room)
+      and is_possible(without_levels(axes), narrower)
+  }
+
+  prove if is_possible(reaching_levels(axes), narrower) { is_possible(reaching_levels(axes), room) }
+
+  levels_never_help(axes, narrower)
+}
+
 // With no fixed end, an axis can keep its step and add intervals at the top.
 pub proof fn more_ticks_suit_free_axes(axes: [Series], room: Room) {
   require room.max_intervals >= max(2, room.min_intervals)

@@ -1,4 +1,5 @@
-// Shows that the grids which the search weighs stand for every possible layout.
+// Shows that the grids which the search weighs stand for every possible layout, and that the one
+// which wins would also win among fewer.
 part of search
 
 pub proof fn candidates_are_enough(options: [Options], axes: [Series], room: Room) {
@@ -71,6 +72,85 @@ proof fn overtaking(axes: [Options], grid: Grid, leader: Grid) {
   } by {
     has_positive_merit(axes, grid)
   }
+}
+
+spec fn Score.outranks(self, other: Score) -> Bool {
+  (ours, theirs) = (@merit(), other.merit())
+  ours.is_as_good(theirs) and (not theirs.is_as_good(ours) or @looks_better(other))
+}
+
+spec fn Score.looks_better(self, other: Score) -> Bool {
+  if @crossings != other.crossings { return @crossings < other.crossings }
+  if @digit_count != other.digit_count { return @digit_count < other.digit_count }
+  if @intervals != other.intervals { return @intervals > other.intervals }
+  @shift < other.shift
+}
+
+spec fn is_scored(axes: [Options], grid: Grid) -> Bool {
+  all_go_on(axes, grid) and score(axes, grid) returns _
+}
+
+spec fn has_score(axes: [Options], grid: Grid, known: Score) -> Bool {
+  is_scored(axes, grid) and score(axes, grid) == known
+}
+
+// Whether a grid is the other one, has a better score, or has as good a one and is tried first.
+spec fn is_preferred(axes: [Options], grid: Grid, other: Grid) -> Bool {
+  if not (is_scored(axes, grid) and is_scored(axes, other)) { return false }
+  (ours, theirs) = (score(axes, grid), score(axes, other))
+  theirs.merit().is_positive()
+    and not theirs.outranks(ours)
+    and (ours.outranks(theirs) or not comes_before(other, grid.intervals, grid.level_row))
+}
+
+// Whether a grid is a candidate, and is preferred to every other. Only one can be.
+pub spec fn wins(axes: [Options], grid: Grid, room: Room) -> Bool {
+  opaque
+  is_candidate(axes, grid, room) and every other: Grid {
+    if is_candidate(axes, other, room) { is_preferred(axes, grid, other) }
+  }
+}
+
+// Whether a grid has been tried, and is preferred to every other that has.
+spec fn wins_so_far(
+  axes: [Options],
+  grid: Grid,
+  room: Room,
+  intervals: Int,
+  level_row: Int,
+) -> Bool {
+  comes_before(grid, intervals, level_row) and every other: Grid {
+    if is_candidate(axes, other, room) and comes_before(other, intervals, level_row) {
+      is_preferred(axes, grid, other)
+    }
+  }
+}
+
+// A grid that outranks the leader is preferred to every grid that the leader was preferred to.
+proof fn outranking(axes: [Options], grid: Grid, next: Score, leader: Grid, so_far: Score) {
+  require has_score(axes, grid, next), has_score(axes, leader, so_far), next.outranks(so_far)
+  require next.merit().is_positive(), so_far.merit().is_positive()
+  claim every other: Grid {
+    if is_preferred(axes, leader, other) { is_preferred(axes, grid, other) }
+  } by {
+    outranking_is_transitive(next, so_far, score(axes, other))
+  }
+}
+
+proof fn outranking_is_transitive(a: Score, b: Score, c: Score) {
+  require a.merit().is_positive(), b.merit().is_positive(), c.merit().is_positive()
+  require a.outranks(b), not c.outranks(b)
+  claim a.outranks(c) and not c.outranks(a)
+
+  rules.as_good_is_transitive(a.merit(), b.merit(), c.merit())
+  rules.as_good_is_transitive(b.merit(), c.merit(), a.merit())
+  rules.as_good_is_transitive(c.merit(), a.merit(), b.merit())
+}
+
+// The grid that wins among many still wins among fewer, if it's one of them.
+pub proof fn winner_stays(axes: [Options], grid: Grid, room: Room, next: Grid, narrower: Room) {
+  require wins(axes, grid, room), wins(axes, next, narrower), narrower.is_part_of(room)
+  claim if grid.intervals >= narrower.min_intervals { next == grid }
 }
 
 pub proof fn best_candidate_is_best(options: [Options], axes: [Series], best: Grid, room: Room) {
