@@ -51,6 +51,7 @@ class Layouts(unittest.TestCase):
     def check_rules(self, plot, axes):
         chosen = layout(plot, axes)
         pitch = exact(plot.height) / (chosen.tick_count - 1)
+        self.assertGreaterEqual(chosen.tick_count, plot.min_ticks)
         self.assertEqual(len(chosen.scales), len(axes))
         for axis, scale in zip(axes, chosen.scales):
             step = Fraction(scale.step.text())
@@ -105,3 +106,19 @@ class Layouts(unittest.TestCase):
     def test_a_problem_is_an_exception(self):
         with self.assertRaisesRegex(Problem, "axis 0's low is above its high"):
             layout(Plot(260), [Axis(2, 1, 13)])
+
+    def test_a_minimum_number_of_ticks(self):
+        axes = [
+            Axis(0, 1, 12, level=0, kind=Kind.count),
+            Axis(0.012, 0.34, 12, level=0, kind=Kind.seconds),
+        ]
+        self.assertEqual(layout(Plot(400, 2, 100), axes).tick_count, 2)
+        chosen = layout(Plot(400, min_ticks=5), axes)
+        self.assertEqual(chosen.scales[1].labels, ["0", "100 ms", "200 ms", "300 ms", "400 ms"])
+        with self.assertRaisesRegex(Problem, "min_ticks has to be at most max_ticks"):
+            layout(Plot(400, max_ticks=6, min_ticks=7), axes)
+
+    def test_every_kind_with_the_largest_min_ticks(self):
+        most = sys.float_info.max
+        axes = [Axis(-most, most, 0, level=0, kind=kind) for kind in Kind]
+        self.check_rules(Plot(400, max_ticks=2**63 - 1, min_ticks=1000), axes)
