@@ -58,6 +58,7 @@ Each float stands for the decimal that it prints as, so 0.1 is exactly one tenth
 | `Plot.height` | The distance from the lowest gridline to the highest. |
 | `Plot.label_spacing` | Gridlines are at least this many of the tallest label apart. The default is 2, and at 1 labels may touch. |
 | `Plot.max_ticks` | The most ticks on an axis. The default is 100. Anything above 1,000 counts as 1,000, also when limits are named. The time grows with the square of the count that fits. |
+| `Plot.min_ticks` | The fewest ticks on an axis. The default is 2, and anything below 2 counts as 2. Above 2, it fails with `bad_min_ticks` if it's more than `max_ticks` or 1,000, and the input has no other mistake. See [A minimum number of ticks](#a-minimum-number-of-ticks). |
 
 ## What you get
 
@@ -103,6 +104,17 @@ then to the layout with the fewest axes that cross zero.
 
 Two axes on a 400-pixel plot take about 0.1 ms, and ten axes with room for 100 ticks about 6 ms.
 With room for 1,000 ticks, two level axes take about 0.1 s.
+
+## A minimum number of ticks
+
+A small count can strip a chart of its gridlines. Errors of 0 to 1, beside a latency of up to 0.34
+seconds, get just `0, 1` and `0, 500 ms`. With `Plot { height: 400.0, min_ticks: 5 }`, or
+`Plot(400, min_ticks=5)` in Python, they get `0` to `4` and `0` to `400 ms`.
+
+Only layouts with at least `min_ticks` count, both when the best is chosen and when limits are named.
+So a count that's fixed at 0 and 3 can't have five ticks, and gets `no_layout`, which names its
+`fixed_max`. Labels are never crowded to meet the minimum. If they leave no room for it, `no_layout`
+names the `height`.
 
 ## Kinds
 
@@ -162,7 +174,7 @@ end or a level value with many divisors, such as the last 10 ms of 30 days, or h
 
 All of this holds for any mix of kinds. In every layout that's returned:
 
-- Every axis has the same number of ticks, from 2 to `max_ticks`, and at most 1,000.
+- Every axis has the same number of ticks, from `min_ticks` to `max_ticks`, and from 2 to 1,000.
 - Each tick is an exact multiple of its axis's step, and one step above the tick before it.
 - Every axis contains all of its data, and a fixed end is its first or last tick.
 - If `level` names a gridline, every level value is the tick on that gridline. It's `not_requested`
@@ -173,13 +185,14 @@ All of this holds for any mix of kinds. In every layout that's returned:
   number of the largest unit that divides the step, followed by that unit's name.
 
 The rest compares the answer with every *possible* layout, however many ticks there's room for.
-That's any layout that keeps the rules above with steps that are round or have up to three digits.
-rules.stet and kind_rules.stet define it.
+That's any layout that keeps the rules above, including `min_ticks`, with steps that are round or
+have up to three digits. rules.stet and kind_rules.stet define it.
 
-- Bad input is refused, for a mistake that it has. Good input fails only with `no_layout`, and only
-  if no layout is possible even without the level values.
+- Bad input is refused, for a mistake that it has, and with `bad_min_ticks` only if it has no other.
+  Good input fails only with `no_layout`, and only if no layout is possible even without the level
+  values.
 - The level values share a gridline whenever that's possible. So if they're zeros, no end is fixed
-  and there's room for three ticks, you always get a layout that has them level.
+  and there's room for three ticks and for `min_ticks`, you always get a layout that has them level.
 - `prevented_by` and `no_layout` name at least one limit. If they name fixed ends, freeing them all
   would make the layout possible, and freeing all but any one of them wouldn't. They name `height`,
   `max_ticks` or both just when freeing every end wouldn't help, and then it's those that rule out
@@ -189,6 +202,8 @@ rules.stet and kind_rules.stet define it.
 - Each step is round, unless its axis must have a tick other than 0. No possible layout that keeps
   this rule has a greater worth, or the same worth and rounder steps. If the level values are
   prevented, this is among the layouts that reach them, or if there's none, those that ignore them.
+- If a plot gets some number of ticks, raising its `min_ticks` as far as that number gives the same
+  scales.
 
 The proofs are about exact decimals, and about calls that return. That a series' `low` is still at
 most its `high` once they're decimals is checked on every call.
