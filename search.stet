@@ -121,7 +121,6 @@ pub fn best_grid(axes: [Options], room: Room) -> Grid? {
       if not suits_all(axes, grid) { continue }
       next = score(axes, grid)
       if best is some((_, so_far)) and not next.beats(so_far) { continue }
-      proof if best is some((leader, _)) { overtaking(axes, grid, leader) }
       proof has_positive_merit(axes, grid)
       proof if best is some((leader, so_far)) { outranking(axes, grid, next, leader, so_far) }
       best = (grid, next)

@@ -46,6 +46,7 @@ proof fn winner_is_possible(
   prove every win: Win {
     if is_win(win, scales, tick_count, axes, room) { rules.is_possible(axes, narrower) }
   } by {
+    // The winner has enough intervals, so the narrower search weighs it too.
     prove search.is_candidate(win.options, win.grid, narrower)
     search.candidates_are_enough(win.options, axes, narrower)
   }

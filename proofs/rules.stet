@@ -41,8 +41,6 @@ pub proof fn same_is_granted(axes: [Series], room: Room, narrower: Room) {
       and is_possible(without_levels(axes), narrower)
   }
 
-  prove if is_possible(reaching_levels(axes), narrower) { is_possible(reaching_levels(axes), room) }
-
   levels_never_help(axes, narrower)
 }
 
@@ -53,17 +51,7 @@ pub proof fn more_ticks_suit_free_axes(axes: [Series], room: Room) {
   claim is_possible(axes, room)
 
   grid = Grid { ..centered(), intervals: max(2, room.min_intervals) }
-  prove every series in axes { can_go_on(series, grid) } by {
-    prove every step: Number {
-      every first: Offset {
-        if is_step(series.kind, step) and grants(series, step, first.steps, centered()) {
-          grants(series, step, first.steps, grid)
-        }
-      }
-    }
-  }
-
-  prove is_wanted(grid, room)
+  prove every series in axes { can_go_on(series, grid) }
 }
 
 pub spec fn Merit.is_positive(self) -> Bool { @used > 0 and @available > 0 }

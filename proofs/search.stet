@@ -59,21 +59,6 @@ proof fn has_positive_merit(axes: [Options], grid: Grid) {
   rules.merit_is_positive(series_of(axes), steps_on(axes, grid), grid.intervals)
 }
 
-// A grid that overtakes the leader is as good as every grid that the leader was as good as.
-proof fn overtaking(axes: [Options], grid: Grid, leader: Grid) {
-  require all_go_on(axes, grid), all_go_on(axes, leader), grid.intervals > 0, leader.intervals > 0
-  require merit_on(axes, grid).is_as_good(merit_on(axes, leader))
-  claim every other: Grid {
-    if all_go_on(axes, other)
-        and other.intervals > 0
-        and merit_on(axes, leader).is_as_good(merit_on(axes, other)) {
-      merit_on(axes, grid).is_as_good(merit_on(axes, other))
-    }
-  } by {
-    has_positive_merit(axes, grid)
-  }
-}
-
 spec fn Score.outranks(self, other: Score) -> Bool {
   (ours, theirs) = (@merit(), other.merit())
   ours.is_as_good(theirs) and (not theirs.is_as_good(ours) or @looks_better(other))
@@ -132,19 +117,7 @@ proof fn outranking(axes: [Options], grid: Grid, next: Score, leader: Grid, so_f
   require next.merit().is_positive(), so_far.merit().is_positive()
   claim every other: Grid {
     if is_preferred(axes, leader, other) { is_preferred(axes, grid, other) }
-  } by {
-    outranking_is_transitive(next, so_far, score(axes, other))
   }
-}
-
-proof fn outranking_is_transitive(a: Score, b: Score, c: Score) {
-  require a.merit().is_positive(), b.merit().is_positive(), c.merit().is_positive()
-  require a.outranks(b), not c.outranks(b)
-  claim a.outranks(c) and not c.outranks(a)
-
-  rules.as_good_is_transitive(a.merit(), b.merit(), c.merit())
-  rules.as_good_is_transitive(b.merit(), c.merit(), a.merit())
-  rules.as_good_is_transitive(c.merit(), a.merit(), b.merit())
 }
 
 // The grid that wins among many still wins among fewer, if it's one of them.
