@@ -111,10 +111,10 @@ A small count can strip a chart of its gridlines. Errors of 0 to 1, beside a lat
 seconds, get just `0, 1` and `0, 500 ms`. With `Plot { height: 400.0, min_ticks: 5 }`, or
 `Plot(400, min_ticks=5)` in Python, they get `0` to `4` and `0` to `400 ms`.
 
-Only layouts with at least `min_ticks` count, both when the best is chosen and when limits are named.
-So a count that's fixed at 0 and 3 can't have five ticks, and gets `no_layout`, which names its
-`fixed_max`. Labels are never crowded to meet the minimum. If they leave no room for it, `no_layout`
-names the `height`.
+Only layouts with at least `min_ticks` count, both when the best is chosen and when limits are
+named. So a count that's fixed at 0 and 3 can't have five ticks, and gets `no_layout`, which names
+its `fixed_max`. Labels are never crowded to meet the minimum. If they leave no room for it,
+`no_layout` names the `height`.
 
 ## Kinds
 
