@@ -184,24 +184,27 @@ All of this holds for any mix of kinds. In every layout that's returned:
 - Each tick has a label. Unless the axis is plain, it's `0` or the tick's exact value, as a whole
   number of the largest unit that divides the step, followed by that unit's name.
 
-The rest compares the answer with every *possible* layout, however many ticks there's room for.
-That's any layout that keeps the rules above, including `min_ticks`, with steps that are round or
-have up to three digits. rules.stet and kind_rules.stet define it.
+The rest compares the answer with every *possible* layout, on a plot of any size. A layout is
+possible if it keeps the rules above, including `min_ticks`, and its steps are round or have up to
+three digits. rules.stet and kind_rules.stet define it.
 
 - Bad input is refused, for a mistake that it has, and with `bad_min_ticks` only if it has no other.
   Good input fails only with `no_layout`, and only if no layout is possible even without the level
   values.
-- The level values share a gridline whenever that's possible. So if they're zeros, no end is fixed
-  and there's room for three ticks and for `min_ticks`, you always get a layout that has them level.
-- `prevented_by` and `no_layout` name at least one limit. If they name fixed ends, freeing them all
-  would make the layout possible, and freeing all but any one of them wouldn't. They name `height`,
-  `max_ticks` or both just when freeing every end wouldn't help, and then it's those that rule out
-  one more tick. For `no_layout`, this is about a layout that ignores the level values.
+- The level values share a gridline whenever that's possible. Zeros always do, if no end is fixed
+  and there's room for three ticks and for `min_ticks`.
+- `prevented_by` and `no_layout` name at least one limit.
+  - If they name fixed ends, freeing them all would be enough, and each of them is needed. For
+    `prevented_by`, that's enough to make the values level. For `no_layout`, it's enough to get a
+    layout, whose values may still not be level.
+  - If freeing every end wouldn't help, they name whichever of `height` and `max_ticks` rule out one
+    more tick. That's no promise that raising them would help.
 - Level or not, every axis reaches its level value, unless its own fixed end shuts it out or no
   possible layout reaches them all.
-- Each step is round, unless its axis must have a tick other than 0. No possible layout that keeps
-  this rule has a greater worth, or the same worth and rounder steps. If the level values are
-  prevented, this is among the layouts that reach them, or if there's none, those that ignore them.
+- Each step is round, unless its axis must have a tick other than 0.
+- No possible layout with such steps has a greater worth, or the same worth and rounder steps. Level
+  values come before worth, so this is among the layouts that have them level. If there's none, it's
+  among those that reach them, and failing that, among those that ignore them.
 - If a plot gets some number of ticks, raising its `min_ticks` as far as that number gives the same
   scales.
 
