@@ -38,3 +38,47 @@ are 12 high.
    which needs a step of 0.01, and it keeps the two zeros apart as well. Should a level value be named?
 
 The gap above 16 PiB is as README.md says, and TICKET.md has settled it.
+
+## 2027-01-08, at 3c730e7
+
+**No bug found.** I looked where the review above didn't.
+
+### What I tried
+- 20,000 plots from C, Rust and Go, including bad input and values around 2^31, 2^53 and 2^63. The
+  labels, shares, `to_float()` and named limits were the same as Python's, to the bit. Go also ran
+  as 32-bit, and from 16 goroutines. On 2,000 of them, valgrind and Go's race detector found nothing.
+- `stet release`, as a package and for Python. Both pass, and the released wheel gave those answers
+  too. Swift and Kotlin build and have `minTicks`, but there's no compiler here to call them with.
+- About 25,000 plots that were changed and laid out again, 1,000 of them with room for 151 to 1,000
+  ticks. I turned them upside down, multiplied a plain axis by a power of ten, fixed the ends at the
+  ticks that they got, lowered `max_ticks` to the count that they got, and freed the named ends,
+  all together and all but one. Each answer changed only as it should.
+- Python's large ints, Decimals and Fractions, misnamed fields in JavaScript, floats with rounding
+  errors, and times since 1970.
+- A search for slow input, with fixed ends that clash. Two axes took at most about 25 ms on a
+  400-pixel plot, and 1 s with room for 1,000 ticks. Naming 100 ends among 200 axes took 1 s with
+  room for 100.
+
+### For the owner to decide
+The three questions above are still open. These could hurt a user too. The height is 400, and labels
+are 12 high.
+
+4. **Level values are granted at any cost in height.** 41 to 143 is level at 0, beside 998 to 1013
+   that's level at 1013. The first axis gets -3000 to 200, and uses 3% of the height. With 997 for
+   998, the values are prevented, and it gets 0 to 160 and 64%. A count of 940 to 990 that's level at
+   971, beside the same first axis, gets 0 to 3884 and 1%. Only `share` shows it. Should a caller be
+   able to set the least share that being level is worth?
+5. **A float's rounding error counts as data.**
+   - 0.3 to `0.1 + 0.2` isn't a steady reading. It gets a share of 1, and nine ticks from
+     `0.300000000000000000` to `0.300000000000000040`. `to_float()` gives just two different floats
+     for them, so a chart that places ticks by it draws them on top of each other.
+   - `0.3 - 0.1 - 0.2` to 100 is level at 0, beside 41 to 143 that's level at 0. Both axes get a
+     negative tick, and the second uses 46% of the height, where an exact 0 gives it 68%. With a
+     `fixed_min` of 0 on the first, there's `no_layout`.
+   - Python rounds an int to a float without a word, so a count of 0 to `10**18 + 1` ends at 10^18.
+
+   Should README.md tell callers to round what they compute?
+6. **JavaScript and C have no call that prints a tick, a step or a limit.** README.md says that a
+   tick prints exactly, and it does in the two languages that it shows. In JavaScript, `${tick}` is
+   `[object Object]`. `labels` has each tick's text, but with a unit unless the axis is plain.
+   Should they get such a call, as Python, Rust and Go have?
