@@ -424,10 +424,22 @@ test "a level value that's prevented is reached, but needn't be a tick" {
   expect chosen.tick_count == 16 and chosen.level == :prevented_by([:height])
 }
 
-test "the level values are all ignored if no layout reaches them all" {
+test "bars keep their zero beside an axis that can't reach its own" {
+  plot = Plot { height: 400.0, min_ticks: each(2, 10) }
+  (rain, pressure) = (weather(41.0, 143.0), Axis { ..weather(1005.0, 1012.0), fixed_max: 1013.0 })
+  chosen = layout(plot, [rain, pressure])
+  expect ranges(chosen) == ["0 to 160 by 10", "1005.0 to 1013.0 by 0.5"]
+  expect chosen.tick_count == 17 and chosen.level == :prevented_by([:fixed_max(1)])
+
+  swapped = layout(plot, [pressure, rain])
+  expect swapped.scales == chosen.scales.reversed()
+  expect swapped.level == :prevented_by([:fixed_max(0)])
+}
+
+test "a level value that there's no room to reach is ignored, and the others aren't" {
   axes = [weather(41.0, 43.0), level_at(-5.0, 3.0, 7.0)]
   chosen = layout(Plot { height: 400.0, max_ticks: 2 }, axes)
-  expect ticks(chosen) == ["40 45", "0 10"]
+  expect ticks(chosen) == ["0 50", "0 10"]
   expect chosen.level == :prevented_by([:max_ticks])
 }
 
@@ -437,11 +449,11 @@ test "a fixed maximum excuses an axis too" {
     == ["-150 to 0 by 50", "-40 to -10 by 10"]
 }
 
-test "an end that only puts a level value out of reach excuses nothing" {
+test "an end that puts a level value out of reach excuses only its own axis" {
   // A step that divides 97 is too small to get from there to -1000.
   far = Axis { ..spanning(93.0, 97.0), level: -1000.0, fixed_max: 97.0 }
   chosen = layout(room_for(4), [with_zero(40.0, 44.0), far])
-  expect ranges(chosen) == ["40 to 44 by 1", "93 to 97 by 1"]
+  expect ranges(chosen) == ["0 to 80 by 20", "93 to 97 by 1"]
   expect chosen.level == :prevented_by([:fixed_max(1)])
 }
 
