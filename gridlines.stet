@@ -131,6 +131,15 @@ export fn layout(plot: Plot, axes: [Axis]) -> Layout fails Problem {
     result.reaches_levels(asked)
   }
 
+  // Level or not, each axis reaches its level value, unless no layout lets it.
+  claim if succeeds {
+    every index, axis in axes {
+      if axis.level is some(level) and rules.can_reach(asked, index, space) {
+        result.scales[index].holds(exact(level), exact(level))
+      }
+    }
+  }
+
   // No layout has a greater worth, or the same worth and rounder steps.
   claim if succeeds {
     granted = if result.level is :prevented_by(_) { rules.kept_apart(asked, space) } else { asked }

@@ -133,6 +133,13 @@ pub spec fn reaching_levels(axes: [Series]) -> [Series] {
   axes.map(axis => axis.reaching(if axis.is_excused() { none } else { axis.level }))
 }
 
+// Whether any layout with enough ticks lets one axis reach its level value, whatever the others do.
+pub spec fn can_reach(axes: [Series], index: Int, room: Room) -> Bool {
+  opaque
+  axis = axes.get(index) else return false
+  is_possible(without_levels(axes).with_item_at(index, axis.reaching(axis.level)), room)
+}
+
 // What the axes are still given when their level values are prevented.
 pub spec fn kept_apart(axes: [Series], room: Room) -> [Series] {
   opaque

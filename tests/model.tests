@@ -56,13 +56,6 @@ fn Wish.has_fraction_as_tick(self) -> Bool {
   [@level, @min, @max].any(value => (value else 0) * @gauge.tenth % @gauge.units()[0].0 != 0)
 }
 
-// What's left of a wish when the level values are prevented.
-fn Wish.prevented(self) -> Wish {
-  level = @level else return self
-  is_excused = level < (@min else level) or level > (@max else level)
-  Wish { ..self, level: none, reach: if is_excused { none } else { level } }
-}
-
 // Whether these ticks give an axis all that it asks for.
 fn is_granted(wish: Wish, bottom: Int, step: Int, intervals: Int, row: Int) -> Bool {
   (top, tenth) = (bottom + intervals * step, wish.gauge.tenth)
@@ -298,6 +291,18 @@ fn best_merit(wishes: [Wish], max_intervals: Int, min_ticks: Int) -> Merit? {
   best
 }
 
+// What's left of the wishes when the level values are prevented. Each axis is tried by itself, with
+// the other level values ignored.
+fn prevented(wishes: [Wish], max_intervals: Int, min_ticks: Int) -> List<Wish> {
+  apart = wishes.map(wish => Wish { ..wish, level: none })
+  List.filled_by(wishes.size, index => {
+    if wishes[index].level is none { return apart[index] }
+    var trial = copy apart
+    trial[index].reach = wishes[index].level
+    if best_merit(trial, max_intervals, min_ticks) is none { apart[index] } else { trial[index] }
+  })
+}
+
 fn freed(wishes: [Wish], limits: [Limit]) -> List<Wish> {
   var result = copy wishes
   for limit in limits {
@@ -422,15 +427,8 @@ fn compare(wishes: [Wish], max_intervals: Int, exponent: Int, min_ticks: Int = 2
 
   if chosen.level is :prevented_by(limits) {
     expect_to_blame(limits, wishes, max_intervals, min_ticks)
-    reaching = wishes.map(wish => wish.prevented())
-    can_reach = best_merit(reaching, max_intervals, min_ticks) is not none
-    expect_best(
-      chosen,
-      if can_reach { reaching } else { apart },
-      max_intervals,
-      min_ticks,
-      exponent,
-    )
+    reaching = prevented(wishes, max_intervals, min_ticks)
+    expect_best(chosen, reaching, max_intervals, min_ticks, exponent)
     return :prevented
   }
 
@@ -550,6 +548,40 @@ test "tall plots with fixed ends agree with the model" {
   }
 
   expect seen == Set.of([Outcome.leveled, :prevented, :refused])
+}
+
+// These are narrow and far from zero, so a fixed end or a lack of ticks often puts a level value
+// out of reach, or leaves it a step that suits no other axis.
+fn distant_wishes(edit rng: random.Rng) -> List<Wish> {
+  var wishes = List<Wish>()
+  for _ in 0..2 + rng.below(3) {
+    sign = if rng.below(3) == 0 { -1 } else { 1 }
+    near = 10 * (5 + rng.below(30))
+    far = near + 10 * (1 + rng.below(4))
+    end: Int? = if rng.below(3) == 0 { sign * far } else { none }
+    levels: List<Int?> = [none, 0, 0, 0, sign * near, sign * far, -sign * 50]
+    wishes.push(Wish {
+      a: sign * near,
+      b: sign * far,
+      level: levels[rng.below(levels.size)],
+      min: if sign < 0 { end } else { none },
+      max: if sign > 0 { end } else { none },
+      gauge: if rng.below(4) == 0 { :ones } else { :plain },
+    })
+  }
+
+  wishes
+}
+
+test "plots whose level values are hard to reach agree with the model" {
+  set_time_limit(120s)
+  var rng = random.new(u64(each(8..12))), seen = Map<Outcome, Int>()
+  for _ in 0..150 {
+    (wishes, room) = (distant_wishes(edit rng), 1 + rng.below(12))
+    seen.increment(compare(wishes, room, 0, min_ticks: rng.below(room + 2)))
+  }
+
+  expect (seen.get(:prevented) else 0) >= 50
 }
 
 fn mixed_wishes(edit rng: random.Rng) -> List<Wish> {
@@ -698,6 +730,24 @@ test "an axis reaches its level value, whatever keeps the level values apart" (
     expect (ticks[0].to_float() else -F64.infinity()) <= level
     expect (ticks[chosen.tick_count - 1].to_float() else F64.infinity()) >= level
   }
+}
+
+// This doesn't use the model. Two ticks are enough to go from zero to any value above it.
+test "bars keep their zero, whatever the other axes ask for" (
+  low: Reach,
+  span: Digit,
+  seed: u64,
+  room: Intervals,
+) {
+  var rng = random.new(seed)
+  bars = Axis { low: F64(low), high: F64(low + span), label_height: 1.0, level: 0.0 }
+  axes = [bars] + distant_wishes(edit rng).map(wish => to_axis(wish, 0))
+  chosen = gridlines.layout(Plot { height: F64(2 * room + 1) }, axes) catch problem {
+    expect problem is :no_layout(_)
+    return
+  }
+
+  expect chosen.scales[0].ticks[0].to_float() is some(bottom) and bottom <= 0.0
 }
 
 // This doesn't use the model, or say which step a single value gets.
