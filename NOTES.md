@@ -16,8 +16,8 @@ None.
 9. I'm only refused, or told that my values can't be level, if no layout with enough ticks would do
    whose steps are round or have up to three digits, as each axis's kind counts them. Freeing the
    ends that I'm told of would be enough, and each of them is needed.
-10. Every axis reaches its level value, even when they can't be level, unless its own fixed end
-    shuts it out or no layout with enough ticks reaches them all.
+10. Every axis reaches its level value, even when they can't be level, unless no layout with enough
+    ticks lets that axis do so.
 11. A count or a number of bytes never has a tick at a fraction.
 12. Every label says exactly its tick's value, and is never rounded.
 13. I get at least as many ticks as I asked for, or no layout.

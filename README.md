@@ -70,10 +70,11 @@ If the level values can't share a gridline, `level` names the limits in the way.
 ends that would allow it if you freed them all. If freeing every end wouldn't help, they're the
 plot's `height` or `max_ticks`.
 
-You then get the best layout in which each axis still reaches its own level value, so bars keep
-their zero. The value needn't be a tick, and shares are still those of the data alone. An axis is
-excused if its level value is below its own `fixed_min` or above its own `fixed_max`. If no layout
-reaches all the rest, you get the best one that ignores every level value.
+Each axis then still reaches its own level value if any layout with enough ticks lets it, whatever
+the other axes can reach, so bars keep their zero. Those that can reach theirs can do so together,
+and you get the best layout in which they all do. The value needn't be a tick, and shares are still
+those of the data alone. A level value that can't be reached, such as one below its axis's
+`fixed_min`, is ignored.
 
 `layout` fails with a `Problem` on bad input, such as a NaN. It fails with `no_layout`, which names
 limits in the same way, if there are no ticks even without the level values. That happens if a fixed
@@ -199,12 +200,12 @@ three digits. rules.stet and kind_rules.stet define it.
     layout, whose values may still not be level.
   - If freeing every end wouldn't help, they name whichever of `height` and `max_ticks` rule out one
     more tick. That's no promise that raising them would help.
-- Level or not, every axis reaches its level value, unless its own fixed end shuts it out or no
-  possible layout reaches them all.
+- Level or not, every axis reaches its level value, unless no possible layout lets that axis do so,
+  even with the other level values ignored.
 - Each step is round, unless its axis must have a tick other than 0.
 - No possible layout with such steps has a greater worth, or the same worth and rounder steps. Level
   values come before worth, so this is among the layouts that have them level. If there's none, it's
-  among those that reach them, and failing that, among those that ignore them.
+  among those that reach each one that can be reached.
 - If a plot gets some number of ticks, raising its `min_ticks` as far as that number gives the same
   scales.
 

@@ -7,6 +7,7 @@ import ./blame
 import ./fitting { Grid, Options }
 import ./kinds
 import ./number { exact }
+import ./reach
 import ./request { Room }
 import ./rules
 import ./search
@@ -27,8 +28,7 @@ pub type Level =
   | not_requested
   // They're all on this gridline, where 0 is the lowest.
   | on_gridline(Size)
-  // These limits keep them apart. Each axis still reaches its own, unless one of its fixed ends
-  // shuts it out. If no layout reaches them all, they're all ignored.
+  // These limits keep them apart. Each axis still reaches its own, unless no layout lets it.
   | prevented_by(List<Limit>)
 
 // The ticks for a whole plot.
@@ -124,13 +124,6 @@ export fn layout(plot: Plot, axes: [Axis]) -> Layout fails Problem {
     succeeds and result.level is not :prevented_by(_)
   }
 
-  // Level or not, each axis reaches its level value, unless its own fixed end shuts it out or no
-  // layout reaches them all.
-  spec can_reach = rules.is_possible(rules.reaching_levels(asked), space)
-  claim if succeeds and (result.level is not :prevented_by(_) or can_reach) {
-    result.reaches_levels(asked)
-  }
-
   // Level or not, each axis reaches its level value, unless no layout lets it.
   claim if succeeds {
     every index, axis in axes {
@@ -200,7 +193,7 @@ pub proof fn enough_ticks_stay(plot: Plot, axes: [Axis], min_ticks: Int) {
   }
 }
 
-// Returns the best layout that reaches the level values, or else the best that ignores them.
+// Returns the best layout that reaches each level value that can be reached.
 fn best_apart(axes: [Series], room: Room) -> Layout? {
   claim (result is not none) == rules.is_possible(rules.without_levels(axes), room)
   claim if result is some(best) {
@@ -213,18 +206,16 @@ fn best_apart(axes: [Series], room: Room) -> Layout? {
       and best.grants(rules.without_levels(axes))
   }
 
-  claim if rules.is_possible(rules.reaching_levels(axes), room) {
-    result is some(best) and best.reaches_levels(axes)
-  }
+  claim if result is some(best) { best.reaches_levels(axes, room) }
 
   claim if result is some(best) {
     have_won(best.scales, best.tick_count, rules.kept_apart(axes, room), room)
   }
 
-  proof rules.levels_never_help(axes, room)
-  reaching = axes.map(axis => axis.reaching(axis.level_within_ends()))
-  prove reaching == rules.reaching_levels(axes)
-  best_layout(reaching, room) else best_layout(axes.map(axis => axis.without_level()), room)
+  // Usually they can all be reached, and that's quicker to try than to work out.
+  reaching = axes.map(axis => axis.reaching(axis.level))
+  proof rules.all_reach_if_they_can(axes, reaching, room)
+  best_layout(reaching, room) else best_layout(try reach.within_reach(axes, room), room)
 }
 
 // Returns the best layout that gives the axes all that they ask for.
@@ -241,7 +232,10 @@ fn best_layout(axes: [Series], room: Room) -> Layout? {
     room.min_intervals <= best.tick_count - 1 <= room.max_intervals and best.grants(axes)
   }
 
-  claim if result is some(best) { best.reaches_levels(axes) and best.reaches_prevented(axes) }
+  claim if result is some(best) {
+    best.reaches_levels(axes, room) and best.reaches_prevented(axes)
+  }
+
   claim if result is some(best) { have_won(best.scales, best.tick_count, axes, room) }
 
   options = axes.map(axis => Options(axis, room.max_intervals))
@@ -280,10 +274,12 @@ spec fn Layout.grants(self, axes: [Series]) -> Bool {
     }
 }
 
-spec fn Layout.reaches_levels(self, axes: [Series]) -> Bool {
+spec fn Layout.reaches_levels(self, axes: [Series], room: Room) -> Bool {
   opaque
   @scales.size == axes.size and every index, series in axes {
-    if series.level is some(level) { series.is_excused() or @scales[index].holds(level, level) }
+    if series.level is some(level) and rules.can_reach(axes, index, room) {
+      @scales[index].holds(level, level)
+    }
   }
 }
 

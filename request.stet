@@ -12,8 +12,7 @@ pub data Axis {
   // The height of one tick's label, in the same unit as the plot's height.
   label_height: F64,
   // A value, usually 0, that goes on the same gridline as the other axes' level values. The axis
-  // reaches it even if the data doesn't, unless its own fixed end shuts it out or no layout
-  // reaches them all.
+  // reaches it even if the data doesn't, unless no layout lets it.
   level: F64? = none,
   // If it's given, the lowest tick is exactly this.
   fixed_min: F64? = none,

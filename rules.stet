@@ -129,10 +129,6 @@ pub spec fn is_possible(axes: [Series], room: Room) -> Bool {
 
 pub spec fn without_levels(axes: [Series]) -> [Series] { axes.map(axis => axis.without_level()) }
 
-pub spec fn reaching_levels(axes: [Series]) -> [Series] {
-  axes.map(axis => axis.reaching(if axis.is_excused() { none } else { axis.level }))
-}
-
 // Whether any layout with enough ticks lets one axis reach its level value, whatever the others do.
 pub spec fn can_reach(axes: [Series], index: Int, room: Room) -> Bool {
   opaque
@@ -143,8 +139,10 @@ pub spec fn can_reach(axes: [Series], index: Int, room: Room) -> Bool {
 // What the axes are still given when their level values are prevented.
 pub spec fn kept_apart(axes: [Series], room: Room) -> [Series] {
   opaque
-  reaching = reaching_levels(axes)
-  if is_possible(reaching, room) { reaching } else { without_levels(axes) }
+  range_list(0, axes.size).map(index => {
+    axis = axes[index]
+    axis.reaching(if can_reach(axes, index, room) { axis.level } else { none })
+  })
 }
 
 pub spec fn without_ends(axes: [Series]) -> [Series] {

@@ -88,6 +88,23 @@ pub fn has_grid(axes: [Options], room: Room) -> Bool {
   false
 }
 
+// For axes with no level values, returns the grid with the most intervals that suits them all.
+pub fn finest_grid(axes: [Options], room: Room) -> Grid? {
+  proved require not has_level(axes)
+  claim if result is some(grid) { is_candidate(axes, grid, room) }
+  claim every other: Grid {
+    if is_candidate(axes, other, room) {
+      result is some(grid) and other.intervals <= grid.intervals
+    }
+  }
+
+  for intervals in reverse room.min_intervals..room.max_intervals + 1 {
+    if suits_all(axes, Grid { intervals }) { return Grid { intervals } }
+  }
+
+  none
+}
+
 // Tries every grid with enough intervals. Once the grid is given, the axes don't affect each other,
 // so each can take its own best fit.
 pub fn best_grid(axes: [Options], room: Room) -> Grid? {

@@ -59,16 +59,6 @@ pub fn Series.reaching(self, value: Number?) -> Series {
   Series { ..self, level: none, must_reach: value }
 }
 
-// Returns the level value, unless one of the axis's own ends shuts it out.
-pub fn Series.level_within_ends(self) -> Number? {
-  claim result == if @is_excused() { none } else { @level }
-
-  level = try @level
-  if @fixed_min is some(end) and end.minus(level).is_positive() { return none }
-  if @fixed_max is some(end) and level.minus(end).is_positive() { return none }
-  level
-}
-
 pub fn Series.with_ends(self, fixed_min: Number?, fixed_max: Number?) -> Series {
   claim result.level == @level and result.low == @low and result.high == @high
   claim result.fixed_min == fixed_min and result.fixed_max == fixed_max
@@ -117,11 +107,4 @@ pub spec fn Series.only_zero_is_anchored(self) -> Bool {
 
 pub spec fn Series.is_value(self, value: Number) -> Bool {
   @is_anchor(value) or @low == value or @high == value or @must_reach == value
-}
-
-// Whether the level value is below the fixed minimum, or above the fixed maximum.
-pub spec fn Series.is_excused(self) -> Bool {
-  level = @level else return false
-  (@fixed_min is some(bottom) and not bottom.is_at_most(level))
-    or (@fixed_max is some(top) and not level.is_at_most(top))
 }

@@ -54,6 +54,16 @@ internal proof fn larger_value_has_more(a: Number, b: Number, count: Int, step: 
   prove a.excess_over(count, step) * b.denominator() <= b.excess_over(count, step) * a.denominator()
 }
 
+// A value is on the same side of a tick as it is of that many steps.
+internal proof fn order_follows_from_tick(tick: Number, value: Number, count: Int, step: Number) {
+  require tick.excess_over(count, step) == 0
+  claim if value.excess_over(count, step) >= 0 { tick.is_at_most(value) }
+  claim if value.excess_over(count, step) <= 0 { value.is_at_most(tick) }
+
+  prove value.excess_over(count, step) * tick.denominator()
+    == value.gap_above(tick) * step.denominator()
+}
+
 internal proof fn equal_steps_count_alike(value: Number, count: Int, a: Number, b: Number) {
   require a.equals(b)
   claim same_sign(value.excess_over(count, a), value.excess_over(count, b))

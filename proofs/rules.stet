@@ -22,14 +22,25 @@ pub proof fn asking_less_never_hurts(less: [Series], more: [Series], room: Room)
 }
 
 pub proof fn levels_never_help(axes: [Series], room: Room) {
-  claim if is_possible(axes, room) or is_possible(reaching_levels(axes), room) {
-    is_possible(without_levels(axes), room)
-  }
+  claim if is_possible(axes, room) { is_possible(without_levels(axes), room) }
 
   asking_less_never_hurts(without_levels(axes), axes, room)
+}
 
-  // Ignoring a level value also asks for less than reaching it.
-  asking_less_never_hurts(without_levels(axes), reaching_levels(axes), room)
+pub proof fn all_reach_if_they_can(axes: [Series], reaching: [Series], room: Room) {
+  require reaching == axes.map(axis => axis.reaching(axis.level))
+  claim if is_possible(reaching, room) {
+    kept_apart(axes, room) == reaching and is_possible(without_levels(axes), room)
+  } by {
+    asking_less_never_hurts(without_levels(axes), reaching, room)
+    prove every index in 0..axes.size { can_reach(axes, index, room) } by {
+      asking_less_never_hurts(
+        without_levels(axes).with_item_at(index, reaching[index]),
+        reaching,
+        room,
+      )
+    }
+  }
 }
 
 // Asking for more ticks makes nothing possible, so what's granted stays while it's still possible.
@@ -39,9 +50,16 @@ pub proof fn same_is_granted(axes: [Series], room: Room, narrower: Room) {
   claim if is_possible(kept_apart(axes, room), narrower) {
     kept_apart(axes, narrower) == kept_apart(axes, room)
       and is_possible(without_levels(axes), narrower)
+  } by {
+    kept = kept_apart(axes, room)
+    asking_less_never_hurts(without_levels(axes), kept, narrower)
+    prove every index, axis in axes {
+      can_reach(axes, index, narrower) == can_reach(axes, index, room)
+    } by {
+      trial = without_levels(axes).with_item_at(index, axis.reaching(axis.level))
+      if can_reach(axes, index, room) { asking_less_never_hurts(trial, kept, narrower) }
+    }
   }
-
-  levels_never_help(axes, narrower)
 }
 
 // With no fixed end, an axis can keep its step and add intervals at the top.

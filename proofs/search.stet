@@ -28,7 +28,7 @@ spec fn tried_for(options: [Options], grid: Grid) -> Grid {
   if has_level(options) { grid } else { Grid { intervals: grid.intervals } }
 }
 
-proof fn fits_decide(options: [Options], axes: [Series], grid: Grid, room: Room) {
+pub proof fn fits_decide(options: [Options], axes: [Series], grid: Grid, room: Room) {
   require are_options_for(options, axes, room), rules.is_within(grid, room.max_intervals)
   claim all_go_on(options, grid) == every series in axes { rules.can_go_on(series, grid) }
 
