@@ -192,10 +192,10 @@ test "a round step is used where another would waste only a little less" {
   expect ticks(layout(room_for(4), [low])) == ["20 40 60 80 100"]
 }
 
-test "a level value that's too near zero for any step is prevented by the room" {
+test "a level value that's too near zero for any step is named along with the room" {
   axis = Axis { ..spanning(0.0, 100.0), level: 0.001 }
-  expect layout(room_for(8), [axis]).level == :prevented_by([:height])
-  expect layout(Plot { height: 1e6 }, [axis]).level == :prevented_by([:max_ticks])
+  expect layout(room_for(8), [axis]).level == :prevented_by([:height, :level(0)])
+  expect layout(Plot { height: 1e6 }, [axis]).level == :prevented_by([:max_ticks, :level(0)])
 }
 
 // A series as a weather chart has it, with labels 12 high and its zero level with the others.
@@ -269,7 +269,7 @@ test "a whole year's rain and temperature share five gridlines" {
 test "the product of shares also chooses a layout whose level values are prevented" {
   axes = [weather(0.0, 25.0), Axis { ..weather(0.0, 324.0), level: 0.001 }]
   chosen = layout(Plot { height: 240.0 }, axes)
-  expect chosen.level == :prevented_by([:height])
+  expect chosen.level == :prevented_by([:height, :level(1)])
   expect ranges(chosen) == ["0 to 35 by 5", "0 to 350 by 50"]
 }
 
@@ -340,7 +340,7 @@ test "a tall plot's height is only named if freeing the ends wouldn't help" {
   index = Axis { ..spanning(0.0, F64(needed)), level: 1.0 }
   rain = Axis { ..with_zero(0.0, 50.0), fixed_min: 0.0 }
   expect layout(tall(needed), [index, rain]).level == :prevented_by([:fixed_min(1)])
-  expect layout(tall(needed - 1), [index, rain]).level == :prevented_by([:height])
+  expect layout(tall(needed - 1), [index, rain]).level == :prevented_by([:height, :level(0)])
 }
 
 test "room for hundreds of ticks allows a step that's finer than a hundredth of the data" {
@@ -421,7 +421,7 @@ test "an axis whose own end shuts out its level value is excused, and the others
 test "a level value that's prevented is reached, but needn't be a tick" {
   chosen = layout(Plot { height: 400.0 }, [weather(41.0, 143.0), level_at(1013.0, 981.0, 1004.0)])
   expect ranges(chosen) == ["0 to 150 by 10", "980.0 to 1017.5 by 2.5"]
-  expect chosen.tick_count == 16 and chosen.level == :prevented_by([:height])
+  expect chosen.tick_count == 16 and chosen.level == :prevented_by([:height, :level(1)])
 }
 
 test "bars keep their zero beside an axis that can't reach its own" {
@@ -440,7 +440,7 @@ test "a level value that there's no room to reach is ignored, and the others are
   axes = [weather(41.0, 43.0), level_at(-5.0, 3.0, 7.0)]
   chosen = layout(Plot { height: 400.0, max_ticks: 2 }, axes)
   expect ticks(chosen) == ["0 50", "0 10"]
-  expect chosen.level == :prevented_by([:max_ticks])
+  expect chosen.level == :prevented_by([:max_ticks, :level(1)])
 }
 
 test "a fixed maximum excuses an axis too" {
@@ -455,6 +455,55 @@ test "an end that puts a level value out of reach excuses only its own axis" {
   chosen = layout(room_for(4), [with_zero(40.0, 44.0), far])
   expect ranges(chosen) == ["0 to 80 by 20", "93 to 97 by 1"]
   expect chosen.level == :prevented_by([:fixed_max(1)])
+}
+
+test "a level value that keeps the zeros apart is named, after the room" {
+  axes = [weather(41.0, 143.0), weather(-9.4, 27.6), level_at(52.37, 3.0, 88.0)]
+  chosen = layout(Plot { height: 400.0 }, axes)
+  expect chosen.level == :prevented_by([:height, :level(2)])
+  expect ranges(chosen) == ["0 to 180 by 20", "-10 to 35 by 5", "0 to 90 by 10"]
+  expect chosen.tick_count == 10 and "{Limit.level(2)}" == "axis 2's level"
+  expect layout(Plot { height: 1e6, max_ticks: 1000 }, axes).level
+    == :prevented_by([:max_ticks, :level(2)])
+
+  dropped = layout(Plot { height: 400.0 }, axes[..2] + [unleveled(3.0, 88.0)])
+  expect dropped.level == :on_gridline(1) and dropped.tick_count == 5
+}
+
+test "a level value that clashes with a zero is named, even if it comes first" {
+  axes = [level_at(1013.0, 997.0, 1013.0), weather(41.0, 143.0)]
+  chosen = layout(Plot { height: 400.0 }, axes)
+  expect chosen.level == :prevented_by([:height, :level(0)])
+  expect ranges(chosen) == ["997 to 1013 by 1", "0 to 160 by 10"]
+}
+
+test "of two level values that only clash with each other, the later is named" {
+  (below, above) = (level_at(1013.0, 997.0, 1013.0), level_at(1013.0, 1013.0, 1029.0))
+  plot = Plot { height: 400.0 }
+  expect layout(plot, [below, above]).level == :prevented_by([:height, :level(1)])
+  expect layout(plot, [above, below]).level == :prevented_by([:height, :level(1)])
+
+  // One that's named is held against none of those after it.
+  expect layout(plot, [below, above, below, above]).level
+    == :prevented_by([:height, :level(1), :level(3)])
+}
+
+test "level values are judged with every end freed, and no end is named with them" {
+  humidity = Axis { ..weather(30.0, 90.0), fixed_min: 0.0, fixed_max: 100.0 }
+  zeros = [weather(41.0, 143.0), humidity, weather(-9.4, 27.6)]
+  plot = Plot { height: 400.0 }
+  expect layout(plot, zeros + [level_at(52.37, 3.0, 88.0)]).level
+    == :prevented_by([:height, :level(3)])
+  expect layout(plot, zeros + [unleveled(3.0, 88.0)]).level == :prevented_by([:fixed_min(1)])
+}
+
+test "no level value is named if the zeros alone can't be level, or if there's no layout" {
+  (plot, rain) = (Plot { height: 400.0, max_ticks: 2 }, level_at(each(0.0, -0.0), 41.0, 143.0))
+  mean = level_at(52.37, 3.0, 88.0)
+  chosen = layout(plot, [rain, weather(-9.4, -2.0), mean])
+  expect chosen.level == :prevented_by([:max_ticks])
+  expect ticks(chosen) == ["0 200", "-10 0", "0 100"]
+  expect layout(plot, [rain, weather(-9.4, 27.6), mean]) fails :no_layout([:max_ticks])
 }
 
 fn unlabeled(low: F64, high: F64) -> Axis { Axis { low, high, label_height: 0.0 } }
@@ -477,9 +526,9 @@ test "a plot with room for over 1,000 labels gets the same layout as with room f
 test "max_ticks is named when the cap is what's in the way" {
   // A step that divides 1 needs 1,000 intervals here.
   axes = [Axis { ..spanning(0.0, 1000.0), level: 1.0 }]
-  expect layout(tall(998), axes).level == :prevented_by([:height])
-  expect layout(tall(999), axes).level == :prevented_by([:max_ticks, :height])
-  expect layout(tall(1000), axes).level == :prevented_by([:max_ticks])
+  expect layout(tall(998), axes).level == :prevented_by([:height, :level(0)])
+  expect layout(tall(999), axes).level == :prevented_by([:max_ticks, :height, :level(0)])
+  expect layout(tall(1000), axes).level == :prevented_by([:max_ticks, :level(0)])
 }
 
 test "a steady reading gets ticks close around it" {

@@ -55,7 +55,7 @@ const tick_cap = 1000
 
 // Something that the caller fixed, and that may stand in the way. A number is an axis's position in
 // the list, from 0.
-pub type Limit = fixed_min(Size) | fixed_max(Size) | height | max_ticks
+pub type Limit = fixed_min(Size) | fixed_max(Size) | height | max_ticks | level(Size)
 
 pub Limit is Shown {
   fn text(self) -> Text {
@@ -64,6 +64,7 @@ pub Limit is Shown {
       :fixed_max(axis) => "axis {axis}'s fixed_max"
       :height => "the plot's height"
       :max_ticks => "max_ticks"
+      :level(axis) => "axis {axis}'s level"
     }
   }
 }

@@ -28,7 +28,7 @@ spec fn turn_of(limit: Limit) -> Int {
   match limit {
     :fixed_min(index) => 2 * index
     :fixed_max(index) => 2 * index + 1
-    :height | :max_ticks => -1
+    :height | :max_ticks | :level(_) => -1
   }
 }
 
@@ -45,7 +45,7 @@ spec fn has_end(kept: [Series], limit: Limit, axes: [Series]) -> Bool {
   match limit {
     :fixed_min(index) => kept.get(index)?.fixed_min == axes.get(index)?.fixed_min
     :fixed_max(index) => kept.get(index)?.fixed_max == axes.get(index)?.fixed_max
-    :height | :max_ticks => false
+    :height | :max_ticks | :level(_) => false
   }
 }
 

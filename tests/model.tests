@@ -309,7 +309,7 @@ fn freed(wishes: [Wish], limits: [Limit]) -> List<Wish> {
     match limit {
       :fixed_min(index) => result[index].min = none
       :fixed_max(index) => result[index].max = none
-      :height | :max_ticks => panic("only an end can be freed")
+      :height | :max_ticks | :level(_) => panic("only an end can be freed")
     }
   }
 
