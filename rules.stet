@@ -169,7 +169,7 @@ pub spec fn freed(axes: [Series], limits: [Limit]) -> [Series] {
 }
 
 // Freeing all of these ends would allow a layout, and freeing all but any one of them wouldn't. If
-// freeing every end wouldn't help, they're the limits on the room.
+// freeing every end wouldn't help, they're the limits on the room, and then level values.
 pub spec fn are_to_blame(limits: [Limit], axes: [Series], room: Room) -> Bool {
   opaque
   limits.size > 0
@@ -177,7 +177,62 @@ pub spec fn are_to_blame(limits: [Limit], axes: [Series], room: Room) -> Bool {
       is_possible(freed(axes, limits), room)
         and every at in 0..limits.size { not is_possible(freed(axes, limits.without(at)), room) }
     } else {
-      limits == room.limits
+      count = room.limits.size
+      limits.size >= count
+        and limits[..count] == room.limits
+        and levels_are_to_blame(limits[count..], without_ends(axes), room)
+    }
+}
+
+pub spec fn names_level(limits: [Limit], index: Int) -> Bool {
+  any limit in limits { limit is :level(axis) and axis == index }
+}
+
+pub spec fn has_nonzero_level(series: Series) -> Bool {
+  series.level is some(level) and level.units.value() != 0
+}
+
+// The axes without the level values that these limits name.
+pub spec fn dropped(axes: [Series], limits: [Limit]) -> [Series] {
+  range_list(0, axes.size).map(index => {
+    if names_level(limits, index) { axes[index].without_level() } else { axes[index] }
+  })
+}
+
+// The axes with just the zeros, and the level values before `count` that these limits don't name.
+pub spec fn kept_before(count: Int, axes: [Series], limits: [Limit]) -> [Series] {
+  range_list(0, axes.size).map(index => {
+    axis = axes[index]
+    is_kept = not has_nonzero_level(axis) or (index < count and not names_level(limits, index))
+    if is_kept { axis } else { axis.without_level() }
+  })
+}
+
+// Whether these are all level values other than 0, in the order of their axes.
+pub spec fn are_levels_in_order(limits: [Limit], axes: [Series]) -> Bool {
+  (every limit in limits {
+    limit is :level(index) and index < axes.size and has_nonzero_level(axes[index])
+  })
+    and every later in 0..limits.size {
+      every earlier in 0..later {
+        limits[earlier] is :level(first) and limits[later] is :level(second) and first < second
+      }
+    }
+}
+
+// Dropping all of these level values would make the rest level, and dropping all but any one of
+// them wouldn't. Each clashes with the zeros and the earlier values that stay. If the zeros alone
+// couldn't be level, there are none.
+pub spec fn levels_are_to_blame(limits: [Limit], axes: [Series], room: Room) -> Bool {
+  opaque
+  if not is_possible(kept_before(0, axes, []), room) { return limits.size == 0 }
+  are_levels_in_order(limits, axes)
+    and is_possible(dropped(axes, limits), room)
+    and (every at in 0..limits.size { not is_possible(dropped(axes, limits.without(at)), room) })
+    and every index, axis in axes {
+      if names_level(limits, index) {
+        not is_possible(kept_before(index, axes, limits).with_item_at(index, axis), room)
+      }
     }
 }
 

@@ -316,12 +316,30 @@ fn freed(wishes: [Wish], limits: [Limit]) -> List<Wish> {
   result
 }
 
+// A level value is named if it can't be level with the zeros and the earlier values that aren't.
+fn levels_to_blame(wishes: [Wish], max_intervals: Int, min_ticks: Int) -> List<Limit> {
+  var kept = wishes.map(wish => Wish { ..wish, level: if wish.level == 0 { 0 } else { none } })
+  if best_merit(kept, max_intervals, min_ticks) is none { return [] }
+
+  var limits = List<Limit>()
+  for index, wish in wishes {
+    if (wish.level else 0) == 0 { continue }
+    kept[index].level = wish.level
+    if best_merit(kept, max_intervals, min_ticks) is none {
+      kept[index].level = none
+      limits.push(:level(index))
+    }
+  }
+
+  limits
+}
+
 // The named ends are enough to explain why there's no layout, and each of them is needed.
 fn expect_to_blame(limits: [Limit], wishes: [Wish], max_intervals: Int, min_ticks: Int) {
   expect best_merit(wishes, max_intervals, min_ticks) is none
-  if best_merit(wishes.map(wish => Wish { ..wish, min: none, max: none }), max_intervals, min_ticks)
-      is none {
-    expect limits == [Limit.height]
+  free = wishes.map(wish => Wish { ..wish, min: none, max: none })
+  if best_merit(free, max_intervals, min_ticks) is none {
+    expect limits == [Limit.height] + levels_to_blame(free, max_intervals, min_ticks)
     return
   }
 
@@ -748,6 +766,36 @@ test "bars keep their zero, whatever the other axes ask for" (
   }
 
   expect chosen.scales[0].ticks[0].to_float() is some(bottom) and bottom <= 0.0
+}
+
+// Whether the values are level once every end is freed, and these level values are dropped.
+fn is_level_without(limits: [Limit], plot: Plot, axes: [Axis]) -> Bool {
+  rest = List.filled_by(axes.size, index => {
+    level = if limits.has(:level(index)) { none } else { axes[index].level }
+    Axis { ..axes[index], level, fixed_min: none, fixed_max: none }
+  })
+
+  gridlines.layout(plot, rest).level is not :prevented_by(_)
+}
+
+// This doesn't use the model. It does as it's told, on a plot where zeros alone can be level.
+test "dropping the level values that are named helps, and each of them is needed" (
+  wilds: List<Wild>,
+  seed: u64,
+  room: Intervals,
+) {
+  var rng = random.new(seed)
+  plot = Plot { height: 1.0, max_ticks: 3 + room }
+  wild = wilds.first_items(4).map(each => Axis { ..each.axis(), label_height: 0.0 })
+  distant = distant_wishes(edit rng).map(wish => Axis { ..to_axis(wish, 0), label_height: 0.0 })
+  for axes in [wild, distant] {
+    chosen = gridlines.layout(plot, axes) catch :no_layout(_) | :no_axes { continue }
+    :prevented_by(limits) = chosen.level else continue
+    expect is_level_without(limits, plot, axes)
+    for needed in limits.filter(limit => limit is :level(_)) {
+      expect not is_level_without(limits.filter(limit => limit != needed), plot, axes)
+    }
+  }
 }
 
 // This doesn't use the model, or say which step a single value gets.
