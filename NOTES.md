@@ -22,9 +22,12 @@ None.
 12. Every label says exactly its tick's value, and is never rounded.
 13. I get at least as many ticks as I asked for, or no layout.
 14. If my plot already has enough ticks, asking for that minimum leaves its ticks as they are.
+15. If I'm told of level values, dropping them with every end freed makes the rest level, and each
+    of them is needed.
 
 ## Other rules
-- A "fixed limit" is an end of an axis that the caller fixes, or the room for ticks.
+- A "fixed limit" is an end of an axis that the caller fixes, the room for ticks, or a level value
+  other than 0.
 - An axis has one level value at most, and they all share one gridline.
 - Between layouts with the same worth, the one with the rounder steps wins, then the one with the
   fewest axes across zero, then the one with fewer digits in its steps (5 before 2.5), then the one

@@ -68,7 +68,13 @@ the same places as the rest of its axis, and `to_float()` gives its nearest floa
 
 If the level values can't share a gridline, `level` names the limits in the way. Those are fixed
 ends that would allow it if you freed them all. If freeing every end wouldn't help, they're the
-plot's `height` or `max_ticks`.
+plot's `height` or `max_ticks`, and then the level values in the way, in the order of their axes.
+
+Level values are judged with every end freed, on the room that the plot has. Dropping all that are
+named would then make the rest level, and each of them is needed. A level value of 0 is never named,
+and if the zeros alone couldn't be level, no other is. Otherwise, a value is named if it can't be
+level with the zeros and the earlier values that weren't named. So if two axes are level at 0, and a
+third at its mean of 52.37, you may get `[the plot's height, axis 2's level]`.
 
 Each axis then still reaches its own level value if any layout with enough ticks lets it, whatever
 the other axes can reach, so bars keep their zero. Those that can reach theirs can do so together,
@@ -76,9 +82,9 @@ and you get the best layout in which they all do. The value needn't be a tick, a
 those of the data alone. A level value that can't be reached, such as one below its axis's
 `fixed_min`, is ignored.
 
-`layout` fails with a `Problem` on bad input, such as a NaN. It fails with `no_layout`, which names
-limits in the same way, if there are no ticks even without the level values. That happens if a fixed
-end would cut off data, for example.
+`layout` fails with a `Problem` on bad input, such as a NaN. It fails with `no_layout` if there are
+no ticks even without the level values. That happens if a fixed end would cut off data, for example.
+It names ends or the room in the same way, but never a level value.
 
 ## How it chooses
 
@@ -200,6 +206,9 @@ three digits. rules.stet and kind_rules.stet define it.
     layout, whose values may still not be level.
   - If freeing every end wouldn't help, they name whichever of `height` and `max_ticks` rule out one
     more tick. That's no promise that raising them would help.
+  - After those, `prevented_by` names just the level values that [What you get](#what-you-get)
+    describes. If it names any, dropping them all with every end freed makes the rest level, and
+    each of them is needed. It names none only if the zeros alone couldn't be level.
 - Level or not, every axis reaches its level value, unless no possible layout lets that axis do so,
   even with the other level values ignored.
 - Each step is round, unless its axis must have a tick other than 0.

@@ -9,15 +9,16 @@ part proofs/blame
 
 // For axes that have no layout, returns fixed ends that would allow one if they were all freed, and
 // none that could stay. If freeing every end wouldn't help, it returns the limits on the room,
-// since enough ticks would then always do.
+// and then the level values in the way.
 pub fn limits_in_the_way(axes: [Series], room: Room) -> List<Limit> {
   proved require not rules.is_possible(axes, room) and room.limits.size > 0
   claim rules.are_to_blame(result, axes, room)
 
-  var options = axes.map(axis => Options(axis.with_ends(none, none), room.max_intervals))
+  free = axes.map(axis => axis.with_ends(none, none))
+  var options = free.map(axis => Options(axis, room.max_intervals))
   prove series_of(options) == rules.without_ends(axes)
   proof search.candidates_are_enough(options, series_of(options), room)
-  if not search.has_grid(options, room) { return room.limits }
+  if not search.has_grid(options, room) { return room.limits + levels_in_the_way(free, room) }
 
   // Each end is put back in turn, and stays if there's still a layout.
   var limits = List<Limit>()
@@ -42,6 +43,35 @@ pub fn limits_in_the_way(axes: [Series], room: Room) -> List<Limit> {
   }
 
   proof trying_all_finds_the_blame(series_of(options), limits, axes, room)
+  limits
+}
+
+// Returns level values that would let the rest be level if they were all dropped, and none that
+// could stay. A zero is never one of them, so there are none if the zeros alone can't be level.
+fn levels_in_the_way(axes: [Series], room: Room) -> List<Limit> {
+  claim rules.levels_are_to_blame(result, axes, room)
+
+  zeros = axes.map(axis => if axis.has_nonzero_level() { axis.without_level() } else { axis })
+  var options = zeros.map(axis => Options(axis, room.max_intervals))
+  prove series_of(options) == rules.kept_before(0, axes, [])
+  proof search.candidates_are_enough(options, series_of(options), room)
+  if not search.has_grid(options, room) { return [] }
+
+  // Each of the others is put back in turn, and stays if there's still a layout.
+  var limits = List<Limit>()
+  for index, axis in axes {
+    invariant every each in options { each.max_intervals == room.max_intervals }
+
+    // The values that stayed can be level, and each one that's named clashes with them.
+    invariant has_tried_levels(index, series_of(options), limits, axes, room)
+
+    proof level_is_tried(index, series_of(options), limits, axes, room)
+    if axis.has_nonzero_level() and not swap_in(edit options, index, axis, room) {
+      limits.push(:level(index))
+    }
+  }
+
+  proof trying_all_levels_finds_the_blame(series_of(options), limits, axes, room)
   limits
 }
 

@@ -55,7 +55,13 @@ const tick_cap = 1000
 
 // Something that the caller fixed, and that may stand in the way. A number is an axis's position in
 // the list, from 0.
-pub type Limit = fixed_min(Size) | fixed_max(Size) | height | max_ticks | level(Size)
+pub type Limit =
+  | fixed_min(Size)
+  | fixed_max(Size)
+  | height
+  | max_ticks
+  // The axis's level value, which isn't 0.
+  | level(Size)
 
 pub Limit is Shown {
   fn text(self) -> Text {

@@ -67,6 +67,10 @@ pub fn Series.with_ends(self, fixed_min: Number?, fixed_max: Number?) -> Series 
   Series { ..self, fixed_min, fixed_max }
 }
 
+pub fn Series.has_nonzero_level(self) -> Bool {
+  @level is some(level) and not level.units.is_zero()
+}
+
 pub fn Series.is_flat(self) -> Bool {
   claim result == @high.equals(@low)
 

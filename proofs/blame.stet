@@ -1,4 +1,4 @@
-// Shows that the ends which are named are enough, and that each of them is needed.
+// Shows that the ends or level values which are named are enough, and that each of them is needed.
 part of blame
 
 // What's known once `count` ends have been put back or named. Each axis has two, its minimum first.
@@ -117,5 +117,71 @@ proof fn trying_all_finds_the_blame(kept: [Series], limits: [Limit], axes: [Seri
     rest = limits.without(at)
     prove rules.all_ask_no_more(kept, rules.freed(axes, rest))
     prove has_end(rules.freed(axes, rest), limits[at], axes)
+  }
+}
+
+// What's known once the level values of `count` axes have been put back or named.
+spec fn has_tried_levels(
+  count: Int,
+  kept: [Series],
+  limits: [Limit],
+  axes: [Series],
+  room: Room,
+) -> Bool {
+  opaque
+  kept == rules.kept_before(count, axes, limits)
+    and rules.is_possible(kept, room)
+    and rules.are_levels_in_order(limits, axes)
+    and every index, axis in axes {
+      if rules.names_level(limits, index) {
+        index < count
+          and not rules.is_possible(
+            rules.kept_before(index, axes, limits).with_item_at(index, axis),
+            room,
+          )
+      }
+    }
+}
+
+proof fn level_is_tried(index: Size, kept: [Series], limits: [Limit], axes: [Series], room: Room) {
+  require index < axes.size,
+    kept.size == axes.size,
+    has_tried_levels(index, kept, limits, axes, room)
+
+  (next, named) = (kept.with_item_at(index, axes[index]), limits + [Limit.level(index)])
+  claim if not rules.has_nonzero_level(axes[index]) {
+    has_tried_levels(index + 1, kept, limits, axes, room)
+  }
+
+  claim if rules.is_possible(next, room) { has_tried_levels(index + 1, next, limits, axes, room) }
+
+  claim if rules.has_nonzero_level(axes[index]) and not rules.is_possible(next, room) {
+    has_tried_levels(index + 1, kept, named, axes, room)
+  } by {
+    prove every earlier in 0..=index {
+      rules.kept_before(earlier, axes, named) == rules.kept_before(earlier, axes, limits)
+    }
+  }
+}
+
+proof fn trying_all_levels_finds_the_blame(
+  kept: [Series],
+  limits: [Limit],
+  axes: [Series],
+  room: Room,
+) {
+  require has_tried_levels(axes.size, kept, limits, axes, room)
+  require rules.is_possible(rules.kept_before(0, axes, []), room)
+  claim rules.levels_are_to_blame(limits, axes, room)
+
+  prove kept == rules.dropped(axes, limits)
+  prove every at in 0..limits.size {
+    not rules.is_possible(rules.dropped(axes, limits.without(at)), room)
+  } by {
+    if limits[at] is :level(index) {
+      prove rules.names_level(limits, index) and not rules.names_level(limits.without(at), index)
+      trial = rules.kept_before(index, axes, limits).with_item_at(index, axes[index])
+      rules.asking_less_never_hurts(trial, rules.dropped(axes, limits.without(at)), room)
+    }
   }
 }

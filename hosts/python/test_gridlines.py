@@ -103,6 +103,12 @@ class Layouts(unittest.TestCase):
         self.assertEqual(chosen.level, Level.prevented_by([Limit.fixed_min(0)]))
         self.assertEqual(chosen.scales[0].ticks[0].to_float(), 0)
 
+    def test_level_values_are_named_among_many_axes_with_the_most_ticks(self):
+        axes = [Axis(-9.4, 27.6, 0, level=0), Axis(3, 88, 0, level=52.37)] * 10
+        chosen = layout(Plot(400, max_ticks=2**63 - 1), axes)
+        means = [Limit.level(index) for index in range(1, 20, 2)]
+        self.assertEqual(chosen.level, Level.prevented_by([Limit.max_ticks] + means))
+
     def test_a_problem_is_an_exception(self):
         with self.assertRaisesRegex(Problem, "axis 0's low is above its high"):
             layout(Plot(260), [Axis(2, 1, 13)])
