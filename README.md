@@ -66,6 +66,10 @@ A `Layout` has the `tick_count`, a `Scale` for each axis, and `level`. A `Scale`
 `ticks` from bottom to top, its `share`, and `labels`, one for each tick. A tick prints exactly, with
 the same places as the rest of its axis, and `to_float()` gives its nearest float.
 
+In every language, `to_text()` gives the text of a tick, a step, a limit or a problem, as Stet prints
+it. For a tick, that's `Number.toText(tick)` in JavaScript, and `gridlines_Number_to_text(&tick)` in
+C, where you free it with `gridlines_drop_Text`. `Limit` and `Problem` have the same call.
+
 If the level values can't share a gridline, `level` names the limits in the way. Those are fixed
 ends that would allow it if you freed them all. If freeing every end wouldn't help, they're the
 plot's `height` or `max_ticks`, and then the level values in the way, in the order of their axes.
@@ -229,4 +233,6 @@ These are only tested:
   round step a series with one value gets, and which of two clashing ends is named. These are
   compared with a model that tries every step and offset, on plots with room for up to 131 ticks, or
   34 if they have fixed ends or an axis that isn't plain.
+- That Python, C, Rust and Go get the same texts. For JavaScript, wasm, Swift and Kotlin, the test
+  only checks that the calls are declared.
 - That no input causes a panic, on floats of every size.

@@ -16,6 +16,12 @@ pub Number is Shown {
   }
 }
 
+// C and JavaScript only get what's exported, so each type that prints has a `to_text`. If it were
+// named `text`, the other languages would lose their own way to print it, such as Rust's Display.
+
+// Returns the exact decimal, with all of its places and no unit.
+export fn Number.to_text(self) -> Text { "{self}" }
+
 // Returns the nearest float, or none if the number is too large for one.
 export fn Number.to_float(self) -> F64? { @units.divide_to_float(power_of_ten(@places)) }
 

@@ -75,6 +75,9 @@ pub Limit is Shown {
   }
 }
 
+// Returns the limit as it prints, such as `axis 1's fixed_max`.
+export fn Limit.to_text(self) -> Text { "{self}" }
+
 // Why there's no layout. A number is an axis's position in the list, from 0.
 pub type Problem =
   | no_axes
@@ -104,6 +107,9 @@ pub Problem is Shown {
     }
   }
 }
+
+// Returns the problem as it prints, such as `there are no axes`.
+export fn Problem.to_text(self) -> Text { "{self}" }
 
 pub fn check(plot: Plot, axes: [Axis]) fails Problem {
   claim succeeds == is_valid(plot, axes)

@@ -43,12 +43,15 @@ done
 
 for type in Number Limit Problem; do
   for language in js wasm; do
-    grep -q "text(self: $type" $out/$language/index.d.ts || complain "$language has no $type.text"
+    grep -q "toText(self: $type" $out/$language/index.d.ts ||
+      complain "$language has no $type.toText"
   done
 
   for language in swift kotlin; do
-    grep -q "^call $type.text" $out/$language/stet_interface.txt ||
-      complain "$language has no $type.text"
+    for call in to_text text; do
+      grep -q "^call $type.$call" $out/$language/stet_interface.txt ||
+        complain "$language has no $type.$call"
+    done
   done
 done
 

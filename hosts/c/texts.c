@@ -22,7 +22,7 @@ static void print_limits(gridlines_LayoutOrProblem chosen) {
   assert(chosen.kind == gridlines_LayoutOrProblem_ok);
   assert(chosen.ok.level.kind == gridlines_Level_prevented_by);
   gridlines_LimitList limits = chosen.ok.level.prevented_by;
-  for (size_t at = 0; at < limits.size; at++) print(gridlines_Limit_text(&limits.data[at]));
+  for (size_t at = 0; at < limits.size; at++) print(gridlines_Limit_to_text(&limits.data[at]));
   gridlines_drop_Layout(&chosen.ok);
 }
 
@@ -33,11 +33,11 @@ int main(void) {
   gridlines_LayoutOrProblem chosen = layout(100, units, 2);
   assert(chosen.kind == gridlines_LayoutOrProblem_ok);
   gridlines_Scale seconds = chosen.ok.scales.data[0], bytes = chosen.ok.scales.data[1];
-  print(gridlines_Number_text(&seconds.step));
+  print(gridlines_Number_to_text(&seconds.step));
   for (size_t at = 0; at < seconds.ticks.size; at++) {
-    print(gridlines_Number_text(&seconds.ticks.data[at]));
+    print(gridlines_Number_to_text(&seconds.ticks.data[at]));
   }
-  print(gridlines_Number_text(&bytes.ticks.data[bytes.ticks.size - 1]));
+  print(gridlines_Number_to_text(&bytes.ticks.data[bytes.ticks.size - 1]));
   gridlines_drop_Layout(&chosen.ok);
 
   gridlines_Axis capped[] = {axis(41, 143, 0), axis(1005, 1012, 0)};
@@ -49,6 +49,6 @@ int main(void) {
 
   gridlines_LayoutOrProblem refused = layout(2, with_mean, 3);
   assert(refused.kind == gridlines_LayoutOrProblem_failed);
-  print(gridlines_Problem_text(&refused.failed));
+  print(gridlines_Problem_to_text(&refused.failed));
   gridlines_drop_Problem(&refused.failed);
 }

@@ -15,6 +15,19 @@ func must[T any](value T, err error) T {
 	return value
 }
 
+type printable interface {
+	ToText() (string, error)
+	Text() (string, error)
+}
+
+func show(value printable) {
+	text := must(value.ToText())
+	if text != must(value.Text()) || text != fmt.Sprint(value) {
+		panic("the ways to print " + text + " differ")
+	}
+	fmt.Println(text)
+}
+
 func axis(low, high, level float64) gridlines.Axis {
 	axis := gridlines.DefaultAxis(low, high, 12)
 	axis.Level = &level
@@ -27,11 +40,11 @@ func main() {
 	units[0].Kind, units[1].Kind = gridlines.KindSeconds, gridlines.KindBytes
 	scales := must(gridlines.LayoutOf(plot, units)).Scales
 	seconds, bytes := scales[0], scales[1]
-	fmt.Println(must(seconds.Step.Text()))
+	show(seconds.Step)
 	for _, tick := range seconds.Ticks {
-		fmt.Println(must(tick.Text()))
+		show(tick)
 	}
-	fmt.Println(must(bytes.Ticks[len(bytes.Ticks)-1].Text()))
+	show(bytes.Ticks[len(bytes.Ticks)-1])
 
 	top := 1013.0
 	capped := []gridlines.Axis{axis(41, 143, 0), axis(1005, 1012, 0)}
@@ -40,13 +53,13 @@ func main() {
 	for _, axes := range [][]gridlines.Axis{capped, withMean} {
 		level := must(gridlines.LayoutOf(plot, axes)).Level
 		for _, limit := range level.(gridlines.LevelPreventedBy).Value {
-			fmt.Println(must(limit.Text()))
+			show(limit)
 		}
 	}
 
 	plot.MaxTicks = 2
 	var problem gridlines.Problem
 	if _, err := gridlines.LayoutOf(plot, withMean); errors.As(err, &problem) {
-		fmt.Println(must(problem.Text()))
+		show(problem)
 	}
 }
