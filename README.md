@@ -48,6 +48,11 @@ print([tick.text() for tick in chosen.scales[1].ticks])  # ['-10', '0', '10', '2
 
 Each float stands for the decimal that it prints as, so 0.1 is exactly one tenth.
 
+A rounding error counts as data, so round the values that you compute before you pass them. A low of
+`0.3 - 0.1 - 0.2` is just below zero, and gives every axis that's level with it a negative tick. A
+series of 0.3 to `0.1 + 0.2` isn't a steady reading, and gets ticks with 18 places. Values are
+floats, so a whole number above 2^53 may be rounded on its way in.
+
 | Field | Meaning |
 |-|-|
 | `Axis.low`, `high` | The range of the series. |
@@ -65,6 +70,9 @@ Each float stands for the decimal that it prints as, so 0.1 is exactly one tenth
 A `Layout` has the `tick_count`, a `Scale` for each axis, and `level`. A `Scale` has its `step`, its
 `ticks` from bottom to top, its `share`, and `labels`, one for each tick. A tick prints exactly, with
 the same places as the rest of its axis, and `to_float()` gives its nearest float.
+
+Place a tick by its position in the list, since the gridlines are evenly spaced. Don't place it by
+`to_float()`, which can be the same for several ticks if the range is very narrow.
 
 In every language, `to_text()` gives the text of a tick, a step, a limit or a problem, as Stet prints
 it. For a tick, that's `Number.toText(tick)` in JavaScript, and `gridlines_Number_to_text(&tick)` in

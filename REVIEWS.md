@@ -82,3 +82,9 @@ are 12 high.
    tick prints exactly, and it does in the two languages that it shows. In JavaScript, `${tick}` is
    `[object Object]`. `labels` has each tick's text, but with a unit unless the axis is plain.
    Should they get such a call, as Python, Rust and Go have?
+
+## What became of the six questions
+
+The owner has settled them all, and README.md has the rules. 1 and 4 stay as they are. For 2, each
+axis reaches its own level value if it can. For 3, a level value can be named. For 5, the answers
+stay, and README.md warns of them. For 6, every language has `to_text`.

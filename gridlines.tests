@@ -531,6 +531,17 @@ test "max_ticks is named when the cap is what's in the way" {
   expect layout(tall(1000), axes).level == :prevented_by([:max_ticks, :level(0)])
 }
 
+test "a rounding error counts as data" {
+  plot = Plot { height: 400.0 }
+  narrow = layout(plot, [unleveled(0.3, 0.1 + 0.2)])
+  expect ranges(narrow) == ["0.300000000000000000 to 0.300000000000000040 by 0.000000000000000005"]
+  expect narrow.tick_count == 9
+  expect narrow.scales[0].ticks.all(tick => [some(0.3), some(0.1 + 0.2)].has(tick.to_float()))
+
+  below_zero = layout(plot, [weather(0.3 - 0.1 - 0.2, 100.0), weather(41.0, 143.0)])
+  expect below_zero.level == :on_gridline(1)
+}
+
 test "a steady reading gets ticks close around it" {
   plot = Plot { height: 400.0 }
   pressure = layout(plot, [unleveled(1013.25, 1013.25)])
