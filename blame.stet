@@ -60,8 +60,6 @@ fn levels_in_the_way(axes: [Series], room: Room) -> List<Limit> {
   // Each of the others is put back in turn, and stays if there's still a layout.
   var limits = List<Limit>()
   for index, axis in axes {
-    invariant every each in options { each.max_intervals == room.max_intervals }
-
     // The values that stayed can be level, and each one that's named clashes with them.
     invariant has_tried_levels(index, series_of(options), limits, axes, room)
 

@@ -174,12 +174,10 @@ proof fn trying_all_levels_finds_the_blame(
   require rules.is_possible(rules.kept_before(0, axes, []), room)
   claim rules.levels_are_to_blame(limits, axes, room)
 
-  prove kept == rules.dropped(axes, limits)
   prove every at in 0..limits.size {
     not rules.is_possible(rules.dropped(axes, limits.without(at)), room)
   } by {
     if limits[at] is :level(index) {
-      prove rules.names_level(limits, index) and not rules.names_level(limits.without(at), index)
       trial = rules.kept_before(index, axes, limits).with_item_at(index, axes[index])
       rules.asking_less_never_hurts(trial, rules.dropped(axes, limits.without(at)), room)
     }

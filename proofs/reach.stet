@@ -28,9 +28,7 @@ proof fn finest_candidate_is_finest(options: [Options], axes: [Series], grid: Gr
     }
   } by {
     tried = Grid { intervals: other.intervals }
-    prove every series in axes { rules.can_go_on(series, tried) }
     search.fits_decide(options, axes, tried, room)
-    prove search.is_candidate(options, tried, room)
   }
 }
 
@@ -42,12 +40,7 @@ proof fn finest_grid_decides(axes: [Series], grid: Grid, room: Room) {
     one_axis_is_decided(axes, index, grid, room)
   }
 
-  claim rules.is_possible(rules.kept_apart(axes, room), room) by {
-    prove every index, series in rules.kept_apart(axes, room) { rules.can_go_on(series, grid) } by {
-      one_axis_is_decided(axes, index, grid, room)
-      prove rules.can_go_on(rules.without_levels(axes)[index], grid)
-    }
-  }
+  claim rules.is_possible(rules.kept_apart(axes, room), room)
 }
 
 proof fn one_axis_is_decided(axes: [Series], index: Int, grid: Grid, room: Room) {
@@ -58,21 +51,15 @@ proof fn one_axis_is_decided(axes: [Series], index: Int, grid: Grid, room: Room)
   claim rules.can_reach(axes, index, room) == rules.can_go_on(reaching, grid)
 
   trial = apart.with_item_at(index, reaching)
-  prove if rules.can_go_on(reaching, grid) { rules.is_possible(trial, room) } by {
-    prove every series in trial { rules.can_go_on(series, grid) }
-  }
+  prove if rules.can_go_on(reaching, grid) { rules.is_possible(trial, room) }
 
   prove every other: Grid {
     if rules.is_wanted(other, room) and (every series in trial { rules.can_go_on(series, other) }) {
       rules.can_go_on(reaching, grid)
     }
   } by {
-    prove rules.can_go_on(trial[index], other)
-    prove every at, series in apart { rules.can_go_on(series, other) } by {
-      prove rules.can_go_on(trial[at], other)
-    }
-
-    prove rules.can_go_on(apart[index], grid)
+    // Any grid where it's reached also suits the axes without level values, so it's no finer.
+    prove other.intervals <= grid.intervals
     more_intervals_still_reach(axis, other, grid)
   }
 }
@@ -124,6 +111,5 @@ proof fn ticks_still_reach(axis: Series, step: Number, first: Int, grid: Grid, f
     // The step stays, and the new intervals go at an end that's free.
     moved = Offset { steps: if axis.fixed_max is none { first } else { last - finer.intervals } }
     prove rules.grants(reaching, step, moved.steps, finer)
-    prove rules.can_use(reaching, step, finer)
   }
 }

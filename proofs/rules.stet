@@ -32,7 +32,6 @@ pub proof fn all_reach_if_they_can(axes: [Series], reaching: [Series], room: Roo
   claim if is_possible(reaching, room) {
     kept_apart(axes, room) == reaching and is_possible(without_levels(axes), room)
   } by {
-    asking_less_never_hurts(without_levels(axes), reaching, room)
     prove every index in 0..axes.size { can_reach(axes, index, room) } by {
       asking_less_never_hurts(
         without_levels(axes).with_item_at(index, reaching[index]),
