@@ -122,7 +122,8 @@ A tie goes first to the rounder steps, which have fewer digits in all those that
 then to the layout with the fewest axes that cross zero.
 
 Two axes on a 400-pixel plot take about 0.1 ms, and ten axes with room for 100 ticks about 6 ms.
-With room for 1,000 ticks, two level axes take about 0.1 s.
+With room for 1,000 ticks, two level axes take about 0.1 s. If the level values are prevented, the
+limits that could be in the way are tried one by one, which takes longer.
 
 ## A minimum number of ticks
 
@@ -186,7 +187,7 @@ Above 16 PiB, the decimal that a float prints as may be a few bytes off its bina
 that's fixed at 32 PiB, for example, isn't read as a power of two, and gets `no_layout`.
 
 Two axes of any kinds on a 400-pixel plot usually take under 1 ms, or a few ms with fixed ends.
-The slowest that we've found take about 15 ms. Their data is in a very narrow range beside a fixed
+The slowest that we've found take about 50 ms. Their data is in a very narrow range beside a fixed
 end or a level value with many divisors, such as the last 10 ms of 30 days, or has ends above 1e20.
 
 ## What's proved

@@ -75,13 +75,17 @@ fn top_row(axes: [Options], intervals: Size) -> Size {
 pub fn has_grid(axes: [Options], room: Room) -> Bool {
   claim result == any grid: Grid { is_candidate(axes, grid, room) }
 
+  // The axis that ruled out one grid usually rules out the next, so it's asked first.
+  var refuser = 0
   for intervals in room.min_intervals..=room.max_intervals {
     for level_row in 0..=top_row(axes, intervals) {
       invariant every grid: Grid {
         if is_candidate(axes, grid, room) { not comes_before(grid, intervals, level_row) }
       }
 
-      if suits_all(axes, Grid { intervals, level_row }) { return true }
+      grid = Grid { intervals, level_row }
+      if axes.get(refuser) is some(options) and options.place(grid) is none { continue }
+      refuser = axes.find_where(options => options.place(grid) is none) else return true
     }
   }
 
