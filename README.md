@@ -74,9 +74,10 @@ the same places as the rest of its axis, and `to_float()` gives its nearest floa
 Place a tick by its position in the list, since the gridlines are evenly spaced. Don't place it by
 `to_float()`, which can be the same for several ticks if the range is very narrow.
 
-In every language, `to_text()` gives the text of a tick, a step, a limit or a problem, as Stet prints
-it. For a tick, that's `Number.toText(tick)` in JavaScript, and `gridlines_Number_to_text(&tick)` in
-C, where you free it with `gridlines_drop_Text`. `Limit` and `Problem` have the same call.
+In every language, `to_text()` gives the text of a tick, a step, a limit or a problem, as Stet
+prints it. For a tick, that's `Number.toText(tick)` in JavaScript. In C, it's
+`gridlines_Number_to_text(&tick)`, and you free the text with `gridlines_drop_Text`. `Limit` and
+`Problem` have the same call.
 
 If the level values can't share a gridline, `level` names the limits in the way. Those are fixed
 ends that would allow it if you freed them all. If freeing every end wouldn't help, they're the
