@@ -561,3 +561,62 @@ test "a steady reading that's its own level value only has to be a tick if that 
   expect ranges(layout(Plot { height: 400.0 }, [pressure, shut_out]))
     == ["940 to 1100 by 10", "1 to 17 by 1"]
 }
+
+test "input with several mistakes is refused for the first" {
+  plot = Plot { height: 400.0 }
+  expect refusal(Plot { height: 0.0, label_spacing: 0.5 }, [])
+    == "the plot's height has to be finite and above 0"
+  expect refusal(Plot { ..plot, label_spacing: 0.5 }, [])
+    == "label_spacing has to be finite and at least 1"
+  expect refusal(plot, []) == "there are no axes"
+
+  broken = unleveled(0.0 / 0.0, 1.0)
+  expect refusal(plot, [Axis { ..broken, label_height: -1.0 }])
+    == "axis 0's label height has to be finite and at least 0"
+  expect refusal(plot, [broken]) == "axis 0 has a value that isn't finite"
+  expect layout(plot, [Axis { ..level_at(0.5, 0.0, 3.0), kind: :count }, broken]) fails :not_whole(
+    0
+  )
+}
+
+fn refusal(plot: Plot, axes: [Axis]) -> Text {
+  _ = layout(plot, axes) catch problem { return problem.to_text() }
+  panic("the input was accepted")
+}
+
+test "both ends of one axis can be named, with its minimum first" {
+  pressure = Axis { ..weather(1005.0, 1012.0), fixed_min: 1000.0, fixed_max: 1013.0 }
+  chosen = layout(Plot { height: 400.0 }, [weather(41.0, 143.0), pressure])
+  expect chosen.level == :prevented_by([:fixed_min(1), :fixed_max(1)])
+  expect ranges(chosen) == ["0 to 260 by 20", "1000 to 1013 by 1"] and chosen.tick_count == 14
+}
+
+test "spare intervals are split around the data and a level value that's prevented" {
+  plot = Plot { height: 400.0, min_ticks: 17 }
+  shut_out = Axis { ..weather(41.0, 43.0), fixed_min: 40.0 }
+  chosen = layout(plot, [shut_out, level_at(109.0, 100.0, 101.0)])
+  expect chosen.level == :prevented_by([:fixed_min(0)])
+  expect ranges(chosen) == ["40.0 to 43.2 by 0.2", "97 to 113 by 1"]
+  expect ranges(layout(plot, [shut_out, unleveled(100.0, 101.0)]))[1] == "99.7 to 101.3 by 0.1"
+}
+
+test "the last tie-breaks are the data nearest the middle, and then the lowest level gridline" {
+  plot = Plot { height: 400.0, min_ticks: 4, max_ticks: 4 }
+  nearer = layout(plot, [level_at(50.0, 50.0, 60.0), level_at(60.0, 50.0, 60.0)])
+  expect ranges(nearer) == ["30 to 60 by 10", "50 to 65 by 5"] and nearer.level == :on_gridline(2)
+
+  lower = layout(plot, [5.0, 6.0].map(level => Axis { ..level_at(level, 5.0, 6.0), kind: :count }))
+  expect ranges(lower) == ["4 to 7 by 1", "5 to 8 by 1"] and lower.level == :on_gridline(1)
+}
+
+test "an end whose divisors all have too many digits, or need too many ticks, is named" {
+  axis = Axis { ..unleveled(0.0, 60_000.0), fixed_min: 0.0, fixed_max: 65_535.0 }
+  expect layout(Plot { height: 400.0 }, [axis]) fails :no_layout([:fixed_max(0)])
+}
+
+test "values are made level at any cost in height" {
+  chosen = layout(Plot { height: 400.0 }, [weather(41.0, 143.0), level_at(1013.0, 998.0, 1013.0)])
+  expect chosen.level == :on_gridline(15) and chosen.tick_count == 17
+  expect ranges(chosen) == ["-3000 to 200 by 200", "998 to 1014 by 1"]
+  expect shares(chosen) == [0.031875, 0.9375]
+}

@@ -149,3 +149,27 @@ test "a step that isn't round has up to three digits, in the largest unit that d
 test "a round step may have more than three digits" {
   expect outline(layout(plot, [axis(:bytes, 0.0, 1.7e19)])) == ["0, 1024 PiB to 15360 PiB"]
 }
+
+test "a count's level value gets a step that isn't round, or is named if there's no room" {
+  (time, memory) = (from_zero(:seconds, 0.0, 5400.0), from_zero(:bytes, 1.2e9, 7.3e9))
+  count = Axis { ..axis(:count, 0.0, 5000.0), level: 971.0 }
+  level = layout(plot, [time, count, memory])
+  expect level.level == :on_gridline(1) and level.tick_count == 9
+  expect outline(level) == ["-15 min, 0 to 105 min", "0, 971 to 7768", "-1 GiB, 0 to 7 GiB"]
+
+  prevented = layout(plot, [time, Axis { ..count, high: 50_000.0 }, memory])
+  expect prevented.level == :prevented_by([:height, :level(1)])
+  expect labels(prevented) == ["0, 2 h", "0, 50k", "0, 8 GiB"]
+}
+
+test "degrees and bytes may be negative" {
+  chosen = layout(plot, [from_zero(:degrees, -400.0, 1500.0), from_zero(:bytes, -3e6, 9e6)])
+  expect chosen.level == :on_gridline(3) and chosen.tick_count == 13
+  expect outline(chosen) == ["-540°, -360° to 1620°", "-3 MiB, -2 MiB to 9 MiB"]
+}
+
+test "an end that's fixed at 16 PiB is read as a power of two, and one at 32 PiB isn't" {
+  disk = Axis { ..axis(:bytes, 0.0, 1e16), fixed_min: 0.0 }
+  expect outline(layout(plot, [Axis { ..disk, fixed_max: F64(1 << 54) }])) == ["0, 1 PiB to 16 PiB"]
+  expect layout(plot, [Axis { ..disk, fixed_max: F64(1 << 55) }]) fails :no_layout([:fixed_max(0)])
+}
