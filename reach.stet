@@ -14,14 +14,14 @@ part proofs/reach
 pub fn within_reach(axes: [Series], room: Room) -> List<Series>? {
   claim (result is not none) == rules.is_possible(rules.without_levels(axes), room)
   claim if result is some(kept) {
-    kept == rules.kept_apart(axes, room) and rules.is_possible(kept, room)
+    kept == rules.reaching_what_they_can(axes, room) and rules.is_possible(kept, room)
   }
 
   // More intervals never put a value out of reach, so this one grid decides for every axis.
-  apart = axes.map(axis => Options(axis.without_level(), room.max_intervals))
-  proof search.candidates_are_enough(apart, rules.without_levels(axes), room)
-  grid = try search.finest_grid(apart, room)
-  proof finest_candidate_is_finest(apart, rules.without_levels(axes), grid, room)
+  options = axes.map(axis => Options(axis.without_level(), room.max_intervals))
+  proof search.candidates_are_enough(options, rules.without_levels(axes), room)
+  grid = try search.finest_grid(options, room)
+  proof finest_candidate_is_finest(options, rules.without_levels(axes), grid, room)
   proof finest_grid_decides(axes, grid, room)
   axes.map(axis => axis.reaching(level_reached(axis, grid, room)))
 }

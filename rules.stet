@@ -137,7 +137,7 @@ pub spec fn can_reach(axes: [Series], index: Int, room: Room) -> Bool {
 }
 
 // What the axes are still given when their level values are prevented.
-pub spec fn kept_apart(axes: [Series], room: Room) -> [Series] {
+pub spec fn reaching_what_they_can(axes: [Series], room: Room) -> [Series] {
   opaque
   range_list(0, axes.size).map(index => {
     axis = axes[index]

@@ -40,17 +40,17 @@ proof fn finest_grid_decides(axes: [Series], grid: Grid, room: Room) {
     one_axis_is_decided(axes, index, grid, room)
   }
 
-  claim rules.is_possible(rules.kept_apart(axes, room), room)
+  claim rules.is_possible(rules.reaching_what_they_can(axes, room), room)
 }
 
 proof fn one_axis_is_decided(axes: [Series], index: Int, grid: Grid, room: Room) {
   require 0 <= index < axes.size, is_finest(grid, rules.without_levels(axes), room)
 
-  (axis, apart) = (axes[index], rules.without_levels(axes))
+  (axis, without_levels) = (axes[index], rules.without_levels(axes))
   reaching = axis.reaching(axis.level)
   claim rules.can_reach(axes, index, room) == rules.can_go_on(reaching, grid)
 
-  trial = apart.with_item_at(index, reaching)
+  trial = without_levels.with_item_at(index, reaching)
   prove if rules.can_go_on(reaching, grid) { rules.is_possible(trial, room) }
 
   prove every other: Grid {

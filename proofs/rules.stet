@@ -30,7 +30,7 @@ pub proof fn levels_never_help(axes: [Series], room: Room) {
 pub proof fn all_reach_if_they_can(axes: [Series], reaching: [Series], room: Room) {
   require reaching == axes.map(axis => axis.reaching(axis.level))
   claim if is_possible(reaching, room) {
-    kept_apart(axes, room) == reaching and is_possible(without_levels(axes), room)
+    reaching_what_they_can(axes, room) == reaching and is_possible(without_levels(axes), room)
   } by {
     prove every index in 0..axes.size { can_reach(axes, index, room) } by {
       asking_less_never_hurts(
@@ -46,11 +46,11 @@ pub proof fn all_reach_if_they_can(axes: [Series], reaching: [Series], room: Roo
 pub proof fn same_is_granted(axes: [Series], room: Room, narrower: Room) {
   require narrower.is_part_of(room)
   claim if is_possible(axes, narrower) { is_possible(axes, room) }
-  claim if is_possible(kept_apart(axes, room), narrower) {
-    kept_apart(axes, narrower) == kept_apart(axes, room)
+  claim if is_possible(reaching_what_they_can(axes, room), narrower) {
+    reaching_what_they_can(axes, narrower) == reaching_what_they_can(axes, room)
       and is_possible(without_levels(axes), narrower)
   } by {
-    kept = kept_apart(axes, room)
+    kept = reaching_what_they_can(axes, room)
     asking_less_never_hurts(without_levels(axes), kept, narrower)
     prove every index, axis in axes {
       can_reach(axes, index, narrower) == can_reach(axes, index, room)
