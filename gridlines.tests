@@ -1,7 +1,5 @@
-import ./samples { room_for, spanning, with_zero }
-
-fn ticks(chosen: Layout) -> List<Text> {
-  chosen.scales.map(scale => scale.ticks.map(tick => "{tick}").join(" "))
+import ./samples {
+  fixed, level_at, ranges, room_for, shares, spanning, tall, ticks, usual_plot, with_zero,
 }
 
 test "two axes get the same number of round ticks" {
@@ -13,11 +11,11 @@ test "two axes get the same number of round ticks" {
 }
 
 test "the tallest label decides how many ticks fit" {
-  tall = Axis { ..spanning(0.0, 1.0), label_height: 20.0 }
+  large_print = Axis { ..spanning(0.0, 1.0), label_height: 24.0 }
   expect layout(room_for(10), [spanning(0.0, 100.0)]).tick_count == 11
-  expect layout(room_for(10), [spanning(0.0, 100.0), tall]).tick_count == 6
-  expect layout(Plot { height: 199.9 }, [spanning(0.0, 100.0)]).tick_count == 6
-  expect layout(Plot { height: 100.0, label_spacing: 1.0 }, [spanning(0.0, 100.0)]).tick_count == 11
+  expect layout(room_for(10), [spanning(0.0, 100.0), large_print]).tick_count == 6
+  expect layout(Plot { height: 239.9 }, [spanning(0.0, 100.0)]).tick_count == 6
+  expect layout(Plot { height: 120.0, label_spacing: 1.0 }, [spanning(0.0, 100.0)]).tick_count == 11
 }
 
 test "heights are exact, although 0.3 / 0.1 is below 3 in floats" {
@@ -32,10 +30,10 @@ test "max_ticks limits an axis whose labels take little or no room" {
 
 test "a plot with too little room names what's too small" {
   axes = [spanning(-1.0, 1.0)]
-  expect layout(Plot { height: each(19.0, 39.0) }, axes) fails :no_layout([:height])
+  expect layout(Plot { height: each(23.0, 47.0) }, axes) fails :no_layout([:height])
   few = each(Int.min_value(), 0, 1, 2)
-  expect layout(Plot { height: 99.0, max_ticks: few }, axes) fails :no_layout([:max_ticks])
-  expect layout(Plot { height: 20.0, max_ticks: 2 }, axes) fails :no_layout([:max_ticks, :height])
+  expect layout(Plot { height: 119.0, max_ticks: few }, axes) fails :no_layout([:max_ticks])
+  expect layout(Plot { height: 24.0, max_ticks: 2 }, axes) fails :no_layout([:max_ticks, :height])
 }
 
 test "a series with one value uses no height, and still gets ticks" {
@@ -85,7 +83,7 @@ test "an axis that asks for no level value is placed freely" {
 }
 
 test "level values needn't be zero, or inside the data" {
-  index = Axis { ..spanning(105.0, 129.0), level: 100.0 }
+  index = level_at(100.0, 105.0, 129.0)
   chosen = layout(room_for(4), [index, with_zero(-2.0, 5.0)])
   expect ticks(chosen) == ["90 100 110 120 130", "-2 0 2 4 6"]
   expect chosen.level == :on_gridline(1)
@@ -99,7 +97,7 @@ test "spare intervals go on the side of zero that has the data" {
 }
 
 test "a single value can be level" {
-  flat = Axis { ..spanning(36.6, 36.6), level: 36.6 }
+  flat = level_at(36.6, 36.6, 36.6)
   chosen = layout(room_for(2), [flat, with_zero(-1.0, 1.0)])
   expect ticks(chosen) == ["36.5 36.6 36.7", "-1 0 1"]
 }
@@ -155,7 +153,7 @@ test "data is never cut off to keep a fixed end" {
 }
 
 test "an axis can't be fixed to a single point" {
-  point = Axis { ..spanning(5.0, 5.0), fixed_min: 5.0, fixed_max: 5.0 }
+  point = fixed(5.0, 5.0)
   expect layout(room_for(6), [point]) fails :no_layout([:fixed_max(0)])
 }
 
@@ -164,10 +162,6 @@ test "a refusal reads as a sentence" {
     == "no ticks are possible, because of axis 0's fixed_min and axis 2's fixed_max"
   expect "{Problem.no_layout([:max_ticks, :height])}"
     == "no ticks are possible, because of max_ticks and the plot's height"
-}
-
-fn fixed(low: F64, high: F64) -> Axis {
-  Axis { ..spanning(low, high), fixed_min: low, fixed_max: high }
 }
 
 test "fixed ends that no round step fits get a step with as few digits as can be" {
@@ -180,50 +174,39 @@ test "fixed ends that no round step fits get a step with as few digits as can be
 }
 
 test "0 °C can be level with 32 °F" {
-  fahrenheit = Axis { ..spanning(18.0, 61.0), level: 32.0 }
+  fahrenheit = level_at(32.0, 18.0, 61.0)
   expect ticks(layout(room_for(6), [with_zero(-7.8, 16.1), fahrenheit]))
     == ["-10 -5 0 5 10 15 20", "16 24 32 40 48 56 64"]
 }
 
 test "a round step is used where another would waste only a little less" {
-  axis = Axis { ..spanning(0.0, 118.0), level: 60.0 }
+  axis = level_at(60.0, 0.0, 118.0)
   expect ticks(layout(room_for(8), [axis])) == ["0 20 40 60 80 100 120"]
-  low = Axis { ..spanning(30.0, 90.0), level: 60.0 }
+  low = level_at(60.0, 30.0, 90.0)
   expect ticks(layout(room_for(4), [low])) == ["20 40 60 80 100"]
 }
 
 test "a level value that's too near zero for any step is named along with the room" {
-  axis = Axis { ..spanning(0.0, 100.0), level: 0.001 }
+  axis = level_at(0.001, 0.0, 100.0)
   expect layout(room_for(8), [axis]).level == :prevented_by([:height, :level(0)])
   expect layout(Plot { height: 1e6 }, [axis]).level == :prevented_by([:max_ticks, :level(0)])
 }
 
-// A series as a weather chart has it, with labels 12 high and its zero level with the others.
-fn weather(low: F64, high: F64) -> Axis { Axis { low, high, label_height: 12.0, level: 0.0 } }
-
-fn ranges(chosen: Layout) -> List<Text> {
-  chosen.scales.map(scale => {
-    "{scale.ticks[0]} to {scale.ticks[chosen.tick_count - 1]} by {scale.step}"
-  })
-}
-
-fn shares(chosen: Layout) -> List<F64> { chosen.scales.map(scale => scale.share) }
-
 test "a winter's rain isn't flattened to make room for its temperature" {
-  chosen = layout(Plot { height: 400.0 }, [weather(12.0, 58.0), weather(-28.5, 1.2)])
+  chosen = layout(usual_plot, [with_zero(12.0, 58.0), with_zero(-28.5, 1.2)])
   expect ranges(chosen) == ["-60 to 60 by 10", "-30 to 30 by 5"]
   expect chosen.tick_count == 13 and chosen.level == :on_gridline(6)
 }
 
 test "series on opposite sides of zero get half of the height each" {
-  chosen = layout(Plot { height: 240.0 }, [weather(0.0, 100.0), weather(-40.0, 0.0)])
+  chosen = layout(Plot { height: 240.0 }, [with_zero(0.0, 100.0), with_zero(-40.0, 0.0)])
   expect ranges(chosen) == ["-100 to 100 by 50", "-40 to 40 by 20"]
   expect chosen.tick_count == 5 and chosen.level == :on_gridline(2)
   expect shares(chosen) == [0.5, 0.5]
 }
 
 test "two series above zero don't flatten one below it" {
-  axes = [weather(0.0, 940.0), weather(0.0, 57.0), weather(-37.0, -4.0)]
+  axes = [with_zero(0.0, 940.0), with_zero(0.0, 57.0), with_zero(-37.0, -4.0)]
   chosen = layout(Plot { height: 300.0 }, axes)
   expect ranges(chosen) == ["-800 to 1200 by 200", "-40 to 60 by 10", "-40 to 60 by 10"]
   expect chosen.tick_count == 11 and chosen.level == :on_gridline(4)
@@ -231,43 +214,43 @@ test "two series above zero don't flatten one below it" {
 }
 
 test "a series with one value is left out of the product of shares" {
-  axes = [weather(0.0, 95.0), weather(-42.0, -3.0), weather(7.0, 7.0)]
-  chosen = layout(Plot { height: 400.0 }, axes)
+  axes = [with_zero(0.0, 95.0), with_zero(-42.0, -3.0), with_zero(7.0, 7.0)]
+  chosen = layout(usual_plot, axes)
   expect ranges(chosen) == ["-180 to 100 by 20", "-45 to 25 by 5", "-18 to 10 by 2"]
   expect chosen.tick_count == 15 and chosen.level == :on_gridline(9)
   expect shares(chosen)[2] == 0.0
-  expect ticks(layout(Plot { height: 400.0 }, axes[..2])) == ticks(chosen)[..2]
+  expect ticks(layout(usual_plot, axes[..2])) == ticks(chosen)[..2]
 }
 
 test "the product of shares also chooses a layout without level values" {
-  axes = [weather(0.0, 25.0), weather(0.0, 324.0)].map(axis => Axis { ..axis, level: none })
+  axes = [spanning(0.0, 25.0), spanning(0.0, 324.0)]
   chosen = layout(Plot { height: 240.0 }, axes)
   expect ranges(chosen) == ["0 to 35 by 5", "0 to 350 by 50"]
   expect chosen.tick_count == 8
 }
 
 test "no series pays for one that's small on any axis" {
-  chosen = layout(Plot { height: 300.0 }, [weather(0.0, 70.0), weather(981.0, 1027.0)])
+  chosen = layout(Plot { height: 300.0 }, [with_zero(0.0, 70.0), with_zero(981.0, 1027.0)])
   expect ranges(chosen) == ["0 to 70 by 10", "0 to 1400 by 200"]
   expect chosen.tick_count == 8
 }
 
 test "steps of 5 and 5 tie with 2.5 and 10, and win by having fewer digits" {
-  chosen = layout(Plot { height: 192.0 }, [weather(0.0, 12.0), weather(-20.0, 7.0)])
+  chosen = layout(Plot { height: 192.0 }, [with_zero(0.0, 12.0), with_zero(-20.0, 7.0)])
   expect ranges(chosen) == ["-20 to 15 by 5", "-20 to 15 by 5"]
   expect chosen.level == :on_gridline(4)
 }
 
 test "a whole year's rain and temperature share five gridlines" {
   axes =
-    [weather(41.0, 143.0), weather(-9.4, 27.6)].map(axis => Axis { ..axis, label_height: 13.0 })
+    [with_zero(41.0, 143.0), with_zero(-9.4, 27.6)].map(axis => Axis { ..axis, label_height: 13.0 })
   chosen = layout(Plot { height: 260.0 }, axes)
   expect ranges(chosen) == ["-50 to 150 by 50", "-10 to 30 by 10"]
   expect chosen.tick_count == 5
 }
 
 test "the product of shares also chooses a layout whose level values are prevented" {
-  axes = [weather(0.0, 25.0), Axis { ..weather(0.0, 324.0), level: 0.001 }]
+  axes = [with_zero(0.0, 25.0), level_at(0.001, 0.0, 324.0)]
   chosen = layout(Plot { height: 240.0 }, axes)
   expect chosen.level == :prevented_by([:height, :level(1)])
   expect ranges(chosen) == ["0 to 35 by 5", "0 to 350 by 50"]
@@ -291,7 +274,7 @@ test "a flat series that's fixed or level at its own value stays near it" {
   expect ranges(layout(room_for(16), [uptime, spanning(0.0, 75.0)]))
     == ["85 to 100 by 1", "0 to 75 by 5"]
 
-  index = Axis { ..spanning(100.0, 100.0), level: 100.0 }
+  index = level_at(100.0, 100.0, 100.0)
   expect ranges(layout(room_for(16), [index, with_zero(-8.0, 7.0)]))
     == ["92 to 107 by 1", "-8 to 7 by 1"]
 }
@@ -307,18 +290,16 @@ test "a flat series under a fixed end isn't taken across zero for the sake of mo
 }
 
 test "an axis isn't taken across zero to center another" {
-  index = Axis { ..spanning(41.0, 100.0), level: 100.0 }
+  index = level_at(100.0, 41.0, 100.0)
   expect ranges(layout(room_for(16), [spanning(0.0, 80.0), index, with_zero(-34.0, 0.0)]))
     == ["0 to 80 by 10", "20 to 100 by 10", "-40 to 0 by 5"]
 }
 
 test "an end that needs 16 intervals isn't named on a plot that has room for them" {
-  wide = Axis { ..weather(-9.0, 140.0), fixed_min: -10.0, fixed_max: 150.0 }
-  rain = Axis { ..weather(0.0, 50.0), fixed_min: 0.0 }
+  wide = Axis { ..with_zero(-9.0, 140.0), fixed_min: -10.0, fixed_max: 150.0 }
+  rain = Axis { ..with_zero(0.0, 50.0), fixed_min: 0.0 }
   expect layout(Plot { height: 600.0 }, [wide, rain]).level == :prevented_by([:fixed_min(1)])
 }
-
-fn tall(intervals: Int) -> Plot { Plot { ..room_for(intervals), max_ticks: Int.max_value() } }
 
 test "which ends are named turns on the last interval of a tall plot" {
   needed = each(14, 17, 64, 100, 101, 257)
@@ -365,29 +346,25 @@ test "a tie goes to more ticks on a tall plot too" {
   expect ranges(layout(tall(1500), [spanning(0.0, 1000.0)])) == ["0 to 1000 by 2"]
 }
 
-fn level_at(level: F64, low: F64, high: F64) -> Axis { Axis { ..weather(low, high), level } }
-
-fn unleveled(low: F64, high: F64) -> Axis { Axis { ..weather(low, high), level: none } }
-
 test "a round step on one axis doesn't flatten the other's series" {
-  cold = layout(Plot { height: 400.0 }, [level_at(32.0, 32.0, 61.0), weather(-31.0, 1.0)])
+  cold = layout(usual_plot, [level_at(32.0, 32.0, 61.0), with_zero(-31.0, 1.0)])
   expect ranges(cold) == ["4 to 64 by 4", "-35 to 40 by 5"]
   expect cold.tick_count == 16 and cold.level == :on_gridline(7)
 
-  wet = layout(Plot { height: 400.0 }, [level_at(32.0, 2.0, 25.0), weather(0.0, 120.0)])
+  wet = layout(usual_plot, [level_at(32.0, 2.0, 25.0), with_zero(0.0, 120.0)])
   expect ranges(wet) == ["0 to 56 by 4", "-160 to 120 by 20"]
   expect wet.tick_count == 15 and wet.level == :on_gridline(8)
 }
 
 test "a step of 4 loses to a round one if it wouldn't double the product of shares" {
-  chosen = layout(Plot { height: 200.0 }, [level_at(32.0, 32.0, 46.0), weather(-15.0, 35.0)])
+  chosen = layout(Plot { height: 200.0 }, [level_at(32.0, 32.0, 46.0), with_zero(-15.0, 35.0)])
   expect ranges(chosen) == ["30 to 46 by 2", "-20 to 140 by 20"]
   expect chosen.tick_count == 9 and chosen.level == :on_gridline(1)
 }
 
 test "an axis that needs no tick but 0 has a round step, whatever that wastes" {
   plot = Plot { height: 400.0, max_ticks: 2 }
-  expect ticks(layout(plot, [unleveled(999.0, 1001.0)])) == ["0 2000"]
+  expect ticks(layout(plot, [spanning(999.0, 1001.0)])) == ["0 2000"]
 }
 
 test "the digits of a flat series' step count, though it has no share" {
@@ -399,34 +376,35 @@ test "the digits of a flat series' step count, though it has no share" {
 
 test "a tie in worth goes first to the rounder steps" {
   // 16 to 44 by 4, with -20 to 15 by 5, has just twice the product, and is better centered.
-  axes = [Axis { ..spanning(20.0, 26.0), level: 32.0 }, with_zero(-20.0, 15.0)]
+  axes = [level_at(32.0, 20.0, 26.0), with_zero(-20.0, 15.0)]
   expect ranges(layout(room_for(7), axes)) == ["20 to 34 by 2", "-120 to 20 by 20"]
 }
 
 test "bars keep their zero when another axis's fixed end keeps the zeros apart" {
-  humidity = Axis { ..weather(30.0, 90.0), fixed_min: 0.0, fixed_max: 100.0 }
-  chosen = layout(Plot { height: 400.0 }, [weather(41.0, 143.0), weather(-9.4, 27.6), humidity])
+  humidity = Axis { ..with_zero(30.0, 90.0), fixed_min: 0.0, fixed_max: 100.0 }
+  chosen = layout(usual_plot, [with_zero(41.0, 143.0), with_zero(-9.4, 27.6), humidity])
   expect ranges(chosen) == ["0 to 200 by 50", "-10 to 30 by 10", "0 to 100 by 25"]
   expect chosen.tick_count == 5 and chosen.level == :prevented_by([:fixed_min(2)])
   expect shares(chosen) == [0.51, 0.925, 0.6]
 }
 
-test "an axis whose own end shuts out its level value is excused, and the others aren't" {
-  pressure = Axis { ..weather(981.0, 1034.0), fixed_min: 980.0 }
-  chosen = layout(Plot { height: 400.0 }, [weather(41.0, 143.0), pressure])
+test "a level value below its axis's fixed minimum is ignored, and the others are reached" {
+  pressure = Axis { ..with_zero(981.0, 1034.0), fixed_min: 980.0 }
+  chosen = layout(usual_plot, [with_zero(41.0, 143.0), pressure])
   expect ranges(chosen) == ["0 to 150 by 50", "980 to 1040 by 20"]
   expect chosen.tick_count == 4 and chosen.level == :prevented_by([:fixed_min(1)])
 }
 
 test "a level value that's prevented is reached, but needn't be a tick" {
-  chosen = layout(Plot { height: 400.0 }, [weather(41.0, 143.0), level_at(1013.0, 981.0, 1004.0)])
+  chosen = layout(usual_plot, [with_zero(41.0, 143.0), level_at(1013.0, 981.0, 1004.0)])
   expect ranges(chosen) == ["0 to 150 by 10", "980.0 to 1017.5 by 2.5"]
   expect chosen.tick_count == 16 and chosen.level == :prevented_by([:height, :level(1)])
 }
 
 test "bars keep their zero beside an axis that can't reach its own" {
   plot = Plot { height: 400.0, min_ticks: each(2, 10) }
-  (rain, pressure) = (weather(41.0, 143.0), Axis { ..weather(1005.0, 1012.0), fixed_max: 1013.0 })
+  (rain, pressure) =
+    (with_zero(41.0, 143.0), Axis { ..with_zero(1005.0, 1012.0), fixed_max: 1013.0 })
   chosen = layout(plot, [rain, pressure])
   expect ranges(chosen) == ["0 to 160 by 10", "1005.0 to 1013.0 by 0.5"]
   expect chosen.tick_count == 17 and chosen.level == :prevented_by([:fixed_max(1)])
@@ -437,19 +415,19 @@ test "bars keep their zero beside an axis that can't reach its own" {
 }
 
 test "a level value that there's no room to reach is ignored, and the others aren't" {
-  axes = [weather(41.0, 43.0), level_at(-5.0, 3.0, 7.0)]
+  axes = [with_zero(41.0, 43.0), level_at(-5.0, 3.0, 7.0)]
   chosen = layout(Plot { height: 400.0, max_ticks: 2 }, axes)
   expect ticks(chosen) == ["0 50", "0 10"]
   expect chosen.level == :prevented_by([:max_ticks, :level(1)])
 }
 
-test "a fixed maximum excuses an axis too" {
+test "a level value above its axis's fixed maximum is ignored too" {
   depth = Axis { ..with_zero(-33.0, -12.0), fixed_max: -10.0 }
   expect ranges(layout(room_for(6), [with_zero(-143.0, -91.0), depth]))
     == ["-150 to 0 by 50", "-40 to -10 by 10"]
 }
 
-test "an end that puts a level value out of reach excuses only its own axis" {
+test "an end that leaves no step to reach a level value only affects its own axis" {
   // A step that divides 97 is too small to get from there to -1000.
   far = Axis { ..spanning(93.0, 97.0), level: -1000.0, fixed_max: 97.0 }
   chosen = layout(room_for(4), [with_zero(40.0, 44.0), far])
@@ -458,62 +436,58 @@ test "an end that puts a level value out of reach excuses only its own axis" {
 }
 
 test "a level value that keeps the zeros apart is named, after the room" {
-  axes = [weather(41.0, 143.0), weather(-9.4, 27.6), level_at(52.37, 3.0, 88.0)]
-  chosen = layout(Plot { height: 400.0 }, axes)
+  axes = [with_zero(41.0, 143.0), with_zero(-9.4, 27.6), level_at(52.37, 3.0, 88.0)]
+  chosen = layout(usual_plot, axes)
   expect chosen.level == :prevented_by([:height, :level(2)])
   expect ranges(chosen) == ["0 to 180 by 20", "-10 to 35 by 5", "0 to 90 by 10"]
   expect chosen.tick_count == 10 and "{Limit.level(2)}" == "axis 2's level"
   expect layout(Plot { height: 1e6, max_ticks: 1000 }, axes).level
     == :prevented_by([:max_ticks, :level(2)])
 
-  dropped = layout(Plot { height: 400.0 }, axes[..2] + [unleveled(3.0, 88.0)])
+  dropped = layout(usual_plot, axes[..2] + [spanning(3.0, 88.0)])
   expect dropped.level == :on_gridline(1) and dropped.tick_count == 5
 }
 
 test "a level value that clashes with a zero is named, even if it comes first" {
-  axes = [level_at(1013.0, 997.0, 1013.0), weather(41.0, 143.0)]
-  chosen = layout(Plot { height: 400.0 }, axes)
+  axes = [level_at(1013.0, 997.0, 1013.0), with_zero(41.0, 143.0)]
+  chosen = layout(usual_plot, axes)
   expect chosen.level == :prevented_by([:height, :level(0)])
   expect ranges(chosen) == ["997 to 1013 by 1", "0 to 160 by 10"]
 }
 
 test "of two level values that only clash with each other, the later is named" {
   (below, above) = (level_at(1013.0, 997.0, 1013.0), level_at(1013.0, 1013.0, 1029.0))
-  plot = Plot { height: 400.0 }
-  expect layout(plot, [below, above]).level == :prevented_by([:height, :level(1)])
-  expect layout(plot, [above, below]).level == :prevented_by([:height, :level(1)])
+  expect layout(usual_plot, [below, above]).level == :prevented_by([:height, :level(1)])
+  expect layout(usual_plot, [above, below]).level == :prevented_by([:height, :level(1)])
 
   // One that's named is held against none of those after it.
-  expect layout(plot, [below, above, below, above]).level
+  expect layout(usual_plot, [below, above, below, above]).level
     == :prevented_by([:height, :level(1), :level(3)])
 }
 
 test "level values are judged with every end freed, and no end is named with them" {
-  humidity = Axis { ..weather(30.0, 90.0), fixed_min: 0.0, fixed_max: 100.0 }
-  zeros = [weather(41.0, 143.0), humidity, weather(-9.4, 27.6)]
-  plot = Plot { height: 400.0 }
-  expect layout(plot, zeros + [level_at(52.37, 3.0, 88.0)]).level
+  humidity = Axis { ..with_zero(30.0, 90.0), fixed_min: 0.0, fixed_max: 100.0 }
+  zeros = [with_zero(41.0, 143.0), humidity, with_zero(-9.4, 27.6)]
+  expect layout(usual_plot, zeros + [level_at(52.37, 3.0, 88.0)]).level
     == :prevented_by([:height, :level(3)])
-  expect layout(plot, zeros + [unleveled(3.0, 88.0)]).level == :prevented_by([:fixed_min(1)])
+  expect layout(usual_plot, zeros + [spanning(3.0, 88.0)]).level == :prevented_by([:fixed_min(1)])
 }
 
 test "no level value is named if the zeros alone can't be level, or if there's no layout" {
   (plot, rain) = (Plot { height: 400.0, max_ticks: 2 }, level_at(each(0.0, -0.0), 41.0, 143.0))
   mean = level_at(52.37, 3.0, 88.0)
-  chosen = layout(plot, [rain, weather(-9.4, -2.0), mean])
+  chosen = layout(plot, [rain, with_zero(-9.4, -2.0), mean])
   expect chosen.level == :prevented_by([:max_ticks])
   expect ticks(chosen) == ["0 200", "-10 0", "0 100"]
-  expect layout(plot, [rain, weather(-9.4, 27.6), mean]) fails :no_layout([:max_ticks])
+  expect layout(plot, [rain, with_zero(-9.4, 27.6), mean]) fails :no_layout([:max_ticks])
 }
-
-fn unlabeled(low: F64, high: F64) -> Axis { Axis { low, high, label_height: 0.0 } }
 
 test "a max_ticks above 1,000 counts as 1,000" {
   plot = Plot { height: 400.0, max_ticks: each(1000, 1001, Int.max_value()) }
-  by_two = layout(plot, [unlabeled(0.0, 1000.0)])
+  by_two = layout(plot, [Axis { low: 0.0, high: 1000.0, label_height: 0.0 }])
   expect ranges(by_two) == ["0 to 1000 by 2"] and by_two.tick_count == 501
 
-  by_one = layout(plot, [unlabeled(0.0, 999.0)])
+  by_one = layout(plot, [Axis { low: 0.0, high: 999.0, label_height: 0.0 }])
   expect ranges(by_one) == ["0 to 999 by 1"] and by_one.tick_count == 1000
 }
 
@@ -525,58 +499,52 @@ test "a plot with room for over 1,000 labels gets the same layout as with room f
 
 test "max_ticks is named when the cap is what's in the way" {
   // A step that divides 1 needs 1,000 intervals here.
-  axes = [Axis { ..spanning(0.0, 1000.0), level: 1.0 }]
+  axes = [level_at(1.0, 0.0, 1000.0)]
   expect layout(tall(998), axes).level == :prevented_by([:height, :level(0)])
   expect layout(tall(999), axes).level == :prevented_by([:max_ticks, :height, :level(0)])
   expect layout(tall(1000), axes).level == :prevented_by([:max_ticks, :level(0)])
 }
 
 test "a rounding error counts as data" {
-  plot = Plot { height: 400.0 }
-  narrow = layout(plot, [unleveled(0.3, 0.1 + 0.2)])
+  narrow = layout(usual_plot, [spanning(0.3, 0.1 + 0.2)])
   expect ranges(narrow) == ["0.300000000000000000 to 0.300000000000000040 by 0.000000000000000005"]
   expect narrow.tick_count == 9
   expect narrow.scales[0].ticks.all(tick => [some(0.3), some(0.1 + 0.2)].has(tick.to_float()))
 
-  below_zero = layout(plot, [weather(0.3 - 0.1 - 0.2, 100.0), weather(41.0, 143.0)])
+  below_zero = layout(usual_plot, [with_zero(0.3 - 0.1 - 0.2, 100.0), with_zero(41.0, 143.0)])
   expect below_zero.level == :on_gridline(1)
 }
 
 test "a steady reading gets ticks close around it" {
-  plot = Plot { height: 400.0 }
-  pressure = layout(plot, [unleveled(1013.25, 1013.25)])
+  pressure = layout(usual_plot, [spanning(1013.25, 1013.25)])
   expect ranges(pressure) == ["940 to 1100 by 10"] and pressure.tick_count == 17
 
-  frost = layout(plot, [unleveled(-5.0, -5.0), unleveled(-6.0, 14.0)])
+  frost = layout(usual_plot, [spanning(-5.0, -5.0), spanning(-6.0, 14.0)])
   expect ranges(frost) == ["-5.5 to -4.5 by 0.1", "-6 to 14 by 2"] and frost.tick_count == 11
 
-  expect ranges(layout(plot, [unleveled(0.0, 0.0)])) == ["0 to 16 by 1"]
+  expect ranges(layout(usual_plot, [spanning(0.0, 0.0)])) == ["0 to 16 by 1"]
 }
 
 test "a steady reading that's its own level value only has to be a tick if that isn't prevented" {
   pressure = level_at(1013.25, 1013.25, 1013.25)
-  expect ranges(layout(Plot { height: 400.0 }, [pressure])) == ["1013.17 to 1013.33 by 0.01"]
+  expect ranges(layout(usual_plot, [pressure])) == ["1013.17 to 1013.33 by 0.01"]
 
-  shut_out = Axis { ..weather(1.0, 17.0), fixed_min: 1.0 }
-  expect ranges(layout(Plot { height: 400.0 }, [pressure, shut_out]))
-    == ["940 to 1100 by 10", "1 to 17 by 1"]
+  shut_out = Axis { ..with_zero(1.0, 17.0), fixed_min: 1.0 }
+  expect ranges(layout(usual_plot, [pressure, shut_out])) == ["940 to 1100 by 10", "1 to 17 by 1"]
 }
 
 test "input with several mistakes is refused for the first" {
-  plot = Plot { height: 400.0 }
   expect refusal(Plot { height: 0.0, label_spacing: 0.5 }, [])
     == "the plot's height has to be finite and above 0"
-  expect refusal(Plot { ..plot, label_spacing: 0.5 }, [])
+  expect refusal(Plot { ..usual_plot, label_spacing: 0.5 }, [])
     == "label_spacing has to be finite and at least 1"
-  expect refusal(plot, []) == "there are no axes"
+  expect refusal(usual_plot, []) == "there are no axes"
 
-  broken = unleveled(0.0 / 0.0, 1.0)
-  expect refusal(plot, [Axis { ..broken, label_height: -1.0 }])
+  broken = spanning(0.0 / 0.0, 1.0)
+  expect refusal(usual_plot, [Axis { ..broken, label_height: -1.0 }])
     == "axis 0's label height has to be finite and at least 0"
-  expect refusal(plot, [broken]) == "axis 0 has a value that isn't finite"
-  expect layout(plot, [Axis { ..level_at(0.5, 0.0, 3.0), kind: :count }, broken]) fails :not_whole(
-    0
-  )
+  expect refusal(usual_plot, [broken]) == "axis 0 has a value that isn't finite"
+  expect layout(usual_plot, [level_at(0.5, 0.0, 3.0, :count), broken]) fails :not_whole(0)
 }
 
 fn refusal(plot: Plot, axes: [Axis]) -> Text {
@@ -585,19 +553,19 @@ fn refusal(plot: Plot, axes: [Axis]) -> Text {
 }
 
 test "both ends of one axis can be named, with its minimum first" {
-  pressure = Axis { ..weather(1005.0, 1012.0), fixed_min: 1000.0, fixed_max: 1013.0 }
-  chosen = layout(Plot { height: 400.0 }, [weather(41.0, 143.0), pressure])
+  pressure = Axis { ..with_zero(1005.0, 1012.0), fixed_min: 1000.0, fixed_max: 1013.0 }
+  chosen = layout(usual_plot, [with_zero(41.0, 143.0), pressure])
   expect chosen.level == :prevented_by([:fixed_min(1), :fixed_max(1)])
   expect ranges(chosen) == ["0 to 260 by 20", "1000 to 1013 by 1"] and chosen.tick_count == 14
 }
 
 test "spare intervals are split around the data and a level value that's prevented" {
   plot = Plot { height: 400.0, min_ticks: 17 }
-  shut_out = Axis { ..weather(41.0, 43.0), fixed_min: 40.0 }
+  shut_out = Axis { ..with_zero(41.0, 43.0), fixed_min: 40.0 }
   chosen = layout(plot, [shut_out, level_at(109.0, 100.0, 101.0)])
   expect chosen.level == :prevented_by([:fixed_min(0)])
   expect ranges(chosen) == ["40.0 to 43.2 by 0.2", "97 to 113 by 1"]
-  expect ranges(layout(plot, [shut_out, unleveled(100.0, 101.0)]))[1] == "99.7 to 101.3 by 0.1"
+  expect ranges(layout(plot, [shut_out, spanning(100.0, 101.0)]))[1] == "99.7 to 101.3 by 0.1"
 }
 
 test "the last tie-breaks are the data nearest the middle, and then the lowest level gridline" {
@@ -605,17 +573,17 @@ test "the last tie-breaks are the data nearest the middle, and then the lowest l
   nearer = layout(plot, [level_at(50.0, 50.0, 60.0), level_at(60.0, 50.0, 60.0)])
   expect ranges(nearer) == ["30 to 60 by 10", "50 to 65 by 5"] and nearer.level == :on_gridline(2)
 
-  lower = layout(plot, [5.0, 6.0].map(level => Axis { ..level_at(level, 5.0, 6.0), kind: :count }))
+  lower = layout(plot, [5.0, 6.0].map(level => level_at(level, 5.0, 6.0, :count)))
   expect ranges(lower) == ["4 to 7 by 1", "5 to 8 by 1"] and lower.level == :on_gridline(1)
 }
 
 test "an end whose divisors all have too many digits, or need too many ticks, is named" {
-  axis = Axis { ..unleveled(0.0, 60_000.0), fixed_min: 0.0, fixed_max: 65_535.0 }
-  expect layout(Plot { height: 400.0 }, [axis]) fails :no_layout([:fixed_max(0)])
+  axis = Axis { ..spanning(0.0, 60_000.0), fixed_min: 0.0, fixed_max: 65_535.0 }
+  expect layout(usual_plot, [axis]) fails :no_layout([:fixed_max(0)])
 }
 
 test "values are made level at any cost in height" {
-  chosen = layout(Plot { height: 400.0 }, [weather(41.0, 143.0), level_at(1013.0, 998.0, 1013.0)])
+  chosen = layout(usual_plot, [with_zero(41.0, 143.0), level_at(1013.0, 998.0, 1013.0)])
   expect chosen.level == :on_gridline(15) and chosen.tick_count == 17
   expect ranges(chosen) == ["-3000 to 200 by 200", "998 to 1014 by 1"]
   expect shares(chosen) == [0.031875, 0.9375]

@@ -1,21 +1,10 @@
 // Plots that ask for a minimum number of ticks, as a caller sees them.
 import gridlines { Axis, Kind, Layout, Plot, Problem, layout }
-
-const plot = Plot { height: 400.0 }
-
-fn at_least(min_ticks: Int) -> Plot { Plot { ..plot, min_ticks } }
-
-fn axis(kind: Kind, low: F64, high: F64) -> Axis { Axis { low, high, label_height: 12.0, kind } }
-
-fn from_zero(kind: Kind, low: F64, high: F64) -> Axis {
-  Axis { ..axis(kind, low, high), level: 0.0 }
-}
-
-fn labels(chosen: Layout) -> List<Text> { chosen.scales.map(scale => scale.labels.join(", ")) }
+import ../samples { at_least, fixed, labels, spanning, usual_plot, with_zero }
 
 test "a small count doesn't strip a chart of its gridlines" {
-  axes = [from_zero(:count, 0.0, 1.0), from_zero(:seconds, 0.012, 0.34)]
-  expect labels(layout(plot, axes)) == ["0, 1", "0, 500 ms"]
+  axes = [with_zero(0.0, 1.0, :count), with_zero(0.012, 0.34, :seconds)]
+  expect labels(layout(usual_plot, axes)) == ["0, 1", "0, 500 ms"]
 
   chosen = layout(at_least(5), axes)
   expect labels(chosen) == ["0, 1, 2, 3, 4", "0, 100 ms, 200 ms, 300 ms, 400 ms"]
@@ -23,14 +12,14 @@ test "a small count doesn't strip a chart of its gridlines" {
 }
 
 test "fixed ends may take more ticks than the minimum" {
-  day = Axis { ..axis(:seconds, 100.0, 80_000.0), fixed_min: 0.0, fixed_max: 86_400.0 }
-  percent = Axis { ..axis(:plain, 3.0, 88.0), fixed_min: 0.0, fixed_max: 100.0 }
+  day = Axis { ..spanning(100.0, 80_000.0, :seconds), fixed_min: 0.0, fixed_max: 86_400.0 }
+  percent = Axis { ..spanning(3.0, 88.0), fixed_min: 0.0, fixed_max: 100.0 }
   expect labels(layout(at_least(4), [day, percent]))
     == ["0, 6 h, 12 h, 18 h, 24 h", "0, 25, 50, 75, 100"]
 }
 
 test "a minimum that's met changes nothing, and one that isn't gets the best with more ticks" {
-  axes = [from_zero(:plain, 41.0, 143.0), from_zero(:plain, -9.4, 27.6)]
+  axes = [with_zero(41.0, 143.0), with_zero(-9.4, 27.6)]
   expect labels(layout(at_least(each(Int.min_value(), -3, 0, 5)), axes))
     == ["-50, 0, 50, 100, 150", "-10, 0, 10, 20, 30"]
 
@@ -41,31 +30,31 @@ test "a minimum that's met changes nothing, and one that isn't gets the best wit
 }
 
 test "a plot can ask for an exact number of ticks" {
-  axes = [from_zero(:bytes, 1.2e9, 7.3e9), from_zero(:count, 800.0, 13_400.0)]
-  expect labels(layout(Plot { ..plot, min_ticks: 6, max_ticks: 6 }, axes))
+  axes = [with_zero(1.2e9, 7.3e9, :bytes), with_zero(800.0, 13_400.0, :count)]
+  expect labels(layout(Plot { ..usual_plot, min_ticks: 6, max_ticks: 6 }, axes))
     == ["0, 2 GiB, 4 GiB, 6 GiB, 8 GiB, 10 GiB", "0, 5k, 10k, 15k, 20k, 25k"]
 }
 
 test "an end is named if it leaves no layout with enough ticks" {
-  errors = Axis { ..axis(:count, 0.0, 3.0), fixed_min: 0.0, fixed_max: 3.0 }
+  errors = fixed(0.0, 3.0, :count)
   expect labels(layout(at_least(4), [errors])) == ["0, 1, 2, 3"]
   expect layout(at_least(5), [errors]) fails :no_layout([:fixed_max(0)])
 }
 
 test "level values that are prevented still get enough ticks" {
-  errors = Axis { ..from_zero(:count, 2.0, 3.0), fixed_min: 0.0 }
-  chosen = layout(at_least(6), [errors, from_zero(:seconds, -50.0, 170.0)])
+  errors = Axis { ..with_zero(2.0, 3.0, :count), fixed_min: 0.0 }
+  chosen = layout(at_least(6), [errors, with_zero(-50.0, 170.0, :seconds)])
   expect chosen.level == :prevented_by([:fixed_min(0)])
   expect labels(chosen) == ["0, 1, 2, 3, 4, 5", "-1 min, 0, 1 min, 2 min, 3 min, 4 min"]
 }
 
 test "an end is named if the values could only be level with too few ticks" {
   axes = [
-    Axis { ..from_zero(:plain, 0.0, 38.0), fixed_min: 0.0 },
-    Axis { ..from_zero(:count, 0.0, 3.0), fixed_max: 3.0 },
+    Axis { ..with_zero(0.0, 38.0), fixed_min: 0.0 },
+    Axis { ..with_zero(0.0, 3.0, :count), fixed_max: 3.0 },
   ]
 
-  level = layout(plot, axes)
+  level = layout(usual_plot, axes)
   expect level.level == :on_gridline(0) and level.tick_count == 4
 
   apart = layout(at_least(5), axes)
@@ -74,25 +63,25 @@ test "an end is named if the values could only be level with too few ticks" {
 }
 
 test "labels aren't crowded to meet a minimum, and the height is named" {
-  axes = [Axis { ..from_zero(:plain, 0.0, 10.0), fixed_min: each(none, some(0.0)) }]
+  axes = [Axis { ..with_zero(0.0, 10.0), fixed_min: each(none, some(0.0)) }]
   expect layout(at_least(17), axes).tick_count == 17
   expect layout(at_least(each(18, 100)), axes) fails :no_layout([:height])
 }
 
 test "a steady reading keeps its step, whatever the minimum" {
-  axes = [axis(:plain, 1013.25, 1013.25), axis(:count, 0.0, 1.0)]
-  expect labels(layout(plot, axes)) == ["1010, 1020", "0, 1"]
+  axes = [spanning(1013.25, 1013.25), spanning(0.0, 1.0, :count)]
+  expect labels(layout(usual_plot, axes)) == ["1010, 1020", "0, 1"]
   expect labels(layout(at_least(4), axes)) == ["1000, 1010, 1020, 1030", "0, 1, 2, 3"]
 }
 
 test "a minimum that's met can change which ends are named, but not the ticks" {
   axes = [
-    Axis { ..from_zero(:count, 0.0, 1.0), fixed_min: 0.0 },
-    Axis { ..from_zero(:count, 0.0, 1.0), fixed_max: 1.0 },
-    Axis { ..from_zero(:count, 1.0, 9.0), fixed_min: 1.0, fixed_max: 9.0 },
+    Axis { ..with_zero(0.0, 1.0, :count), fixed_min: 0.0 },
+    Axis { ..with_zero(0.0, 1.0, :count), fixed_max: 1.0 },
+    Axis { ..with_zero(1.0, 9.0, :count), fixed_min: 1.0, fixed_max: 9.0 },
   ]
 
-  (before, after) = (layout(plot, axes), layout(at_least(9), axes))
+  (before, after) = (layout(usual_plot, axes), layout(at_least(9), axes))
   expect before.tick_count == 9 and after.scales == before.scales
   expect before.level == :prevented_by([:fixed_min(2)])
   expect after.level == :prevented_by([:fixed_max(1), :fixed_min(2)])
@@ -100,25 +89,25 @@ test "a minimum that's met can change which ends are named, but not the ticks" {
 
 test "a minimum above max_ticks, or above 1,000, is bad input" {
   (min_ticks, max_ticks) = each((7, 6), (3, 2), (3, -1), (1001, 5000), (Int.max_value(), 100))
-  axes = [axis(:plain, 0.0, 10.0)]
-  expect layout(Plot { ..plot, min_ticks, max_ticks }, axes) fails :bad_min_ticks
+  axes = [spanning(0.0, 10.0)]
+  expect layout(Plot { ..usual_plot, min_ticks, max_ticks }, axes) fails :bad_min_ticks
   expect "{Problem.bad_min_ticks}" == "min_ticks has to be at most max_ticks, and at most 1,000"
 }
 
 test "a minimum of 2 or less is never bad input" {
-  axes = [axis(:plain, 0.0, 10.0)]
-  expect layout(Plot { ..plot, max_ticks: 1 }, axes) fails :no_layout([:max_ticks])
+  axes = [spanning(0.0, 10.0)]
+  expect layout(Plot { ..usual_plot, max_ticks: 1 }, axes) fails :no_layout([:max_ticks])
   (min_ticks, max_ticks) = (each(2, 1, 0), each(1, -1))
-  expect layout(Plot { ..plot, min_ticks, max_ticks }, axes) fails :no_layout([:max_ticks])
+  expect layout(Plot { ..usual_plot, min_ticks, max_ticks }, axes) fails :no_layout([:max_ticks])
 }
 
 test "a plot can ask for 1,000 ticks" {
   bare = Axis { low: 0.0, high: 10.0, label_height: 0.0 }
-  expect layout(Plot { ..plot, min_ticks: 1000, max_ticks: 5000 }, [bare]).tick_count == 1000
+  expect layout(Plot { ..usual_plot, min_ticks: 1000, max_ticks: 5000 }, [bare]).tick_count == 1000
 }
 
 test "every other mistake comes before a bad minimum" {
-  (bad, good) = (at_least(101), axis(:count, 0.0, 10.0))
+  (bad, good) = (at_least(101), spanning(0.0, 10.0, :count))
   expect layout(bad, []) fails :no_axes
   expect layout(Plot { ..bad, height: 0.0 }, [good]) fails :bad_height
   expect layout(Plot { ..bad, label_spacing: 0.5 }, [good]) fails :bad_label_spacing
