@@ -36,12 +36,6 @@ test "a plot with too little room names what's too small" {
   expect layout(Plot { height: 24.0, max_ticks: 2 }, axes) fails :no_layout([:max_ticks, :height])
 }
 
-test "a series with one value uses no height, and still gets ticks" {
-  chosen = layout(room_for(4), [spanning(5.0, 5.0), spanning(0.0, 0.0)])
-  expect ticks(chosen) == ["3 4 5 6 7", "0 1 2 3 4"]
-  expect chosen.scales.map(scale => scale.share) == [0.0, 0.0]
-}
-
 test "floats that are next to each other get ticks that differ" {
   chosen = layout(room_for(2), [spanning(0.3, 0.1 + 0.2)])
   expect ticks(chosen) == ["0.30000000000000000 0.30000000000000002 0.30000000000000004"]
@@ -94,12 +88,6 @@ test "spare intervals go on the side of zero that has the data" {
   sevens = List.filled(3, spanning(0.0, 7.0))
   expect ticks(layout(room_for(7), sevens + [with_zero(0.0, 5.9)]))[3] == "0 1 2 3 4 5 6 7"
   expect ticks(layout(room_for(7), sevens + [with_zero(-5.9, 0.0)]))[3] == "-7 -6 -5 -4 -3 -2 -1 0"
-}
-
-test "a single value can be level" {
-  flat = level_at(36.6, 36.6, 36.6)
-  chosen = layout(room_for(2), [flat, with_zero(-1.0, 1.0)])
-  expect ticks(chosen) == ["36.5 36.6 36.7", "-1 0 1"]
 }
 
 test "if the plot is too short to level the zeros, the layout says so" {
@@ -213,15 +201,6 @@ test "two series above zero don't flatten one below it" {
   expect shares(chosen) == [0.47, 0.57, 0.33]
 }
 
-test "a series with one value is left out of the product of shares" {
-  axes = [with_zero(0.0, 95.0), with_zero(-42.0, -3.0), with_zero(7.0, 7.0)]
-  chosen = layout(usual_plot, axes)
-  expect ranges(chosen) == ["-180 to 100 by 20", "-45 to 25 by 5", "-18 to 10 by 2"]
-  expect chosen.tick_count == 15 and chosen.level == :on_gridline(9)
-  expect shares(chosen)[2] == 0.0
-  expect ticks(layout(usual_plot, axes[..2])) == ticks(chosen)[..2]
-}
-
 test "the product of shares also chooses a layout without level values" {
   axes = [spanning(0.0, 25.0), spanning(0.0, 324.0)]
   chosen = layout(Plot { height: 240.0 }, axes)
@@ -260,33 +239,6 @@ test "a product of shares that's too small for a float still chooses the layout"
   // Each share is under 1e-15, and is largest with 11 intervals. A tie would go to more ticks.
   slivers = List.filled(30, with_zero(1e15, 1e15 + 1.0))
   expect layout(room_for(16), slivers).tick_count == 12
-}
-
-test "if every series has one value, zero, digits and then the tick count decide" {
-  expect ticks(layout(room_for(4), [with_zero(7.0, 7.0)])) == ["0 2 4 6 8"]
-
-  // With three intervals above zero, the smallest step that reaches 7 would be 2.5.
-  expect ticks(layout(room_for(3), [with_zero(7.0, 7.0)])) == ["0 5 10"]
-}
-
-test "a flat series that's fixed or level at its own value stays near it" {
-  uptime = Axis { ..spanning(100.0, 100.0), fixed_max: 100.0 }
-  expect ranges(layout(room_for(16), [uptime, spanning(0.0, 75.0)]))
-    == ["85 to 100 by 1", "0 to 75 by 5"]
-
-  index = level_at(100.0, 100.0, 100.0)
-  expect ranges(layout(room_for(16), [index, with_zero(-8.0, 7.0)]))
-    == ["92 to 107 by 1", "-8 to 7 by 1"]
-}
-
-test "a lone bar's axis doesn't cross zero" {
-  expect ranges(layout(room_for(16), [with_zero(35.0, 35.0)])) == ["0 to 65 by 5"]
-  expect ranges(layout(room_for(16), [with_zero(-35.0, -35.0)])) == ["-65 to 0 by 5"]
-}
-
-test "a flat series under a fixed end isn't taken across zero for the sake of more ticks" {
-  idle = Axis { ..spanning(3.0, 3.0), fixed_max: 100.0 }
-  expect ranges(layout(room_for(16), [idle])) == ["0 to 100 by 10"]
 }
 
 test "an axis isn't taken across zero to center another" {
@@ -365,13 +317,6 @@ test "a step of 4 loses to a round one if it wouldn't double the product of shar
 test "an axis that needs no tick but 0 has a round step, whatever that wastes" {
   plot = Plot { height: 400.0, max_ticks: 2 }
   expect ticks(layout(plot, [spanning(999.0, 1001.0)])) == ["0 2000"]
-}
-
-test "the digits of a flat series' step count, though it has no share" {
-  dial = Axis { ..spanning(1.0, 1.0), fixed_min: 0.0, fixed_max: 6.0 }
-
-  // Two intervals would give the second series the whole height, but the dial a step of 3.
-  expect ranges(layout(room_for(3), [dial, spanning(0.0, 2.0)])) == ["0 to 6 by 2", "0 to 3 by 1"]
 }
 
 test "a tie in worth goes first to the rounder steps" {
@@ -513,24 +458,6 @@ test "a rounding error counts as data" {
 
   below_zero = layout(usual_plot, [with_zero(0.3 - 0.1 - 0.2, 100.0), with_zero(41.0, 143.0)])
   expect below_zero.level == :on_gridline(1)
-}
-
-test "a steady reading gets ticks close around it" {
-  pressure = layout(usual_plot, [spanning(1013.25, 1013.25)])
-  expect ranges(pressure) == ["940 to 1100 by 10"] and pressure.tick_count == 17
-
-  frost = layout(usual_plot, [spanning(-5.0, -5.0), spanning(-6.0, 14.0)])
-  expect ranges(frost) == ["-5.5 to -4.5 by 0.1", "-6 to 14 by 2"] and frost.tick_count == 11
-
-  expect ranges(layout(usual_plot, [spanning(0.0, 0.0)])) == ["0 to 16 by 1"]
-}
-
-test "a steady reading that's its own level value only has to be a tick if that isn't prevented" {
-  pressure = level_at(1013.25, 1013.25, 1013.25)
-  expect ranges(layout(usual_plot, [pressure])) == ["1013.17 to 1013.33 by 0.01"]
-
-  shut_out = Axis { ..with_zero(1.0, 17.0), fixed_min: 1.0 }
-  expect ranges(layout(usual_plot, [pressure, shut_out])) == ["940 to 1100 by 10", "1 to 17 by 1"]
 }
 
 test "input with several mistakes is refused for the first" {

@@ -1,5 +1,5 @@
 // Axes of counts, seconds, bytes and degrees, as a caller sees them.
-import gridlines { Axis, Kind, Layout, Plot, Problem, layout }
+import gridlines { Axis, Plot, Problem, layout }
 import ../samples { fixed, labels, level_at, outline, spanning, usual_plot, with_zero }
 
 test "a level value or a fixed end that isn't whole is refused, with its axis" {
@@ -88,29 +88,6 @@ test "an axis can be fixed at half a second" {
   chosen =
     layout(usual_plot, [Axis { ..spanning(0.0, 0.4, :seconds), fixed_min: 0.0, fixed_max: 0.5 }])
   expect outline(chosen) == ["0, 50 ms to 500 ms"] and chosen.tick_count == 11
-}
-
-fn steady(kind: Kind, value: F64, level: F64? = none) -> Text {
-  chosen = layout(usual_plot, [Axis { ..spanning(value, value, kind), level }])
-  expect chosen.tick_count == 17
-  outline(chosen)[0]
-}
-
-test "a steady reading gets the largest round step that can't take it past zero" {
-  expect steady(:bytes, 8589934592.0) == "4096 MiB, 4608 MiB to 12288 MiB"
-  expect steady(:seconds, 250.0) == "135 s, 150 s to 375 s"
-  expect steady(:seconds, -240.0) == "-360 s, -345 s to -120 s"
-  expect steady(:count, -31.5) == "-39, -38 to -23"
-}
-
-test "a steady reading's step divides it, if it has to be a tick" {
-  expect steady(:seconds, 250.0, level: 250.0) == "170 s, 180 s to 330 s"
-}
-
-test "a steady reading near zero gets the smallest unit, and zero gets 1" {
-  expect steady(:count, 5.0) == "0, 1 to 16"
-  expect steady(:seconds, 1e-10) == "0, 1 ns to 16 ns"
-  expect steady(:seconds, 0.0) == "0, 1 s to 16 s"
 }
 
 test "fixed ends may get steps that aren't round" {

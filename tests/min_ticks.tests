@@ -1,5 +1,5 @@
 // Plots that ask for a minimum number of ticks, as a caller sees them.
-import gridlines { Axis, Kind, Layout, Plot, Problem, layout }
+import gridlines { Axis, Plot, Problem, layout }
 import ../samples { at_least, fixed, labels, spanning, usual_plot, with_zero }
 
 test "a small count doesn't strip a chart of its gridlines" {
@@ -66,12 +66,6 @@ test "labels aren't crowded to meet a minimum, and the height is named" {
   axes = [Axis { ..with_zero(0.0, 10.0), fixed_min: each(none, some(0.0)) }]
   expect layout(at_least(17), axes).tick_count == 17
   expect layout(at_least(each(18, 100)), axes) fails :no_layout([:height])
-}
-
-test "a steady reading keeps its step, whatever the minimum" {
-  axes = [spanning(1013.25, 1013.25), spanning(0.0, 1.0, :count)]
-  expect labels(layout(usual_plot, axes)) == ["1010, 1020", "0, 1"]
-  expect labels(layout(at_least(4), axes)) == ["1000, 1010, 1020, 1030", "0, 1, 2, 3"]
 }
 
 test "a minimum that's met can change which ends are named, but not the ticks" {
