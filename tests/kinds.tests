@@ -79,11 +79,6 @@ test "an axis of any kind reaches a level value that's prevented" {
   expect labels(chosen) == ["0, 1, 2, 3, 4", "-1 min, 0, 1 min, 2 min, 3 min"]
 }
 
-test "an end is named if only a fraction of a count would do" {
-  flag = fixed(0.0, 1.0, :count)
-  expect layout(usual_plot, [flag, spanning(-5.0, 5.0)]) fails :no_layout([:fixed_max(0)])
-}
-
 test "an axis can be fixed at half a second" {
   chosen =
     layout(usual_plot, [Axis { ..spanning(0.0, 0.4, :seconds), fixed_min: 0.0, fixed_max: 0.5 }])

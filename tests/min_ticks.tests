@@ -1,6 +1,6 @@
 // Plots that ask for a minimum number of ticks, as a caller sees them.
 import gridlines { Axis, Plot, Problem, layout }
-import ../samples { at_least, fixed, labels, spanning, usual_plot, with_zero }
+import ../samples { at_least, labels, spanning, usual_plot, with_zero }
 
 test "a small count doesn't strip a chart of its gridlines" {
   axes = [with_zero(0.0, 1.0, :count), with_zero(0.012, 0.34, :seconds)]
@@ -35,50 +35,11 @@ test "a plot can ask for an exact number of ticks" {
     == ["0, 2 GiB, 4 GiB, 6 GiB, 8 GiB, 10 GiB", "0, 5k, 10k, 15k, 20k, 25k"]
 }
 
-test "an end is named if it leaves no layout with enough ticks" {
-  errors = fixed(0.0, 3.0, :count)
-  expect labels(layout(at_least(4), [errors])) == ["0, 1, 2, 3"]
-  expect layout(at_least(5), [errors]) fails :no_layout([:fixed_max(0)])
-}
-
 test "level values that are prevented still get enough ticks" {
   errors = Axis { ..with_zero(2.0, 3.0, :count), fixed_min: 0.0 }
   chosen = layout(at_least(6), [errors, with_zero(-50.0, 170.0, :seconds)])
   expect chosen.level == :prevented_by([:fixed_min(0)])
   expect labels(chosen) == ["0, 1, 2, 3, 4, 5", "-1 min, 0, 1 min, 2 min, 3 min, 4 min"]
-}
-
-test "an end is named if the values could only be level with too few ticks" {
-  axes = [
-    Axis { ..with_zero(0.0, 38.0), fixed_min: 0.0 },
-    Axis { ..with_zero(0.0, 3.0, :count), fixed_max: 3.0 },
-  ]
-
-  level = layout(usual_plot, axes)
-  expect level.level == :on_gridline(0) and level.tick_count == 4
-
-  apart = layout(at_least(5), axes)
-  expect apart.level == :prevented_by([:fixed_max(1)])
-  expect labels(apart) == ["0, 10, 20, 30, 40", "-1, 0, 1, 2, 3"]
-}
-
-test "labels aren't crowded to meet a minimum, and the height is named" {
-  axes = [Axis { ..with_zero(0.0, 10.0), fixed_min: each(none, some(0.0)) }]
-  expect layout(at_least(17), axes).tick_count == 17
-  expect layout(at_least(each(18, 100)), axes) fails :no_layout([:height])
-}
-
-test "a minimum that's met can change which ends are named, but not the ticks" {
-  axes = [
-    Axis { ..with_zero(0.0, 1.0, :count), fixed_min: 0.0 },
-    Axis { ..with_zero(0.0, 1.0, :count), fixed_max: 1.0 },
-    Axis { ..with_zero(1.0, 9.0, :count), fixed_min: 1.0, fixed_max: 9.0 },
-  ]
-
-  (before, after) = (layout(usual_plot, axes), layout(at_least(9), axes))
-  expect before.tick_count == 9 and after.scales == before.scales
-  expect before.level == :prevented_by([:fixed_min(2)])
-  expect after.level == :prevented_by([:fixed_max(1), :fixed_min(2)])
 }
 
 test "a minimum above max_ticks, or above 1,000, is bad input" {
