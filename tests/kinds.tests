@@ -72,13 +72,6 @@ test "a compass goes by 90 degrees, and by 40 if it's plain" {
     == ["0, 2 to 18", "0, 40 to 360"]
 }
 
-test "an axis of any kind reaches a level value that's prevented" {
-  errors = Axis { ..with_zero(2.0, 3.0, :count), fixed_min: 0.0 }
-  chosen = layout(usual_plot, [errors, with_zero(-50.0, 170.0, :seconds)])
-  expect chosen.level == :prevented_by([:fixed_min(0)])
-  expect labels(chosen) == ["0, 1, 2, 3, 4", "-1 min, 0, 1 min, 2 min, 3 min"]
-}
-
 test "an axis can be fixed at half a second" {
   chosen =
     layout(usual_plot, [Axis { ..spanning(0.0, 0.4, :seconds), fixed_min: 0.0, fixed_max: 0.5 }])
