@@ -56,6 +56,10 @@ fn Wish.has_fraction_as_tick(self) -> Bool {
   [@level, @min, @max].any(value => (value else 0) * @gauge.tenth % @gauge.units()[0].0 != 0)
 }
 
+// How many intervals a plot has room for, and how many it asks for. That may be more than there's
+// room for, or less than 1.
+data Room { max_intervals: Int, min_intervals: Int = 1 }
+
 // Whether these ticks give an axis all that it asks for.
 fn is_granted(wish: Wish, bottom: Int, step: Int, intervals: Int, row: Int) -> Bool {
   (top, tenth) = (bottom + intervals * step, wish.gauge.tenth)
@@ -150,7 +154,7 @@ fn Gauge.list_steps(self) -> List<Int> {
 const steps_by_gauge: List<List<Int>> = Gauge.all.map(gauge => gauge.list_steps())
 
 // Those that the axis is allowed, and its lone step, which may be finer.
-fn allowed_steps(wish: Wish, max_intervals: Int) -> List<Int> {
+fn allowed_steps(wish: Wish, room: Room) -> List<Int> {
   ticks = [wish.level, wish.min, wish.max].filter_map(value => value).filter(value => value != 0)
   var steps = List<Int>()
   for step in steps_by_gauge[Int(wish.gauge)] {
@@ -158,12 +162,12 @@ fn allowed_steps(wish: Wish, max_intervals: Int) -> List<Int> {
     if not ticks.is_empty() or wish.gauge.is_round(step) { steps.push(step) }
   }
 
-  if lone_step(wish, max_intervals) is some(step) { steps.push_unique(step) }
+  if lone_step(wish, room) is some(step) { steps.push_unique(step) }
   steps
 }
 
 // The step for an axis that has only one value to span.
-fn lone_step(wish: Wish, max_intervals: Int) -> Int? {
+fn lone_step(wish: Wish, room: Room) -> Int? {
   if wish.values().any(value => value != wish.low()) { return none }
   value = wish.low().abs()
   if value == 0 { return wish.gauge.one() }
@@ -176,7 +180,7 @@ fn lone_step(wish: Wish, max_intervals: Int) -> Int? {
   }
 
   largest = steps
-    .filter(step => (is_loose or value % step == 0) and step * max_intervals <= value)
+    .filter(step => (is_loose or value % step == 0) and step * room.max_intervals <= value)
     .filter(step => wish.gauge.is_round(step))
     .max()
   if is_plain { largest } else { largest else wish.gauge.units()[0].0 }
@@ -269,12 +273,12 @@ fn best_ticks(wish: Wish, steps: [Int], lone: Int?, intervals: Int, row: Int) ->
   granted.min_by(ticks => off_center(wish, ticks, intervals))
 }
 
-fn best_merit(wishes: [Wish], max_intervals: Int, min_ticks: Int) -> Merit? {
-  allowed = wishes.map(wish => allowed_steps(wish, max_intervals))
-  lone = wishes.map(wish => lone_step(wish, max_intervals))
+fn best_merit(wishes: [Wish], room: Room) -> Merit? {
+  allowed = wishes.map(wish => allowed_steps(wish, room))
+  lone = wishes.map(wish => lone_step(wish, room))
   var best: Merit? = none
-  for intervals in 1..=max_intervals {
-    if intervals + 1 < min_ticks { continue }
+  for intervals in 1..=room.max_intervals {
+    if intervals < room.min_intervals { continue }
     for row in 0..=intervals {
       var axes = List<Ticks>()
       for index, wish in wishes {
@@ -293,13 +297,13 @@ fn best_merit(wishes: [Wish], max_intervals: Int, min_ticks: Int) -> Merit? {
 
 // What's left of the wishes when the level values are prevented. Each axis is tried by itself, with
 // the other level values ignored.
-fn prevented(wishes: [Wish], max_intervals: Int, min_ticks: Int) -> List<Wish> {
-  apart = wishes.map(wish => Wish { ..wish, level: none })
+fn prevented(wishes: [Wish], room: Room) -> List<Wish> {
+  without_levels = wishes.map(wish => Wish { ..wish, level: none })
   List.filled_by(wishes.size, index => {
-    if wishes[index].level is none { return apart[index] }
-    var trial = copy apart
+    if wishes[index].level is none { return without_levels[index] }
+    var trial = copy without_levels
     trial[index].reach = wishes[index].level
-    if best_merit(trial, max_intervals, min_ticks) is none { apart[index] } else { trial[index] }
+    if best_merit(trial, room) is none { without_levels[index] } else { trial[index] }
   })
 }
 
@@ -317,15 +321,15 @@ fn freed(wishes: [Wish], limits: [Limit]) -> List<Wish> {
 }
 
 // A level value is named if it can't be level with the zeros and the earlier values that aren't.
-fn levels_to_blame(wishes: [Wish], max_intervals: Int, min_ticks: Int) -> List<Limit> {
+fn levels_to_blame(wishes: [Wish], room: Room) -> List<Limit> {
   var kept = wishes.map(wish => Wish { ..wish, level: if wish.level == 0 { 0 } else { none } })
-  if best_merit(kept, max_intervals, min_ticks) is none { return [] }
+  if best_merit(kept, room) is none { return [] }
 
   var limits = List<Limit>()
   for index, wish in wishes {
     if (wish.level else 0) == 0 { continue }
     kept[index].level = wish.level
-    if best_merit(kept, max_intervals, min_ticks) is none {
+    if best_merit(kept, room) is none {
       kept[index].level = none
       limits.push(:level(index))
     }
@@ -335,21 +339,17 @@ fn levels_to_blame(wishes: [Wish], max_intervals: Int, min_ticks: Int) -> List<L
 }
 
 // The named ends are enough to explain why there's no layout, and each of them is needed.
-fn expect_to_blame(limits: [Limit], wishes: [Wish], max_intervals: Int, min_ticks: Int) {
-  expect best_merit(wishes, max_intervals, min_ticks) is none
+fn expect_to_blame(limits: [Limit], wishes: [Wish], room: Room) {
+  expect best_merit(wishes, room) is none
   free = wishes.map(wish => Wish { ..wish, min: none, max: none })
-  if best_merit(free, max_intervals, min_ticks) is none {
-    expect limits == [Limit.height] + levels_to_blame(free, max_intervals, min_ticks)
+  if best_merit(free, room) is none {
+    expect limits == [Limit.height] + levels_to_blame(free, room)
     return
   }
 
-  expect best_merit(freed(wishes, limits), max_intervals, min_ticks) is not none
+  expect best_merit(freed(wishes, limits), room) is not none
   for kept in limits {
-    expect best_merit(
-      freed(wishes, limits.filter(other => other != kept)),
-      max_intervals,
-      min_ticks,
-    ) is none
+    expect best_merit(freed(wishes, limits.filter(other => other != kept)), room) is none
   }
 
   // Of ends that clash, the later is named, so freeing those after it wouldn't let it stay.
@@ -358,9 +358,16 @@ fn expect_to_blame(limits: [Limit], wishes: [Wish], max_intervals: Int, min_tick
   expect limits == ends.filter(end => limits.has(end))
   for at, end in ends {
     if limits.find(end) is some(named) {
-      expect best_merit(freed(wishes, limits[..named] + ends[at + 1..]), max_intervals, min_ticks)
-        is none
+      expect best_merit(freed(wishes, limits[..named] + ends[at + 1..]), room) is none
     }
+  }
+}
+
+fn to_plot(room: Room) -> Plot {
+  Plot {
+    height: F64(2 * room.max_intervals + 1),
+    max_ticks: Int.max_value(),
+    min_ticks: room.min_intervals + 1,
   }
 }
 
@@ -383,11 +390,13 @@ fn Gauge.to_float(self, tenths: Int, exponent: Int) -> F64 {
   "{tenths * @tenth}e{shift - @places}".to_float() else panic("that's a number")
 }
 
-fn expect_best(chosen: Layout, wishes: [Wish], max_intervals: Int, min_ticks: Int, exponent: Int) {
+fn expect_best(chosen: Layout, wishes: [Wish], room: Room, exponent: Int) {
   intervals = chosen.tick_count - 1
   row = if chosen.level is :on_gridline(at) { at } else { 0 }
-  expect 1 <= intervals <= max_intervals and row <= intervals and chosen.scales.size == wishes.size
-  expect chosen.tick_count >= min_ticks
+  expect 1 <= intervals <= room.max_intervals
+    and row <= intervals
+    and chosen.scales.size == wishes.size
+  expect intervals >= room.min_intervals
 
   var axes = List<Ticks>()
   for index, wish in wishes {
@@ -406,8 +415,8 @@ fn expect_best(chosen: Layout, wishes: [Wish], max_intervals: Int, min_ticks: In
       tick => decimal.read("{tick}e{shift}", gauge.places) else panic("a tick is a multiple")
     )
 
-    expect allowed_steps(wish, max_intervals).has(step)
-    if lone_step(wish, max_intervals) is some(lone) { expect step == lone }
+    expect allowed_steps(wish, room).has(step)
+    if lone_step(wish, room) is some(lone) { expect step == lone }
     expect ticks == List.filled_by(intervals + 1, at => ticks[0] + at * step)
     expect is_granted(wish, ticks[0], step, intervals, row)
     expect scale.share == F64(wish.high() - wish.low()) / F64(step * intervals)
@@ -422,15 +431,15 @@ fn expect_best(chosen: Layout, wishes: [Wish], max_intervals: Int, min_ticks: In
     axes.push(Ticks { bottom: ticks[0], step })
   }
 
-  best = best_merit(wishes, max_intervals, min_ticks) else panic("the model found no layout")
+  best = best_merit(wishes, room) else panic("the model found no layout")
   expect merit(wishes, axes, intervals, row) == best
 }
 
 type Outcome = leveled | unleveled | prevented | refused
 
-fn compare(wishes: [Wish], max_intervals: Int, exponent: Int, min_ticks: Int = 2) -> Outcome {
-  apart = wishes.map(wish => Wish { ..wish, level: none })
-  plot = Plot { height: F64(2 * max_intervals + 1), max_ticks: Int.max_value(), min_ticks }
+fn compare(wishes: [Wish], room: Room, exponent: Int = 0) -> Outcome {
+  without_levels = wishes.map(wish => Wish { ..wish, level: none })
+  plot = to_plot(room)
   axes = wishes.map(wish => to_axis(wish, exponent))
   if wishes.find_where(wish => wish.has_fraction_as_tick()) is some(index) {
     expect gridlines.layout(plot, axes) fails :not_whole(index)
@@ -439,26 +448,33 @@ fn compare(wishes: [Wish], max_intervals: Int, exponent: Int, min_ticks: Int = 2
 
   chosen = gridlines.layout(plot, axes) catch problem {
     :no_layout(limits) = problem else panic("good input was refused: {problem}")
-    expect_to_blame(limits, apart, max_intervals, min_ticks)
+    expect_to_blame(limits, without_levels, room)
     return :refused
   }
 
   if chosen.level is :prevented_by(limits) {
-    expect_to_blame(limits, wishes, max_intervals, min_ticks)
-    reaching = prevented(wishes, max_intervals, min_ticks)
-    expect_best(chosen, reaching, max_intervals, min_ticks, exponent)
+    expect_to_blame(limits, wishes, room)
+    reaching = prevented(wishes, room)
+    expect_best(chosen, reaching, room, exponent)
     return :prevented
   }
 
-  expect_best(chosen, wishes, max_intervals, min_ticks, exponent)
-  expect (chosen.level is :not_requested) == (wishes == apart)
-  if wishes == apart { :unleveled } else { :leveled }
+  expect_best(chosen, wishes, room, exponent)
+  expect (chosen.level is :not_requested) == (wishes == without_levels)
+  if wishes == without_levels { :unleveled } else { :leveled }
 }
 
 type Intervals = Int where 0 <= it <= 12
 type Exponent = Int where -300 <= it <= 300
 
-test "any two axes agree with the model" (a: Wish, b: Wish, room: Intervals, exponent: Exponent) {
+test "any two axes agree with the model" (
+  a: Wish,
+  b: Wish,
+  max_intervals: Intervals,
+  exponent: Exponent,
+) {
+  room = Room { max_intervals }
+
   // A caller has no way to ask for a `reach`.
   _ = compare([a, b].map(wish => Wish { ..wish, reach: none, gauge: :plain }), room, exponent)
   _ = compare([a, b].map(wish => Wish { ..wish, reach: none }), room, exponent)
@@ -492,7 +508,7 @@ test "likely plots of up to four axes agree with the model" {
   for _ in 0..250 {
     var wishes = List<Wish>()
     for _ in 0..=rng.below(4) { wishes.push(likely_wish(edit rng)) }
-    seen.increment(compare(wishes, 1 + rng.below(12), rng.below(7) - 3))
+    seen.increment(compare(wishes, Room { max_intervals: 1 + rng.below(12) }, rng.below(7) - 3))
   }
 
   for outcome in Outcome.all { expect (seen.get(outcome) else 0) >= 10 }
@@ -513,14 +529,14 @@ fn one_sided_wish(edit rng: random.Rng, sign: Int) -> Wish {
   }
 }
 
-test "no equally good layout takes fewer axes across zero" (seed: u64, room: Intervals) {
+test "no equally good layout takes fewer axes across zero" (seed: u64, max_intervals: Intervals) {
   var rng = random.new(seed), wishes = List<Wish>()
   for _ in 0..=rng.below(3) {
     sign = if rng.below(2) == 0 { 1 } else { -1 }
     wishes.push(one_sided_wish(edit rng, sign))
   }
 
-  _ = compare(wishes, room, 0)
+  _ = compare(wishes, Room { max_intervals })
 }
 
 // Whole values keep the best step within the model's list, for up to 199 intervals.
@@ -532,14 +548,14 @@ fn whole_wish(edit rng: random.Rng) -> Wish {
 
 test "tall plots agree with the model" {
   set_time_limit(120s)
-  room = each(16, 25, 40, 64, 99, 130)
-  var rng = random.new(u64(room))
+  max_intervals = each(16, 25, 40, 64, 99, 130)
+  var rng = random.new(u64(max_intervals))
 
   // The model's time grows with the cube of the room, so a taller plot is drawn less often.
-  for _ in 0..(40_000 / (room * room)) {
+  for _ in 0..(40_000 / (max_intervals * max_intervals)) {
     var wishes = List<Wish>()
     for _ in 0..2 + rng.below(3) { wishes.push(whole_wish(edit rng)) }
-    _ = compare(wishes, room, 0)
+    _ = compare(wishes, Room { max_intervals })
   }
 }
 
@@ -557,12 +573,12 @@ fn awkward_wish(edit rng: random.Rng) -> Wish {
 
 test "tall plots with fixed ends agree with the model" {
   set_time_limit(120s)
-  room = each(15, 22, 33)
-  var rng = random.new(u64(room)), seen = Set<Outcome>()
+  max_intervals = each(15, 22, 33)
+  var rng = random.new(u64(max_intervals)), seen = Set<Outcome>()
   for _ in 0..20 {
     var wishes = List<Wish>()
     for _ in 0..2 + rng.below(2) { wishes.push(awkward_wish(edit rng)) }
-    seen.add(compare(wishes, room, 0))
+    seen.add(compare(wishes, Room { max_intervals }))
   }
 
   expect seen == Set.of([Outcome.leveled, :prevented, :refused])
@@ -595,8 +611,9 @@ test "plots whose level values are hard to reach agree with the model" {
   set_time_limit(120s)
   var rng = random.new(u64(each(8..12))), seen = Map<Outcome, Int>()
   for _ in 0..150 {
-    (wishes, room) = (distant_wishes(edit rng), 1 + rng.below(12))
-    seen.increment(compare(wishes, room, 0, min_ticks: rng.below(room + 2)))
+    (wishes, max_intervals) = (distant_wishes(edit rng), 1 + rng.below(12))
+    min_intervals = rng.below(max_intervals + 2) - 1
+    seen.increment(compare(wishes, Room { max_intervals, min_intervals }))
   }
 
   expect (seen.get(:prevented) else 0) >= 50
@@ -624,7 +641,7 @@ test "plots that mix kinds agree with the model" {
   for _ in 0..200 {
     wishes = mixed_wishes(edit rng)
     most = if rng.below(10) == 0 { 33 } else { 16 }
-    seen.increment(compare(wishes, 1 + rng.below(most), 0))
+    seen.increment(compare(wishes, Room { max_intervals: 1 + rng.below(most) }))
   }
 
   for outcome in Outcome.all { expect (seen.get(outcome) else 0) >= 10 }
@@ -637,9 +654,10 @@ test "plots that ask for a minimum number of ticks agree with the model" {
     var wishes = mixed_wishes(edit rng)
     if rng.below(3) == 0 { wishes = wishes.map(wish => Wish { ..wish, gauge: :plain }) }
 
-    // The minimum goes up to one more tick than there's room for.
-    room = 1 + rng.below(16)
-    seen.increment(compare(wishes, room, 0, min_ticks: 1 + rng.below(room + 2)))
+    // The minimum goes up to one more than there's room for.
+    max_intervals = 1 + rng.below(16)
+    min_intervals = rng.below(max_intervals + 2)
+    seen.increment(compare(wishes, Room { max_intervals, min_intervals }))
   }
 
   for outcome in Outcome.all { expect (seen.get(outcome) else 0) >= 10 }
