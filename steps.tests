@@ -41,7 +41,7 @@ test "other digits are only tried if they could divide a value that has to be a 
   expect choices.has(7) and choices.has(35) and choices.has(512) and not choices.has(3)
 }
 
-expect [5, 25, 128].map(digits => step(digits, -3).digit_count) == [1, 2, 3]
+expect [5, 25, 128].map(digits => plain_step(digits, -3).digit_count) == [1, 2, 3]
 
 test "a step of 7 d or 3 GiB has one digit and isn't round, so two of them quarter the worth" {
   (kind, end, size) =
