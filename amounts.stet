@@ -10,7 +10,7 @@ const full_turn = 360
 
 // Returns every round amount from `least` to the first that's at least `enough`, in no order. A few
 // larger ones may come with them.
-pub fn round(kind: Kind, least: Integer, enough: Integer) -> List<Integer> {
+pub fn list_round(kind: Kind, least: Integer, enough: Integer) -> List<Integer> {
   proved require least.value() <= enough.value()
   claim are_the_round_ones(result, kind, least.value(), enough.value())
 
@@ -23,7 +23,7 @@ pub fn round(kind: Kind, least: Integer, enough: Integer) -> List<Integer> {
   }
 
   prove every each in amounts { rules.is_round(kind, each.value()) }
-  prove reaches(amounts, enough.value())
+  prove has_enough(amounts, enough.value())
   prove every amount: Amount {
     if rules.is_round(kind, amount.value) { amount.is_covered(amounts, enough.value()) }
   }
@@ -71,7 +71,7 @@ fn round_multiples(unit: Int, enough: Integer) -> List<Integer> {
     each.value() > 0 and rules.is_round_multiple(each.value(), unit)
   }
 
-  claim reaches(result, enough.value())
+  claim has_enough(result, enough.value())
   claim every amount: Amount {
     if rules.is_round_multiple(amount.value, unit) { amount.is_covered(result, enough.value()) }
   }
@@ -85,7 +85,7 @@ fn round_multiples(unit: Int, enough: Integer) -> List<Integer> {
 fn with_digits(digits: Int, unit: Int, enough: Integer) -> List<Integer> {
   proved require digits > 0 and digits % 10 != 0 and unit > 0
   claim every each in result { each.value() > 0 and has_digits(each.value(), digits, unit) }
-  claim reaches(result, enough.value())
+  claim has_enough(result, enough.value())
   claim every amount: Amount {
     if has_digits(amount.value, digits, unit) { amount.is_covered(result, enough.value()) }
   } by {
@@ -103,7 +103,7 @@ fn with_digits(digits: Int, unit: Int, enough: Integer) -> List<Integer> {
 
 fn powers_of_two(enough: Integer) -> List<Integer> {
   claim every each in result { each.value() > 0 and rules.is_power_of_two(each.value()) }
-  claim reaches(result, enough.value())
+  claim has_enough(result, enough.value())
   claim every doublings: Offset {
     if doublings.steps >= 0 {
       Amount { value: big.power(2, doublings.steps) }.is_covered(result, enough.value())
@@ -254,13 +254,13 @@ pub spec fn Amount.is_covered(self, amounts: [Integer], enough: Int) -> Bool {
   any each in amounts { each.value() == @value or enough <= each.value() <= @value }
 }
 
-pub spec fn reaches(amounts: [Integer], enough: Int) -> Bool {
+pub spec fn has_enough(amounts: [Integer], enough: Int) -> Bool {
   any each in amounts { each.value() >= enough }
 }
 
 pub spec fn are_the_round_ones(amounts: [Integer], kind: Kind, least: Int, enough: Int) -> Bool {
   (every each in amounts { rules.is_round(kind, each.value()) })
-    and reaches(amounts, enough)
+    and has_enough(amounts, enough)
     and every amount: Amount {
       if rules.is_round(kind, amount.value) and amount.value >= least {
         amount.is_covered(amounts, enough)

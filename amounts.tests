@@ -1,7 +1,7 @@
 fn round_up_to(kind: Kind, last: Int) -> Text {
   enough = Integer.from_int(last)
   var listed =
-    round(kind, Integer.from_int(1), enough).filter(amount => amount.compare(enough) <= 0)
+    list_round(kind, Integer.from_int(1), enough).filter(amount => amount.compare(enough) <= 0)
   listed.sort_with((a, b) => a.compare(b) < 0)
   listed
     .map(amount => {

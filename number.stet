@@ -52,7 +52,7 @@ internal fn Number.times(self, other: Number) -> Number {
 internal fn Number.magnitude(self) -> Int {
   claim @is_below_power(result + 1) and (@units.value() == 0 or not @is_below_power(result))
 
-  proof digit_count_gives_size(@units.magnitude.value())
+  proof written_length_gives_size(@units.magnitude.value())
   if @units.is_zero() { 0 } else { @units.magnitude.decimal().size - 1 - @places }
 }
 

@@ -29,18 +29,18 @@ fn only_plain_step(series: Series, max_intervals: Int) -> Step {
   value = series.low.significant()
   if value.digits == 0 { return plain_step(1, 0) }
 
-  // All of the intervals have to fit between the value and zero. `reach` is how far they'd go, in
+  // All of the intervals have to fit between the value and zero. `span` is how far they'd go, in
   // units of its last digit.
-  var exponent = value.exponent, reach = max_intervals
-  while reach > value.digits.abs() {
-    decreases reach
+  var exponent = value.exponent, span = max_intervals
+  while span > value.digits.abs() {
+    decreases span
 
     exponent -= 1
-    reach = reach.ceil_div(10)
+    span = span.ceil_div(10)
   }
 
   if series.anchors().is_empty() and 0 < max_intervals <= value.digits.abs() {
-    exponent += digit_count(value.digits.abs() / max_intervals) - 1
+    exponent += written_length(value.digits.abs() / max_intervals) - 1
   }
 
   plain_step(1, exponent)
@@ -53,7 +53,7 @@ fn plain_step(digits: Int, magnitude: Int) -> Step {
   claim result.size.digits() == digits and magnitude_of(result.size) == magnitude
   claim result.kind is :plain and (result.roughness == 0) == (digits is 1 | 2 | 25 | 5)
 
-  count = digit_count(digits)
+  count = written_length(digits)
   roughness = if round_digits.has(digits) { 0 } else { count }
 
   // The rank is the cost's magnitude, followed by its first four digits.

@@ -19,11 +19,13 @@ const largest_digits = 999
 pub type Step {
   pub readonly kind: Kind,
   pub readonly size: Number,
+  // The digits in the step's own unit, without the zeros at their end.
   pub readonly digit_count: Int,
   // It's 0 for a round step, and otherwise the count of digits.
   pub readonly roughness: Int,
   // This puts steps in the order of their cost, which is the size doubled `roughness` times. On any
-  // one grid, what an axis is worth is in inverse proportion to that.
+  // one grid, what an axis is worth is in inverse proportion to that. A plain step's rank is a
+  // packed code, and any other's is its real cost, as an amount. So never compare two kinds' ranks.
   cost_rank: Integer,
 }
   claim @size.units.value() > 0
@@ -50,7 +52,7 @@ pub fn worth_trying(series: Series, max_intervals: Int) -> List<Step> {
 
   // Anything finer would need too many intervals. Once a step is larger than every value, a still
   // larger one needs just as many.
-  finest = spread - digit_count(max_intervals)
+  finest = spread - written_length(max_intervals)
   coarsest = (largest_magnitude(values) else panic("values that differ aren't all zero")) + 1
 
   prove is_too_fine(finest - 1, series, max_intervals) by {
@@ -79,6 +81,7 @@ pub fn worth_trying(series: Series, max_intervals: Int) -> List<Step> {
   steps
 }
 
+// Both steps have to be of one kind, or their ranks say nothing.
 fn Step.comes_before(self, other: Step, is_flat: Bool) -> Bool {
   by_cost = @cost_rank.compare(other.cost_rank)
   if @roughness != other.roughness and (is_flat or by_cost == 0) {
@@ -162,10 +165,11 @@ fn could_divide(digits: Int, value: Scientific) -> Bool {
   value.digits % digits * 1_000_000_000 % digits == 0
 }
 
-fn digit_count(whole: Int) -> Int {
+// Counts all of a number's digits. A `digit_count` leaves out the zeros at their end.
+fn written_length(whole: Int) -> Int {
   claim if 0 <= whole <= 999 { result == width(whole) }
   claim result >= 0 and whole < big.power(10, result) by {
-    number.digit_count_gives_size(max(whole, 0))
+    number.written_length_gives_size(max(whole, 0))
   }
 
   "{whole}".size

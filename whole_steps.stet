@@ -9,9 +9,9 @@ fn whole_steps(series: Series, finest: Int, coarsest: Int) -> List<Step> {
   claim if rules.is_free(series) { rules.can_go_on(series, rules.centered()) }
 
   kind = series.kind
-  (least, enough) = (amount_reaching(kind, finest), amount_reaching(kind, coarsest))
+  (least, enough) = (least_amount_from(kind, finest), least_amount_from(kind, coarsest))
   proof number.powers_grow(finest + kind.places(), coarsest + kind.places())
-  rounds = amounts.round(kind, least, enough)
+  rounds = amounts.list_round(kind, least, enough)
   steps = rounds.map(amount => whole_step(kind, amount, roughness: 0))
     + rough_steps(series, rounds, least, enough)
 
@@ -41,7 +41,7 @@ fn rough_steps(series: Series, rounds: [Integer], least: Integer, enough: Intege
 
     proof amounts.listed_if_round(each.amount, rounds, kind, least.value(), enough.value())
     if not rounds.has(each.amount) {
-      steps.push(whole_step(kind, each.amount, roughness: digit_count(each.digits)))
+      steps.push(whole_step(kind, each.amount, roughness: written_length(each.digits)))
     }
   }
 
@@ -62,7 +62,7 @@ fn rough_steps(series: Series, rounds: [Integer], least: Integer, enough: Intege
 }
 
 // Returns the least amount that isn't below 10^`magnitude`.
-fn amount_reaching(kind: Kind, magnitude: Int) -> Integer {
+fn least_amount_from(kind: Kind, magnitude: Int) -> Integer {
   claim result.value() == big.power(10, magnitude + kind.places())
 
   number.power_of_ten(max(magnitude + kind.places(), 0))
@@ -77,7 +77,7 @@ fn only_whole_step(series: Series, max_intervals: Int) -> Step {
 
   (kind, value) = (series.kind, series.low)
   if value.units.is_zero() {
-    one = whole_step(kind, amount_reaching(kind, 0), roughness: 0)
+    one = whole_step(kind, least_amount_from(kind, 0), roughness: 0)
     prove value.excess_over(0, one.size) == 0
     return one
   }
@@ -89,7 +89,7 @@ fn only_whole_step(series: Series, max_intervals: Int) -> Step {
   tick = if series.anchors().is_empty() { Integer.from_int(0) } else { anchor_amount(kind, value) }
   proof number.factor_divides(1, tick.value())
   prove rules.is_round(kind, 1)
-  for amount in amounts.round(kind, Integer.from_int(1), distance.add_int(1)) {
+  for amount in amounts.list_round(kind, Integer.from_int(1), distance.add_int(1)) {
     invariant rules.is_round(kind, best.value()) and number.divides(best.value(), tick.value())
 
     if amount.compare(best) > 0

@@ -22,12 +22,12 @@ internal proof fn powers_grow(low: Int, high: Int) {
   claim big.power(10, low) <= big.power(10, high)
 }
 
-internal proof fn digit_count_gives_size(whole: Int) {
+internal proof fn written_length_gives_size(whole: Int) {
   require whole >= 0
   claim whole < big.power(10, signed_decimal(whole).size)
   claim whole == 0 or big.power(10, signed_decimal(whole).size - 1) <= whole
 
-  if whole >= 10 { digit_count_gives_size(whole / 10) }
+  if whole >= 10 { written_length_gives_size(whole / 10) }
 }
 
 internal proof fn below_higher_power(value: Number, low: Int, high: Int) {
