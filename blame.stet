@@ -15,9 +15,8 @@ pub fn limits_in_the_way(axes: [Series], room: Room) -> List<Limit> {
   claim rules.are_to_blame(result, axes, room)
 
   free = axes.map(axis => axis.with_ends(none, none))
-  var options = free.map(axis => Options(axis, room.max_intervals))
+  var options = search.options_for(free, room)
   prove series_of(options) == rules.without_ends(axes)
-  proof search.candidates_are_enough(options, series_of(options), room)
   if not search.has_grid(options, room) { return room.limits + levels_in_the_way(free, room) }
 
   // Each end is put back in turn, and stays if there's still a layout.
@@ -52,9 +51,8 @@ fn levels_in_the_way(axes: [Series], room: Room) -> List<Limit> {
   claim rules.levels_are_to_blame(result, axes, room)
 
   zeros = axes.map(axis => if axis.has_nonzero_level() { axis.without_level() } else { axis })
-  var options = zeros.map(axis => Options(axis, room.max_intervals))
+  var options = search.options_for(zeros, room)
   prove series_of(options) == rules.kept_before(0, axes, [])
-  proof search.candidates_are_enough(options, series_of(options), room)
   if not search.has_grid(options, room) { return [] }
 
   // Each of the others is put back in turn, and stays if there's still a layout.

@@ -142,8 +142,7 @@ fn best_layout(wanted: [Series], room: Room) -> Layout? {
 
   claim if result is some(best) { have_won(best.scales, best.tick_count, wanted, room) }
 
-  options = wanted.map(series => Options(series, room.max_intervals))
-  proof search.candidates_are_enough(options, wanted, room)
+  options = search.options_for(wanted, room)
   proof search.free_axes_are_possible(options, wanted, room)
   grid = try search.best_grid(options, room)
   scales = options.map(each => each.scale(grid))

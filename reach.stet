@@ -18,8 +18,7 @@ pub fn within_reach(axes: [Series], room: Room) -> List<Series>? {
   }
 
   // More intervals never put a value out of reach, so this one grid decides for every axis.
-  options = axes.map(axis => Options(axis.without_level(), room.max_intervals))
-  proof search.candidates_are_enough(options, rules.without_levels(axes), room)
+  options = search.options_for(axes.map(axis => axis.without_level()), room)
   grid = try search.finest_grid(options, room)
   proof finest_candidate_is_finest(options, rules.without_levels(axes), grid, room)
   proof finest_grid_decides(axes, grid, room)

@@ -7,6 +7,16 @@ import ./series { Series }
 
 part proofs/search
 
+// Works out what each axis could do in this room, for the searches below.
+pub fn options_for(axes: [Series], room: Room) -> List<Options> {
+  claim are_options_for(result, axes, room) and series_of(result) == axes
+  claim rules.is_possible(axes, room) == any grid: Grid { is_candidate(result, grid, room) }
+
+  options = axes.map(axis => Options(axis, room.max_intervals))
+  proof candidates_are_enough(options, axes, room)
+  options
+}
+
 // What decides between two grids, with what matters most first.
 data Score {
   // The series' shares of the height, multiplied, and halved `roughness` times. It's exact, so that
@@ -34,27 +44,27 @@ fn Score.beats(self, other: Score) -> Bool {
     < (other.roughness, other.crossings, other.digit_count, -other.intervals, other.shift)
 }
 
-fn suits_all(axes: [Options], grid: Grid) -> Bool {
-  claim result == all_go_on(axes, grid)
+fn suits_all(options: [Options], grid: Grid) -> Bool {
+  claim result == all_go_on(options, grid)
 
-  axes.all(options => options.place(grid) is not none)
+  options.all(each => each.place(grid) is not none)
 }
 
-fn score(axes: [Options], grid: Grid) -> Score {
-  proved require all_go_on(axes, grid)
-  claim result.merit() == merit_on(axes, grid)
+fn score(options: [Options], grid: Grid) -> Score {
+  proved require all_go_on(options, grid)
+  claim result.merit() == merit_on(options, grid)
 
-  spec (asked, chosen) = (series_of(axes), steps_on(axes, grid))
+  spec (axes, chosen) = (series_of(options), steps_on(options, grid))
   var worth = Fraction.whole(1), roughness = 0, crossings = 0, digit_count = 0, shift = 0
-  for at, options in axes {
-    invariant rules.merit(asked[..at], chosen[..at], grid.intervals)
+  for at, each in options {
+    invariant rules.merit(axes[..at], chosen[..at], grid.intervals)
       == Merit { roughness, used: worth.top.value(), available: worth.bottom.value() }
 
-    placement = options.place(grid) else panic("only a grid that suits every axis is scored")
-    fit = options.fits[placement.fit_index]
+    placement = each.place(grid) else panic("only a grid that suits every axis is scored")
+    fit = each.fits[placement.fit_index]
     prove fit.step.size == chosen[at]
 
-    options.weigh(placement.fit_index, grid.intervals, edit worth)
+    each.weigh(placement.fit_index, grid.intervals, edit worth)
     roughness += fit.step.roughness
     if fit.crosses_zero(grid, placement.spare_below) { crossings += 1 }
     digit_count += fit.step.digit_count
@@ -65,27 +75,27 @@ fn score(axes: [Options], grid: Grid) -> Score {
 }
 
 // The highest gridline that's worth trying for level values.
-fn top_row(axes: [Options], intervals: Size) -> Size {
-  claim result == if has_level(axes) { intervals } else { 0 }
+fn top_row(options: [Options], intervals: Size) -> Size {
+  claim result == if has_level(options) { intervals } else { 0 }
 
-  if axes.any(options => options.series.level is not none) { intervals } else { 0 }
+  if options.any(each => each.series.level is not none) { intervals } else { 0 }
 }
 
 // Whether `best_grid` would find a grid. This is quicker, since it scores none.
-pub fn has_grid(axes: [Options], room: Room) -> Bool {
-  claim result == any grid: Grid { is_candidate(axes, grid, room) }
+pub fn has_grid(options: [Options], room: Room) -> Bool {
+  claim result == any grid: Grid { is_candidate(options, grid, room) }
 
   // The axis that ruled out one grid usually rules out the next, so it's asked first.
   var refuser = 0
   for intervals in room.min_intervals..=room.max_intervals {
-    for level_row in 0..=top_row(axes, intervals) {
+    for level_row in 0..=top_row(options, intervals) {
       invariant every grid: Grid {
-        if is_candidate(axes, grid, room) { not comes_before(grid, intervals, level_row) }
+        if is_candidate(options, grid, room) { not comes_before(grid, intervals, level_row) }
       }
 
       grid = Grid { intervals, level_row }
-      if axes.get(refuser) is some(options) and options.place(grid) is none { continue }
-      refuser = axes.find_where(options => options.place(grid) is none) else return true
+      if options.get(refuser) is some(each) and each.place(grid) is none { continue }
+      refuser = options.find_where(each => each.place(grid) is none) else return true
     }
   }
 
@@ -93,17 +103,17 @@ pub fn has_grid(axes: [Options], room: Room) -> Bool {
 }
 
 // For axes with no level values, returns the grid with the most intervals that suits them all.
-pub fn finest_grid(axes: [Options], room: Room) -> Grid? {
-  proved require not has_level(axes)
-  claim if result is some(grid) { is_candidate(axes, grid, room) }
+pub fn finest_grid(options: [Options], room: Room) -> Grid? {
+  proved require not has_level(options)
+  claim if result is some(grid) { is_candidate(options, grid, room) }
   claim every other: Grid {
-    if is_candidate(axes, other, room) {
+    if is_candidate(options, other, room) {
       result is some(grid) and other.intervals <= grid.intervals
     }
   }
 
   for intervals in reverse room.min_intervals..room.max_intervals + 1 {
-    if suits_all(axes, Grid { intervals }) { return Grid { intervals } }
+    if suits_all(options, Grid { intervals }) { return Grid { intervals } }
   }
 
   none
@@ -111,39 +121,39 @@ pub fn finest_grid(axes: [Options], room: Room) -> Grid? {
 
 // Tries every grid with enough intervals. Once the grid is given, the axes don't affect each other,
 // so each can take its own best fit.
-pub fn best_grid(axes: [Options], room: Room) -> Grid? {
+pub fn best_grid(options: [Options], room: Room) -> Grid? {
   claim if result is some(grid) {
-    room.min_intervals <= grid.intervals <= room.max_intervals and suits_all(axes, grid)
+    room.min_intervals <= grid.intervals <= room.max_intervals and suits_all(options, grid)
   }
 
-  claim if result is some(grid) { is_candidate(axes, grid, room) }
+  claim if result is some(grid) { is_candidate(options, grid, room) }
   claim every other: Grid {
-    if is_candidate(axes, other, room) {
-      result is some(grid) and merit_on(axes, grid).is_as_good(merit_on(axes, other))
+    if is_candidate(options, other, room) {
+      result is some(grid) and merit_on(options, grid).is_as_good(merit_on(options, other))
     }
   }
 
   // The tie-breaks leave no choice.
-  claim if result is some(grid) { wins(axes, grid, room) }
+  claim if result is some(grid) { wins(options, grid, room) }
 
   var best: (Grid, Score)? = none
   for intervals in room.min_intervals..=room.max_intervals {
-    for level_row in 0..=top_row(axes, intervals) {
-      invariant leads(best.map(((grid, _)) => grid), axes, room, intervals, level_row)
+    for level_row in 0..=top_row(options, intervals) {
+      invariant leads(best.map(((grid, _)) => grid), options, room, intervals, level_row)
       invariant if best is some((grid, so_far)) {
-        all_go_on(axes, grid) and so_far.merit() == merit_on(axes, grid)
+        all_go_on(options, grid) and so_far.merit() == merit_on(options, grid)
       }
 
       invariant if best is some((grid, so_far)) {
-        has_score(axes, grid, so_far) and wins_so_far(axes, grid, room, intervals, level_row)
+        has_score(options, grid, so_far) and wins_so_far(options, grid, room, intervals, level_row)
       }
 
       grid = Grid { intervals, level_row }
-      if not suits_all(axes, grid) { continue }
-      next = score(axes, grid)
+      if not suits_all(options, grid) { continue }
+      next = score(options, grid)
       if best is some((_, so_far)) and not next.beats(so_far) { continue }
-      proof has_positive_merit(axes, grid)
-      proof if best is some((leader, so_far)) { outranking(axes, grid, next, leader, so_far) }
+      proof has_positive_merit(options, grid)
+      proof if best is some((leader, so_far)) { outranking(options, grid, next, leader, so_far) }
       best = (grid, next)
     }
   }
@@ -153,31 +163,33 @@ pub fn best_grid(axes: [Options], room: Room) -> Grid? {
 
 // The rest of this file defines the terms that the claims use.
 
-pub spec fn all_go_on(axes: [Options], grid: Grid) -> Bool {
-  every options in axes { options.best_on(grid) is not none }
+pub spec fn all_go_on(options: [Options], grid: Grid) -> Bool {
+  every each in options { each.best_on(grid) is not none }
 }
 
-pub spec fn has_level(axes: [Options]) -> Bool {
-  any options in axes { options.series.level is not none }
+pub spec fn has_level(options: [Options]) -> Bool {
+  any each in options { each.series.level is not none }
 }
 
 // Whether a grid is one that the search has to weigh.
-pub spec fn is_candidate(axes: [Options], grid: Grid, room: Room) -> Bool {
-  rules.is_wanted(grid, room) and (grid.level_row == 0 or has_level(axes)) and all_go_on(axes, grid)
+pub spec fn is_candidate(options: [Options], grid: Grid, room: Room) -> Bool {
+  rules.is_wanted(grid, room)
+    and (grid.level_row == 0 or has_level(options))
+    and all_go_on(options, grid)
 }
 
-pub spec fn series_of(axes: [Options]) -> [Series] { axes.map(options => options.series) }
+pub spec fn series_of(options: [Options]) -> [Series] { options.map(each => each.series) }
 
-pub spec fn steps_on(axes: [Options], grid: Grid) -> [Number] {
-  require all_go_on(axes, grid)
+pub spec fn steps_on(options: [Options], grid: Grid) -> [Number] {
+  require all_go_on(options, grid)
 
-  axes.map(options => options.step_on(grid))
+  options.map(each => each.step_on(grid))
 }
 
-pub spec fn merit_on(axes: [Options], grid: Grid) -> Merit {
-  require all_go_on(axes, grid)
+pub spec fn merit_on(options: [Options], grid: Grid) -> Merit {
+  require all_go_on(options, grid)
 
-  rules.merit(series_of(axes), steps_on(axes, grid), grid.intervals)
+  rules.merit(series_of(options), steps_on(options, grid), grid.intervals)
 }
 
 spec fn Score.merit(self) -> Merit {

@@ -1,8 +1,9 @@
 import ./samples { spanning }
 
 fn best_intervals(ranges: [(F64, F64)], max_intervals: Int) -> Int? {
-  axes = ranges.map(((low, high)) => Options(Series.of(spanning(low, high)), max_intervals))
-  best_grid(axes, Room { min_intervals: 1, max_intervals, limits: [] }).map(grid => grid.intervals)
+  axes = ranges.map(((low, high)) => Series.of(spanning(low, high)))
+  room = Room { min_intervals: 1, max_intervals, limits: [] }
+  best_grid(options_for(axes, room), room).map(grid => grid.intervals)
 }
 
 test "the tick count is weighed for all axes together" {

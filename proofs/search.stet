@@ -44,19 +44,19 @@ spec fn comes_before(grid: Grid, intervals: Int, level_row: Int) -> Bool {
 }
 
 // Whether `best` is as good as every grid that's tried before this one.
-spec fn leads(best: Grid?, axes: [Options], room: Room, intervals: Int, level_row: Int) -> Bool {
-  (if best is some(grid) { is_candidate(axes, grid, room) }) and every other: Grid {
-    if is_candidate(axes, other, room) and comes_before(other, intervals, level_row) {
-      best is some(grid) and merit_on(axes, grid).is_as_good(merit_on(axes, other))
+spec fn leads(best: Grid?, options: [Options], room: Room, intervals: Int, level_row: Int) -> Bool {
+  (if best is some(grid) { is_candidate(options, grid, room) }) and every other: Grid {
+    if is_candidate(options, other, room) and comes_before(other, intervals, level_row) {
+      best is some(grid) and merit_on(options, grid).is_as_good(merit_on(options, other))
     }
   }
 }
 
-proof fn has_positive_merit(axes: [Options], grid: Grid) {
-  require all_go_on(axes, grid), grid.intervals > 0
-  claim merit_on(axes, grid).is_positive()
+proof fn has_positive_merit(options: [Options], grid: Grid) {
+  require all_go_on(options, grid), grid.intervals > 0
+  claim merit_on(options, grid).is_positive()
 
-  rules.merit_is_positive(series_of(axes), steps_on(axes, grid), grid.intervals)
+  rules.merit_is_positive(series_of(options), steps_on(options, grid), grid.intervals)
 }
 
 spec fn Score.outranks(self, other: Score) -> Bool {
@@ -71,58 +71,58 @@ spec fn Score.looks_better(self, other: Score) -> Bool {
   @shift < other.shift
 }
 
-spec fn is_scored(axes: [Options], grid: Grid) -> Bool {
-  all_go_on(axes, grid) and score(axes, grid) returns _
+spec fn is_scored(options: [Options], grid: Grid) -> Bool {
+  all_go_on(options, grid) and score(options, grid) returns _
 }
 
-spec fn has_score(axes: [Options], grid: Grid, known: Score) -> Bool {
-  is_scored(axes, grid) and score(axes, grid) == known
+spec fn has_score(options: [Options], grid: Grid, known: Score) -> Bool {
+  is_scored(options, grid) and score(options, grid) == known
 }
 
 // Whether a grid is the other one, has a better score, or has as good a one and is tried first.
-spec fn is_preferred(axes: [Options], grid: Grid, other: Grid) -> Bool {
-  if not (is_scored(axes, grid) and is_scored(axes, other)) { return false }
-  (ours, theirs) = (score(axes, grid), score(axes, other))
+spec fn is_preferred(options: [Options], grid: Grid, other: Grid) -> Bool {
+  if not (is_scored(options, grid) and is_scored(options, other)) { return false }
+  (ours, theirs) = (score(options, grid), score(options, other))
   theirs.merit().is_positive()
     and not theirs.outranks(ours)
     and (ours.outranks(theirs) or not comes_before(other, grid.intervals, grid.level_row))
 }
 
 // Whether a grid is a candidate, and is preferred to every other. Only one can be.
-pub spec fn wins(axes: [Options], grid: Grid, room: Room) -> Bool {
+pub spec fn wins(options: [Options], grid: Grid, room: Room) -> Bool {
   opaque
-  is_candidate(axes, grid, room) and every other: Grid {
-    if is_candidate(axes, other, room) { is_preferred(axes, grid, other) }
+  is_candidate(options, grid, room) and every other: Grid {
+    if is_candidate(options, other, room) { is_preferred(options, grid, other) }
   }
 }
 
 // Whether a grid has been tried, and is preferred to every other that has.
 spec fn wins_so_far(
-  axes: [Options],
+  options: [Options],
   grid: Grid,
   room: Room,
   intervals: Int,
   level_row: Int,
 ) -> Bool {
   comes_before(grid, intervals, level_row) and every other: Grid {
-    if is_candidate(axes, other, room) and comes_before(other, intervals, level_row) {
-      is_preferred(axes, grid, other)
+    if is_candidate(options, other, room) and comes_before(other, intervals, level_row) {
+      is_preferred(options, grid, other)
     }
   }
 }
 
 // A grid that outranks the leader is preferred to every grid that the leader was preferred to.
-proof fn outranking(axes: [Options], grid: Grid, next: Score, leader: Grid, so_far: Score) {
-  require has_score(axes, grid, next), has_score(axes, leader, so_far), next.outranks(so_far)
+proof fn outranking(options: [Options], grid: Grid, next: Score, leader: Grid, so_far: Score) {
+  require has_score(options, grid, next), has_score(options, leader, so_far), next.outranks(so_far)
   require next.merit().is_positive(), so_far.merit().is_positive()
   claim every other: Grid {
-    if is_preferred(axes, leader, other) { is_preferred(axes, grid, other) }
+    if is_preferred(options, leader, other) { is_preferred(options, grid, other) }
   }
 }
 
 // The grid that wins among many still wins among fewer, if it's one of them.
-pub proof fn winner_stays(axes: [Options], grid: Grid, room: Room, next: Grid, narrower: Room) {
-  require wins(axes, grid, room), wins(axes, next, narrower), narrower.is_part_of(room)
+pub proof fn winner_stays(options: [Options], grid: Grid, room: Room, next: Grid, narrower: Room) {
+  require wins(options, grid, room), wins(options, next, narrower), narrower.is_part_of(room)
   claim if grid.intervals >= narrower.min_intervals { next == grid }
 }
 
