@@ -15,34 +15,10 @@ pub fn limits_in_the_way(axes: [Series], room: Room) -> List<Limit> {
   claim rules.are_to_blame(result, axes, room)
 
   free = axes.map(axis => axis.with_ends(none, none))
-  var options = search.options_for(free, room)
-  prove series_of(options) == rules.without_ends(axes)
-  if not search.has_grid(options, room) { return room.limits + levels_in_the_way(free, room) }
-
-  // Each end is put back in turn, and stays if there's still a layout.
-  var limits = List<Limit>()
-  for index, axis in axes {
-    // Every trial has the same room.
-    invariant every each in options { each.max_intervals == room.max_intervals }
-
-    // The ends that stayed have a layout, and each one that's named clashes with them.
-    invariant has_tried(2 * index, series_of(options), limits, axes, room)
-
-    proof min_is_tried(index, series_of(options), limits, axes, room)
-    if axis.fixed_min is not none {
-      next = axis.with_ends(axis.fixed_min, none)
-      if not swap_in(edit options, index, next, room) { limits.push(:fixed_min(index)) }
-    }
-
-    proof max_is_tried(index, series_of(options), limits, axes, room)
-    if axis.fixed_max is not none {
-      next = axis.with_ends(options[index].series.fixed_min, axis.fixed_max)
-      if not swap_in(edit options, index, next, room) { limits.push(:fixed_max(index)) }
-    }
-  }
-
-  proof trying_all_finds_the_blame(series_of(options), limits, axes, room)
-  limits
+  ends = fixed_ends(axes)
+  named = culprits(ends, free, axes, room) else return room.limits + levels_in_the_way(free, room)
+  proof culprit_ends_are_to_blame(named, ends, axes, room)
+  named
 }
 
 // Returns level values that would let the rest be level if they were all dropped, and none that
@@ -51,24 +27,87 @@ fn levels_in_the_way(axes: [Series], room: Room) -> List<Limit> {
   claim rules.levels_are_to_blame(result, axes, room)
 
   zeros = axes.map(axis => if axis.has_nonzero_level() { axis.without_level() } else { axis })
-  var options = search.options_for(zeros, room)
-  prove series_of(options) == rules.kept_before(0, axes, [])
-  if not search.has_grid(options, room) { return [] }
+  prove zeros == rules.kept_before(0, axes, [])
+  levels = nonzero_levels(axes)
+  named = culprits(levels, zeros, axes, room) else return []
+  proof culprit_levels_are_to_blame(named, levels, axes, room)
+  named
+}
 
-  // Each of the others is put back in turn, and stays if there's still a layout.
-  var limits = List<Limit>()
-  for index, axis in axes {
-    // The values that stayed can be level, and each one that's named clashes with them.
-    invariant has_tried_levels(index, series_of(options), limits, axes, room)
+// Starts from `bare`, which is the axes without any of the suspects. Each suspect is put back in
+// turn, and is named if there's then no layout. Returns none if there's no layout to start from.
+fn culprits(suspects: [Limit], bare: [Series], axes: [Series], room: Room) -> List<Limit>? {
+  proved require are_in_order(suspects, axes.size) and bare == lifted(axes, suspects)
+  claim (result is not none) == rules.is_possible(bare, room)
+  claim if result is some(named) { has_tried(suspects.size, suspects, named, axes, room) }
 
-    proof level_is_tried(index, series_of(options), limits, axes, room)
-    if axis.has_nonzero_level() and not swap_in(edit options, index, axis, room) {
-      limits.push(:level(index))
-    }
+  var options = search.options_for(bare, room)
+  if not search.has_grid(options, room) { return none }
+
+  var named = List<Limit>()
+  for at, suspect in suspects {
+    // The options are for the axes without the limits that were named, or are still to be tried.
+    invariant every each in options { each.max_intervals == room.max_intervals }
+    invariant series_of(options) == lifted(axes, named + suspects[at..])
+    invariant has_tried(at, suspects, named, axes, room)
+
+    index = axis_of(suspect)
+    restored = with_limit_back(suspect, options[index].series, axes[index])
+    proof one_more_is_tried(at, suspects, named, axes, room)
+    if not swap_in(edit options, index, restored, room) { named.push(suspect) }
   }
 
-  proof trying_all_levels_finds_the_blame(series_of(options), limits, axes, room)
-  limits
+  named
+}
+
+// Returns them in the order of their axes, with an axis's minimum before its maximum.
+fn fixed_ends(axes: [Series]) -> List<Limit> {
+  claim are_the_ends(result, axes, axes.size)
+
+  var ends = List<Limit>()
+  for index, axis in axes {
+    invariant are_the_ends(ends, axes, index)
+
+    if axis.fixed_min is not none { ends.push(:fixed_min(index)) }
+    if axis.fixed_max is not none { ends.push(:fixed_max(index)) }
+  }
+
+  ends
+}
+
+fn nonzero_levels(axes: [Series]) -> List<Limit> {
+  claim are_the_levels(result, axes, axes.size)
+
+  var levels = List<Limit>()
+  for index, axis in axes {
+    invariant are_the_levels(levels, axes, index)
+
+    if axis.has_nonzero_level() { levels.push(:level(index)) }
+  }
+
+  levels
+}
+
+// Returns the position of the axis that has this limit.
+fn axis_of(limit: Limit) -> Size {
+  proved require limit is not :height | :max_ticks
+
+  match limit {
+    :fixed_min(index) | :fixed_max(index) | :level(index) => index
+    :height | :max_ticks => never
+  }
+}
+
+// Returns what's kept of an axis, with one more of the limits that the whole axis has.
+fn with_limit_back(limit: Limit, kept: Series, whole: Series) -> Series {
+  proved require limit is not :height | :max_ticks
+
+  match limit {
+    :fixed_min(_) => kept.with_ends(whole.fixed_min, kept.fixed_max)
+    :fixed_max(_) => kept.with_ends(kept.fixed_min, whole.fixed_max)
+    :level(_) => whole.with_ends(kept.fixed_min, kept.fixed_max)
+    :height | :max_ticks => never
+  }
 }
 
 // Puts `axis` at `index`, unless that would leave no layout. Returns whether it did.
