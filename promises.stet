@@ -13,12 +13,11 @@ spec fn Layout.fits_on(self, plot: Plot, axes: [Axis]) -> Bool {
   require request.is_valid(plot, axes)
 
   plot.wanted_ticks() <= @tick_count <= plot.allowed_ticks() and every axis in axes {
-    request.has_room(
-      exact(plot.height),
-      @tick_count - 1,
-      exact(axis.label_height),
-      exact(plot.label_spacing),
-    )
+    if exact(plot.height) returns height
+        and exact(axis.label_height) returns label
+        and exact(plot.label_spacing) returns spacing {
+      request.has_room(height, @tick_count - 1, label, spacing)
+    }
   }
 }
 
@@ -35,17 +34,31 @@ spec fn Layout.shows(self, axes: [Axis]) -> Bool {
         and scale.counts_in_steps()
         and scale.has_whole_ticks(axis.kind)
         and scale.has_exact_labels(axis.kind)
-        and scale.holds(exact(axis.low), exact(axis.high))
-        and (if axis.fixed_min is some(end) { scale.has_tick(0, exact(end)) })
-        and (if axis.fixed_max is some(end) { scale.has_tick(@tick_count - 1, exact(end)) })
+        and holds(scale, axis.low, axis.high)
+        and (if axis.fixed_min is some(end) { has_tick(scale, 0, end) })
+        and (if axis.fixed_max is some(end) { has_tick(scale, @tick_count - 1, end) })
         and if axis.level is some(level) {
           match @level {
-            :on_gridline(row) => scale.has_tick(row, exact(level))
+            :on_gridline(row) => has_tick(scale, row, level)
             :prevented_by(limits) => limits.size > 0
             :not_requested => false
           }
         }
     }
+}
+
+// These two read floats as exact decimals. They ask whether `exact` returns, since the proofs of a
+// program that imports this package may not assume that of a call in a spec function.
+spec fn holds(scale: Scale, low: F64, high: F64) -> Bool {
+  require low.is_finite(), high.is_finite()
+
+  if exact(low) returns bottom and exact(high) returns top { scale.holds(bottom, top) }
+}
+
+spec fn has_tick(scale: Scale, row: Int, value: F64) -> Bool {
+  require value.is_finite()
+
+  if exact(value) returns written { scale.has_tick(row, written) }
 }
 
 // The values are level if they can be, and otherwise the limits that are named are the ones in the
