@@ -246,3 +246,18 @@ These are only tested:
 - That Python, C, Rust and Go get the same texts. For JavaScript, wasm, Swift and Kotlin, the test
   only checks that the calls are declared.
 - That no input causes a panic, on floats of every size.
+
+## Working on the package
+
+Run `stet prove --thorough`, and then `stet test --thorough --scripts`. The scripts need Python and
+the compilers for C, Rust and Go, as `python3`, `cc`, `cargo` and `go`.
+
+| Where | What goes there |
+|-|-|
+| gridlines.stet | `layout`, which is the place to start reading. |
+| promises.stet, rules.stet, kind_rules.stet | The terms that the claims use. Keep them apart from the code that they judge. |
+| proofs/ | The lemmas, in a file named after the one that they serve. |
+| NAME.tests | The tests of NAME.stet. samples.tests has the helpers that the tests share. |
+| tests/ | Tests in Stet that see only what a caller sees, with a file for each rule. Those on generated input are in properties.tests, or in model_comparisons.tests if they use the slow model. |
+| hosts/ | Programs and tests in other languages, which call the built package. |
+| test/ | The scripts that build the package for other languages, and run what's in hosts/. |
