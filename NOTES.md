@@ -25,8 +25,8 @@ None.
 
 ## Other rules
 - Between layouts that still tie after the two tie-breaks in README.md, the one with fewer digits in
-  its steps wins (5 before 2.5), then the one with more ticks, then the one whose data is nearest the
-  middle, and then the one whose level gridline is lowest.
+  its steps wins (5 before 2.5), then the one with more ticks, then the one whose data is nearest
+  the middle, and then the one whose level gridline is lowest.
 - Spare intervals are split above and below the data and any level value that the axis has to reach,
   with an odd one above. They don't take an axis across zero, unless a level value or a fixed end
   needs that on the gridlines that were chosen.
@@ -40,6 +40,6 @@ None.
   minimum that the plot already has can change which limits are named, though not its ticks.
 - A label height of 0 means that the axis has no labels.
 - A round step may have over three digits, as 1024 PiB does.
-- Input with several mistakes is refused for the first, in this order: the height, the label spacing,
-  having no axes, each axis in turn, and `min_ticks`. On one axis, the order is its label height, a
-  value that isn't finite, a low above its high, and a value that isn't whole.
+- Input with several mistakes is refused for the first, in this order: the height, the label
+  spacing, having no axes, each axis in turn, and `min_ticks`. On one axis, the order is its label
+  height, a value that isn't finite, a low above its high, and a value that isn't whole.
