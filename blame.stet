@@ -27,7 +27,6 @@ fn levels_in_the_way(axes: [Series], room: Room) -> List<Limit> {
   claim rules.levels_are_to_blame(result, axes, room)
 
   zeros = axes.map(axis => if axis.has_nonzero_level() { axis.without_level() } else { axis })
-  prove zeros == rules.kept_before(0, axes, [])
   levels = nonzero_levels(axes)
   named = culprits(levels, zeros, axes, room) else return []
   proof culprit_levels_are_to_blame(named, levels, axes, room)
@@ -62,12 +61,10 @@ fn culprits(suspects: [Limit], bare: [Series], axes: [Series], room: Room) -> Li
 
 // Returns them in the order of their axes, with an axis's minimum before its maximum.
 fn fixed_ends(axes: [Series]) -> List<Limit> {
-  claim are_the_ends(result, axes, axes.size)
+  claim are_the_ends(result, axes)
 
   var ends = List<Limit>()
   for index, axis in axes {
-    invariant are_the_ends(ends, axes, index)
-
     if axis.fixed_min is not none { ends.push(:fixed_min(index)) }
     if axis.fixed_max is not none { ends.push(:fixed_max(index)) }
   }
@@ -76,12 +73,10 @@ fn fixed_ends(axes: [Series]) -> List<Limit> {
 }
 
 fn nonzero_levels(axes: [Series]) -> List<Limit> {
-  claim are_the_levels(result, axes, axes.size)
+  claim are_the_levels(result, axes)
 
   var levels = List<Limit>()
   for index, axis in axes {
-    invariant are_the_levels(levels, axes, index)
-
     if axis.has_nonzero_level() { levels.push(:level(index)) }
   }
 

@@ -29,26 +29,24 @@ spec fn are_in_order(limits: [Limit], count: Int) -> Bool {
   }
 }
 
-// Whether these are just the fixed ends of the first `count` axes.
-spec fn are_the_ends(limits: [Limit], axes: [Series], count: Int) -> Bool {
-  are_in_order(limits, count)
+// Whether these are ends, in order, and include every one that's fixed.
+spec fn are_the_ends(limits: [Limit], axes: [Series]) -> Bool {
+  are_in_order(limits, axes.size)
     and (every limit in limits { limit is :fixed_min(_) | :fixed_max(_) })
     and every index, axis in axes {
-      if index < count {
-        (axis.fixed_min is none or rules.names_min(limits, index))
-          and (axis.fixed_max is none or rules.names_max(limits, index))
-      }
+      (axis.fixed_min is none or rules.names_min(limits, index))
+        and (axis.fixed_max is none or rules.names_max(limits, index))
     }
 }
 
-// Whether these are just the level values other than 0 of the first `count` axes.
-spec fn are_the_levels(limits: [Limit], axes: [Series], count: Int) -> Bool {
-  are_in_order(limits, count)
+// Whether these are just the level values other than 0, in order.
+spec fn are_the_levels(limits: [Limit], axes: [Series]) -> Bool {
+  are_in_order(limits, axes.size)
     and (every limit in limits {
       limit is :level(index) and index < axes.size and rules.has_nonzero_level(axes[index])
     })
     and every index, axis in axes {
-      if index < count and rules.has_nonzero_level(axis) { rules.names_level(limits, index) }
+      if rules.has_nonzero_level(axis) { rules.names_level(limits, index) }
     }
 }
 
@@ -129,7 +127,7 @@ proof fn lifting_more_never_hurts(fewer: [Limit], more: [Limit], axes: [Series],
 }
 
 proof fn culprit_ends_are_to_blame(named: [Limit], ends: [Limit], axes: [Series], room: Room) {
-  require are_the_ends(ends, axes, axes.size), has_tried(ends.size, ends, named, axes, room)
+  require are_the_ends(ends, axes), has_tried(ends.size, ends, named, axes, room)
   require rules.is_possible(rules.without_ends(axes), room), not rules.is_possible(axes, room)
   claim rules.are_to_blame(named, axes, room)
 
@@ -142,7 +140,7 @@ proof fn culprit_ends_are_to_blame(named: [Limit], ends: [Limit], axes: [Series]
 }
 
 proof fn culprit_levels_are_to_blame(named: [Limit], levels: [Limit], axes: [Series], room: Room) {
-  require are_the_levels(levels, axes, axes.size), has_tried(levels.size, levels, named, axes, room)
+  require are_the_levels(levels, axes), has_tried(levels.size, levels, named, axes, room)
   require rules.is_possible(rules.kept_before(0, axes, []), room)
   claim rules.levels_are_to_blame(named, axes, room)
 

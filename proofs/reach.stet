@@ -51,7 +51,6 @@ proof fn one_axis_is_decided(axes: [Series], index: Int, grid: Grid, room: Room)
   claim rules.can_reach(axes, index, room) == rules.can_go_on(reaching, grid)
 
   trial = without_levels.with_item_at(index, reaching)
-  prove if rules.can_go_on(reaching, grid) { rules.is_possible(trial, room) }
 
   prove every other: Grid {
     if rules.is_wanted(other, room) and (every series in trial { rules.can_go_on(series, other) }) {

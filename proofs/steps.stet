@@ -79,10 +79,15 @@ proof fn same_step_serves(series: Series, size: Number, rival: Rival) {
   Rival { step: other, first, grid } = rival
   last = first + grid.intervals
   number.equal_steps_count_alike(series.low, first, size, other)
+
+  // Equal steps put each fixed end on the same tick.
   if series.fixed_min is some(end) { number.equal_steps_count_alike(end, first, size, other) }
   if series.fixed_max is some(end) { number.equal_steps_count_alike(end, last, size, other) }
   if series.must_reach is some(value) {
+    // The value stays above the bottom tick.
     number.equal_steps_count_alike(value, first, size, other)
+
+    // It stays below the top one too.
     number.equal_steps_count_alike(value, last, size, other)
   }
 }

@@ -142,7 +142,6 @@ proof fn stand_in_serves(series: Series, size: Number, coarsest: Int, rival: Riv
   claim rules.can_use(series, size, rival.grid) and rules.serves_as_well(series, size, rival.step)
 
   amounts_give_order(kind, size, rival.step)
-  prove rules.roughness(kind, rival.step) == rules.roughness_of_amount(kind, theirs)
   if ours == theirs {
     same_step_serves(series, size, rival)
   } else {
